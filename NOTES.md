@@ -1,0 +1,55 @@
+# Notes
+
+## Open questions
+
+1. **How much may a vendor's standing say about other vendors?** The brief hides absences, and also
+   has vendors see how close they are, which depends on how often others turned up. A vendor is
+   given one figure for each pitch: how many shifts separate them from the regular, or from whoever
+   is closest behind. It comes with no name, date or reason. Someone who knows who sells at a pitch,
+   and watches that figure every day, could still guess that a shift didn't count.
+2. **What does "the most recent attended shifts" mean?** We read it as the largest number of
+   attended shifts in a recent period, and not as the latest shift. The brief gives no periods, so an
+   admin sets them. They start as 28 days for "recent", with booking 7 days ahead for anyone and 14
+   for the regular.
+3. **When did someone "start there"?** At their first attended or excused shift on that pitch,
+   however long ago that was. A booking that they missed or canceled isn't a start.
+4. **Should a regular's bookings be capped?** They aren't, so a regular who books and works every
+   shift on a pitch can't be overtaken.
+
+## Rules that always hold
+
+Who may see and do what:
+
+- A **visitor** sees only the sign-in form. Someone who has **just joined** sees only their own
+  account and the house rules, until the office says which vendor they are.
+- A **vendor** sees the pitches, which shifts are open, and their own bookings, attendance and
+  standing. They book and cancel for themselves, and can ask to be excused.
+- **Office staff** see everything. They keep the lists of pitches and vendors, book and cancel for
+  any vendor, and record attendance.
+- An **admin** also sets the house rules and gives out roles.
+
+Booking:
+
+- A pitch is never held by two vendors for the same shift.
+- A vendor is never booked on two pitches for the same shift.
+- Only a pitch's regular can book it early, even when the office books for them.
+- A vendor can't book or cancel for anyone else, book a shift that's over, or cancel one that has
+  started.
+- A booking never moves to another vendor, pitch or shift.
+
+Standing:
+
+- A pitch's regular is the vendor with the most recent shifts there that count. In a tie it's
+  whoever started there first. If no recent shift counts, the pitch has no regular.
+- An excused shift counts just as an attended one does. A missed or unrecorded one doesn't count.
+- Only the office records attendance, and nobody has attended or missed a shift before it starts.
+- A shift that has been recorded can't be canceled, so nobody can wipe out an absence.
+- A change of regular never cancels a booking.
+
+Privacy:
+
+- A vendor is never shown another vendor's name, attendance, or reason for being away.
+- To other vendors, an excused shift looks like an attended one, and a missed shift looks like one
+  that hasn't been recorded yet.
+
+## Other rules
