@@ -1,0 +1,45 @@
+// One pitch, as the office sees it.
+import widgets/dialog
+import /src/pitches { ListedPitch }
+import ../layout { Shell }
+import ./pitch_forms { EditPitchDialog }
+
+view PitchScreen(id: Text) at "/office/pitches/{id}" in Shell {
+  live pitch = await Server.pitches.one(id)
+
+  <title>{@pitch.details.name}</title>
+  <PitchHeader pitch={@pitch}/>
+}
+
+view PitchHeader(pitch: ListedPitch) {
+  live details = pitch.details
+  var is_editing = false
+
+  fn close_pitch() {
+    is_sure = await dialog.confirm(
+      "Close {@details.name}?",
+      detail: "Nobody will be able to book it. Shifts that are already booked stay booked, unless you cancel them.",
+      accept: "Close it",
+    )
+    if is_sure { await Server.pitches.set_closed(pitch.id, true) }
+  }
+
+  <header>
+    <hgroup>
+      <h1>{@details.name}</h1>
+      <p>{[@details.area, @details.note].filter(part => not part.is_blank()).join(" · ")}</p>
+    </hgroup>
+    <button on.click={@is_editing = true}>"Edit"</button>
+    if pitch.is_closed {
+      <button on.click={await Server.pitches.set_closed(pitch.id, false)}>"Reopen pitch"</button>
+    } else {
+      <button on.click={await close_pitch()}>"Close pitch"</button>
+    }
+  </header>
+  if pitch.is_closed {
+    <p class="alert warning">"This pitch is closed, so it takes no new bookings."</p>
+  }
+  if @is_editing {
+    <EditPitchDialog pitch={pitch} on.close={@is_editing = false}/>
+  }
+}

@@ -1,0 +1,74 @@
+// The office's list of pitches.
+import calls { Edit }
+import fields
+import unicode
+import server/backend { Staff, Tx }
+import ./access
+import ./state { Area, Note, Pitch, PitchName, State }
+
+pub data PitchDetails { name: PitchName, area: Area = "", note: Note = "" }
+
+pub data ListedPitch { key id: Text, details: PitchDetails, is_closed: Bool }
+
+pub ListedPitch is fields.Fields
+
+pub fn PitchDetails.new(pitch: Pitch) -> PitchDetails {
+  PitchDetails { name: pitch.name, area: pitch.area, note: pitch.note }
+}
+
+fn listed(id: Str, pitch: Pitch) -> ListedPitch {
+  ListedPitch { id, details: PitchDetails(pitch), is_closed: pitch.is_closed }
+}
+
+// Every pitch with its id, in order of name.
+pub fn by_name(db: State) -> List<(Text, Pitch)> {
+  db.pitches.all().to_list().sorted_by(((_, pitch)) => unicode.name_key(pitch.name))
+}
+
+export query list(_: Staff, db: State) -> List<ListedPitch> {
+  by_name(db).map(((id, pitch)) => listed(id, pitch))
+}
+
+export query one(_: Staff, db: State, pitch_id: Text) -> ListedPitch {
+  listed(pitch_id, access.pitch(db, pitch_id))
+}
+
+export mutation add(_: Staff, edit db: State, edit tx: Tx, details: PitchDetails) -> Text {
+  id = tx.new_id()
+  check_name_is_free(db, id, details.name)
+  db.pitches.insert(id, Pitch { name: details.name, area: details.area, note: details.note })
+  id
+}
+
+export mutation update(
+  _: Staff,
+  edit db: State,
+  pitch_id: Text,
+  change: Edit<PitchDetails>,
+) -> PitchDetails {
+  saved = access.pitch(db, pitch_id)
+  details = change.over(PitchDetails(saved))
+  check_name_is_free(db, pitch_id, details.name)
+  db.pitches.put(pitch_id, Pitch {
+    ..saved,
+    name: details.name,
+    area: details.area,
+    note: details.note,
+  })
+
+  details
+}
+
+export mutation set_closed(_: Staff, edit db: State, pitch_id: Text, is_closed: Bool) {
+  db.pitches.put(pitch_id, Pitch { ..access.pitch(db, pitch_id), is_closed })
+}
+
+// Vendors know a pitch by its name, so two that look alike would send someone to the wrong corner.
+fn check_name_is_free(db: State, id: Str, name: Str) {
+  wanted = unicode.name_key(name)
+  for row in db.pitches.all() {
+    if row.key() != id and unicode.name_key(row.value().name) == wanted {
+      fail calls.invalid("There's already a pitch with that name.", field: "name")
+    }
+  }
+}

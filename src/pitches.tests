@@ -1,0 +1,40 @@
+import test_tabs { css }
+import server/scenarios { TestClient }
+import ./account { signed_in }
+import ./main { play }
+
+// Returns the new pitch's id.
+pub fn add_pitch(office: TestClient, name: Str) -> Text {
+  office.send(Server.pitches.add(PitchDetails { name }))
+}
+
+test "the office adds a pitch, renames it and closes it" with scenarios, test_tabs {
+  play(() => {
+    tab = signed_in("admin").open_tab("/office/pitches")
+    tab.click("Add a pitch")
+    tab.type("Name", "Station")
+    tab.type("Area", "Centre")
+    tab.click("Save")
+    tab.click("Station")
+    tab.click("Edit")
+    tab.type("Name", "Station steps")
+    tab.click("Save")
+    expect tab.texts(css("h1")) == ["Station steps"]
+
+    tab.click("Close pitch")
+    tab.click("Close it")
+    tab.click("Pitches")
+    expect tab.texts(css("tbody td")) == ["Station steps", "Centre", "Closed"]
+  })
+}
+
+test "two pitches can't have names that look alike" with scenarios {
+  play(() => {
+    office = signed_in("admin")
+    (_, market) = (add_pitch(office, "Station"), add_pitch(office, "Market"))
+    renaming = Edit.of(PitchDetails { name: "Market" }, PitchDetails { name: "station" })
+    expect add_pitch(office, " STATION") fails e and e.message.contains("already a pitch")
+    expect office.send(Server.pitches.update(market, renaming)) fails e
+      and e.message.contains("already a pitch")
+  })
+}
