@@ -18,12 +18,30 @@ pub type Note = Text where it.char_count() <= 300, "Keep this to 300 characters.
 // A closed pitch takes no new bookings. It's kept, since vendors' records refer to it.
 pub data Pitch { name: PitchName, area: Area, note: Note, is_closed: Bool = false }
 
+pub type Badge = Text where it.char_count() <= 12, "Keep the badge number to 12 characters."
+
+// `account_id` is the account that they sign in with, if they have one.
+pub data Vendor { name: UserName, badge: Badge, account_id: Text? = none, has_left: Bool = false }
+
+pub data VendorIndexes { account: store.Index<Text> }
+
+pub VendorIndexes is store.Indexes<Text, Vendor> {
+  fn add_keys(edit self, _id: Text, vendor: Vendor) {
+    if vendor.account_id is some(account_id) { @account.add_unique(account_id) }
+  }
+}
+
 pub type State {
   pub names: store.Table<Text, UserName> = store.Table(),  // by account id
   pub pitches: store.Table<Text, Pitch> = store.Table(),   // by id
+  pub vendors: store.Table<Text, Vendor, store.InMemory, VendorIndexes> = store.Table(),
 }
 
 pub State is store.Tables
+
+pub fn State.vendor_id_of(self, account_id: Str) -> Text? {
+  @vendors.find(it => it.account, account_id).map(((id, _)) => id)
+}
 
 pub const database = saved_state.Database<State>.new()
 
@@ -46,7 +64,7 @@ pub State is saved_state.Stored {
   // This runs after every change. If a rule is broken, nothing is saved. Each `proved require` has
   // the prover show that no mutation ever gets that far.
   fn rules(before: State, after: State, edit tx: saved_state.Tx) {
-    State { names, pitches } = after
+    State { names, pitches, vendors } = after
     is_office = tx.role >= Role.staff.rank()
 
     only_own_name = names.all_changes(before.names, (member_id, _, _) => member_id == tx.user_id)
@@ -57,5 +75,11 @@ pub State is saved_state.Stored {
     kept_pitches =
       tx.keeps_rule("only the office changes a pitch, and none is removed", office_keeps_pitches)
     proved require kept_pitches
+
+    office_keeps_vendors =
+      vendors.all_changes(before.vendors, (_, _, vendor) => is_office and vendor is not none)
+    kept_vendors =
+      tx.keeps_rule("only the office changes a vendor, and none is removed", office_keeps_vendors)
+    proved require kept_vendors
   }
 }

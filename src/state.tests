@@ -7,6 +7,7 @@ const station = Pitch { name: "Station", area: "", note: "" }
 fn sample_state() -> State {
   var sample = State {}
   sample.pitches.insert("station", station)
+  sample.vendors.insert("ann", Vendor { name: "Ann", badge: "", account_id: "ann" })
   sample
 }
 
@@ -30,4 +31,11 @@ test "only the office changes a pitch, and none is removed" {
   expect is_allowed("clerk", office, db => db.pitches.put(each("station", "new"), closed))
   expect not is_allowed("ann", db => db.pitches.put(each("station", "new"), closed))
   expect not is_allowed("clerk", office, db => db.pitches.remove("station"))
+}
+
+test "only the office changes a vendor, and none is removed" {
+  renamed = Vendor { name: "Annie", badge: "" }
+  expect is_allowed("clerk", office, db => db.vendors.put(each("ann", "new"), renamed))
+  expect not is_allowed("ann", db => db.vendors.put(each("ann", "new"), renamed))
+  expect not is_allowed("clerk", office, db => db.vendors.remove("ann"))
 }

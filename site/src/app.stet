@@ -7,6 +7,8 @@ import ./account_screen
 import ./home_screen
 import ./office/pitch_screen
 import ./office/pitches_screen
+import ./office/vendor_screen
+import ./office/vendors_screen
 import ./people_screen
 import ./reset_screens
 import ./sign_in { Welcome }

@@ -1,9 +1,38 @@
-// The first screen.
+// The first screen, which depends on who has signed in.
+import icons { Icon }
+import router
 import ../../src/account
+import ../../src/home { Overview }
 import ./layout { Shell }
 
 view HomeScreen() at "/" in Shell {
-  live name = await Server.account.my_name()
+  live is_office = await Server.account.is_staff()
+  live overview = await Server.home.overview()
 
-  <h1>"Hello, {@name}"</h1>
+  task send_office_on {
+    run while @is_office
+
+    router.replace("/office/pitches")
+  }
+
+  if @overview is some(overview) {
+    <VendorHome overview={overview}/>
+  } else if not @is_office {
+    <div class="empty">
+      <Icon name={icons.hourglass}/>
+      <h1>"The office will let you in"</h1>
+      <p>
+        "Your account is ready. Once the office has matched it to you, you can book pitches here."
+      </p>
+    </div>
+  }
+}
+
+view VendorHome(overview: Overview) {
+  <h1>"Hello, {overview.name}"</h1>
+  if overview.has_left {
+    <p class="alert warning">
+      "The office has you down as having left. Talk to them to start booking again."
+    </p>
+  }
 }

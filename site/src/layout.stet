@@ -39,6 +39,9 @@ pub view Shell(children: view()) in Layout {
           <a href="/office/pitches" aria-current={current("/office/pitches")}>
             <Icon name={icons.map_pin}/>"Pitches"
           </a>
+          <a href="/office/vendors" aria-current={current("/office/vendors")}>
+            <Icon name={icons.users}/>"Vendors"
+          </a>
         }
       </nav>
       <div class="row">

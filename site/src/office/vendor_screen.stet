@@ -1,0 +1,57 @@
+// One vendor, as the office sees them.
+import widgets/dialog
+import /src/newcomers
+import /src/vendors { ListedVendor }
+import ../layout { Shell }
+import ./vendor_forms { EditVendorDialog }
+
+view VendorScreen(id: Text) at "/office/vendors/{id}" in Shell {
+  live vendor = await Server.vendors.one(id)
+
+  <title>{@vendor.details.name}</title>
+  <VendorHeader vendor={@vendor}/>
+}
+
+view VendorHeader(vendor: ListedVendor) {
+  live details = vendor.details
+  var is_editing = false
+
+  fn mark_as_left() {
+    detail = "They won't be able to book, or be any pitch's regular. Shifts that are already booked stay booked, unless you cancel them."
+    if await dialog.confirm("Has {@details.name} left?", detail: detail, accept: "They've left") {
+      await Server.vendors.set_left(vendor.id, true)
+    }
+  }
+
+  fn unlink() {
+    detail = "That account will no longer see {@details.name}'s shifts. Their record stays."
+    if await dialog.confirm("Unlink their account?", detail: detail, accept: "Unlink it") {
+      await Server.newcomers.unlink(vendor.id)
+    }
+  }
+
+  <header>
+    <hgroup>
+      <h1>{@details.name}</h1>
+      <p>
+        if not @details.badge.is_blank() { "Badge {@details.badge} · " }
+        if vendor.signs_in { "Books online" } else { "Books through the office" }
+      </p>
+    </hgroup>
+    if vendor.signs_in {
+      <button class="ghost" on.click={await unlink()}>"Unlink account"</button>
+    }
+    if vendor.has_left {
+      <button on.click={await Server.vendors.set_left(vendor.id, false)}>"Welcome back"</button>
+    } else {
+      <button class="ghost" on.click={await mark_as_left()}>"Mark as left"</button>
+    }
+    <button on.click={@is_editing = true}>"Edit"</button>
+  </header>
+  if vendor.has_left {
+    <p class="alert warning">"{@details.name} has left, so they can't be booked."</p>
+  }
+  if @is_editing {
+    <EditVendorDialog vendor={vendor} on.close={@is_editing = false}/>
+  }
+}

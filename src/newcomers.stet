@@ -1,0 +1,55 @@
+// Anyone can make an account, so one can't book anything until the office says whose it is.
+import calls
+import server/backend { Staff, Tx }
+import ./access
+import ./account
+import ./roles { Role }
+import ./state { database, State, Vendor }
+
+pub data Newcomer { key account_id: Text, name: Text, email: Text }
+
+export query list(_: Staff) -> List<Newcomer> {
+  db = database.state()
+  waiting = database.members().list().items.filter(member => {
+    member.role < Role.staff.rank() and not member.disabled and db.vendor_id_of(member.id) is none
+  })
+
+  waiting.map(member => Newcomer {
+    account_id: member.id,
+    name: account.name_of(db, member.id),
+    email: member.name,
+  })
+}
+
+// Makes the account a new vendor's, and returns that vendor's id.
+export mutation add_as_vendor(_: Staff, edit db: State, edit tx: Tx, account_id: Text) -> Text {
+  id = tx.new_id()
+  db.vendors.insert(id, Vendor { name: waiting_name(db, account_id), badge: "", account_id })
+  id
+}
+
+// Gives the account to a vendor whom the office has been booking for, along with their record.
+export mutation link(staff: Staff, edit db: State, account_id: Text, vendor_id: Text) {
+  _ = waiting_name(db, account_id)
+  vendor = access.vendor(db, access.office(staff), vendor_id)
+  if vendor.account_id is not none {
+    fail calls.invalid("{vendor.name} already signs in with another account.")
+  }
+
+  db.vendors.put(vendor_id, Vendor { ..vendor, account_id })
+}
+
+// Undoes a link, as when the wrong vendor was picked. The account is then waiting again.
+export mutation unlink(staff: Staff, edit db: State, vendor_id: Text) {
+  vendor = access.vendor(db, access.office(staff), vendor_id)
+  db.vendors.put(vendor_id, Vendor { ..vendor, account_id: none })
+}
+
+// Returns the name that an account joined with, and fails unless it's waiting to be let in.
+fn waiting_name(db: State, account_id: Str) -> state.UserName {
+  if db.vendor_id_of(account_id) is not none {
+    fail calls.invalid("That account has already been let in.")
+  }
+
+  db.names.get(account_id) else fail calls.not_found("There's no such account.")
+}

@@ -1,0 +1,73 @@
+import test_tabs { css, open_tab }
+import server/scenarios { TestClient, becomes_true }
+import ./account { join_by_form, joined, signed_in }
+import ./main { play }
+import ./people
+import ./vendors { add_vendor }
+
+// Has someone join, and lets them in. Returns their client and their vendor id.
+pub fn let_in(office: TestClient, name: Str) -> (TestClient, Text) {
+  vendor = joined(name)
+  (vendor, office.send(Server.newcomers.add_as_vendor(waiting_id(office, name))))
+}
+
+fn waiting_id(office: TestClient, name: Str) -> Text {
+  waiting = office.send(Server.newcomers.list())
+  copy (waiting.first_where(it => it.name == name) else panic("not waiting")).account_id
+}
+
+test "someone who joins waits until the office lets them in" with scenarios, test_tabs {
+  play(() => {
+    tab = open_tab("/")
+    join_by_form(tab, "ann")
+    expect tab.is_visible("The office will let you in")
+
+    office = signed_in("admin").open_tab("/office/vendors")
+    office.click("Let ann in")
+    office.click("Let them in")
+    expect office.texts(css("tbody a")) == ["ann"] and not office.is_visible("Let ann in")
+    expect becomes_true(15s, () => tab.is_visible("Hello, ann"))
+  })
+}
+
+test "an account is given to a vendor who is already listed, and taken back"
+    with scenarios, test_tabs {
+  play(() => {
+    office = signed_in("admin")
+    _ = add_vendor(office, "Ann Lee")
+    (ann, tab) = (joined("ann").open_tab("/"), office.open_tab("/office/vendors"))
+    tab.click("Let ann in")
+    tab.click("A vendor who is already listed")
+    tab.type("Vendor", "Ann Lee")
+    tab.click("Let them in")
+    expect becomes_true(15s, () => ann.is_visible("Hello, Ann Lee"))
+
+    tab.click("Ann Lee")
+    tab.click("Unlink account")
+    tab.click("Unlink it")
+    expect becomes_true(15s, () => ann.is_visible("The office will let you in"))
+  })
+}
+
+test "an account belongs to one vendor, and a vendor has one account" with scenarios {
+  play(() => {
+    (office, _, _) = (signed_in("admin"), joined("ann"), joined("bo"))
+    (anns_account, bos_account) = (waiting_id(office, "ann"), waiting_id(office, "bo"))
+    ann_id = office.send(Server.newcomers.add_as_vendor(anns_account))
+    expect office.send(Server.newcomers.add_as_vendor(anns_account)) fails e
+      and e.message == "That account has already been let in."
+    expect office.send(Server.newcomers.link(bos_account, ann_id)) fails e
+      and e.message == "ann already signs in with another account."
+  })
+}
+
+test "withdrawing an invitation frees the vendor for another account" with scenarios {
+  play(() => {
+    office = signed_in("admin")
+    office.send(Server.people.invite("ann", "mistyped@example.com", :member))
+    account_id = waiting_id(office, "ann")
+    ann_id = office.send(Server.newcomers.add_as_vendor(account_id))
+    office.send(Server.people.withdraw(account_id))
+    expect not office.send(Server.vendors.one(ann_id)).signs_in
+  })
+}

@@ -1,0 +1,73 @@
+// The office's list of vendors. Many have no email, so a vendor is a record that the office keeps,
+// and an account is only a way for them to reach it.
+import calls { Edit }
+import fields
+import unicode
+import server/backend { Staff, Tx }
+import ./access
+import ./state { Badge, State, UserName, Vendor }
+
+pub data VendorDetails { name: UserName, badge: Badge = "" }
+
+pub data ListedVendor { key id: Text, details: VendorDetails, signs_in: Bool, has_left: Bool }
+
+pub ListedVendor is fields.Fields
+
+fn VendorDetails.new(vendor: Vendor) -> VendorDetails {
+  VendorDetails { name: vendor.name, badge: vendor.badge }
+}
+
+fn listed(id: Str, vendor: Vendor) -> ListedVendor {
+  ListedVendor {
+    id,
+    details: VendorDetails(vendor),
+    signs_in: vendor.account_id is not none,
+    has_left: vendor.has_left,
+  }
+}
+
+export query list(_: Staff, db: State) -> List<ListedVendor> {
+  everyone = db.vendors.all().map(row => listed(row.key(), row.value()))
+  everyone.sorted_by(vendor => unicode.name_key(vendor.details.name))
+}
+
+export query one(staff: Staff, db: State, vendor_id: Text) -> ListedVendor {
+  listed(vendor_id, access.vendor(db, access.office(staff), vendor_id))
+}
+
+export mutation add(_: Staff, edit db: State, edit tx: Tx, details: VendorDetails) -> Text {
+  id = tx.new_id()
+  check_badge_is_free(db, id, details.badge)
+  db.vendors.insert(id, Vendor { name: details.name, badge: details.badge })
+  id
+}
+
+export mutation update(
+  staff: Staff,
+  edit db: State,
+  vendor_id: Text,
+  change: Edit<VendorDetails>,
+) -> VendorDetails {
+  saved = access.vendor(db, access.office(staff), vendor_id)
+  details = change.over(VendorDetails(saved))
+  check_badge_is_free(db, vendor_id, details.badge)
+  db.vendors.put(vendor_id, Vendor { ..saved, name: details.name, badge: details.badge })
+  details
+}
+
+export mutation set_left(staff: Staff, edit db: State, vendor_id: Text, has_left: Bool) {
+  saved = access.vendor(db, access.office(staff), vendor_id)
+  db.vendors.put(vendor_id, Vendor { ..saved, has_left })
+}
+
+// A badge is how the office tells apart two vendors who have the same name.
+fn check_badge_is_free(db: State, id: Str, badge: Str) {
+  if badge.is_blank() { return }
+  wanted = unicode.name_key(badge)
+  for row in db.vendors.all() {
+    other = row.value()
+    if row.key() != id and unicode.name_key(other.badge) == wanted {
+      fail calls.invalid("{other.name} already has that badge.", field: "badge")
+    }
+  }
+}

@@ -1,0 +1,37 @@
+import test_tabs { css }
+import server/scenarios { TestClient }
+import ./account { signed_in }
+import ./main { play }
+
+// Adds a vendor who has no account, and returns their id.
+pub fn add_vendor(office: TestClient, name: Str) -> Text {
+  office.send(Server.vendors.add(VendorDetails { name }))
+}
+
+test "the office adds a vendor who has no email, edits them and notes that they've left"
+    with scenarios, test_tabs {
+  play(() => {
+    tab = signed_in("admin").open_tab("/office/vendors")
+    tab.click("Add a vendor")
+    tab.type("Name", "Ann")
+    tab.click("Save")
+    tab.click("Ann")
+    tab.click("Edit")
+    tab.type("Badge number", "114")
+    tab.click("Save")
+    tab.click("Mark as left")
+    tab.click("They've left")
+    tab.click("Vendors")
+    expect tab.texts(css("tbody td")) == ["Ann", "114", "Through the office", "Has left"]
+  })
+}
+
+test "vendors may share a name, but not a badge" with scenarios {
+  play(() => {
+    office = signed_in("admin")
+    _ = (add_vendor(office, "Ann"), add_vendor(office, "Ann"))
+    _ = office.send(Server.vendors.add(VendorDetails { name: "Bo", badge: "a7" }))
+    expect office.send(Server.vendors.add(VendorDetails { name: "Cy", badge: "A7" })) fails e
+      and e.message == "Bo already has that badge."
+  })
+}
