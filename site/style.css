@@ -24,6 +24,12 @@ h2 { font-size: 1.35rem }
   text-transform: uppercase;
 }
 
+/* How it works */
+
+.explainer { display: grid; grid-template-columns: repeat(auto-fit, minmax(min(100%, 14rem), 1fr)); gap: 2rem; padding: 0; list-style: none }
+.explainer li { display: grid; align-content: start; gap: .5rem; margin: 0; padding-top: 1rem; border-top: 3px solid }
+.explainer svg { width: 1.75rem; height: 1.75rem; color: var(--primary-text) }
+
 /* Signing in */
 
 .welcome {

@@ -32,6 +32,15 @@ test "only staff can tell what a member's email address is" with scenarios {
   })
 }
 
+const office_routes: List<Text> = [
+  "/_calls/people/*",
+  "/_calls/pitches/*",
+  "/_calls/vendors/*",
+  "/_calls/newcomers/*",
+  "/_calls/house_rules/set_periods",
+  "/_calls/house_rules/set_zone",
+]
+
 // List what a lower role may use after `except`, so that a route that's added later is refused too.
 const only_for_admins = """
   /_calls/people/* except /_calls/people/list /_calls/people/invite /_calls/people/withdraw
@@ -49,10 +58,12 @@ fn set_up_users(name: Str) -> Customer {
   Customer {
     people: [user],
     staff: [copy admin, copy clerk],  // They may see every user's data.
-    staff_only: [
-      "/_calls/people/*", "/_calls/pitches/*", "/_calls/vendors/*", "/_calls/newcomers/*",
+    staff_only: office_routes,
+    refused: [
+      (signed_out, "/_calls/account/my_name"),
+      (copy clerk, only_for_admins),
+      (clerk, "/_calls/house_rules/set_periods /_calls/house_rules/set_zone"),
     ],
-    refused: [(signed_out, "/_calls/account/my_name"), (clerk, only_for_admins)],
     leavers: [(leaver, admin.new_call(Server.people.set_disabled(leaver_id, true)))],
   }
 }

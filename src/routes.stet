@@ -4,6 +4,7 @@ import server/http
 import ./account
 import ./account_mail
 import ./home
+import ./house_rules
 import ./newcomers
 import ./people
 import ./pitches
@@ -22,6 +23,7 @@ pub fn config() -> http.Config {
 pub fn add(edit router: backend.Router) {
   account.add_routes(edit router)
   home.add_routes(edit router)
+  house_rules.add_routes(edit router)
   newcomers.add_routes(edit router)
   people.add_routes(edit router)
   pitches.add_routes(edit router)

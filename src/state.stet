@@ -1,8 +1,11 @@
 // What the server saves, and the rules that it follows. Rows are held in memory, and each change is
 // synced to a log on disk before the reply is sent.
+import json { Json }
+import tzdata
 import server/members
 import server/saved_state
 import server/store
+import ../share/shifts { Today }
 import ./roles { Role }
 
 // A form shows the message that follows each `where`.
@@ -31,13 +34,35 @@ pub VendorIndexes is store.Indexes<Text, Vendor> {
   }
 }
 
+pub type RecentDays = Int where 7 <= it <= 91, "Choose from 7 to 91 days."
+pub type DaysAhead = Int where 1 <= it <= 42, "Choose from 1 to 42 days."
+
+// How far back shifts count, and how far ahead they can be booked.
+pub data Periods {
+  recent_days: RecentDays = 28,
+  open_days: DaysAhead = 7,
+  regular_days: DaysAhead = 14,
+}
+  where open_days < regular_days,
+    "The regular has to be able to book further ahead than anyone else."
+
+// Everyone may read all of these, and an admin sets them all together.
+pub Periods is Json
+
 pub type State {
+  pub periods: Periods = Periods {},
+  pub zone: Text = "UTC",
   pub names: store.Table<Text, UserName> = store.Table(),  // by account id
   pub pitches: store.Table<Text, Pitch> = store.Table(),   // by id
   pub vendors: store.Table<Text, Vendor, store.InMemory, VendorIndexes> = store.Table(),
 }
 
 pub State is store.Tables
+
+pub fn State.today(self, now: Moment) -> Today {
+  local = (tzdata.load(@zone) else panic("only a known zone is saved")).to_local(now)
+  Today { date: local.date, hour: local.time.hour }
+}
 
 pub fn State.vendor_id_of(self, account_id: Str) -> Text? {
   @vendors.find(it => it.account, account_id).map(((id, _)) => id)
@@ -64,11 +89,18 @@ pub State is saved_state.Stored {
   // This runs after every change. If a rule is broken, nothing is saved. Each `proved require` has
   // the prover show that no mutation ever gets that far.
   fn rules(before: State, after: State, edit tx: saved_state.Tx) {
-    State { names, pitches, vendors } = after
+    State { periods, zone, names, pitches, vendors } = after
     is_office = tx.role >= Role.staff.rank()
 
     only_own_name = names.all_changes(before.names, (member_id, _, _) => member_id == tx.user_id)
     tx.guard_rule("only staff can set someone else's name", only_own_name or is_office)
+
+    same_house_rules = periods == before.periods and zone == before.zone
+    kept_house_rules = tx.keeps_rule(
+      "only an admin changes the house rules",
+      same_house_rules or tx.role >= Role.admin.rank(),
+    )
+    proved require kept_house_rules
 
     office_keeps_pitches =
       pitches.all_changes(before.pitches, (_, _, pitch) => is_office and pitch is not none)

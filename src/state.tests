@@ -1,6 +1,9 @@
 // These tests break each rule in `State.rules` on purpose. The mutations never do, so nothing else
 // would notice if a rule were weakened or removed.
 
+import ../share/shifts { march }
+
+const admin = Role.admin.rank()
 const office = Role.staff.rank()
 const station = Pitch { name: "Station", area: "", note: "" }
 
@@ -38,4 +41,16 @@ test "only the office changes a vendor, and none is removed" {
   expect is_allowed("clerk", office, db => db.vendors.put(each("ann", "new"), renamed))
   expect not is_allowed("ann", db => db.vendors.put(each("ann", "new"), renamed))
   expect not is_allowed("clerk", office, db => db.vendors.remove("ann"))
+}
+
+test "only an admin changes the house rules" {
+  expect is_allowed("boss", admin, db => { db.zone = "Europe/Dublin" })
+  expect not is_allowed("clerk", office, db => { db.zone = "Europe/Dublin" })
+  expect not is_allowed("clerk", office, db => { db.periods.recent_days = 7 })
+}
+
+test "today is the date in the book's time zone" {
+  late_on_monday = march(1).start_of_day() + 23h
+  expect State {}.today(late_on_monday) == Today { date: march(1), hour: 23 }
+  expect State { zone: "Asia/Tokyo" }.today(late_on_monday) == Today { date: march(2), hour: 8 }
 }

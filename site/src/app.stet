@@ -11,6 +11,7 @@ import ./office/vendor_screen
 import ./office/vendors_screen
 import ./people_screen
 import ./reset_screens
+import ./rules_screen
 import ./sign_in { Welcome }
 
 const config = site.Config {}

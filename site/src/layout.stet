@@ -43,6 +43,9 @@ pub view Shell(children: view()) in Layout {
             <Icon name={icons.users}/>"Vendors"
           </a>
         }
+        <a href="/rules" aria-current={current("/rules")}>
+          <Icon name={icons.book_open}/>"Rules"
+        </a>
       </nav>
       <div class="row">
         <a class="me" href="/account" aria-label="Your account">

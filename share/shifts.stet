@@ -1,0 +1,58 @@
+// Mornings and afternoons, by the clock on the office's wall.
+import time { Date }
+
+pub table Half | label: Str  | start_hour: Int | end_hour: Int {
+  morning      | "Morning"   | 7               | 13
+  afternoon    | "Afternoon" | 13              | 19
+}
+
+pub data Shift { date: Date, half: Half }
+
+// Numbers the shifts in order of time, two to a day.
+pub fn Shift.number(self) -> Int { @date.day_number() * 2 + Int(@half) }
+
+// The local date and hour. The server works it out, since a phone's clock may be wrong.
+pub data Today { date: Date, hour: time.Hour }
+
+// This is 0 for a shift today, and negative for one on an earlier day.
+pub fn Today.days_until(self, shift: Shift) -> Int { shift.date.day_number() - @date.day_number() }
+
+pub fn Today.has_started(self, shift: Shift) -> Bool {
+  days = @days_until(shift)
+  days < 0 or (days == 0 and @hour >= shift.half.start_hour)
+}
+
+pub fn Today.has_ended(self, shift: Shift) -> Bool {
+  claim if result { @has_started(shift) }
+
+  days = @days_until(shift)
+  days < 0 or (days == 0 and @hour >= shift.half.end_hour)
+}
+
+// Stops at the ends of the calendar, which only a made-up date is near.
+pub fn days_after(date: Date, days: Int) -> Date { date.plus_days(days) else date }
+
+// ## In words
+
+const weekdays: [Str; 7] = [
+  "Monday", "Tuesday", "Wednesday", "Thursday", "Friday", "Saturday", "Sunday",
+]
+
+// As in "Mon".
+pub fn short_weekday(date: Date) -> Text { weekdays[date.weekday() - 1].first_bytes(3) }
+
+// As in "Mon 1 Mar".
+pub fn short_date(date: Date) -> Text {
+  "{short_weekday(date)} {date.day} {time.month_names[date.month - 1].first_bytes(3)}"
+}
+
+// As in "Monday 1 March".
+pub fn long_date(date: Date) -> Text {
+  "{weekdays[date.weekday() - 1]} {date.day} {time.month_names[date.month - 1]}"
+}
+
+// As in "Mon 1 Mar, morning".
+pub fn Shift.text(self) -> Text { "{short_date(@date)}, {@half.name}" }
+
+// As in "7:00–13:00".
+pub fn Half.hours(self) -> Text { "{@start_hour}:00–{@end_hour}:00" }
