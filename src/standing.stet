@@ -1,0 +1,95 @@
+// Who is a pitch's regular, and how close each vendor is. This is only arithmetic on tallies,
+// which are counted elsewhere.
+
+// When a vendor started on a pitch: the number of their first shift that counts, and the id of its
+// booking. Ids go up, so if an excused vendor and their stand-in share a first shift, the one who
+// booked it first started first.
+pub type Start = (Int, Text)
+
+// One vendor's record on one pitch. `shifts` is how many recent ones count.
+pub data Tally { vendor_id: Text, shifts: Size, started: Start }
+
+fn Tally.outranks(self, other: Tally) -> Bool {
+  @shifts > other.shifts or (@shifts == other.shifts and @started < other.started)
+}
+
+pub fn regular(tallies: [Tally]) -> Tally? {
+  claim (result is none) == (every tally in tallies { tally.shifts == 0 })
+  claim if result is some(best) { tallies.has(best) and best.shifts > 0 }
+
+  // Nobody has more shifts, and nobody who has as many started earlier.
+  claim if result is some(best) {
+    every other in tallies {
+      other.shifts < best.shifts or (other.shifts == best.shifts and best.started <= other.started)
+    }
+  }
+
+  var best: Tally? = none
+  for tally in tallies {
+    if tally.shifts > 0 and (best.map(leader => tally.outranks(leader)) else true) { best = tally }
+  }
+
+  best
+}
+
+// How many more shifts would put a vendor ahead of the leader, if the leader's tally stood still.
+// `challenger` is none for someone who has never sold there, and so would lose a tie.
+pub fn shifts_to_overtake(challenger: Tally?, leader: Tally) -> Int {
+  // That many are enough, and one fewer isn't.
+  claim if challenger is some(behind) {
+    would_lead(behind, result, leader) and not would_lead(behind, result - 1, leader)
+  } else {
+    result == leader.shifts + 1
+  }
+
+  behind = challenger else return leader.shifts + 1
+  leader.shifts - behind.shifts + (if behind.started < leader.started { 0 } else { 1 })
+}
+
+spec fn would_lead(behind: Tally, more: Int, leader: Tally) -> Bool {
+  behind.shifts + more > leader.shifts
+    or (behind.shifts + more == leader.shifts and behind.started < leader.started)
+}
+
+// All that a vendor is told about the others on a pitch. It has no name or date.
+pub type Standing =
+  | vacant  // There's no regular, so one shift would earn it.
+  | behind(needed: Int)
+  | regular(rival_needs: Int)
+  | unrivaled  // They're the regular, and nobody else has a recent shift.
+
+pub fn Standing.is_regular(self) -> Bool { self is :regular(_) | :unrivaled }
+
+pub fn standing_of(vendor_id: Str, tallies: [Tally]) -> Standing {
+  claim result.is_regular() == (regular(tallies)?.vendor_id == vendor_id)
+
+  // Nobody is told that they've nothing left to do while someone else is the regular.
+  claim if result is :behind(needed) { needed >= 1 }
+
+  // The regular is never told that they're safer than they are.
+  claim if result is :regular(rival_needs) and regular(tallies) is some(own) {
+    every other in tallies {
+      other.vendor_id == vendor_id
+        or other.shifts == 0
+        or not would_lead(other, rival_needs - 1, own)
+    }
+  }
+
+  leader = regular(tallies) else return :vacant
+  if leader.vendor_id != vendor_id {
+    challenger = tallies.first_where(tally => tally.vendor_id == vendor_id)
+    return :behind(shifts_to_overtake(challenger, leader))
+  }
+
+  // Whoever would be the regular without them is the closest.
+  rival = regular(tallies.filter(tally => tally.vendor_id != vendor_id)) else return :unrivaled
+  :regular(shifts_to_overtake(rival, leader))
+}
+
+// Turning up never costs the regular their pitch.
+pub proof fn one_more_shift_keeps_the_pitch(before: [Tally], after: [Tally], at: Size) {
+  require at < before.size and after.size == before.size and regular(before) == before[at]
+  require every i in 0..before.size { i == at or after[i] == before[i] }
+  require after[at].shifts > before[at].shifts
+  claim regular(after) == after[at]
+}
