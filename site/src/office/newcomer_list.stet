@@ -46,6 +46,7 @@ view LetInDialog(newcomer: Newcomer, listed: List<ListedVendor>, on.close) {
 
   <dialog.Dialog aria-label="Who is {newcomer.name}?" on.close={on.close()}>
     <h2>"Who is {newcomer.name}?"</h2>
+    // allow(unchecked-edit): the picker starts empty, and the server never replaces a link.
     <form
       on.submit={
         if @is_listed {

@@ -45,6 +45,7 @@ pub view ZoneForm(zone: Text) {
   live zones = Server.house_rules.zones()
   live options = @zones.map(names => matching(names, @typed))
 
+  // allow(unchecked-edit): the zone is the only field, so saving it can't undo anything else.
   <form
     on.submit={
       await Server.house_rules.set_zone(form)
