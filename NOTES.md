@@ -60,3 +60,7 @@ Privacy:
   record, and can unlink it again.
 - Mornings are 7:00 to 13:00 and afternoons 13:00 to 19:00, every day of the week. Times are in the
   time zone that an admin picks, which starts as UTC.
+- A day opens for booking at midnight. A shift that's under way can still be booked.
+- The office can book a past shift that's recent enough to count, for someone who sold there without
+  booking. It can also cancel a shift that has started.
+- Closing a pitch, or marking a vendor as having left, stops new bookings and cancels none.

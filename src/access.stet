@@ -1,7 +1,9 @@
 // Who may see and do what. Queries and mutations get their rows from these functions, and don't
 // test the user themselves. An export that takes `Staff` is only for the office.
 import calls
-import server/backend { Staff, User }
+import server/backend { Staff, Tx, User }
+import server/private_rows { Private }
+import ./booking { Booking }
 import ./roles { Role }
 import ./state { Pitch, State, Vendor }
 
@@ -10,6 +12,11 @@ pub check Viewer { pub readonly is_office: Bool, pub readonly vendor_id: Text? }
 
 pub fn viewer(db: State, user: User) -> Viewer {
   Viewer { is_office: user.role >= Role.staff.rank(), vendor_id: db.vendor_id_of(user.id) }
+}
+
+// Whoever a change is made for, as `State.rules` knows them.
+pub fn author(db: State, tx: Tx) -> Viewer {
+  Viewer { is_office: tx.role >= Role.staff.rank(), vendor_id: db.vendor_id_of(tx.user_id) }
 }
 
 pub fn office(_: Staff) -> Viewer { Viewer { is_office: true, vendor_id: none } }
@@ -24,4 +31,28 @@ pub fn vendor(db: State, asking: Viewer, id: Str) -> Vendor {
 
 pub fn pitch(db: State, id: Str) -> Pitch {
   db.pitches.get(id) else fail calls.not_found("There's no such pitch.")
+}
+
+// A booking that the viewer may see.
+pub data Entry { id: Text, vendor_id: Text, booking: Booking }
+
+// This is the only way to look inside a saved booking, as main.stet claims.
+pub fn entry(asking: Viewer, id: Str, stored: Private<Booking>) -> Entry? {
+  claim (result is not none) == (asking.is_office or asking.vendor_id == stored.owner)
+
+  if not asking.acts_for(stored.owner) { return none }
+  Entry {
+    id,
+    vendor_id: stored.owner,
+    booking: try stored.read(private_rows.read_as(stored.owner)),
+  }
+}
+
+// Someone else's booking gets the same answer as one that doesn't exist.
+pub fn booking(db: State, asking: Viewer, id: Str) -> Entry {
+  if db.bookings.get(id) is some(stored) and entry(asking, id, stored) is some(found) {
+    return found
+  }
+
+  fail calls.not_found("That booking isn't there. It may have been canceled.")
 }

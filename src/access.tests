@@ -1,10 +1,13 @@
 import server/access_test { Customer }
 import server/scenarios { anonymous }
 import server/two_worlds
+import ../share/shifts { morning }
 import ./account { joined, signed_in }
+import ./bookings { reserve }
 import ./main { play }
 import ./newcomers { let_in }
 import ./people { invited }
+import ./pitches { add_pitch }
 
 // This fails if a user can see or change what's another's, or use what's only for staff. It finds
 // each export by itself. Whatever is meant to be shared is listed here.
@@ -13,6 +16,8 @@ test "each route keeps users apart" with scenarios {
   access_test.run(play, set_up_users, [
     :shared("/_calls/account/join"),
     :shared("/_calls/reset/*"),
+    :shared("/_calls/house_rules/zones"),
+    :shared_input("/_calls/bookings/book", "pitch_id"),
   ])
 }
 
@@ -51,7 +56,9 @@ const only_for_admins = """
 // prints a line to add here, and a release waits for that.
 fn set_up_users(name: Str) -> Customer {
   (signed_out, admin) = (joined("old-{name}"), signed_in("admin"))
-  (user, _) = let_in(admin, name)
+  (user, vendor_id) = let_in(admin, name)
+  pitch_id = add_pitch(admin, "Corner {admin.send(Server.pitches.list()).size}")
+  _ = reserve(user, pitch_id, morning(2), vendor_id)
   expect signed_out.post("/_calls/sign_out", "").status() == 204
   ((clerk, _), (leaver, leaver_id)) =
     (invited("clerk-{name}", :staff), invited("left-{name}", :staff))

@@ -6,6 +6,8 @@ import server/members
 import server/saved_state
 import server/store
 import ../share/shifts { Today }
+import ./booking { Bookings }
+import ./booking_rules
 import ./roles { Role }
 
 // A form shows the message that follows each `where`.
@@ -55,6 +57,7 @@ pub type State {
   pub names: store.Table<Text, UserName> = store.Table(),  // by account id
   pub pitches: store.Table<Text, Pitch> = store.Table(),   // by id
   pub vendors: store.Table<Text, Vendor, store.InMemory, VendorIndexes> = store.Table(),
+  pub bookings: Bookings = store.Table(),
 }
 
 pub State is store.Tables
@@ -89,7 +92,7 @@ pub State is saved_state.Stored {
   // This runs after every change. If a rule is broken, nothing is saved. Each `proved require` has
   // the prover show that no mutation ever gets that far.
   fn rules(before: State, after: State, edit tx: saved_state.Tx) {
-    State { periods, zone, names, pitches, vendors } = after
+    State { periods, zone, names, pitches, vendors, bookings: _ } = after
     is_office = tx.role >= Role.staff.rank()
 
     only_own_name = names.all_changes(before.names, (member_id, _, _) => member_id == tx.user_id)
@@ -113,5 +116,31 @@ pub State is saved_state.Stored {
     kept_vendors =
       tx.keeps_rule("only the office changes a vendor, and none is removed", office_keeps_vendors)
     proved require kept_vendors
+
+    today = before.today(tx.now)
+    own_bookings = tx.keeps_rule(
+      "a vendor changes only their own bookings",
+      is_office or booking_rules.are_all_own(before, after, tx.user_id),
+    )
+    proved require own_bookings
+
+    in_time = tx.keeps_rule(
+      "a vendor can't book a shift that's over, or cancel one that has started",
+      is_office or booking_rules.are_in_time(before, after, today),
+    )
+    proved require in_time
+
+    not_early =
+      tx.keeps_rule("nobody books early", booking_rules.none_is_too_early(before, after, today))
+    proved require not_early
+
+    not_moved = tx.keeps_rule("a booking never moves", booking_rules.none_moves(before, after))
+    proved require not_moved
+
+    not_doubled = tx.keeps_rule(
+      "neither a pitch nor a vendor is booked twice for one shift",
+      booking_rules.have_one_vendor_each(before, after),
+    )
+    proved require not_doubled
   }
 }
