@@ -64,3 +64,8 @@ Privacy:
 - The office can book a past shift that's recent enough to count, for someone who sold there without
   booking. It can also cancel a shift that has started.
 - Closing a pitch, or marking a vendor as having left, stops new bookings and cancels none.
+- "Recent" counts today as one of its days. The regular is worked out afresh whenever it's needed, so
+  it can change as the office records a shift, or overnight as old ones drop out.
+- A shift can be excused ahead of time, and counts once it starts.
+- The office can correct any mark, or clear it. A cleared shift can be canceled.
+- A vendor who has left is nobody's regular. One vendor can be the regular of several pitches.

@@ -29,6 +29,24 @@ pub fn Today.has_ended(self, shift: Shift) -> Bool {
   days < 0 or (days == 0 and @hour >= shift.half.end_hour)
 }
 
+// The numbers of the first and the last shift that have started in this many days, counting today.
+pub fn Today.recent_shifts(self, days: Int) -> (Int, Int) {
+  claim every shift: Shift {
+    (result.0 <= shift.number() <= result.1) == (@has_started(shift) and @days_until(shift) > -days)
+  }
+
+  this_morning = Shift { date: @date, half: :morning }.number()
+  started = if @hour >= Half.afternoon.start_hour {
+    2
+  } else if @hour >= Half.morning.start_hour {
+    1
+  } else {
+    0
+  }
+
+  (this_morning - 2 * (days - 1), this_morning + started - 1)
+}
+
 // Stops at the ends of the calendar, which only a made-up date is near.
 pub fn days_after(date: Date, days: Int) -> Date { date.plus_days(days) else date }
 

@@ -2,12 +2,17 @@
 // make their own checks, so a slip in one of those can't also loosen a rule.
 import server/private_rows { Private }
 import ../share/shifts { Today }
-import ./booking { Booking }
+import ./booking { Attendance, Booking }
+import ./ledger
 import ./state { State }
 
 // Only `State.rules` may reach this, as main.stet claims.
 fn inside(stored: Private<Booking>) -> Booking {
   stored.read(private_rows.read_as(stored.owner)) else never
+}
+
+fn attendance_in(stored: Private<Booking>?) -> Attendance {
+  if stored is some(row) { inside(row).attendance } else { :unrecorded }
 }
 
 pub fn are_all_own(before: State, after: State, account_id: Str) -> Bool {
@@ -34,10 +39,13 @@ pub fn are_in_time(before: State, after: State, today: Today) -> Bool {
   })
 }
 
-pub fn none_is_too_early(before: State, after: State, today: Today) -> Bool {
+pub fn only_regulars_are_early(before: State, after: State, today: Today) -> Bool {
   after.bookings.all_changes(before.bookings, (_, was, now) => {
     (none, some(made)) = (was, now) else return true
-    today.days_until(inside(made).shift) <= before.periods.open_days
+    days = today.days_until(inside(made).shift)
+    days <= before.periods.open_days
+      or (days <= before.periods.regular_days
+        and ledger.regular_of(before, inside(made).pitch_id, today) == made.owner)
   })
 }
 
@@ -48,4 +56,31 @@ pub fn have_one_vendor_each(before: State, after: State) -> Bool {
     after.bookings.count_by(it => it.holder, (booking.pitch_id, booking.shift.number())) <= 1
       and after.bookings.count_by(it => it.diary, (made.owner, booking.shift.number())) <= 1
   })
+}
+
+pub fn keep_their_attendance(before: State, after: State) -> Bool {
+  after.bookings.all_changes(
+    before.bookings,
+    (_, was, now) => attendance_in(was) == attendance_in(now),
+  )
+}
+
+pub fn none_is_marked_early(before: State, after: State, today: Today) -> Bool {
+  after.bookings.all_changes(before.bookings, (_, was, now) => {
+    marked = now else return true
+    attendance_in(now) is :unrecorded | :excused
+      or attendance_in(now) == attendance_in(was)
+      or today.has_started(inside(marked).shift)
+  })
+}
+
+// Only attendance, the house rules, the list of vendors and the clock decide who is the regular. A
+// change that cancels a booking has to leave the first three alone. That includes the attendance of
+// the booking itself, so a recorded one can't be canceled.
+pub fn cancel_only_by_themselves(before: State, after: State) -> Bool {
+  after.bookings.all_changes(before.bookings, (_, _, now) => now is not none)
+    or (keep_their_attendance(before, after)
+      and after.periods == before.periods
+      and after.zone == before.zone
+      and after.vendors.all_changes(before.vendors, (_, _, _) => false))
 }

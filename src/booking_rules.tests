@@ -9,13 +9,19 @@ fn booked(vendor_id: Str, shift: Shift, pitch_id: Str = "station") -> Private<Bo
   Private(vendor_id, Booking { pitch_id, shift })
 }
 
-// It's 9:00 on 1 March. Ann is on the station now, and has booked it for tomorrow morning too.
+fn marked(day: Int, attendance: Attendance) -> Private<Booking> {
+  Private("ann", Booking { pitch_id: "station", shift: morning(day), attendance })
+}
+
+// It's 9:00 on 1 March. Ann attended at the station last week, so she is its regular. She has it
+// now, and tomorrow morning too.
 fn sample_state() -> State {
   var sample = State {}
   for id in ["ann", "bo"] {
     sample.vendors.insert(id, Vendor { name: "Someone", badge: "", account_id: "{id}'s account" })
   }
 
+  sample.bookings.insert("last week", marked(-6, :attended))
   sample.bookings.insert("now", booked("ann", morning(1)))
   sample.bookings.insert("tomorrow", booked("ann", morning(2)))
   sample
@@ -51,9 +57,13 @@ test "a vendor can't book a shift that's over, or cancel one that has started" {
   expect broken_rule("ann", db => db.bookings.remove("tomorrow")) == ""
 }
 
-test "nobody books early" {
+test "only the regular books early" {
+  rule = "only the regular books early"
   expect adding("bo", booked("bo", afternoon(8))) == ""
-  expect adding(each("bo", "office"), booked("bo", morning(9))) == "nobody books early"
+  expect adding(each("bo", "office"), booked("bo", morning(9))) == rule
+  expect adding("ann", booked("ann", afternoon(15))) == ""
+  expect adding("ann", booked("ann", morning(16))) == rule
+  expect adding("ann", booked("ann", morning(9), "market")) == rule
 }
 
 test "a booking never moves" {
@@ -65,4 +75,34 @@ test "a booking never moves" {
 test "neither a pitch nor a vendor is booked twice for one shift" {
   clashing = each(booked("bo", morning(2)), booked("ann", morning(2), "market"))
   expect adding("office", clashing) == "neither a pitch nor a vendor is booked twice for one shift"
+}
+
+test "only the office records attendance" {
+  rule = "only the office records attendance"
+  attendance = each(Attendance.attended, Attendance.missed, Attendance.excused)
+  expect broken_rule("office", db => db.bookings.put("now", marked(1, attendance))) == ""
+  expect broken_rule("ann", db => db.bookings.put("now", marked(1, attendance))) == rule
+  expect adding("ann", marked(3, :excused)) == rule
+}
+
+test "nobody has attended or missed a shift before it starts" {
+  early = marked(2, each(Attendance.attended, Attendance.missed))
+  expect broken_rule("office", db => db.bookings.put("tomorrow", early))
+    == "nobody has attended or missed a shift before it starts"
+  expect broken_rule("office", db => db.bookings.put("tomorrow", marked(2, :excused))) == ""
+}
+
+test "a change that cancels a booking can't change attendance or the regular" {
+  rule = "a change that cancels a booking can't change attendance or the regular"
+  expect broken_rule("office", db => db.bookings.remove("last week")) == rule
+  cause = each(0..4)
+  expect rule == broken_rule("office", db => {
+    db.bookings.remove("tomorrow")
+    match cause {
+      0 => db.bookings.put("last week", marked(-6, :missed))
+      1 => db.periods.recent_days = 7
+      2 => db.zone = "Asia/Tokyo"
+      else => db.vendors.put("ann", Vendor { name: "Ann", badge: "", has_left: true })
+    }
+  })
 }

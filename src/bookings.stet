@@ -49,10 +49,12 @@ fn check_can_book(
     fail calls.invalid("That shift is too long ago to count.")
   }
 
-  reach = db.periods.open_days
+  is_regular = ledger.regular_of(db, pitch_id, today) == vendor_id
+  reach = db.periods.reach(is_regular)
   if today.days_until(shift) > reach {
     opens = short_date(days_after(shift.date, -reach))
-    fail calls.invalid("That shift opens to {vendor.name} on {opens}.")
+    why = if is_regular { "" } else { " Only the regular can book it sooner." }
+    fail calls.invalid("That shift opens to {vendor.name} on {opens}.{why}")
   }
 
   if ledger.is_booked(db, vendor_id, shift) {
@@ -68,6 +70,10 @@ fn check_can_book(
 export mutation cancel(_: User, edit db: State, edit tx: Tx, booking_id: Text) {
   author = access.author(db, tx)
   booking = access.booking(db, author, booking_id).booking
+  if booking.attendance is not :unrecorded {
+    fail calls.invalid("The office has recorded that shift, so it can't be canceled.")
+  }
+
   if db.today(tx.now).has_started(booking.shift) and not author.is_office {
     fail calls.invalid("That shift has started, so only the office can cancel it.")
   }

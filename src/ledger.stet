@@ -1,6 +1,8 @@
 // What anyone's screen may need to know about other vendors' bookings. It all comes from indexes,
 // so nothing here can look inside a booking.
-import ../share/shifts { Shift }
+import ../share/shifts { Shift, Today }
+import ./standing
+import ./standing { Tally }
 import ./state { State }
 
 pub fn is_taken(db: State, pitch_id: Str, shift: Shift) -> Bool {
@@ -9,4 +11,33 @@ pub fn is_taken(db: State, pitch_id: Str, shift: Shift) -> Bool {
 
 pub fn is_booked(db: State, vendor_id: Str, shift: Shift) -> Bool {
   db.bookings.count_by(it => it.diary, (vendor_id, shift.number())) > 0
+}
+
+// A vendor's tally on a pitch, or none if they've never started there.
+pub fn tally(db: State, pitch_id: Str, vendor_id: Str, today: Today) -> Tally? {
+  (first, last) = today.recent_shifts(db.periods.recent_days)
+  ever = db.bookings.all_by(it => it.own_credit).under((vendor_id, pitch_id))
+  starts =
+    ever.through((vendor_id, pitch_id, last)).limit(1).map(row => (row.walk_key().2, row.key()))
+  started = try starts.first()
+  recent = db.bookings.all_by(it => it.own_credit).from((vendor_id, pitch_id, first))
+  Tally { vendor_id, shifts: recent.through((vendor_id, pitch_id, last)).count(), started }
+}
+
+// The tallies of the vendors who have a recent shift on this pitch, and haven't left.
+pub fn tallies(db: State, pitch_id: Str, today: Today) -> List<Tally> {
+  (first, last) = today.recent_shifts(db.periods.recent_days)
+  credits = db.bookings.all_by(it => it.credit).from((pitch_id, first)).through((pitch_id, last))
+  var found = List<Tally>()
+  for vendor_id in Set.of(credits.map(row => row.read(stored => copy stored.owner))) {
+    if db.vendors.get(vendor_id)?.has_left == true { continue }
+    found.push(tally(db, pitch_id, vendor_id, today) else panic("a recent shift is a start"))
+  }
+
+  found
+}
+
+// Returns the id of the pitch's regular.
+pub fn regular_of(db: State, pitch_id: Str, today: Today) -> Text? {
+  standing.regular(tallies(db, pitch_id, today))?.vendor_id
 }

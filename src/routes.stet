@@ -3,6 +3,7 @@ import server/backend
 import server/http
 import ./account
 import ./account_mail
+import ./attendance
 import ./bookings
 import ./home
 import ./house_rules
@@ -23,6 +24,7 @@ pub fn config() -> http.Config {
 // A file's add_routes serves its queries and mutations.
 pub fn add(edit router: backend.Router) {
   account.add_routes(edit router)
+  attendance.add_routes(edit router)
   bookings.add_routes(edit router)
   home.add_routes(edit router)
   house_rules.add_routes(edit router)

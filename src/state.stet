@@ -48,6 +48,11 @@ pub data Periods {
   where open_days < regular_days,
     "The regular has to be able to book further ahead than anyone else."
 
+// How many days ahead a vendor can book a pitch.
+pub fn Periods.reach(self, is_regular: Bool) -> DaysAhead {
+  if is_regular { @regular_days } else { @open_days }
+}
+
 // Everyone may read all of these, and an admin sets them all together.
 pub Periods is Json
 
@@ -130,8 +135,10 @@ pub State is saved_state.Stored {
     )
     proved require in_time
 
-    not_early =
-      tx.keeps_rule("nobody books early", booking_rules.none_is_too_early(before, after, today))
+    not_early = tx.keeps_rule(
+      "only the regular books early",
+      booking_rules.only_regulars_are_early(before, after, today),
+    )
     proved require not_early
 
     not_moved = tx.keeps_rule("a booking never moves", booking_rules.none_moves(before, after))
@@ -142,5 +149,23 @@ pub State is saved_state.Stored {
       booking_rules.have_one_vendor_each(before, after),
     )
     proved require not_doubled
+
+    office_records = tx.keeps_rule(
+      "only the office records attendance",
+      is_office or booking_rules.keep_their_attendance(before, after),
+    )
+    proved require office_records
+
+    not_marked_early = tx.keeps_rule(
+      "nobody has attended or missed a shift before it starts",
+      booking_rules.none_is_marked_early(before, after, today),
+    )
+    proved require not_marked_early
+
+    bookings_stay = tx.keeps_rule(
+      "a change that cancels a booking can't change attendance or the regular",
+      booking_rules.cancel_only_by_themselves(before, after),
+    )
+    proved require bookings_stay
   }
 }

@@ -1,0 +1,86 @@
+import server/scenarios { TestClient }
+import ../share/shifts { Shift, afternoon, morning }
+import ./bookings { Cast, cast, reserve }
+import ./main { play }
+
+pub fn mark(office: TestClient, booking_id: Str, to: Attendance, from: Attendance = :unrecorded) {
+  office.send(Server.attendance.record(Seen.of(Mark { booking_id, attendance: from }), to))
+}
+
+// Has the office book a shift and record it. Returns the booking's id.
+pub fn recorded(
+  office: TestClient,
+  pitch_id: Str,
+  shift: Shift,
+  vendor_id: Str,
+  attendance: Attendance = :attended,
+) -> Text {
+  id = reserve(office, pitch_id, shift, vendor_id)
+  mark(office, id, attendance)
+  id
+}
+
+test "a shift that hasn't started can be excused, but not attended or missed" with scenarios {
+  play(() => {
+    Cast { office, ann, ann_id, station, .. } = cast()
+    id = reserve(ann, station, afternoon(1), ann_id)
+    for attendance in [Attendance.attended, Attendance.missed] {
+      expect mark(office, id, attendance) fails e and e.message.contains("hasn't started")
+    }
+
+    mark(office, id, :excused)
+  })
+}
+
+test "a vendor can't record their own attendance, or cancel a shift that's recorded"
+    with scenarios {
+  play(() => {
+    Cast { office, ann, ann_id, station, .. } = cast()
+    id = reserve(ann, station, morning(1), ann_id)
+    expect mark(ann, id, :attended) fails e and e.kind is :forbidden
+    mark(office, id, :missed)
+    for client in [copy ann, copy office] {
+      expect client.send(Server.bookings.cancel(id)) fails e and e.message.contains("recorded")
+    }
+
+    mark(office, id, :unrecorded, from: :missed)
+    office.send(Server.bookings.cancel(id))
+  })
+}
+
+test "a mark from a screen that's behind doesn't undo a colleague's" with scenarios {
+  play(() => {
+    Cast { office, ann_id, station, .. } = cast()
+    id = recorded(office, station, morning(1), ann_id, :excused)
+    expect mark(office, id, :missed, from: :unrecorded) fails e and e.code == "changed_elsewhere"
+  })
+}
+
+test "the regular can book two weeks ahead, on that pitch alone" with scenarios {
+  play(() => {
+    Cast { office, ann, ann_id, bo, bo_id, station, market } = cast()
+    _ = recorded(office, station, morning(0), ann_id, each(Attendance.attended, Attendance.excused))
+    _ = (reserve(ann, station, morning(9), ann_id), reserve(office, station, morning(15), ann_id))
+    expect reserve(ann, station, morning(16), ann_id) fails e and e.message.contains("Tue 2 Mar")
+    expect reserve(ann, market, morning(10), ann_id) fails e and e.message.contains("Wed 3 Mar")
+    for client in [copy bo, office] {
+      expect reserve(client, station, morning(10), bo_id) fails e
+        and e.message == "That shift opens to bo on Wed 3 Mar. Only the regular can book it sooner."
+    }
+  })
+}
+
+test "when the regular changes, the old one keeps what they've booked" with scenarios {
+  play(() => {
+    Cast { office, ann, ann_id, bo, bo_id, station, .. } = cast()
+    _ = recorded(office, station, morning(-2), ann_id)
+    early = reserve(ann, station, morning(12), ann_id)
+    for day in [-1, 0] { _ = recorded(office, station, morning(day), bo_id) }
+
+    _ = reserve(bo, station, morning(13), bo_id)
+    expect reserve(ann, station, morning(14), ann_id) fails e and e.message.contains("regular")
+    expect reserve(bo, station, morning(12), bo_id) fails e
+      and e.message == "Someone else has booked that shift."
+    ann.send(Server.bookings.cancel(early))
+  })
+}
