@@ -8,6 +8,8 @@
   --gold: light-dark(#b07a00, #f0bd45);
   --gold-text: light-dark(#6f4b00, #f6d584);
   --gold-wash: light-dark(#fdf3d7, #3a2f12);
+  --good: light-dark(#1d6b3f, #86d6a4);
+  --good-wash: light-dark(#e6f4ea, #15301f);
 }
 
 h1 { font-size: 2rem }
@@ -22,6 +24,23 @@ h2 { font-size: 1.35rem }
   font-weight: 600;
   letter-spacing: .08em;
   text-transform: uppercase;
+}
+
+.regular-mark { display: inline-flex; align-items: center; gap: .25rem; color: var(--gold-text); font-size: .85rem; font-weight: 600 }
+.regular-mark svg { width: 1em; height: 1em; color: var(--gold); fill: var(--gold) }
+
+/* A sheet has a row for each pitch or day: its title, and then its morning and afternoon. */
+
+.sheet { padding: 0; list-style: none }
+.sheet > li { display: grid; grid-template-columns: 1fr; gap: .5rem .75rem; margin: 0; padding-block: .75rem; border-top: 1px solid var(--border) }
+.sheet-title { align-self: center }
+.sheet-title h3 { font-size: 1.15rem }
+.sheet-title a { color: inherit; text-decoration: none }
+.sheet-title a:hover { text-decoration: underline }
+.sheet-title p { display: flex; flex-wrap: wrap; gap: 0 .75rem; color: var(--muted-foreground); font-size: .85rem }
+
+@media (width >= 48rem) {
+  .sheet > li { grid-template-columns: minmax(0, 2fr) minmax(0, 3fr) minmax(0, 3fr) }
 }
 
 /* How it works */

@@ -3,6 +3,7 @@
 import calls
 import server/backend { Staff, Tx, User }
 import server/private_rows { Private }
+import ../share/shifts { Shift, Today }
 import ./booking { Booking }
 import ./roles { Role }
 import ./state { Pitch, State, Vendor }
@@ -27,6 +28,16 @@ pub fn Viewer.acts_for(self, vendor_id: Str) -> Bool { @is_office or @vendor_id 
 pub fn vendor(db: State, asking: Viewer, id: Str) -> Vendor {
   if asking.acts_for(id) and db.vendors.get(id) is some(found) { return found }
   fail calls.not_found("There's no such vendor.")
+}
+
+// Returns the viewer's own id, if they're a vendor who can book.
+pub fn selling_vendor_id(db: State, asking: Viewer) -> Text {
+  id = asking.vendor_id else fail calls.forbidden("This is for vendors whom the office has let in.")
+  if vendor(db, asking, id).has_left {
+    fail calls.forbidden("The office has you down as having left, so you can't book.")
+  }
+
+  id
 }
 
 pub fn pitch(db: State, id: Str) -> Pitch {
@@ -55,4 +66,22 @@ pub fn booking(db: State, asking: Viewer, id: Str) -> Entry {
   }
 
   fail calls.not_found("That booking isn't there. It may have been canceled.")
+}
+
+pub fn booking_at(db: State, asking: Viewer, vendor_id: Str, shift: Shift) -> Entry? {
+  (id, stored) = try db.bookings.find(it => it.diary, (vendor_id, shift.number()))
+  entry(asking, id, stored)
+}
+
+// Returns why the viewer can't cancel a booking that they can see, or none if they can.
+pub fn cancel_refusal(asking: Viewer, saved: Booking, today: Today) -> Str? {
+  if saved.attendance is not :unrecorded {
+    return "The office has recorded that shift, so it can't be canceled."
+  }
+
+  if today.has_started(saved.shift) and not asking.is_office {
+    return "That shift has started, so only the office can cancel it."
+  }
+
+  none
 }

@@ -70,12 +70,8 @@ fn check_can_book(
 export mutation cancel(_: User, edit db: State, edit tx: Tx, booking_id: Text) {
   author = access.author(db, tx)
   booking = access.booking(db, author, booking_id).booking
-  if booking.attendance is not :unrecorded {
-    fail calls.invalid("The office has recorded that shift, so it can't be canceled.")
-  }
-
-  if db.today(tx.now).has_started(booking.shift) and not author.is_office {
-    fail calls.invalid("That shift has started, so only the office can cancel it.")
+  if access.cancel_refusal(author, booking, db.today(tx.now)) is some(reason) {
+    fail calls.invalid(reason)
   }
 
   db.bookings.remove(booking_id)

@@ -4,6 +4,7 @@ import server/http
 import ./account
 import ./account_mail
 import ./attendance
+import ./board
 import ./bookings
 import ./home
 import ./house_rules
@@ -25,6 +26,7 @@ pub fn config() -> http.Config {
 pub fn add(edit router: backend.Router) {
   account.add_routes(edit router)
   attendance.add_routes(edit router)
+  board.add_routes(edit router)
   bookings.add_routes(edit router)
   home.add_routes(edit router)
   house_rules.add_routes(edit router)

@@ -13,6 +13,7 @@ import ./people_screen
 import ./reset_screens
 import ./rules_screen
 import ./sign_in { Welcome }
+import ./vendor/book_screen
 
 const config = site.Config {}
 

@@ -28,8 +28,17 @@ pub view Plain(children: view()) in Layout { <main class="flow narrow">children(
 pub view Shell(children: view()) in Layout {
   live name = await Server.account.my_name()
   live is_office = await Server.account.is_staff()
+  live is_vendor = await Server.account.is_vendor()
 
   task live { await Server.follow_changes() }
+
+  // Shifts start and end by the clock, with no change for the page to hear of.
+  task keep_time {
+    loop {
+      await sleep(2m)
+      Server.refresh()
+    }
+  }
 
   <div class="shell">
     <header>
@@ -41,6 +50,10 @@ pub view Shell(children: view()) in Layout {
           </a>
           <a href="/office/vendors" aria-current={current("/office/vendors")}>
             <Icon name={icons.users}/>"Vendors"
+          </a>
+        } else if @is_vendor {
+          <a href="/book" aria-current={current("/book")}>
+            <Icon name={icons.calendar_plus}/>"Book"
           </a>
         }
         <a href="/rules" aria-current={current("/rules")}>

@@ -1,0 +1,110 @@
+// Which pitches a vendor can book. Another vendor's booking only ever shows as `:taken`, whatever
+// has been recorded for it, and a shift that's over doesn't show even that.
+import time { Date }
+import server/backend { Now, User }
+import ../share/shifts { Half, Shift, Today, days_after }
+import ./access
+import ./access { Viewer }
+import ./ledger
+import ./pitches
+import ./pitches { PitchDetails }
+import ./state { State }
+
+pub type Slot =
+  | open
+  | first_pick  // It's open, but so far only to this vendor, as the regular.
+  | mine(booking_id: Text, may_cancel: Bool)
+  | taken
+  | busy  // It's open, but they're booked on another pitch.
+  | opens(Date)
+  | over
+
+pub data Offer { shift: Shift, slot: Slot }
+
+// One pitch's morning and afternoon.
+pub data PitchDay { key id: Text, details: PitchDetails, is_regular: Bool, offers: List<Offer> }
+
+// A day to choose, and how many of its shifts this vendor could book.
+pub data DayChoice { date: Date, open_count: Int }
+
+pub data Board {
+  vendor_id: Text,
+  today: Date,
+  date: Date,
+  days: List<DayChoice>,
+  pitches: List<PitchDay>,
+}
+
+// Shows `date`, or today if that isn't a day that anyone can book.
+export query day(user: User, db: State, now: Now, date: Date?) -> Board {
+  shopper = Shopper(db, access.viewer(db, user), now)
+  dates = shopper.dates(db)
+  chosen = dates.first_where(it => it == date) else shopper.today.date
+
+  // Their own pitches come first.
+  in_use = pitches.by_name(db).filter(((_, pitch)) => not pitch.is_closed)
+  var listed = in_use.map(((id, pitch)) => {
+    is_regular = shopper.is_regular(db, id)
+    PitchDay {
+      id,
+      details: PitchDetails(pitch),
+      is_regular,
+      offers: shopper.offers(db, id, is_regular, chosen),
+    }
+  })
+
+  listed.sort_by(pitch => not pitch.is_regular)
+
+  days = dates.map(it => DayChoice { date: it, open_count: shopper.count_open(db, listed, it) })
+  Board {
+    vendor_id: shopper.vendor_id,
+    today: shopper.today.date,
+    date: chosen,
+    days,
+    pitches: listed,
+  }
+}
+
+// A vendor who is looking for a shift.
+type Shopper { viewer: Viewer, vendor_id: Text, today: Today }
+
+fn Shopper.new(db: State, take viewer: Viewer, now: Moment) -> Shopper {
+  Shopper { vendor_id: access.selling_vendor_id(db, viewer), viewer, today: db.today(now) }
+}
+
+fn Shopper.dates(self, db: State) -> List<Date> {
+  @today.date.through(days_after(@today.date, db.periods.regular_days))
+}
+
+fn Shopper.is_regular(self, db: State, pitch_id: Str) -> Bool {
+  ledger.regular_of(db, pitch_id, @today) == @vendor_id
+}
+
+fn Shopper.count_open(self, db: State, listed: [PitchDay], date: Date) -> Int {
+  listed.sum(pitch => {
+    @offers(db, pitch.id, pitch.is_regular, date).count(offer => offer.slot is :open | :first_pick)
+  })
+}
+
+fn Shopper.offers(self, db: State, pitch_id: Str, is_regular: Bool, date: Date) -> List<Offer> {
+  Half.all.map(half => {
+    shift = Shift { date, half }
+    Offer { shift, slot: @slot(db, pitch_id, is_regular, shift) }
+  })
+}
+
+fn Shopper.slot(self, db: State, pitch_id: Str, is_regular: Bool, shift: Shift) -> Slot {
+  if @today.has_ended(shift) { return :over }
+
+  own = access.booking_at(db, @viewer, @vendor_id, shift)
+  if own is some(entry) and entry.booking.pitch_id == pitch_id {
+    return :mine(entry.id, access.cancel_refusal(@viewer, entry.booking, @today) is none)
+  }
+
+  if ledger.is_taken(db, pitch_id, shift) { return :taken }
+
+  (days, reach) = (@today.days_until(shift), db.periods.reach(is_regular))
+  if days > reach { return :opens(days_after(shift.date, -reach)) }
+  if own is not none { return :busy }
+  if days > db.periods.open_days { :first_pick } else { :open }
+}
