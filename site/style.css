@@ -10,6 +10,10 @@
   --gold-wash: light-dark(#fdf3d7, #3a2f12);
   --good: light-dark(#1d6b3f, #86d6a4);
   --good-wash: light-dark(#e6f4ea, #15301f);
+  --missed: light-dark(#a8281c, #f5a097);
+  --missed-wash: light-dark(#fdebe8, #3d1a16);
+  --excused: light-dark(#1f5a96, #9cc6f2);
+  --excused-wash: light-dark(#e6f0fb, #16293d);
 }
 
 h1 { font-size: 2rem }

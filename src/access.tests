@@ -41,6 +41,7 @@ test "only staff can tell what a member's email address is" with scenarios {
 const office_routes: List<Text> = [
   "/_calls/people/*",
   "/_calls/attendance/*",
+  "/_calls/day_sheet/*",
   "/_calls/pitches/*",
   "/_calls/vendors/*",
   "/_calls/newcomers/*",

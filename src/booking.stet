@@ -19,6 +19,8 @@ pub type Bookings = store.Table<Text, Private<Booking>, store.InMemory, BookingI
 pub data BookingIndexes {
   holder: store.Index<(Text, Int)>,  // by pitch and shift
   diary: store.Index<(Text, Int)>,   // by vendor and shift
+  shift: store.Index<Int>,
+  unrecorded: store.Index<Int>,  // by shift, for the office
 
   // The shifts that count. Standings are read from these two alone, so they can't tell an excused
   // shift from an attended one, or a missed shift from one that's unrecorded.
@@ -32,6 +34,8 @@ pub BookingIndexes is store.Indexes<Text, Private<Booking>> {
     shift = booking.shift.number()
     @holder.add_unique((booking.pitch_id, shift))
     @diary.add_unique((stored.owner, shift))
+    @shift.add(shift)
+    if booking.attendance is :unrecorded { @unrecorded.add(shift) }
     if booking.attendance.counts() {
       @credit.add((booking.pitch_id, shift))
       @own_credit.add((stored.owner, booking.pitch_id, shift))

@@ -6,6 +6,7 @@ import ./account_mail
 import ./attendance
 import ./board
 import ./bookings
+import ./day_sheet
 import ./home
 import ./house_rules
 import ./newcomers
@@ -28,6 +29,7 @@ pub fn add(edit router: backend.Router) {
   attendance.add_routes(edit router)
   board.add_routes(edit router)
   bookings.add_routes(edit router)
+  day_sheet.add_routes(edit router)
   home.add_routes(edit router)
   house_rules.add_routes(edit router)
   newcomers.add_routes(edit router)

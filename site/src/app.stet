@@ -5,6 +5,7 @@ import site
 import ./layout { Layout }
 import ./account_screen
 import ./home_screen
+import ./office/day_screen
 import ./office/pitch_screen
 import ./office/pitches_screen
 import ./office/vendor_screen

@@ -12,7 +12,7 @@ view HomeScreen() at "/" in Shell {
   task send_office_on {
     run while @is_office
 
-    router.replace("/office/pitches")
+    router.replace("/office/day")
   }
 
   if @overview is some(overview) {

@@ -45,6 +45,9 @@ pub view Shell(children: view()) in Layout {
       <a class="brand" href="/"><Icon name={icons.newspaper}/>"Pitch Book"</a>
       <nav>
         if @is_office {
+          <a href="/office/day" aria-current={current("/office/day")}>
+            <Icon name={icons.clipboard_check}/>"Day sheet"
+          </a>
           <a href="/office/pitches" aria-current={current("/office/pitches")}>
             <Icon name={icons.map_pin}/>"Pitches"
           </a>

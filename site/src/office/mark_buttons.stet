@@ -1,0 +1,42 @@
+// What the office can do to one booking.
+import calls
+import /src/attendance
+import /src/booking { Attendance }
+import /src/records { BookingRow }
+import ../cancel_button { CancelButton }
+import ../words
+
+pub view MarkButtons(row: BookingRow) {
+  live decision = calls.deciding_on(row.mark)
+  live choices: List<Attendance> = if row.has_started {
+    [:attended, :missed, :excused]
+  } else {
+    [:excused]
+  }
+
+  // Pressing the mark that's already there clears it.
+  fn press(choice: Attendance) {
+    wanted = if row.mark.attendance == choice { Attendance.unrecorded } else { choice }
+    await Server.attendance.record(@decision.seen, wanted)
+  }
+
+  <div class="marks">
+    for choice in @choices key choice {
+      <button
+        class="small {choice.name}"
+        aria-label="{words.attendance(choice)}: {row.vendor_name}, {row.shift.text()}"
+        aria-pressed={row.mark.attendance == choice}
+        on.click={await press(choice)}
+      >
+        if row.has_started or row.mark.attendance is :excused {
+          {words.attendance(choice)}
+        } else {
+          "Excuse"
+        }
+      </button>
+    }
+    if row.may_cancel {
+      <CancelButton booking_id={row.id} subject={row.vendor_name} shift={row.shift}/>
+    }
+  </div>
+}

@@ -1,0 +1,63 @@
+// One pitch on the office's day sheet.
+import icons { Icon }
+import /src/day_sheet { SheetPitch, SheetShift }
+import ./book_dialog { BookDialog }
+import ./mark_buttons { MarkButtons }
+
+pub view SheetRow(pitch: SheetPitch) {
+  <li>
+    <div class="sheet-title">
+      <h3><a href="/office/pitches/{pitch.id}">{pitch.name}</a></h3>
+      <p>
+        if pitch.regular is some(regular) {
+          <span class="regular-mark">
+            <Icon name={icons.star} aria-label="Regular"/>{regular.name}
+          </span>
+        } else {
+          "No regular yet"
+        }
+      </p>
+    </div>
+    for slot in pitch.shifts key slot.shift.number() { <ShiftCell pitch={pitch} slot={slot}/> }
+  </li>
+}
+
+view ShiftCell(pitch: SheetPitch, slot: SheetShift) {
+  var is_booking = false
+
+  <div class="cell" class.vacant={slot.bookings.is_empty()}>
+    for row in slot.bookings {
+      <div class="line">
+        <p>
+          <small>{slot.shift.half.label}</small>
+          <a href="/office/vendors/{row.vendor_id}">{row.vendor_name}</a>
+        </p>
+        <MarkButtons row={row}/>
+      </div>
+    }
+    if slot.opening is not :to_nobody {
+      <div class="line">
+        <p>
+          <small>{slot.shift.half.label}</small>
+          <span>
+            if slot.opening is :to_regular { "Open to the regular" } else { "Open" }
+          </span>
+        </p>
+        <button
+          class="small"
+          aria-label="Book {pitch.name}, {slot.shift.half.name}"
+          on.click={@is_booking = true}
+        >
+          <Icon name={icons.plus}/>"Book"
+        </button>
+      </div>
+    } else if slot.bookings.is_empty() {
+      <div class="line">
+        <p><small>{slot.shift.half.label}</small><span>"Can't be booked"</span></p>
+      </div>
+    }
+    if @is_booking {
+      <BookDialog pitch={pitch} slot={slot} on.close={@is_booking = false}/>
+    }
+  </div>
+}

@@ -1,0 +1,37 @@
+// A booking as it's listed for its vendor or the office.
+import ../share/shifts { Shift, Today }
+import ./access
+import ./access { Entry, Viewer }
+import ./attendance { Mark }
+import ./state { State }
+
+pub data BookingRow {
+  key id: Text,
+  mark: Mark,
+  shift: Shift,
+  pitch_id: Text,
+  pitch_name: Text,
+  vendor_id: Text,
+  vendor_name: Text,
+  has_started: Bool,
+  may_cancel: Bool,
+}
+
+pub fn row(db: State, viewer: Viewer, today: Today, entry: Entry) -> BookingRow {
+  booking = entry.booking
+  BookingRow {
+    id: entry.id,
+    mark: Mark(entry),
+    shift: booking.shift,
+    pitch_id: booking.pitch_id,
+    pitch_name: access.pitch(db, booking.pitch_id).name,
+    vendor_id: entry.vendor_id,
+    vendor_name: access.vendor(db, viewer, entry.vendor_id).name,
+    has_started: today.has_started(booking.shift),
+    may_cancel: access.cancel_refusal(viewer, booking, today) is none,
+  }
+}
+
+pub fn rows(db: State, viewer: Viewer, today: Today, ids: [Text]) -> List<BookingRow> {
+  ids.map(id => row(db, viewer, today, access.booking(db, viewer, id)))
+}
