@@ -73,6 +73,18 @@ pub fn booking_at(db: State, asking: Viewer, vendor_id: Str, shift: Shift) -> En
   entry(asking, id, stored)
 }
 
+// A vendor's bookings in order of time, between two shifts' numbers.
+pub fn diary(
+  db: State,
+  asking: Viewer,
+  vendor_id: Str,
+  from: Int = Int.min_value(),
+  through: Int = Int.max_value(),
+) -> List<Entry> {
+  rows = db.bookings.all_by(it => it.diary).from((vendor_id, from)).through((vendor_id, through))
+  rows.to_list().filter_map(((id, stored)) => entry(asking, id, stored))
+}
+
 // Returns why the viewer can't cancel a booking that they can see, or none if they can.
 pub fn cancel_refusal(asking: Viewer, saved: Booking, today: Today) -> Str? {
   if saved.attendance is not :unrecorded {

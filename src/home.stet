@@ -1,13 +1,36 @@
 // A vendor's first screen.
-import server/backend { User }
+import time { Date }
+import server/backend { Now, User }
+import ../share/shifts { Shift }
 import ./access
+import ./progress
+import ./progress { Progress }
+import ./records
+import ./records { BookingRow }
 import ./state { State }
 
-pub data Overview { name: Text, has_left: Bool }
+pub data Overview {
+  name: Text,
+  has_left: Bool,
+  today: Date,
+  upcoming: List<BookingRow>,
+  pitches: List<Progress>,
+}
 
 // This is none for an account that isn't a vendor's.
-export query overview(user: User, db: State) -> Overview? {
-  viewer = access.viewer(db, user)
-  vendor = access.vendor(db, viewer, try viewer.vendor_id)
-  Overview { name: vendor.name, has_left: vendor.has_left }
+export query overview(user: User, db: State, now: Now) -> Overview? {
+  (viewer, today) = (access.viewer(db, user), db.today(now))
+  vendor_id = try viewer.vendor_id
+  vendor = access.vendor(db, viewer, vendor_id)
+  this_morning = Shift { date: today.date, half: :morning }.number()
+  upcoming = access.diary(db, viewer, vendor_id, from: this_morning)
+    .filter(entry => not today.has_ended(entry.booking.shift))
+
+  Overview {
+    name: vendor.name,
+    has_left: vendor.has_left,
+    today: today.date,
+    upcoming: upcoming.map(entry => records.row(db, viewer, today, entry)),
+    pitches: progress.of_vendor(db, viewer, today, vendor_id),
+  }
 }

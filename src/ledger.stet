@@ -1,8 +1,8 @@
 // What anyone's screen may need to know about other vendors' bookings. It all comes from indexes,
 // so nothing here can look inside a booking.
 import ../share/shifts { Shift, Today }
-import ./standing
-import ./standing { Tally }
+import ../share/standing
+import ../share/standing { Standing, Tally }
 import ./state { State }
 
 pub fn is_taken(db: State, pitch_id: Str, shift: Shift) -> Bool {
@@ -40,4 +40,12 @@ pub fn tallies(db: State, pitch_id: Str, today: Today) -> List<Tally> {
 // Returns the id of the pitch's regular.
 pub fn regular_of(db: State, pitch_id: Str, today: Today) -> Text? {
   standing.regular(tallies(db, pitch_id, today))?.vendor_id
+}
+
+pub fn standing_of(db: State, pitch_id: Str, vendor_id: Str, today: Today) -> Standing {
+  var contenders = tallies(db, pitch_id, today)
+
+  // A vendor with no recent shift may still have started first, and so need one fewer.
+  if tally(db, pitch_id, vendor_id, today) is some(own) and own.shifts == 0 { contenders.push(own) }
+  standing.standing_of(vendor_id, contenders)
 }

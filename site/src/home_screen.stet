@@ -2,8 +2,9 @@
 import icons { Icon }
 import router
 import ../../src/account
-import ../../src/home { Overview }
+import ../../src/home
 import ./layout { Shell }
+import ./vendor/vendor_home { VendorHome }
 
 view HomeScreen() at "/" in Shell {
   live is_office = await Server.account.is_staff()
@@ -25,14 +26,5 @@ view HomeScreen() at "/" in Shell {
         "Your account is ready. Once the office has matched it to you, you can book pitches here."
       </p>
     </div>
-  }
-}
-
-view VendorHome(overview: Overview) {
-  <h1>"Hello, {overview.name}"</h1>
-  if overview.has_left {
-    <p class="alert warning">
-      "The office has you down as having left. Talk to them to start booking again."
-    </p>
   }
 }

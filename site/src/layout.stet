@@ -55,6 +55,9 @@ pub view Shell(children: view()) in Layout {
             <Icon name={icons.users}/>"Vendors"
           </a>
         } else if @is_vendor {
+          <a href="/" aria-current={if router.segments().is_empty() { "page" }}>
+            <Icon name={icons.house}/>"Home"
+          </a>
           <a href="/book" aria-current={current("/book")}>
             <Icon name={icons.calendar_plus}/>"Book"
           </a>

@@ -1,5 +1,5 @@
 // Who is a pitch's regular, and how close each vendor is. This is only arithmetic on tallies,
-// which ledger.stet counts.
+// which src/ledger.stet counts.
 
 // When a vendor started on a pitch: the number of their first shift that counts, and the id of its
 // booking. Ids go up, so if an excused vendor and their stand-in share a first shift, the one who

@@ -1,0 +1,90 @@
+// How a vendor stands on one pitch, with a square for each shift that they've had there lately.
+import icons { Icon }
+import ../../share/shifts { Half, Shift, short_date }
+import ../../src/booking { Attendance }
+import ../../src/progress { Progress }
+import ./words
+
+// `children` goes beside the pitch's name. The words suit both the vendor and the office.
+pub view ProgressCard(progress: Progress, children: view()) {
+  <article class="card progress" class.regular={progress.standing.is_regular()}>
+    <header><h3>{progress.pitch_name}</h3>children()</header>
+    <Verdict progress={progress}/>
+    <RecentShifts progress={progress}/>
+    <p class="tally">
+      "{progress.counted.with_noun("shift counts", "shifts count")} from the last {progress.days.size} days."
+      if progress.expiring > 0 { " {progress.expiring} will drop out within a week." }
+    </p>
+  </article>
+}
+
+view Verdict(progress: Progress) {
+  <div class="verdict">
+    match progress.standing {
+      :regular(rival_needs) => {
+        <b><Icon name={icons.star}/>"The regular"</b>
+        <p class.close={rival_needs <= 2}>
+          "Another vendor is {shifts(rival_needs)} from taking over."
+        </p>
+      }
+      :unrivaled => {
+        <b><Icon name={icons.star}/>"The regular"</b>
+        if progress.counts_until is some(day) {
+          <p>
+            "Nobody else has a shift that counts. With no more shifts, it ends after {short_date(day)}."
+          </p>
+        }
+      }
+      :behind(needed) => {
+        <b>"{shifts(needed)} to go"</b>
+        <p>"That's how many more it takes to become the regular, as things stand."</p>
+      }
+      :vacant => {
+        <b>"1 shift to go"</b>
+        <p>"This pitch has no regular, so one attended shift earns it."</p>
+      }
+    }
+  </div>
+}
+
+fn shifts(count: Int) -> Text { count.with_noun("shift", "shifts") }
+
+// Each day is a column, with its morning above its afternoon.
+view RecentShifts(progress: Progress) {
+  <figure>
+    <div class="squares" role="img" aria-label={in_words(progress)}>
+      for date in progress.days key date {
+        for half in Half.all key half {
+          shift = Shift { date, half }
+          if progress.recent.first_where(it => it.shift == shift) is some(had) {
+            <i
+              class="square {had.attendance.name}"
+              title="{shift.text()}: {words.attendance(had.attendance)}"
+            ></i>
+          } else {
+            <i class="square"></i>
+          }
+        }
+      }
+    </div>
+    <figcaption>
+      if progress.days.first() is some(first) { <span>{short_date(first)}</span> }
+      <span>"Today"</span>
+    </figcaption>
+  </figure>
+}
+
+fn in_words(progress: Progress) -> Text {
+  counts = Attendance.all.map(mark => (mark, progress.recent.count(it => it.attendance == mark)))
+  counts.filter(((_, count)) => count > 0).map(((mark, count)) => "{count} {mark.name}").join(", ")
+}
+
+// Says what the squares mean, once for all the cards on a screen.
+pub view SquaresKey() {
+  <p class="key">
+    for mark in [Attendance.attended, Attendance.excused, Attendance.missed, Attendance.unrecorded]
+        key mark {
+      <span><i class="square {mark.name}"></i>{words.attendance(mark)}</span>
+    }
+  </p>
+}

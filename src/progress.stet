@@ -1,0 +1,70 @@
+// How one vendor stands on each pitch, for them or the office. Apart from `standing`, it's all from
+// their own bookings.
+import time { Date }
+import ../share/shifts { Shift, Today, days_after }
+import ./access
+import ./access { Viewer }
+import ./booking { Attendance, Booking }
+import ./ledger
+import ../share/standing { Standing }
+import ./state { State }
+
+pub data RecentShift { shift: Shift, attendance: Attendance }
+
+pub data Progress {
+  key pitch_id: Text,
+  pitch_name: Text,
+  standing: Standing,
+  days: List<Date>,  // the recent period, which ends today
+  recent: List<RecentShift>,
+  counted: Int,
+  expiring: Int,        // how many of those will have stopped counting a week from now
+  counts_until: Date?,  // the last day on which any of them counts
+}
+
+// Covers each pitch that's in use where they've had a recent shift, with their best first.
+pub fn of_vendor(db: State, viewer: Viewer, today: Today, vendor_id: Str) -> List<Progress> {
+  if access.vendor(db, viewer, vendor_id).has_left { return [] }
+
+  booked = recent_bookings(db, viewer, today, vendor_id)
+  var found = List<Progress>()
+  for pitch_id in Set.of(booked.map(booking => booking.pitch_id)) {
+    if access.pitch(db, pitch_id).is_closed { continue }
+    found.push(summarize(db, today, vendor_id, pitch_id, booked))
+  }
+
+  found.sorted_by(progress => (not progress.standing.is_regular(), -progress.counted))
+}
+
+fn recent_bookings(db: State, viewer: Viewer, today: Today, vendor_id: Str) -> List<Booking> {
+  (first, last) = today.recent_shifts(db.periods.recent_days)
+  access.diary(db, viewer, vendor_id, from: first, through: last).map(entry => entry.booking)
+}
+
+fn summarize(
+  db: State,
+  today: Today,
+  vendor_id: Str,
+  pitch_id: Str,
+  booked: [Booking],
+) -> Progress {
+  here = booked.filter(booking => booking.pitch_id == pitch_id)
+  days_counted = db.periods.recent_days
+  last_days = here
+    .filter(booking => booking.attendance.counts())
+    .map(booking => days_after(booking.shift.date, days_counted - 1))
+
+  Progress {
+    pitch_id,
+    pitch_name: access.pitch(db, pitch_id).name,
+    standing: ledger.standing_of(db, pitch_id, vendor_id, today),
+    days: days_after(today.date, 1 - days_counted).through(today.date),
+    recent: here.map(booking => RecentShift {
+      shift: booking.shift,
+      attendance: booking.attendance,
+    }),
+    counted: last_days.size,
+    expiring: last_days.count(day => day < days_after(today.date, 7)),
+    counts_until: last_days.last(),
+  }
+}
