@@ -4,6 +4,7 @@
 @palette { color: #1f4e79; gray: warm }
 
 :root {
+  --font-size: 15px;
   --font-heading: Charter, "Iowan Old Style", Georgia, "Liberation Serif", serif;
   --gold: light-dark(#b07a00, #f0bd45);
   --gold-text: light-dark(#6f4b00, #f6d584);
@@ -17,10 +18,13 @@
 }
 
 h1 { font-size: 2rem }
-h2 { font-size: 1.35rem }
+h2 { font-family: var(--font-heading); font-size: 1.4rem }
+.alert { max-width: none }
+.list > li { column-gap: .75rem }
 .brand { font: 700 1.3rem var(--font-heading) }
 .me { display: flex; align-items: center; gap: .5rem; color: inherit; text-decoration: none }
 .short-form { max-width: 32rem }
+.table-search { max-width: 20rem }
 
 .kicker {
   color: var(--muted-foreground);
@@ -38,7 +42,8 @@ h2 { font-size: 1.35rem }
 .sheet { padding: 0; list-style: none }
 .sheet > li { display: grid; grid-template-columns: 1fr; gap: .5rem .75rem; margin: 0; padding-block: .75rem; border-top: 1px solid var(--border) }
 .sheet-title { align-self: center }
-.sheet-title h3 { font-size: 1.15rem }
+.sheet-title > * { margin: 0 }
+.sheet-title h3 { font-size: 1.1rem }
 .sheet-title a { color: inherit; text-decoration: none }
 .sheet-title a:hover { text-decoration: underline }
 .sheet-title p { display: flex; flex-wrap: wrap; gap: 0 .75rem; color: var(--muted-foreground); font-size: .85rem }
@@ -51,6 +56,7 @@ h2 { font-size: 1.35rem }
 
 .explainer { display: grid; grid-template-columns: repeat(auto-fit, minmax(min(100%, 14rem), 1fr)); gap: 2rem; padding: 0; list-style: none }
 .explainer li { display: grid; align-content: start; gap: .5rem; margin: 0; padding-top: 1rem; border-top: 3px solid }
+.explainer li > * { margin: 0 }
 .explainer svg { width: 1.75rem; height: 1.75rem; color: var(--primary-text) }
 
 /* Signing in */
@@ -68,6 +74,7 @@ h2 { font-size: 1.35rem }
 }
 
 .masthead { display: grid; gap: .75rem }
+.masthead > * { margin: 0 }
 .masthead h1 { padding-block: .5rem; border-top: 4px solid; border-bottom: 1px solid; font-size: clamp(3rem, 8vw, 4.5rem); line-height: 1.1 }
 .masthead .lede { font: italic 1.5rem var(--font-heading) }
 .masthead ul { display: grid; gap: .75rem; margin-top: .5rem; padding: 0; list-style: none }

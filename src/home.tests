@@ -90,3 +90,14 @@ test "a vendor's next shifts are in order, and leave out those that are over"
     expect tab.texts(css(".leaf b")) == ["1", "5"]
   })
 }
+
+test "a long list of shifts starts short" with scenarios, test_tabs {
+  play(() => {
+    Cast { ann, ann_id, station, .. } = cast()
+    for day in 2..=7 { _ = reserve(ann, station, morning(day), ann_id) }
+    tab = ann.open_tab("/")
+    expect tab.texts(css(".leaf b")) == ["2", "3", "4", "5"]
+    tab.click("Show all 6")
+    expect tab.texts(css(".leaf b")) == ["2", "3", "4", "5", "6", "7"]
+  })
+}

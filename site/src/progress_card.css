@@ -1,5 +1,6 @@
 .progress { display: flex; flex-direction: column; gap: .75rem }
 .progress.regular { border-color: var(--gold); box-shadow: inset 0 4px var(--gold) }
+.progress > *, .verdict p { margin: 0 }
 header { display: flex; align-items: center; justify-content: space-between; gap: .5rem }
 h3 { font-size: 1.15rem }
 

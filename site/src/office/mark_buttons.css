@@ -1,4 +1,5 @@
 .marks { display: flex; flex-wrap: wrap; gap: .25rem }
-.attended[aria-pressed=true] { border-color: var(--good); background: var(--good-wash); color: var(--good) }
-.missed[aria-pressed=true] { border-color: var(--missed); background: var(--missed-wash); color: var(--missed) }
-.excused[aria-pressed=true] { border-color: var(--excused); background: var(--excused-wash); color: var(--excused) }
+.attended[aria-pressed=true] { background: var(--good-wash); color: var(--good) }
+.missed[aria-pressed=true] { background: var(--missed-wash); color: var(--missed) }
+.excused[aria-pressed=true] { background: var(--excused-wash); color: var(--excused) }
+[aria-pressed=true] { box-shadow: inset 0 0 0 1px; font-weight: 600 }

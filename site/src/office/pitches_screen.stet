@@ -18,11 +18,11 @@ view PitchesScreen() at "/office/pitches" in Shell {
   <title>"Pitches"</title>
   <header>
     <h1>"Pitches"</h1>
-    <data_table.Search table={@table}/>
     <button class="primary" on.click={@is_adding = true}>
       <Icon name={icons.plus}/>"Add a pitch"
     </button>
   </header>
+  <div class="table-search"><data_table.Search table={@table}/></div>
   <data_table.Table
     table={@table}
     label="Pitches"

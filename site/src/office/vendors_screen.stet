@@ -22,12 +22,12 @@ view VendorsScreen() at "/office/vendors" in Shell {
   <title>"Vendors"</title>
   <header>
     <h1>"Vendors"</h1>
-    <data_table.Search table={@table}/>
     <button class="primary" on.click={@is_adding = true}>
       <Icon name={icons.plus}/>"Add a vendor"
     </button>
   </header>
   if not @waiting.is_empty() { <NewcomerList waiting={@waiting} listed={@listed}/> }
+  <div class="table-search"><data_table.Search table={@table}/></div>
   <data_table.Table
     table={@table}
     label="Vendors"

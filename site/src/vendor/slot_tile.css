@@ -11,7 +11,7 @@
 }
 
 .slot > :global(svg) { flex: none }
-p { display: grid; flex: 1; line-height: 1.25 }
+p { display: grid; flex: 1; margin: 0; line-height: 1.25 }
 small { color: inherit }
 b { font-weight: 500 }
 

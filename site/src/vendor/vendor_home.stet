@@ -8,6 +8,8 @@ import ../cancel_button { CancelButton }
 import ../mark_badge { MarkBadge }
 import ../progress_card { ProgressCard, SquaresKey }
 
+const first_few = 4
+
 pub view VendorHome(overview: Overview) {
   <header>
     <hgroup><h1>"Hello, {overview.name}"</h1><p>{long_date(overview.today)}</p></hgroup>
@@ -23,10 +25,7 @@ pub view VendorHome(overview: Overview) {
   <div class="columns">
     <section>
       <h2>"Your next shifts"</h2>
-      if overview.upcoming.is_empty() { <p class="empty">"You have nothing booked."</p> }
-      <ul class="list upcoming">
-        for row in overview.upcoming { <UpcomingShift row={row} today={overview.today}/> }
-      </ul>
+      <UpcomingShifts rows={overview.upcoming} today={overview.today}/>
     </section>
     <section>
       <h2>"Your standing"</h2>
@@ -40,6 +39,19 @@ pub view VendorHome(overview: Overview) {
       }
     </section>
   </div>
+}
+
+// A regular may have two weeks booked, which on a phone would push their standing out of sight.
+view UpcomingShifts(rows: List<BookingRow>, today: Date) {
+  var shows_all = false
+
+  if rows.is_empty() { <p class="empty">"You have nothing booked."</p> }
+  <ul class="list upcoming">
+    for i, row in rows if @shows_all or i < first_few { <UpcomingShift row={row} today={today}/> }
+  </ul>
+  if rows.size > first_few and not @shows_all {
+    <button on.click={@shows_all = true}>"Show all {rows.size}"</button>
+  }
 }
 
 view UpcomingShift(row: BookingRow, today: Date) {
