@@ -17,7 +17,7 @@ test "each route keeps users apart" with scenarios {
     :shared("/_calls/account/join"),
     :shared("/_calls/reset/*"),
     :shared("/_calls/house_rules/zones"),
-    :shared_reply("/_calls/board/*"),
+    :shared("/_calls/board/*"),
     :shared_input("/_calls/bookings/book", "pitch_id"),
   ])
 }

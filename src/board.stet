@@ -1,5 +1,6 @@
 // Which pitches a vendor can book. Another vendor's booking only ever shows as `:taken`, whatever
 // has been recorded for it, and a shift that's over doesn't show even that.
+import calls
 import time { Date }
 import server/backend { Now, User }
 import ../share/shifts { Half, Shift, Today, days_after }
@@ -8,6 +9,8 @@ import ./access { Viewer }
 import ./ledger
 import ./pitches
 import ./pitches { PitchDetails }
+import ./progress
+import ./progress { Progress }
 import ./state { State }
 
 pub type Slot =
@@ -36,7 +39,7 @@ pub data Board {
 }
 
 // Shows `date`, or today if that isn't a day that anyone can book.
-export query day(user: User, db: State, now: Now, date: Date?) -> Board {
+export query of_day(user: User, db: State, now: Now, date: Date?) -> Board {
   shopper = Shopper(db, access.viewer(db, user), now)
   dates = shopper.dates(db)
   chosen = dates.first_where(it => it == date) else shopper.today.date
@@ -62,6 +65,31 @@ export query day(user: User, db: State, now: Now, date: Date?) -> Board {
     date: chosen,
     days,
     pitches: listed,
+  }
+}
+
+pub data DayOffers { date: Date, offers: List<Offer> }
+
+pub data PitchBoard {
+  vendor_id: Text,
+  details: PitchDetails,
+  progress: Progress,
+  days: List<DayOffers>,
+}
+
+export query of_pitch(user: User, db: State, now: Now, pitch_id: Text) -> PitchBoard {
+  shopper = Shopper(db, access.viewer(db, user), now)
+  saved = access.pitch(db, pitch_id)
+  if saved.is_closed { fail calls.not_found("{saved.name} is closed.") }
+
+  own = progress.on_pitch(db, shopper.viewer, shopper.today, shopper.vendor_id, pitch_id)
+  is_regular = own.standing.is_regular()
+  PitchBoard {
+    vendor_id: shopper.vendor_id,
+    details: PitchDetails(saved),
+    progress: own,
+    days: shopper.dates(db)
+      .map(date => DayOffers { date, offers: shopper.offers(db, pitch_id, is_regular, date) }),
   }
 }
 

@@ -55,7 +55,7 @@ test "the board offers just the shifts that the server will book or cancel" with
     )
     wait(5h)
     for day in [1, 8, 9, 15] {
-      for pitch in ann.send(Server.board.day(march(day))).pitches {
+      for pitch in ann.send(Server.board.of_day(march(day))).pitches {
         for offer in pitch.offers {
           booking = Server.bookings.book(pitch.id, offer.shift, ann_id)
           match offer.slot {
@@ -105,10 +105,30 @@ test "the board leaves out closed pitches, and is only for vendors who are selli
     Cast { office, ann, bo, bo_id, market, .. } = cast()
     office.send(Server.pitches.set_closed(market, true))
     office.send(Server.vendors.set_left(bo_id, true))
-    long_ago = ann.send(Server.board.day(march(-3)))
+    long_ago = ann.send(Server.board.of_day(march(-3)))
     expect long_ago.date == march(1) and long_ago.pitches.map(it => it.details.name) == ["Station"]
     for outsider in [bo, joined("mal")] {
-      expect outsider.send(Server.board.day(none)) fails e and e.kind is :forbidden
+      expect outsider.send(Server.board.of_day(none)) fails e and e.kind is :forbidden
     }
+  })
+}
+
+test "a pitch's own screen has the vendor's standing and every day that can be booked"
+    with scenarios, test_tabs {
+  play(() => {
+    Cast { office, ann, bo_id, station, .. } = cast()
+    for day in [-1, 0] { _ = recorded(office, station, morning(day), bo_id) }
+    _ = reserve(office, station, afternoon(1), bo_id)
+    tab = ann.open_tab("/book")
+    tab.click("Station")
+    expect tab.texts(css(".verdict b")) == ["3 shifts to go"]
+
+    tab.click("Book Station, Mon 8 Mar, afternoon")
+    shown = slots(tab)
+    expect shown.size == 30 and shown[..2] == ["Open", "Taken"]
+    expect shown[14..17] == ["Open", "Yours", "Opens Tue 2 Mar"]
+
+    office.send(Server.pitches.set_closed(station, true))
+    expect becomes_true(15s, () => tab.is_visible("Station is closed."))
   })
 }

@@ -36,6 +36,16 @@ pub fn of_vendor(db: State, viewer: Viewer, today: Today, vendor_id: Str) -> Lis
   found.sorted_by(progress => (not progress.standing.is_regular(), -progress.counted))
 }
 
+pub fn on_pitch(
+  db: State,
+  viewer: Viewer,
+  today: Today,
+  vendor_id: Str,
+  pitch_id: Str,
+) -> Progress {
+  summarize(db, today, vendor_id, pitch_id, recent_bookings(db, viewer, today, vendor_id))
+}
+
 fn recent_bookings(db: State, viewer: Viewer, today: Today, vendor_id: Str) -> List<Booking> {
   (first, last) = today.recent_shifts(db.periods.recent_days)
   access.diary(db, viewer, vendor_id, from: first, through: last).map(entry => entry.booking)

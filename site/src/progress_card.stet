@@ -5,10 +5,10 @@ import ../../src/booking { Attendance }
 import ../../src/progress { Progress }
 import ./words
 
-// `children` goes beside the pitch's name. The words suit both the vendor and the office.
-pub view ProgressCard(progress: Progress, children: view()) {
+// `children` goes beside the title. The words suit both the vendor and the office.
+pub view ProgressCard(progress: Progress, title: Text, children: view()) {
   <article class="card progress" class.regular={progress.standing.is_regular()}>
-    <header><h3>{progress.pitch_name}</h3>children()</header>
+    <header><h3>{title}</h3>children()</header>
     <Verdict progress={progress}/>
     <RecentShifts progress={progress}/>
     <p class="tally">

@@ -2,6 +2,7 @@
 import widgets/dialog
 import /src/pitches { ListedPitch }
 import ../layout { Shell }
+import ../words
 import ./pitch_forms { EditPitchDialog }
 
 view PitchScreen(id: Text) at "/office/pitches/{id}" in Shell {
@@ -27,7 +28,7 @@ view PitchHeader(pitch: ListedPitch) {
   <header>
     <hgroup>
       <h1>{@details.name}</h1>
-      <p>{[@details.area, @details.note].filter(part => not part.is_blank()).join(" · ")}</p>
+      <p>{words.whereabouts(@details)}</p>
     </hgroup>
     <button on.click={@is_editing = true}>"Edit"</button>
     if pitch.is_closed {

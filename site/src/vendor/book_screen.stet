@@ -8,7 +8,7 @@ import ../layout { Shell }
 import ./slot_tile { SlotTile }
 
 view BookScreen(date: Date? = none) at "/book" in Shell {
-  live board = await Server.board.day(date)
+  live board = await Server.board.of_day(date)
 
   <title>"Book a pitch"</title>
   <header>
@@ -41,7 +41,7 @@ view BookScreen(date: Date? = none) at "/book" in Shell {
 view PitchRow(pitch: PitchDay, vendor_id: Text) {
   <li>
     <div class="sheet-title">
-      <h3>{pitch.details.name}</h3>
+      <h3><a href="/pitches/{pitch.id}">{pitch.details.name}</a></h3>
       <p>
         {pitch.details.area}
         if pitch.is_regular {

@@ -34,7 +34,13 @@ pub view VendorHome(overview: Overview) {
           "Once you've had a shift on a pitch, you'll see here how close you are to being its regular."
         </p>
       } else {
-        for progress in overview.pitches { <ProgressCard progress={progress}/> }
+        for progress in overview.pitches {
+          <ProgressCard progress={progress} title={progress.pitch_name}>
+            <a href="/pitches/{progress.pitch_id}" aria-label="Book {progress.pitch_name}">
+              "Book it"
+            </a>
+          </ProgressCard>
+        }
         <SquaresKey/>
       }
     </section>
