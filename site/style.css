@@ -24,6 +24,8 @@ h2 { font-family: var(--font-heading); font-size: 1.4rem }
 .brand { font: 700 1.3rem var(--font-heading) }
 .me { display: flex; align-items: center; gap: .5rem; color: inherit; text-decoration: none }
 .short-form { max-width: 32rem }
+.cards { display: grid; grid-template-columns: repeat(auto-fill, minmax(min(100%, 22rem), 1fr)); gap: 1rem }
+.cards > * { margin: 0 }
 .table-search { max-width: 20rem }
 
 .kicker {

@@ -1,4 +1,5 @@
 // A booking as it's listed for its vendor or the office.
+import fields
 import ../share/shifts { Shift, Today }
 import ./access
 import ./access { Entry, Viewer }
@@ -16,6 +17,8 @@ pub data BookingRow {
   has_started: Bool,
   may_cancel: Bool,
 }
+
+pub BookingRow is fields.Fields
 
 pub fn row(db: State, viewer: Viewer, today: Today, entry: Entry) -> BookingRow {
   booking = entry.booking

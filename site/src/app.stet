@@ -15,6 +15,7 @@ import ./reset_screens
 import ./rules_screen
 import ./sign_in { Welcome }
 import ./vendor/book_screen
+import ./vendor/record_screen
 import ./vendor/vendor_pitch_screen
 
 const config = site.Config {}

@@ -61,6 +61,9 @@ pub view Shell(children: view()) in Layout {
           <a href="/book" aria-current={current("/book")}>
             <Icon name={icons.calendar_plus}/>"Book"
           </a>
+          <a href="/record" aria-current={current("/record")}>
+            <Icon name={icons.history}/>"Record"
+          </a>
         }
         <a href="/rules" aria-current={current("/rules")}>
           <Icon name={icons.book_open}/>"Rules"

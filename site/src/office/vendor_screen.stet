@@ -1,15 +1,41 @@
 // One vendor, as the office sees them.
 import widgets/dialog
+import /src/history
 import /src/newcomers
 import /src/vendors { ListedVendor }
+import ../history_table { HistoryTable }
 import ../layout { Shell }
+import ../progress_card { ProgressCard, SquaresKey }
+import ./mark_buttons { MarkButtons }
 import ./vendor_forms { EditVendorDialog }
 
 view VendorScreen(id: Text) at "/office/vendors/{id}" in Shell {
   live vendor = await Server.vendors.one(id)
+  live record = await Server.history.of_vendor(id)
 
   <title>{@vendor.details.name}</title>
   <VendorHeader vendor={@vendor}/>
+  if not @record.pitches.is_empty() {
+    <div class="cards">
+      for progress in @record.pitches {
+        <ProgressCard progress={progress} title={progress.pitch_name}>
+          <a
+            href="/office/pitches/{progress.pitch_id}"
+            aria-label="Standings on {progress.pitch_name}"
+          >
+            "Standings"
+          </a>
+        </ProgressCard>
+      }
+    </div>
+    <SquaresKey/>
+  }
+  <section>
+    <h2>"Shifts"</h2>
+    <HistoryTable rows={@record.shifts}>
+      view actions(row) { <MarkButtons row={row}/> }
+    </HistoryTable>
+  </section>
 }
 
 view VendorHeader(vendor: ListedVendor) {

@@ -1,0 +1,24 @@
+// A vendor's own record.
+import /src/history
+import ../cancel_button { CancelButton }
+import ../history_table { HistoryTable }
+import ../layout { Shell }
+
+view RecordScreen() at "/record" in Shell {
+  live record = await Server.history.mine()
+
+  <title>"Your record"</title>
+  <header>
+    <hgroup>
+      <h1>"Your record"</h1>
+      <p>"Your shifts from the last year. Only you and the office can see this."</p>
+    </hgroup>
+  </header>
+  <HistoryTable rows={@record.shifts}>
+    view actions(row) {
+      if row.may_cancel {
+        <CancelButton booking_id={row.id} subject={row.pitch_name} shift={row.shift}/>
+      }
+    }
+  </HistoryTable>
+}
