@@ -43,6 +43,7 @@ const office_routes: List<Text> = [
   "/_calls/attendance/*",
   "/_calls/day_sheet/*",
   "/_calls/pitches/*",
+  "/_calls/standings/*",
   "/_calls/vendors/*",
   "/_calls/newcomers/*",
   "/_calls/house_rules/set_periods",

@@ -2,13 +2,15 @@
 import calls { Edit }
 import fields
 import unicode
-import server/backend { Staff, Tx }
+import server/backend { Now, Staff, Tx }
 import ./access
+import ./access { Viewer }
+import ./ledger
 import ./state { Area, Note, Pitch, PitchName, State }
 
 pub data PitchDetails { name: PitchName, area: Area = "", note: Note = "" }
 
-pub data ListedPitch { key id: Text, details: PitchDetails, is_closed: Bool }
+pub data ListedPitch { key id: Text, details: PitchDetails, regular: Text?, is_closed: Bool }
 
 pub ListedPitch is fields.Fields
 
@@ -16,8 +18,10 @@ pub fn PitchDetails.new(pitch: Pitch) -> PitchDetails {
   PitchDetails { name: pitch.name, area: pitch.area, note: pitch.note }
 }
 
-fn listed(id: Str, pitch: Pitch) -> ListedPitch {
-  ListedPitch { id, details: PitchDetails(pitch), is_closed: pitch.is_closed }
+fn listed(db: State, viewer: Viewer, now: Moment, id: Str, pitch: Pitch) -> ListedPitch {
+  regular_id = ledger.regular_of(db, id, db.today(now))
+  regular = regular_id.map(vendor_id => access.vendor(db, viewer, vendor_id).name)
+  ListedPitch { id, details: PitchDetails(pitch), regular, is_closed: pitch.is_closed }
 }
 
 // Every pitch with its id, in order of name.
@@ -25,12 +29,12 @@ pub fn by_name(db: State) -> List<(Text, Pitch)> {
   db.pitches.all().to_list().sorted_by(((_, pitch)) => unicode.name_key(pitch.name))
 }
 
-export query list(_: Staff, db: State) -> List<ListedPitch> {
-  by_name(db).map(((id, pitch)) => listed(id, pitch))
+export query list(staff: Staff, db: State, now: Now) -> List<ListedPitch> {
+  by_name(db).map(((id, pitch)) => listed(db, access.office(staff), now, id, pitch))
 }
 
-export query one(_: Staff, db: State, pitch_id: Text) -> ListedPitch {
-  listed(pitch_id, access.pitch(db, pitch_id))
+export query one(staff: Staff, db: State, now: Now, pitch_id: Text) -> ListedPitch {
+  listed(db, access.office(staff), now, pitch_id, access.pitch(db, pitch_id))
 }
 
 export mutation add(_: Staff, edit db: State, edit tx: Tx, details: PitchDetails) -> Text {

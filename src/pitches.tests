@@ -24,7 +24,7 @@ test "the office adds a pitch, renames it and closes it" with scenarios, test_ta
     tab.click("Close pitch")
     tab.click("Close it")
     tab.click("Pitches")
-    expect tab.texts(css("tbody td")) == ["Station steps", "Centre", "Closed"]
+    expect tab.texts(css("tbody td")) == ["Station steps", "Centre", "Nobody yet", "Closed"]
   })
 }
 

@@ -14,6 +14,7 @@ import ./newcomers
 import ./people
 import ./pitches
 import ./reset
+import ./standings
 import ./state { database }
 import ./vendors
 
@@ -38,6 +39,7 @@ pub fn add(edit router: backend.Router) {
   people.add_routes(edit router)
   pitches.add_routes(edit router)
   reset.add_routes(edit router)
+  standings.add_routes(edit router)
   vendors.add_routes(edit router)
   backend.add_sign_out(edit router, database)
   router.background(() => account_mail.send_codes(database))

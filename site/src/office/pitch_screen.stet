@@ -1,15 +1,25 @@
 // One pitch, as the office sees it.
 import widgets/dialog
 import /src/pitches { ListedPitch }
+import /src/standings
 import ../layout { Shell }
 import ../words
 import ./pitch_forms { EditPitchDialog }
+import ./standings_table { StandingsTable }
 
 view PitchScreen(id: Text) at "/office/pitches/{id}" in Shell {
   live pitch = await Server.pitches.one(id)
+  live contenders = await Server.standings.of_pitch(id)
 
   <title>{@pitch.details.name}</title>
   <PitchHeader pitch={@pitch}/>
+  <section>
+    <h2>"Standings"</h2>
+    <p class="muted">
+      "Attended and excused shifts count. A tie goes to whoever started here first."
+    </p>
+    <StandingsTable contenders={@contenders}/>
+  </section>
 }
 
 view PitchHeader(pitch: ListedPitch) {

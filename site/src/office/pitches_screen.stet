@@ -10,6 +10,7 @@ view PitchesScreen() at "/office/pitches" in Shell {
   live columns = [
     data_table.column("details.name", "Pitch"),
     data_table.column("details.area", "Area"),
+    data_table.column("regular", "Regular"),
     data_table.column("is_closed", "Status"),
   ]
   live table = data_table.table(@listed, pitch => pitch.id, @columns)
@@ -33,6 +34,11 @@ view PitchesScreen() at "/office/pitches" in Shell {
         "details.name" => <a class="row-link" href="/office/pitches/{pitch.id}">
           {pitch.details.name}
         </a>
+        "regular" => if pitch.regular is some(name) {
+          <span class="regular-mark"><Icon name={icons.star}/>{name}</span>
+        } else {
+          <span class="muted">"Nobody yet"</span>
+        }
         "is_closed" => <span class="status" class.success={not pitch.is_closed}>
           if pitch.is_closed { "Closed" } else { "In use" }
         </span>
