@@ -69,3 +69,5 @@ Privacy:
 - A shift can be excused ahead of time, and counts once it starts.
 - The office can correct any mark, or clear it. A cleared shift can be canceled.
 - A vendor who has left is nobody's regular. One vendor can be the regular of several pitches.
+- A vendor can ask to be excused, before a shift or after it, while it's recent enough to count.
+  Asking changes nothing until the office excuses the shift. If it declines, they can ask again.

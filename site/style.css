@@ -26,6 +26,11 @@ h2 { font-family: var(--font-heading); font-size: 1.4rem }
 .short-form { max-width: 32rem }
 .cards { display: grid; grid-template-columns: repeat(auto-fill, minmax(min(100%, 22rem), 1fr)); gap: 1rem }
 .cards > * { margin: 0 }
+.tight { --gap: .25rem }
+.inbox { padding-block: .9rem .25rem }
+.inbox > * { margin: 0 }
+.inbox h2 { font-size: 1.15rem }
+q { overflow-wrap: anywhere }
 .table-search { max-width: 20rem }
 
 .kicker {

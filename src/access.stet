@@ -68,6 +68,10 @@ pub fn booking(db: State, asking: Viewer, id: Str) -> Entry {
   fail calls.not_found("That booking isn't there. It may have been canceled.")
 }
 
+pub fn save(edit db: State, changed: Entry) {
+  db.bookings.put(changed.id, Private(changed.vendor_id, changed.booking))
+}
+
 pub fn booking_at(db: State, asking: Viewer, vendor_id: Str, shift: Shift) -> Entry? {
   (id, stored) = try db.bookings.find(it => it.diary, (vendor_id, shift.number()))
   entry(asking, id, stored)
@@ -93,6 +97,18 @@ pub fn cancel_refusal(asking: Viewer, saved: Booking, today: Today) -> Str? {
 
   if today.has_started(saved.shift) and not asking.is_office {
     return "That shift has started, so only the office can cancel it."
+  }
+
+  none
+}
+
+// Returns why the viewer can't ask to be excused from a booking that they can see, or none.
+pub fn request_refusal(db: State, asking: Viewer, saved: Entry, today: Today) -> Str? {
+  if asking.vendor_id != saved.vendor_id { return "Only the vendor can ask to be excused." }
+  if saved.booking.attendance.counts() { return "That shift already counts." }
+  if saved.booking.is_asking() { return "You've already asked, and the office will answer." }
+  if today.days_until(saved.booking.shift) <= -db.periods.recent_days {
+    return "That shift is too long ago to count."
   }
 
   none

@@ -42,6 +42,8 @@ const office_routes: List<Text> = [
   "/_calls/people/*",
   "/_calls/attendance/*",
   "/_calls/day_sheet/*",
+  "/_calls/excuses/waiting",
+  "/_calls/excuses/decline",
   "/_calls/pitches/*",
   "/_calls/standings/*",
   "/_calls/vendors/*",

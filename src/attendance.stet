@@ -1,18 +1,27 @@
 // The office's record of who turned up.
 import calls { Seen }
 import server/backend { Staff, Tx }
-import server/private_rows { Private }
 import ./access
 import ./access { Entry }
 import ./booking { Attendance }
 import ./state { State }
 
-// What a booking said when someone decided on it. If a colleague has changed that since, the
-// decision is refused.
-pub data Mark { booking_id: Text, attendance: Attendance }
+// What a booking said when someone decided on it. If a colleague or the vendor has changed that
+// since, the decision is refused. `reason` is the vendor's, if they've ever asked to be excused.
+pub data Mark {
+  booking_id: Text,
+  attendance: Attendance,
+  reason: Text? = none,
+  is_asking: Bool = false,
+}
 
 pub fn Mark.new(entry: Entry) -> Mark {
-  Mark { booking_id: entry.id, attendance: entry.booking.attendance }
+  Mark {
+    booking_id: entry.id,
+    attendance: entry.booking.attendance,
+    reason: entry.booking.request?.reason,
+    is_asking: entry.booking.is_asking(),
+  }
 }
 
 // Also corrects a mark, or clears one with `:unrecorded`.
@@ -29,6 +38,6 @@ export mutation record(
     fail calls.invalid("That shift hasn't started, so it can only be excused.")
   }
 
-  entry.booking.attendance = attendance
-  db.bookings.put(entry.id, Private(entry.vendor_id, entry.booking))
+  entry.booking.record(attendance)
+  access.save(edit db, entry)
 }

@@ -11,7 +11,30 @@ pub table Attendance.counts(self) -> Bool {
   :missed or :unrecorded => false
 }
 
-pub data Booking { pitch_id: Text, shift: Shift, attendance: Attendance = :unrecorded }
+pub type Reason = Text
+  where not it.is_blank() and it.char_count() <= 300, "Give a reason, in up to 300 characters."
+
+// A vendor's request to be excused.
+pub data Request { reason: Reason, is_answered: Bool }
+
+pub data Booking {
+  pitch_id: Text,
+  shift: Shift,
+  attendance: Attendance = :unrecorded,
+  request: Request? = none,
+}
+
+pub fn Booking.is_asking(self) -> Bool { @request?.is_answered == false }
+
+pub fn Booking.answer_request(edit self) {
+  if edit @request is some(asked) { asked.is_answered = true }
+}
+
+// A shift that counts has nothing left to ask for.
+pub fn Booking.record(edit self, attendance: Attendance) {
+  @attendance = attendance
+  if attendance.counts() { @answer_request() }
+}
 
 // Each row's owner is its vendor's id. A shift's key is its number.
 pub type Bookings = store.Table<Text, Private<Booking>, store.InMemory, BookingIndexes>
@@ -21,6 +44,7 @@ pub data BookingIndexes {
   diary: store.Index<(Text, Int)>,   // by vendor and shift
   shift: store.Index<Int>,
   unrecorded: store.Index<Int>,  // by shift, for the office
+  asked: store.Index<Int>,       // by shift, for the office
 
   // The shifts that count. Standings are read from these two alone, so they can't tell an excused
   // shift from an attended one, or a missed shift from one that's unrecorded.
@@ -36,6 +60,7 @@ pub BookingIndexes is store.Indexes<Text, Private<Booking>> {
     @diary.add_unique((stored.owner, shift))
     @shift.add(shift)
     if booking.attendance is :unrecorded { @unrecorded.add(shift) }
+    if booking.is_asking() { @asked.add(shift) }
     if booking.attendance.counts() {
       @credit.add((booking.pitch_id, shift))
       @own_credit.add((stored.owner, booking.pitch_id, shift))

@@ -16,6 +16,7 @@ pub data BookingRow {
   vendor_name: Text,
   has_started: Bool,
   may_cancel: Bool,
+  may_ask: Bool,
 }
 
 pub BookingRow is fields.Fields
@@ -32,6 +33,7 @@ pub fn row(db: State, viewer: Viewer, today: Today, entry: Entry) -> BookingRow 
     vendor_name: access.vendor(db, viewer, entry.vendor_id).name,
     has_started: today.has_started(booking.shift),
     may_cancel: access.cancel_refusal(viewer, booking, today) is none,
+    may_ask: access.request_refusal(db, viewer, entry, today) is none,
   }
 }
 

@@ -7,6 +7,7 @@ import ./attendance
 import ./board
 import ./bookings
 import ./day_sheet
+import ./excuses
 import ./history
 import ./home
 import ./house_rules
@@ -32,6 +33,7 @@ pub fn add(edit router: backend.Router) {
   board.add_routes(edit router)
   bookings.add_routes(edit router)
   day_sheet.add_routes(edit router)
+  excuses.add_routes(edit router)
   history.add_routes(edit router)
   home.add_routes(edit router)
   house_rules.add_routes(edit router)

@@ -27,7 +27,10 @@ pub view HistoryTable(rows: List<BookingRow>, actions: view(BookingRow)) {
       match field {
         "shift.date" => "{row.shift.text()}"
         "pitch_name" => "{row.pitch_name}"
-        "mark.attendance" => <MarkBadge row={row}/>
+        "mark.attendance" => <span class="row tight">
+          <MarkBadge row={row}/>
+          if row.mark.reason is some(reason) { <q class="muted">{reason}</q> }
+        </span>
         else => actions(row)
       }
     }

@@ -1,4 +1,4 @@
-// What has been recorded for a booking, in a word or two.
+// What has been recorded for a booking, and what has come of any request to be excused.
 import ../../src/booking { Attendance }
 import ../../src/records { BookingRow }
 import ./words
@@ -11,6 +11,11 @@ pub view MarkBadge(row: BookingRow) {
       {words.attendance(row.mark.attendance)}
     }
   </span>
+  if row.mark.is_asking {
+    <span class="badge warning">"Asked to be excused"</span>
+  } else if row.mark.reason is not none and row.mark.attendance is :unrecorded | :missed {
+    <span class="badge">"Not excused"</span>
+  }
 }
 
 table tone(attendance: Attendance) -> Literal {

@@ -43,7 +43,7 @@ view RulesScreen() at "/rules" in Shell {
       <Icon name={icons.shield_check}/>
       <h2>"If you can't come"</h2>
       <p>
-        "Tell the office. A shift that they excuse counts as if you'd been there. Only you and the office see your absences."
+        "Ask to be excused, here or at the office. An excused shift counts as if you'd been there. Only you and the office see your absences."
       </p>
     </li>
   </ul>

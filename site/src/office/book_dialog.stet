@@ -17,6 +17,7 @@ pub view BookDialog(pitch: SheetPitch, slot: SheetShift, on.close) {
 
   <dialog.Dialog aria-label="Book {pitch.name}" on.close={on.close()}>
     <hgroup><h2>"Book {pitch.name}"</h2><p>{slot.shift.text()}</p></hgroup>
+    // allow(unchecked-edit): the picker starts empty, and a booking replaces nothing.
     <form on.submit={await book(form)}>
       if slot.opening is not :to_regular {
         <VendorPicker choices={@listed.map(all => all.filter(vendor => not vendor.has_left))}/>

@@ -4,12 +4,15 @@ import time { Date }
 import /share/shifts { days_after, long_date, short_date }
 import /src/booking { Attendance }
 import /src/day_sheet { DaySheet }
+import /src/excuses
 import ../day_strip { DayLink, DayStrip }
 import ../layout { Shell }
+import ./request_list { RequestList }
 import ./sheet_row { SheetRow }
 
 view DayScreen(date: Date? = none) at "/office/day" in Shell {
   live sheet = await Server.day_sheet.of_day(date)
+  live requests = await Server.excuses.waiting()
 
   <title>"Day sheet"</title>
   <header>
@@ -41,6 +44,7 @@ view DayScreen(date: Date? = none) at "/office/day" in Shell {
       </span>
     </p>
   }
+  if not @requests.is_empty() { <RequestList rows={@requests}/> }
   if @sheet.pitches.is_empty() {
     <div class="empty">
       <p>"Nothing can be booked until there's a pitch."</p>

@@ -7,7 +7,7 @@ import ../layout { SaveOrCancel }
 import ./vendor_forms { VendorPicker }
 
 pub view NewcomerList(waiting: List<Newcomer>, listed: List<ListedVendor>) {
-  <div class="card stack">
+  <div class="card inbox">
     <h2>"Waiting to be let in"</h2>
     <ul class="list">
       for newcomer in waiting { <NewcomerRow newcomer={newcomer} listed={listed}/> }

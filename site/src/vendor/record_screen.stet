@@ -1,8 +1,8 @@
 // A vendor's own record.
 import /src/history
-import ../cancel_button { CancelButton }
 import ../history_table { HistoryTable }
 import ../layout { Shell }
+import ./own_shift_buttons { OwnShiftButtons }
 
 view RecordScreen() at "/record" in Shell {
   live record = await Server.history.mine()
@@ -15,10 +15,6 @@ view RecordScreen() at "/record" in Shell {
     </hgroup>
   </header>
   <HistoryTable rows={@record.shifts}>
-    view actions(row) {
-      if row.may_cancel {
-        <CancelButton booking_id={row.id} subject={row.pitch_name} shift={row.shift}/>
-      }
-    }
+    view actions(row) { <OwnShiftButtons row={row}/> }
   </HistoryTable>
 }

@@ -4,9 +4,9 @@ import time { Date }
 import /share/shifts { long_date, short_weekday }
 import /src/home { Overview }
 import /src/records { BookingRow }
-import ../cancel_button { CancelButton }
 import ../mark_badge { MarkBadge }
 import ../progress_card { ProgressCard, SquaresKey }
+import ./own_shift_buttons { OwnShiftButtons }
 
 const first_few = 4
 
@@ -73,10 +73,10 @@ view UpcomingShift(row: BookingRow, today: Date) {
     <div>
       <strong>{row.pitch_name}</strong>
       <small>"{row.shift.half.label}, {row.shift.half.hours()}"</small>
+      if row.mark.attendance is not :unrecorded or row.mark.reason is not none {
+        <span class="row tight"><MarkBadge row={row}/></span>
+      }
     </div>
-    if row.mark.attendance is not :unrecorded { <MarkBadge row={row}/> }
-    if row.may_cancel {
-      <CancelButton booking_id={row.id} subject={row.pitch_name} shift={row.shift}/>
-    }
+    <OwnShiftButtons row={row}/>
   </li>
 }
