@@ -68,6 +68,9 @@ Privacy:
   it can change as the office records a shift, or overnight as old ones drop out.
 - A shift can be excused ahead of time, and counts once it starts.
 - The office can correct any mark, or clear it. A cleared shift can be canceled.
+- An absent vendor's pitch stays taken unless the office releases it, which other vendors see as they
+  would a cancellation. An excused shift still counts, as does the stand-in's. If that's the first
+  shift there for both, whoever booked it first started first.
 - A vendor who has left is nobody's regular. One vendor can be the regular of several pitches.
 - A vendor can ask to be excused, before a shift or after it, while it's recent enough to count.
   Asking changes nothing until the office excuses the shift. If it declines, they can ask again.

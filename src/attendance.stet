@@ -4,6 +4,7 @@ import server/backend { Staff, Tx }
 import ./access
 import ./access { Entry }
 import ./booking { Attendance }
+import ./ledger
 import ./state { State }
 
 // What a booking said when someone decided on it. If a colleague or the vendor has changed that
@@ -13,6 +14,7 @@ pub data Mark {
   attendance: Attendance,
   reason: Text? = none,
   is_asking: Bool = false,
+  is_released: Bool = false,
 }
 
 pub fn Mark.new(entry: Entry) -> Mark {
@@ -21,6 +23,7 @@ pub fn Mark.new(entry: Entry) -> Mark {
     attendance: entry.booking.attendance,
     reason: entry.booking.request?.reason,
     is_asking: entry.booking.is_asking(),
+    is_released: entry.booking.is_released,
   }
 }
 
@@ -38,6 +41,27 @@ export mutation record(
     fail calls.invalid("That shift hasn't started, so it can only be excused.")
   }
 
+  was_released = entry.booking.is_released
   entry.booking.record(attendance)
+  takes_pitch_back = was_released and not entry.booking.is_released
+  if takes_pitch_back and ledger.is_taken(db, entry.booking.pitch_id, entry.booking.shift) {
+    fail calls.invalid(
+      "Someone else now has the pitch for that shift, so it has to stay an absence."
+    )
+  }
+
+  access.save(edit db, entry)
+}
+
+// Lets someone else have an absent vendor's pitch for that shift. Recording an absence doesn't do
+// this by itself, since other vendors would see the pitch open up.
+export mutation release(staff: Staff, edit db: State, seen: Seen<Mark>) {
+  var entry = access.booking(db, access.office(staff), seen.value.booking_id)
+  seen.check_unchanged(Mark(entry))
+  if entry.booking.attendance is :unrecorded | :attended {
+    fail calls.invalid("Only a missed or excused shift can be given to someone else.")
+  }
+
+  entry.booking.is_released = true
   access.save(edit db, entry)
 }

@@ -1,7 +1,9 @@
+import test_tabs { css }
 import server/scenarios { TestClient }
 import ../share/shifts { Shift, afternoon, morning }
 import ./bookings { Cast, cast, reserve }
 import ./main { play }
+import ./standings
 
 pub fn mark(office: TestClient, booking_id: Str, to: Attendance, from: Attendance = :unrecorded) {
   office.send(Server.attendance.record(Seen.of(Mark { booking_id, attendance: from }), to))
@@ -82,5 +84,43 @@ test "when the regular changes, the old one keeps what they've booked" with scen
     expect reserve(bo, station, morning(12), bo_id) fails e
       and e.message == "Someone else has booked that shift."
     ann.send(Server.bookings.cancel(early))
+  })
+}
+
+test "the office releases an excused vendor's pitch to a stand-in, and both shifts count"
+    with scenarios, test_tabs {
+  play(() => {
+    Cast { office, ann_id, bo, bo_id, station, .. } = cast()
+    _ = recorded(office, station, morning(1), ann_id, :excused)
+    expect reserve(bo, station, morning(1), bo_id) fails e and e.message.contains("Someone else")
+
+    tab = office.open_tab("/office/day")
+    tab.click("Release Station, Mon 1 Mar, morning")
+    tab.click("Release it")
+    mark(office, reserve(bo, station, morning(1), bo_id), :attended)
+    standings = office.send(Server.standings.of_pitch(station))
+    expect standings.map(it => (it.name, it.shifts)) == [("ann", 1), ("bo", 1)]
+
+    tab.reload()
+    expect tab.texts(css(".line a")) == ["ann", "bo"]
+    tab.click("Attended: ann, Mon 1 Mar, morning")
+    expect tab.has_text(css("body"), "Someone else now has the pitch for that shift")
+  })
+}
+
+test "only an absence frees a pitch, and undoing it takes the pitch back" with scenarios {
+  play(() => {
+    Cast { office, ann, ann_id, bo, bo_id, station, .. } = cast()
+    booked = Mark { booking_id: reserve(ann, station, morning(3), ann_id), attendance: :unrecorded }
+    expect office.send(Server.attendance.release(Seen.of(booked))) fails e
+      and e.message.contains("Only a missed or excused shift")
+
+    mark(office, booked.booking_id, :excused)
+    excused = Mark { ..booked, attendance: :excused }
+    office.send(Server.attendance.release(Seen.of(excused)))
+    office.send(
+      Server.attendance.record(Seen.of(Mark { ..excused, is_released: true }), :unrecorded)
+    )
+    expect reserve(bo, station, morning(3), bo_id) fails e and e.message.contains("Someone else")
   })
 }

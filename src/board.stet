@@ -17,6 +17,7 @@ pub type Slot =
   | open
   | first_pick  // It's open, but so far only to this vendor, as the regular.
   | mine(booking_id: Text, may_cancel: Bool)
+  | away  // They booked it, and have missed it or been excused.
   | taken
   | busy  // It's open, but they're booked on another pitch.
   | opens(Date)
@@ -126,6 +127,7 @@ fn Shopper.slot(self, db: State, pitch_id: Str, is_regular: Bool, shift: Shift) 
 
   own = access.booking_at(db, @viewer, @vendor_id, shift)
   if own is some(entry) and entry.booking.pitch_id == pitch_id {
+    if entry.booking.attendance is :missed | :excused { return :away }
     return :mine(entry.id, access.cancel_refusal(@viewer, entry.booking, @today) is none)
   }
 

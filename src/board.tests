@@ -19,7 +19,7 @@ test "a vendor books an open shift and cancels it" with scenarios, test_tabs {
     expect slots(tab) == ["Open", "Taken", "Open", "Open"]
 
     tab.click("Book Station, Tue 2 Mar, morning")
-    expect slots(tab) == ["You're on another pitch", "Taken", "Yours", "Open"]
+    expect slots(tab) == ["You're booked elsewhere", "Taken", "Yours", "Open"]
     expect tab.texts(css(".day-strip small"))[..3] == ["4 open", "1 open", "4 open"]
 
     tab.click("Cancel Station, Tue 2 Mar, morning")

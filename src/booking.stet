@@ -17,12 +17,14 @@ pub type Reason = Text
 // A vendor's request to be excused.
 pub data Request { reason: Reason, is_answered: Bool }
 
+// A released booking is still on its vendor's record, but no longer holds the pitch.
 pub data Booking {
   pitch_id: Text,
   shift: Shift,
   attendance: Attendance = :unrecorded,
   request: Request? = none,
-}
+  is_released: Bool = false,
+} where not is_released or attendance is :missed | :excused
 
 pub fn Booking.is_asking(self) -> Bool { @request?.is_answered == false }
 
@@ -30,8 +32,10 @@ pub fn Booking.answer_request(edit self) {
   if edit @request is some(asked) { asked.is_answered = true }
 }
 
-// A shift that counts has nothing left to ask for.
+// A vendor who isn't absent after all gets the pitch back, and a shift that counts has nothing left
+// to ask for.
 pub fn Booking.record(edit self, attendance: Attendance) {
+  if attendance is :unrecorded | :attended { @is_released = false }
   @attendance = attendance
   if attendance.counts() { @answer_request() }
 }
@@ -56,7 +60,7 @@ pub BookingIndexes is store.Indexes<Text, Private<Booking>> {
   fn add_keys(edit self, _id: Text, stored: Private<Booking>) {
     booking = stored.read_for_index(@holder)
     shift = booking.shift.number()
-    @holder.add_unique((booking.pitch_id, shift))
+    if not booking.is_released { @holder.add_unique((booking.pitch_id, shift)) }
     @diary.add_unique((stored.owner, shift))
     @shift.add(shift)
     if booking.attendance is :unrecorded { @unrecorded.add(shift) }

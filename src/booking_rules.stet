@@ -49,12 +49,17 @@ pub fn only_regulars_are_early(before: State, after: State, today: Today) -> Boo
   })
 }
 
+fn holds_pitch(stored: Private<Booking>?) -> Bool {
+  stored is some(row) and not inside(row).is_released
+}
+
 pub fn have_one_vendor_each(before: State, after: State) -> Bool {
   after.bookings.all_changes(before.bookings, (_, was, now) => {
-    (none, some(made)) = (was, now) else return true
-    booking = inside(made)
-    after.bookings.count_by(it => it.holder, (booking.pitch_id, booking.shift.number())) <= 1
-      and after.bookings.count_by(it => it.diary, (made.owner, booking.shift.number())) <= 1
+    saved = now else return true
+    (pitch_id, shift) = (inside(saved).pitch_id, inside(saved).shift.number())
+    takes_pitch = holds_pitch(now) and not holds_pitch(was)
+    (not takes_pitch or after.bookings.count_by(it => it.holder, (pitch_id, shift)) <= 1)
+      and (was is not none or after.bookings.count_by(it => it.diary, (saved.owner, shift)) <= 1)
   })
 }
 

@@ -106,3 +106,24 @@ test "a change that cancels a booking can't change attendance or the regular" {
     }
   })
 }
+
+test "a released pitch can go to someone else, and can't then be taken back" {
+  released = Booking {
+    pitch_id: "station",
+    shift: morning(2),
+    attendance: :excused,
+    is_released: true,
+  }
+
+  expect "" == broken_rule("office", db => {
+    db.bookings.put("tomorrow", Private("ann", released))
+    db.bookings.put("stand-in", booked("bo", morning(2)))
+  })
+
+  var before = sample_state()
+  before.bookings.put("tomorrow", Private("ann", released))
+  before.bookings.put("stand-in", booked("bo", morning(2)))
+  var after = copy before
+  after.bookings.put("tomorrow", booked("ann", morning(2)))
+  expect not have_one_vendor_each(before, after)
+}

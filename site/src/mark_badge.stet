@@ -11,6 +11,7 @@ pub view MarkBadge(row: BookingRow) {
       {words.attendance(row.mark.attendance)}
     }
   </span>
+  if row.mark.is_released { <span class="badge">"Pitch released"</span> }
   if row.mark.is_asking {
     <span class="badge warning">"Asked to be excused"</span>
   } else if row.mark.reason is not none and row.mark.attendance is :unrecorded | :missed {

@@ -1,5 +1,6 @@
 // What the office can do to one booking.
 import calls
+import widgets/dialog
 import /src/attendance
 import /src/booking { Attendance }
 import /src/records { BookingRow }
@@ -20,6 +21,15 @@ pub view MarkButtons(row: BookingRow) {
     await Server.attendance.record(@decision.seen, wanted)
   }
 
+  fn release() {
+    is_sure = await dialog.confirm(
+      "Release {row.pitch_name} for {row.shift.text()}?",
+      detail: "Other vendors will see it as open, as they would after a cancellation. The shift stays on {row.vendor_name}'s record, and still counts if it's excused.",
+      accept: "Release it",
+    )
+    if is_sure { await Server.attendance.release(@decision.seen) }
+  }
+
   <div class="marks">
     for choice in @choices key choice {
       <button
@@ -33,6 +43,15 @@ pub view MarkButtons(row: BookingRow) {
         } else {
           "Excuse"
         }
+      </button>
+    }
+    if row.mark.attendance is :missed | :excused and not row.mark.is_released {
+      <button
+        class="ghost small"
+        aria-label="Release {row.pitch_name}, {row.shift.text()}"
+        on.click={await release()}
+      >
+        "Release"
       </button>
     }
     if row.may_cancel {

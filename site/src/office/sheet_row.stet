@@ -29,7 +29,9 @@ view ShiftCell(pitch: SheetPitch, slot: SheetShift) {
     for row in slot.bookings {
       <div class="line">
         <p>
-          <small>{slot.shift.half.label}</small>
+          <small>
+            {slot.shift.half.label} if row.mark.is_released { ", released" }
+          </small>
           <a href="/office/vendors/{row.vendor_id}">{row.vendor_name}</a>
         </p>
         <MarkButtons row={row}/>

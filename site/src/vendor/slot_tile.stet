@@ -45,8 +45,9 @@ fn describe(slot: Slot) -> Text {
     :open => "Open"
     :first_pick => "Your first pick"
     :mine(_, _) => "Yours"
+    :away => "You're down as away"
     :taken => "Taken"
-    :busy => "You're on another pitch"
+    :busy => "You're booked elsewhere"
     :opens(date) => "Opens {short_date(date)}"
     :over => "Over"
   }
