@@ -74,3 +74,5 @@ Privacy:
 - A vendor who has left is nobody's regular. One vendor can be the regular of several pitches.
 - A vendor can ask to be excused, before a shift or after it, while it's recent enough to count.
   Asking changes nothing until the office excuses the shift. If it declines, they can ask again.
+- Time away excuses a vendor's unrecorded shifts between two days. Only a booked shift can be
+  excused, so for a long absence the office keeps booking their usual shifts and excusing them.

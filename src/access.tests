@@ -46,6 +46,7 @@ const office_routes: List<Text> = [
   "/_calls/excuses/decline",
   "/_calls/pitches/*",
   "/_calls/standings/*",
+  "/_calls/time_away/*",
   "/_calls/vendors/*",
   "/_calls/newcomers/*",
   "/_calls/house_rules/set_periods",

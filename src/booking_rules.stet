@@ -6,8 +6,8 @@ import ./booking { Attendance, Booking }
 import ./ledger
 import ./state { State }
 
-// Only `State.rules` may reach this, as main.stet claims.
-fn inside(stored: Private<Booking>) -> Booking {
+// Only `State.rules` may run this, as main.stet claims. Proofs use it too.
+pub fn inside(stored: Private<Booking>) -> Booking {
   stored.read(private_rows.read_as(stored.owner)) else never
 }
 

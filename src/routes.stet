@@ -17,6 +17,7 @@ import ./pitches
 import ./reset
 import ./standings
 import ./state { database }
+import ./time_away
 import ./vendors
 
 // To keep one user from filling the server, add `calls_per_tenant` (`stet doc OVERLOAD`).
@@ -42,6 +43,7 @@ pub fn add(edit router: backend.Router) {
   pitches.add_routes(edit router)
   reset.add_routes(edit router)
   standings.add_routes(edit router)
+  time_away.add_routes(edit router)
   vendors.add_routes(edit router)
   backend.add_sign_out(edit router, database)
   router.background(() => account_mail.send_codes(database))

@@ -7,11 +7,13 @@ import ../history_table { HistoryTable }
 import ../layout { Shell }
 import ../progress_card { ProgressCard, SquaresKey }
 import ./mark_buttons { MarkButtons }
+import ./time_away_dialog { TimeAwayDialog }
 import ./vendor_forms { EditVendorDialog }
 
 view VendorScreen(id: Text) at "/office/vendors/{id}" in Shell {
   live vendor = await Server.vendors.one(id)
   live record = await Server.history.of_vendor(id)
+  var is_excusing = false
 
   <title>{@vendor.details.name}</title>
   <VendorHeader vendor={@vendor}/>
@@ -31,11 +33,17 @@ view VendorScreen(id: Text) at "/office/vendors/{id}" in Shell {
     <SquaresKey/>
   }
   <section>
-    <h2>"Shifts"</h2>
+    <header>
+      <h2>"Shifts"</h2>
+      <button on.click={@is_excusing = true}>"Time away"</button>
+    </header>
     <HistoryTable rows={@record.shifts}>
       view actions(row) { <MarkButtons row={row}/> }
     </HistoryTable>
   </section>
+  if @is_excusing {
+    <TimeAwayDialog vendor={@vendor} today={@record.today} on.close={@is_excusing = false}/>
+  }
 }
 
 view VendorHeader(vendor: ListedVendor) {

@@ -1,0 +1,79 @@
+// Excusing many shifts at once, as for a stay in hospital.
+import calls
+import time { Date }
+import server/backend { Staff }
+import server/private_rows { Private }
+import ../share/shifts { Shift }
+import ./access
+import ./access { Viewer }
+import ./booking { Booking, Bookings }
+import ./booking_rules
+import ./state { State }
+
+// Excuses the vendor's shifts on these days, and returns how many. It leaves alone any that has
+// been recorded, so it can't undo a colleague's mark.
+export mutation excuse(
+  staff: Staff,
+  edit db: State,
+  vendor_id: Text,
+  first_day: Date,
+  last_day: Date,
+  releases_pitches: Bool,
+) -> Int {
+  if last_day < first_day {
+    fail calls.invalid("The last day can't be before the first.", field: "last_day")
+  }
+
+  viewer = access.office(staff)
+  from = Shift { date: first_day, half: :morning }.number()
+  through = Shift { date: last_day, half: :afternoon }.number()
+  ids = access.diary(db, viewer, vendor_id, from: from, through: through).map(entry => entry.id)
+
+  excused = excuse_each(edit db.bookings, viewer, ids, releases_pitches)
+  if excused == 0 {
+    fail calls.invalid("They have no unrecorded shifts on those days.")
+  }
+
+  excused
+}
+
+fn excuse_each(
+  edit bookings: Bookings,
+  viewer: Viewer,
+  ids: [Text],
+  releases_pitches: Bool,
+) -> Int {
+  // The proofs of `State.rules` rest on these.
+  claim bookings.has_same_origin(old bookings)
+  claim every key: Text {
+    is_same_or_excused((old bookings).row(key), bookings.row(key))
+  }
+
+  original = copy bookings
+  var excused = 0
+  for id in ids {
+    invariant every key: Text { is_same_or_excused(original.row(key), bookings.row(key)) }
+
+    stored = original.get(id) else continue
+    var booking = copy (access.entry(viewer, id, stored) else continue).booking
+    if booking.attendance is not :unrecorded { continue }
+    booking.record(:excused)
+    if releases_pitches { booking.is_released = true }
+    bookings.put(id, Private(stored.owner, booking))
+    excused += 1
+  }
+
+  excused
+}
+
+spec fn is_same_or_excused(was: Private<Booking>?, now: Private<Booking>?) -> Bool {
+  (some(old_row), some(new_row)) = (was, now) else return was is none and now is none
+  (from, to) = (booking_rules.inside(old_row), booking_rules.inside(new_row))
+  has_moved =
+    old_row.owner != new_row.owner or from.pitch_id != to.pitch_id or from.shift != to.shift
+  identical(old_row, new_row)
+    or (not has_moved
+      and from.attendance is :unrecorded
+      and to.attendance is :excused
+      and not from.is_released)
+}

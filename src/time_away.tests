@@ -1,0 +1,50 @@
+import test_tabs { css }
+import server/scenarios { move_clock }
+import ../share/shifts { afternoon, march, morning }
+import ./attendance { recorded }
+import ./bookings { Cast, cast, reserve }
+import ./main { play }
+import ./history
+import ./standings
+
+test "time away excuses just that vendor's unrecorded shifts on those days"
+    with scenarios, test_tabs {
+  play(() => {
+    Cast { office, ann_id, bo_id, station, market, .. } = cast()
+    _ = recorded(office, station, morning(1), ann_id, :missed)
+    for shift in [afternoon(0), afternoon(1), afternoon(3), morning(4)] {
+      _ = reserve(office, station, shift, ann_id)
+    }
+
+    _ = reserve(office, market, morning(2), bo_id)
+
+    tab = office.open_tab("/office/vendors/{ann_id}")
+    tab.click("Time away")
+    tab.type("Last day", "2027-02-27")
+    tab.click("Excuse shifts")
+    expect tab.is_visible("The last day can't be before the first.")
+    tab.type("Last day", "2027-03-03")
+    tab.click("Excuse shifts")
+    expect tab.is_visible("2 shifts were excused.")
+    expect tab.texts(css("tbody .badge"))
+      == ["Booked", "Excused", "Excused", "Missed", "Not recorded yet"]
+    expect office.send(Server.history.of_vendor(bo_id)).shifts[0].mark.attendance is :unrecorded
+    expect office.send(Server.time_away.excuse(ann_id, march(1), march(3), false)) fails e
+      and e.message == "They have no unrecorded shifts on those days."
+  })
+}
+
+test "a regular keeps their pitch through a week away, though a stand-in works every shift"
+    with scenarios {
+  play(() => {
+    Cast { office, ann_id, bo_id, station, .. } = cast()
+    _ = recorded(office, station, morning(0), ann_id)
+    for day in 2..=7 { _ = reserve(office, station, morning(day), ann_id) }
+    expect office.send(Server.time_away.excuse(ann_id, march(2), march(7), true)) == 6
+
+    move_clock(24h * 6)
+    for day in 2..=7 { _ = recorded(office, station, morning(day), bo_id) }
+    standings = office.send(Server.standings.of_pitch(station))
+    expect standings.map(it => (it.name, it.shifts)) == [("ann", 7), ("bo", 6)]
+  })
+}
