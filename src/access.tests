@@ -1,13 +1,20 @@
+import calls { Edit, Seen }
 import server/access_test { Customer }
-import server/scenarios { anonymous }
+import server/scenarios { Reply, TestClient, anonymous }
 import server/two_worlds
-import ../share/shifts { morning }
+import ../share/shifts { Shift, afternoon, march, morning }
 import ./account { joined, signed_in }
-import ./bookings { reserve }
+import ./attendance { Mark, mark, recorded }
+import ./bookings { Cast, cast, reserve }
+import ./excuses
 import ./main { play }
 import ./newcomers { let_in }
 import ./people { invited }
 import ./pitches { add_pitch }
+import ./state { Periods }
+import ./time_away
+import ./vendors { add_vendor }
+import ./house_rules
 
 // This fails if a user can see or change what's another's, or use what's only for staff. It finds
 // each export by itself. Whatever is meant to be shared is listed here.
@@ -16,15 +23,15 @@ test "each route keeps users apart" with scenarios {
   access_test.run(play, set_up_users, [
     :shared("/_calls/account/join"),
     :shared("/_calls/reset/*"),
+    :shared_input("/_calls/account/change_password", "new_password"),  // It can be any text.
     :shared("/_calls/house_rules/zones"),
     :shared("/_calls/board/*"),
     :shared_input("/_calls/bookings/book", "pitch_id"),
   ])
 }
 
-// The test above lets a `:shared` route send anything. This one plays a scene twice, changing only
-// a secret, and fails if any route then sends an outsider something different. Copy it for each
-// thing that your app hides, such as a private title or a bid.
+// The test above lets a `:shared` route send anything. Each of the others plays a scene twice,
+// changing only a secret, and fails if any route then sends an outsider something different.
 test "only staff can tell what a member's email address is" with scenarios {
   set_time_limit(5m)
   two_worlds.run(play, worlds => {
@@ -35,7 +42,100 @@ test "only staff can tell what a member's email address is" with scenarios {
       () => admin.post_call(Server.people.invite("Ann", "ann@example.com", :member)),
       () => admin.post_call(Server.people.invite("Ann", "amy@example.com", :member)),
     )
+    try_to_release(bo, "any")
   })
+}
+
+test "a rival can't tell an excused shift from an attended one" with scenarios {
+  set_time_limit(5m)
+  two_worlds.run(play, worlds => {
+    (people, seen) = rivals(morning(1))
+    _ = worlds.secretly_either(
+      owner: people.ann,
+      outsiders: [people.bo, anonymous()],
+      () => people.office.post_call(Server.attendance.record(seen, :excused)),
+      () => people.office.post_call(Server.attendance.record(seen, :attended)),
+    )
+    pry(people, seen)
+  })
+}
+
+test "a rival can't tell a missed shift from one that hasn't been recorded" with scenarios {
+  set_time_limit(5m)
+  two_worlds.run(play, worlds => {
+    (people, seen) = rivals(morning(1))
+    _ = worlds.secretly(owner: people.ann, outsiders: [people.bo, anonymous()], () => {
+      people.office.post_call(Server.attendance.record(seen, :missed))
+    })
+
+    pry(people, seen)
+  })
+}
+
+test "a rival can't tell that someone has asked to be excused from a coming shift, or been excused"
+    with scenarios {
+  set_time_limit(5m)
+  two_worlds.run(play, worlds => {
+    (people, seen) = rivals(afternoon(1))
+    id = seen.value.booking_id
+    _ = worlds.secretly(owner: people.ann, outsiders: [people.bo, anonymous()], () => {
+      people.ann.send(Server.excuses.ask(id, "In hospital"))
+      people.office.post_call(Server.time_away.excuse(people.ann_id, march(1), march(1), false))
+    })
+
+    pry(people, seen)
+  })
+}
+
+test "a vendor can't tell who has booked a shift, or who is the regular" with scenarios {
+  set_time_limit(5m)
+  two_worlds.run(play, worlds => {
+    Cast { office, ann, ann_id, bo, station, .. } = cast()
+    cy_id = add_vendor(office, "cy")
+    _ = worlds.secretly_either(
+      owner: ann,
+      outsiders: [bo, anonymous()],
+      () => become_regular(office, station, ann_id),
+      () => become_regular(office, station, cy_id),
+    )
+    try_to_release(bo, "any")
+  })
+}
+
+// Ann and Bo are level on the station, and Ann has booked it for `shift`. Returns that booking as
+// the office sees it.
+fn rivals(shift: Shift) -> (Cast, Seen<Mark>) {
+  people = cast()
+  _ = recorded(people.office, people.station, morning(-2), people.bo_id)
+  _ = recorded(people.office, people.station, morning(-1), people.ann_id)
+  booking_id = reserve(people.ann, people.station, shift, people.ann_id)
+  (people, Seen.of(Mark { booking_id, attendance: :unrecorded }))
+}
+
+// Bo tries the writes whose refusals could give something away.
+fn pry(people: Cast, seen: Seen<Mark>) {
+  for shift in [morning(1), afternoon(1)] {
+    _ = people.bo.post_call(Server.bookings.book(people.station, shift, people.bo_id))
+  }
+
+  _ = people.bo.post_call(Server.bookings.cancel(seen.value.booking_id))
+  _ = people.bo.post_call(Server.excuses.decline(seen))
+  try_to_release(people.bo, seen.value.booking_id)
+}
+
+// two_worlds can't make up arguments for this by itself.
+fn try_to_release(vendor: TestClient, booking_id: Str) {
+  for outsider in [copy vendor, anonymous()] {
+    _ = outsider.post_call(Server.attendance.release(Seen.of(Mark {
+      booking_id,
+      attendance: :excused,
+    })))
+  }
+}
+
+fn become_regular(office: TestClient, pitch_id: Str, vendor_id: Str) -> Reply {
+  _ = recorded(office, pitch_id, morning(1), vendor_id)
+  office.post_call(Server.bookings.book(pitch_id, morning(10), vendor_id))
 }
 
 const office_routes: List<Text> = [
@@ -65,7 +165,11 @@ fn set_up_users(name: Str) -> Customer {
   (signed_out, admin) = (joined("old-{name}"), signed_in("admin"))
   (user, vendor_id) = let_in(admin, name)
   pitch_id = add_pitch(admin, "Corner {admin.send(Server.pitches.list()).size}")
-  _ = reserve(user, pitch_id, morning(2), vendor_id)
+  user.send(Server.excuses.ask(reserve(user, pitch_id, morning(2), vendor_id), "{name} is ill"))
+  _ = reserve(user, pitch_id, morning(3), vendor_id)
+  mark(admin, recorded(admin, pitch_id, morning(0), vendor_id), :missed, from: :attended)
+  periods = admin.send(Server.house_rules.current()).periods
+  _ = admin.send(Server.house_rules.set_periods(Edit.of(periods, Periods { regular_days: 15 })))
   expect signed_out.post("/_calls/sign_out", "").status() == 204
   ((clerk, _), (leaver, leaver_id)) =
     (invited("clerk-{name}", :staff), invited("left-{name}", :staff))
