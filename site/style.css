@@ -20,7 +20,6 @@
 h1 { font-size: 2rem }
 h2 { font-family: var(--font-heading); font-size: 1.4rem }
 .alert { max-width: none }
-.list > li { column-gap: .75rem }
 .brand { font: 700 1.3rem var(--font-heading) }
 .me { display: flex; align-items: center; gap: .5rem; color: inherit; text-decoration: none }
 .short-form { max-width: 32rem }
@@ -30,7 +29,13 @@ h2 { font-family: var(--font-heading); font-size: 1.4rem }
 .inbox { padding-block: .9rem .25rem }
 .inbox > * { margin: 0 }
 .inbox h2 { font-size: 1.15rem }
+.inbox li { flex-wrap: wrap; justify-content: end }
+.inbox li > div { flex: 1 1 14rem }
+.inbox small { white-space: normal }
+.picker { display: grid; gap: .375rem }
+.picker input { width: 100% }
 q { overflow-wrap: anywhere }
+td.row-buttons { grid-column: 1 / -1 }
 .table-search { max-width: 20rem }
 
 .kicker {

@@ -37,7 +37,7 @@ test "an account is given to a vendor who is already listed, and taken back"
     _ = add_vendor(office, "Ann Lee")
     (ann, tab) = (joined("ann").open_tab("/"), office.open_tab("/office/vendors"))
     tab.click("Let ann in")
-    tab.click("A vendor who is already listed")
+    tab.click("Already listed")
     tab.type("Vendor", "Ann Lee")
     tab.click("Let them in")
     expect becomes_true(15s, () => ann.is_visible("Hello, Ann Lee"))

@@ -6,7 +6,13 @@ pub view DayStrip(children: view()) { <nav class="day-strip" aria-label="Days">c
 
 // `children` is a word or two about the day.
 pub view DayLink(date: Date, today: Date, is_chosen: Bool, children: view(), ...a) {
-  <a aria-label={long_date(date)} aria-current={if is_chosen { "date" }} ...>
+  task stay_in_sight {
+    run while is_chosen
+
+    Window.scroll_into_view("day-{date}")
+  }
+
+  <a id="day-{date}" aria-label={long_date(date)} aria-current={if is_chosen { "date" }} ...>
     <span class="kicker">
       if date == today { "Today" } else { {short_weekday(date)} }
     </span>

@@ -14,7 +14,7 @@ pub view HistoryTable(rows: List<BookingRow>, actions: view(BookingRow)) {
     data_table.column("shift.date", "Shift", sortable: false),
     data_table.column("pitch_name", "Pitch", filter: true),
     data_table.column("mark.attendance", "Attendance", options: @marks, cell_class: "wrap"),
-    data_table.column("actions", "Change", has_data: false),
+    data_table.column("actions", "Change", cell_class: "row-buttons", has_data: false),
   ]
   live table = data_table.table(rows, row => row.id, @columns)
 

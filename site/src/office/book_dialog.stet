@@ -29,7 +29,11 @@ pub view BookDialog(pitch: SheetPitch, slot: SheetShift, on.close) {
           <Icon name={icons.star}/>"Book the regular, {regular.name}"
         </button>
       }
-      if slot.opening is not :to_regular { <SaveOrCancel save="Book" on.cancel={on.close()}/> }
+      if slot.opening is not :to_regular {
+        <SaveOrCancel save="Book" on.cancel={on.close()}/>
+      } else {
+        <footer><button type="button" on.click={on.close()}>"Cancel"</button></footer>
+      }
     </form>
   </dialog.Dialog>
 }

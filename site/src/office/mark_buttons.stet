@@ -30,7 +30,20 @@ pub view MarkButtons(row: BookingRow) {
     if is_sure { await Server.attendance.release(@decision.seen) }
   }
 
+  // The marks come last, so that they stay under the pointer as the other buttons come and go.
   <div class="marks">
+    if row.mark.attendance is :missed | :excused and not row.mark.is_released {
+      <button
+        class="ghost small"
+        aria-label="Release {row.pitch_name}, {row.shift.text()}"
+        on.click={await release()}
+      >
+        "Release"
+      </button>
+    }
+    if row.may_cancel {
+      <CancelButton booking_id={row.id} subject={row.vendor_name} shift={row.shift}/>
+    }
     for choice in @choices key choice {
       <button
         class="small {choice.name}"
@@ -44,18 +57,6 @@ pub view MarkButtons(row: BookingRow) {
           "Excuse"
         }
       </button>
-    }
-    if row.mark.attendance is :missed | :excused and not row.mark.is_released {
-      <button
-        class="ghost small"
-        aria-label="Release {row.pitch_name}, {row.shift.text()}"
-        on.click={await release()}
-      >
-        "Release"
-      </button>
-    }
-    if row.may_cancel {
-      <CancelButton booking_id={row.id} subject={row.vendor_name} shift={row.shift}/>
     }
   </div>
 }

@@ -61,7 +61,7 @@ view LetInDialog(newcomer: Newcomer, listed: List<ListedVendor>, on.close) {
           "A new vendor"
         </button>
         <button type="button" aria-pressed={@is_listed} on.click={@is_listed = true}>
-          "A vendor who is already listed"
+          "Already listed"
         </button>
       </div>
       if @is_listed {

@@ -52,7 +52,7 @@ pub view ZoneForm(zone: Text) {
       toasts.show("The time zone has been saved.", kind: :success)
     }
   >
-    <div>
+    <div class="picker">
       <label for="zone">"Time zone"</label>
       <combobox.SearchableSelect
         id="zone"

@@ -57,7 +57,7 @@ pub view VendorPicker(choices: List<ListedVendor>?) {
     listed.map(as_option).filter(option => text_search.contains(option.label, @typed))
   })
 
-  <div>
+  <div class="picker">
     <label for="vendor">"Vendor"</label>
     <combobox.SearchableSelect
       id="vendor"

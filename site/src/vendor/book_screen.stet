@@ -25,7 +25,7 @@ view BookScreen(date: Date? = none) at "/book" in Shell {
         today={@board.today}
         is_chosen={day.date == @board.date}
       >
-        if day.open_count > 0 { "{day.open_count} open" } else { "–" }
+        if day.open_count > 0 { "{day.open_count} open" } else { "None" }
       </DayLink>
     }
   </DayStrip>

@@ -52,7 +52,7 @@ view UpcomingShifts(rows: List<BookingRow>, today: Date) {
   var shows_all = false
 
   if rows.is_empty() { <p class="empty">"You have nothing booked."</p> }
-  <ul class="list upcoming">
+  <ul class="upcoming">
     for i, row in rows if @shows_all or i < first_few { <UpcomingShift row={row} today={today}/> }
   </ul>
   if rows.size > first_few and not @shows_all {
@@ -70,7 +70,7 @@ view UpcomingShift(row: BookingRow, today: Date) {
       </span>
       <b>{@date.day}</b>
     </time>
-    <div>
+    <div class="where">
       <strong>{row.pitch_name}</strong>
       <small>"{row.shift.half.label}, {row.shift.half.hours()}"</small>
       if row.mark.attendance is not :unrecorded or row.mark.reason is not none {
