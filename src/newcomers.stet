@@ -5,6 +5,7 @@ import ./access
 import ./account
 import ./roles { Role }
 import ./state { database, State, Vendor }
+import ./vendors
 
 pub data Newcomer { key account_id: Text, name: Text, email: Text }
 
@@ -24,7 +25,9 @@ export query list(_: Staff) -> List<Newcomer> {
 // Makes the account a new vendor's, and returns that vendor's id.
 export mutation add_as_vendor(_: Staff, edit db: State, edit tx: Tx, account_id: Text) -> Text {
   id = tx.new_id()
-  db.vendors.insert(id, Vendor { name: waiting_name(db, account_id), badge: "", account_id })
+  name = waiting_name(db, account_id)
+  vendors.check_is_distinct(db, id, vendors.VendorDetails { name })
+  db.vendors.insert(id, Vendor { name, badge: "", account_id })
   id
 }
 

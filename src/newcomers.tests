@@ -71,3 +71,11 @@ test "withdrawing an invitation frees the vendor for another account" with scena
     expect not office.send(Server.vendors.one(ann_id)).signs_in
   })
 }
+
+test "a newcomer isn't added twice if the office already books for them" with scenarios {
+  play(() => {
+    office = signed_in("admin")
+    _ = add_vendor(office, "Ann")
+    expect let_in(office, "ann") fails e and e.message.starts_with("Ann is already listed.")
+  })
+}

@@ -37,7 +37,7 @@ export query one(staff: Staff, db: State, vendor_id: Text) -> ListedVendor {
 
 export mutation add(_: Staff, edit db: State, edit tx: Tx, details: VendorDetails) -> Text {
   id = tx.new_id()
-  check_badge_is_free(db, id, details.badge)
+  check_is_distinct(db, id, details)
   db.vendors.insert(id, Vendor { name: details.name, badge: details.badge })
   id
 }
@@ -50,7 +50,7 @@ export mutation update(
 ) -> VendorDetails {
   saved = access.vendor(db, access.office(staff), vendor_id)
   details = change.over(VendorDetails(saved))
-  check_badge_is_free(db, vendor_id, details.badge)
+  check_is_distinct(db, vendor_id, details)
   db.vendors.put(vendor_id, Vendor { ..saved, name: details.name, badge: details.badge })
   details
 }
@@ -60,14 +60,20 @@ export mutation set_left(staff: Staff, edit db: State, vendor_id: Text, has_left
   db.vendors.put(vendor_id, Vendor { ..saved, has_left })
 }
 
-// A badge is how the office tells apart two vendors who have the same name.
-fn check_badge_is_free(db: State, id: Str, badge: Str) {
-  if badge.is_blank() { return }
-  wanted = unicode.name_key(badge)
+// The office picks a vendor by name and badge, so no two may look the same in that list.
+pub fn check_is_distinct(db: State, id: Str, details: VendorDetails) {
+  (name, badge) = (unicode.name_key(details.name), unicode.name_key(details.badge))
   for row in db.vendors.all() {
     other = row.value()
-    if row.key() != id and unicode.name_key(other.badge) == wanted {
+    if row.key() == id or unicode.name_key(other.badge) != badge { continue }
+    if not badge.is_empty() {
       fail calls.invalid("{other.name} already has that badge.", field: "badge")
+    }
+
+    if unicode.name_key(other.name) == name {
+      fail calls.invalid(
+        "{other.name} is already listed. If this is someone else, give one of them a badge number."
+      )
     }
   }
 }

@@ -26,10 +26,13 @@ test "the office adds a vendor who has no email, edits them and notes that they'
   })
 }
 
-test "vendors may share a name, but not a badge" with scenarios {
+test "vendors may share a name if a badge tells them apart, but may not share a badge"
+    with scenarios {
   play(() => {
     office = signed_in("admin")
-    _ = (add_vendor(office, "Ann"), add_vendor(office, "Ann"))
+    _ = add_vendor(office, "Ann")
+    expect add_vendor(office, "ann") fails e and e.message.starts_with("Ann is already listed.")
+    _ = office.send(Server.vendors.add(VendorDetails { name: "Ann", badge: "12" }))
     _ = office.send(Server.vendors.add(VendorDetails { name: "Bo", badge: "a7" }))
     expect office.send(Server.vendors.add(VendorDetails { name: "Cy", badge: "A7" })) fails e
       and e.message == "Bo already has that badge."
