@@ -42,7 +42,7 @@ pub data Board {
 // Shows `date`, or today if that isn't a day that anyone can book.
 export query of_day(user: User, db: State, now: Now, date: Date?) -> Board {
   shopper = Shopper(db, access.viewer(db, user), now)
-  dates = shopper.dates(db)
+  dates = db.periods.bookable_dates(shopper.today.date)
   chosen = dates.first_where(it => it == date) else shopper.today.date
 
   // Their own pitches come first.
@@ -89,7 +89,7 @@ export query of_pitch(user: User, db: State, now: Now, pitch_id: Text) -> PitchB
     vendor_id: shopper.vendor_id,
     details: PitchDetails(saved),
     progress: own,
-    days: shopper.dates(db)
+    days: db.periods.bookable_dates(shopper.today.date)
       .map(date => DayOffers { date, offers: shopper.offers(db, pitch_id, is_regular, date) }),
   }
 }
@@ -99,10 +99,6 @@ type Shopper { viewer: Viewer, vendor_id: Text, today: Today }
 
 fn Shopper.new(db: State, take viewer: Viewer, now: Moment) -> Shopper {
   Shopper { vendor_id: access.selling_vendor_id(db, viewer), viewer, today: db.today(now) }
-}
-
-fn Shopper.dates(self, db: State) -> List<Date> {
-  @today.date.through(days_after(@today.date, db.periods.regular_days))
 }
 
 fn Shopper.is_regular(self, db: State, pitch_id: Str) -> Bool {

@@ -33,9 +33,7 @@ export query of_day(staff: Staff, db: State, now: Now, date: Date?) -> DaySheet 
   (viewer, today) = (access.office(staff), db.today(now))
   day = date else today.date
   week = day.monday().through(days_after(day.monday(), 6))
-  (first, last) = shift_numbers(day)
-  ids = db.bookings.all_by(it => it.shift).from(first).through(last).keys()
-  booked = records.rows(db, viewer, today, ids)
+  booked = booked_on(db, viewer, today, day)
 
   // A closed pitch is only listed on a day that it has a booking.
   shown = pitches.by_name(db)
@@ -48,6 +46,27 @@ export query of_day(staff: Staff, db: State, now: Now, date: Date?) -> DaySheet 
     pitches: shown.map(((id, pitch)) => sheet_pitch(db, viewer, today, day, id, pitch, booked)),
     backlog: backlog(db, viewer, today),
   }
+}
+
+pub data PitchOnDay { date: Date, pitch: SheetPitch }
+
+// One pitch's row from the sheet of each day that can be booked.
+export query of_pitch(staff: Staff, db: State, now: Now, pitch_id: Text) -> List<PitchOnDay> {
+  (viewer, today, pitch) = (access.office(staff), db.today(now), access.pitch(db, pitch_id))
+  db.periods.bookable_dates(today.date).map(date => {
+    booked = booked_on(db, viewer, today, date)
+    PitchOnDay { date, pitch: sheet_pitch(db, viewer, today, date, pitch_id, pitch, booked) }
+  })
+}
+
+fn booked_on(db: State, viewer: Viewer, today: Today, date: Date) -> List<BookingRow> {
+  (first, last) = shift_numbers(date)
+  records.rows(
+    db,
+    viewer,
+    today,
+    db.bookings.all_by(it => it.shift).from(first).through(last).keys(),
+  )
 }
 
 fn shift_numbers(date: Date) -> (Int, Int) {

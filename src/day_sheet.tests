@@ -11,7 +11,7 @@ test "the office books for a vendor, marks them, and corrects the mark" with sce
     office = cast().office
     _ = add_vendor(office, "Cy")
     tab = office.open_tab("/")
-    tab.click("Book Station, morning")
+    tab.click("Book Station, Mon 1 Mar, morning")
     tab.type("Vendor", "Cy")
     tab.press("tab")
     tab.click(css("dialog .primary"))
@@ -60,7 +60,7 @@ test "a week ahead, the office can only book the regular" with scenarios, test_t
     tab.click("A week later")
     expect tab.texts(css(".line p span"))
       == ["Can't be booked", "Can't be booked", "Open to the regular", "Open to the regular"]
-    tab.click("Book Station, afternoon")
+    tab.click("Book Station, Tue 9 Mar, afternoon")
     tab.click("Book the regular, ann")
     expect tab.texts(css(".line a")) == ["ann"]
   })
@@ -86,5 +86,18 @@ test "a closed pitch is only listed while it has a booking" with scenarios {
     for id in [station, market] { office.send(Server.pitches.set_closed(id, true)) }
     listed = office.send(Server.day_sheet.of_day(none)).pitches
     expect listed.map(it => it.name) == ["Station"] and listed[0].shifts[1].opening is :to_nobody
+  })
+}
+
+test "the office books a pitch's days ahead from its own screen" with scenarios, test_tabs {
+  play(() => {
+    Cast { office, ann_id, bo_id, station, market, .. } = cast()
+    _ = recorded(office, station, morning(0), ann_id)
+    _ = (reserve(office, station, afternoon(2), bo_id), reserve(office, market, morning(3), bo_id))
+    tab = office.open_tab("/office/pitches/{station}")
+    tab.click("Book Station, Mon 15 Mar, morning")
+    tab.click("Book the regular, ann")
+    expect tab.count(css(".sheet > li")) == 15 and tab.texts(css(".line a")) == ["bo", "ann"]
+    expect tab.texts(css(".sheet > li:nth-child(2) .cell:last-child a")) == ["bo"]
   })
 }

@@ -1,11 +1,12 @@
 // What the server saves, and the rules that it follows. Rows are held in memory, and each change is
 // synced to a log on disk before the reply is sent.
 import json { Json }
+import time { Date }
 import tzdata
 import server/members
 import server/saved_state
 import server/store
-import ../share/shifts { Today }
+import ../share/shifts { Today, days_after }
 import ./booking { Bookings }
 import ./booking_rules
 import ./roles { Role }
@@ -51,6 +52,11 @@ pub data Periods {
 // How many days ahead a vendor can book a pitch.
 pub fn Periods.reach(self, is_regular: Bool) -> DaysAhead {
   if is_regular { @regular_days } else { @open_days }
+}
+
+// The days that anyone at all can book, starting with today.
+pub fn Periods.bookable_dates(self, today: Date) -> List<Date> {
+  today.through(days_after(today, @regular_days))
 }
 
 // Everyone may read all of these, and an admin sets them all together.

@@ -3,7 +3,7 @@ import icons { Icon }
 import time { Date }
 import /share/shifts { days_after, long_date, short_date }
 import /src/booking { Attendance }
-import /src/day_sheet { DaySheet }
+import /src/day_sheet { DaySheet, SheetPitch }
 import /src/excuses
 import ../day_strip { DayLink, DayStrip }
 import ../layout { Shell }
@@ -52,8 +52,21 @@ view DayScreen(date: Date? = none) at "/office/day" in Shell {
     </div>
   }
   <ul class="sheet">
-    for pitch in @sheet.pitches key "{pitch.id} {@sheet.date}" { <SheetRow pitch={pitch}/> }
+    for pitch in @sheet.pitches key "{pitch.id} {@sheet.date}" {
+      <SheetRow pitch={pitch}><PitchTitle pitch={pitch}/></SheetRow>
+    }
   </ul>
+}
+
+view PitchTitle(pitch: SheetPitch) {
+  <h3><a href="/office/pitches/{pitch.id}">{pitch.name}</a></h3>
+  <p>
+    if pitch.regular is some(regular) {
+      <span class="regular-mark"><Icon name={icons.star} aria-label="Regular"/>{regular.name}</span>
+    } else {
+      "No regular yet"
+    }
+  </p>
 }
 
 view Week(sheet: DaySheet) {

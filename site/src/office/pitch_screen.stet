@@ -1,15 +1,19 @@
 // One pitch, as the office sees it.
 import widgets/dialog
+import /share/shifts { short_date }
+import /src/day_sheet
 import /src/pitches { ListedPitch }
 import /src/standings
 import ../layout { Shell }
 import ../words
 import ./pitch_forms { EditPitchDialog }
+import ./sheet_row { SheetRow }
 import ./standings_table { StandingsTable }
 
 view PitchScreen(id: Text) at "/office/pitches/{id}" in Shell {
   live pitch = await Server.pitches.one(id)
   live contenders = await Server.standings.of_pitch(id)
+  live days = await Server.day_sheet.of_pitch(id)
 
   <title>{@pitch.details.name}</title>
   <PitchHeader pitch={@pitch}/>
@@ -19,6 +23,14 @@ view PitchScreen(id: Text) at "/office/pitches/{id}" in Shell {
       "Attended and excused shifts count. A tie goes to whoever started here first."
     </p>
     <StandingsTable contenders={@contenders}/>
+  </section>
+  <section>
+    <h2>"The days ahead"</h2>
+    <ul class="sheet">
+      for day in @days key day.date {
+        <SheetRow pitch={day.pitch}><h3>{short_date(day.date)}</h3></SheetRow>
+      }
+    </ul>
   </section>
 }
 

@@ -1,23 +1,13 @@
-// One pitch on the office's day sheet.
+// One pitch on one day, with the office's buttons for its morning and afternoon.
 import icons { Icon }
 import /src/day_sheet { SheetPitch, SheetShift }
 import ./book_dialog { BookDialog }
 import ./mark_buttons { MarkButtons }
 
-pub view SheetRow(pitch: SheetPitch) {
+// `children` is the row's title.
+pub view SheetRow(pitch: SheetPitch, children: view()) {
   <li>
-    <div class="sheet-title">
-      <h3><a href="/office/pitches/{pitch.id}">{pitch.name}</a></h3>
-      <p>
-        if pitch.regular is some(regular) {
-          <span class="regular-mark">
-            <Icon name={icons.star} aria-label="Regular"/>{regular.name}
-          </span>
-        } else {
-          "No regular yet"
-        }
-      </p>
-    </div>
+    <div class="sheet-title">children()</div>
     for slot in pitch.shifts key slot.shift.number() { <ShiftCell pitch={pitch} slot={slot}/> }
   </li>
 }
@@ -47,7 +37,7 @@ view ShiftCell(pitch: SheetPitch, slot: SheetShift) {
         </p>
         <button
           class="small"
-          aria-label="Book {pitch.name}, {slot.shift.half.name}"
+          aria-label="Book {pitch.name}, {slot.shift.text()}"
           on.click={@is_booking = true}
         >
           <Icon name={icons.plus}/>"Book"
