@@ -22,6 +22,7 @@ pub data DayCount { date: Date, booked: Int, to_record: Int }
 pub data Backlog { count: Int, oldest: Date }
 
 pub data DaySheet {
+  zone: Text,
   today: Date,
   date: Date,
   week: List<DayCount>,
@@ -40,6 +41,7 @@ export query of_day(staff: Staff, db: State, now: Now, date: Date?) -> DaySheet 
     .filter(((id, pitch)) => { not pitch.is_closed or booked.any(row => row.pitch_id == id) })
 
   DaySheet {
+    zone: db.zone,
     today: today.date,
     date: day,
     week: week.map(it => count_day(db, today, it)),

@@ -1,10 +1,12 @@
 import test_tabs { css }
 import server/scenarios
 import ../share/shifts { afternoon, morning }
+import ./account { joined }
 import ./attendance { mark, recorded }
 import ./bookings { Cast, cast, reserve }
 import ./main { play }
 import ./vendors { add_vendor }
+import ./house_rules
 
 test "the office books for a vendor, marks them, and corrects the mark" with scenarios, test_tabs {
   play(() => {
@@ -99,5 +101,21 @@ test "the office books a pitch's days ahead from its own screen" with scenarios,
     tab.click("Book the regular, ann")
     expect tab.count(css(".sheet > li")) == 15 and tab.texts(css(".line a")) == ["bo", "ann"]
     expect tab.texts(css(".sheet > li:nth-child(2) .cell:last-child a")) == ["bo"]
+  })
+}
+
+test "the office is reminded of newcomers, and of a time zone that isn't its own"
+    with scenarios, test_tabs {
+  play(() => {
+    office = cast().office
+    expect office.open_tab("/office/day").count(css(".alert")) == 0
+    _ = joined("cy")
+    office.send(Server.house_rules.set_zone("Pacific/Honolulu"))
+    tab = office.open_tab("/office/day")
+    expect tab.texts(css("h1")) == ["Sunday 28 February"]
+    expect tab.texts(css(".alert")) == [
+      "1 person is waiting to be let in. See who",
+      "Shifts start and end by the time in Pacific/Honolulu, which isn't this device's time. An admin can change that",
+    ]
   })
 }

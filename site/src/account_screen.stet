@@ -3,14 +3,10 @@ import ../../src/account
 import ./layout { Field, Shell }
 
 view AccountScreen() at "/account" in Shell {
-  live is_staff = await Server.account.is_staff()
   var is_changed = false
 
   <title>"Your account"</title>
-  <header>
-    <h1>"Your account"</h1>
-    if @is_staff { <a class="button" href="/people">"People"</a> }
-  </header>
+  <h1>"Your account"</h1>
   <form
     class="card short-form"
     on.submit={

@@ -54,6 +54,9 @@ pub view Shell(children: view()) in Layout {
           <a href="/office/vendors" aria-current={current("/office/vendors")}>
             <Icon name={icons.users}/>"Vendors"
           </a>
+          <a href="/people" aria-current={current("/people")}>
+            <Icon name={icons.key_round}/>"People"
+          </a>
         } else if @is_vendor {
           <a href="/" aria-current={if router.segments().is_empty() { "page" }}>
             <Icon name={icons.house}/>"Home"

@@ -11,7 +11,10 @@ view PeopleScreen() at "/people" in Shell {
   <title>"People"</title>
   <header>
     <hgroup>
-      <h1>"People"</h1><p>"Everyone who can sign in. Staff and admins are the office."</p>
+      <h1>"People"</h1>
+      <p>
+        "Everyone who can sign in. Staff and admins are the office. A member is a vendor, once you let them in under Vendors."
+      </p>
     </hgroup>
   </header>
   <ul class="list">

@@ -1,18 +1,21 @@
 // The office's first screen, where it books for vendors and records who turned up.
 import icons { Icon }
 import time { Date }
-import /share/shifts { days_after, long_date, short_date }
+import /share/shifts { days_after, long_date }
 import /src/booking { Attendance }
 import /src/day_sheet { DaySheet, SheetPitch }
 import /src/excuses
+import /src/newcomers
 import ../day_strip { DayLink, DayStrip }
 import ../layout { Shell }
+import ./reminders { Reminders }
 import ./request_list { RequestList }
 import ./sheet_row { SheetRow }
 
 view DayScreen(date: Date? = none) at "/office/day" in Shell {
   live sheet = await Server.day_sheet.of_day(date)
   live requests = await Server.excuses.waiting()
+  live waiting = await Server.newcomers.list()
 
   <title>"Day sheet"</title>
   <header>
@@ -36,14 +39,7 @@ view DayScreen(date: Date? = none) at "/office/day" in Shell {
     </div>
   </header>
   <Week sheet={@sheet}/>
-  if @sheet.backlog is some(backlog) and backlog.oldest != @sheet.date {
-    <p class="alert warning">
-      <span>
-        "{backlog.count.with_noun("earlier shift is", "earlier shifts are")} still to record, and can't count until then. "
-        <a href="/office/day?date={backlog.oldest}">"Go to {short_date(backlog.oldest)}"</a>
-      </span>
-    </p>
-  }
+  <Reminders key={@sheet.zone} sheet={@sheet} newcomer_count={@waiting.size}/>
   if not @requests.is_empty() { <RequestList rows={@requests}/> }
   if @sheet.pitches.is_empty() {
     <div class="empty">
