@@ -23,19 +23,27 @@ h2 { font-family: var(--font-heading); font-size: 1.4rem }
 .brand { font: 700 1.3rem var(--font-heading) }
 .me { display: flex; align-items: center; gap: .5rem; color: inherit; text-decoration: none }
 .short-form { max-width: 32rem }
-.cards { display: grid; grid-template-columns: repeat(auto-fill, minmax(min(100%, 22rem), 1fr)); gap: 1rem }
+
+.cards {
+  display: grid;
+  grid-template-columns: repeat(auto-fill, minmax(min(100%, 22rem), 1fr));
+  gap: 1rem;
+}
+
 .cards > * { margin: 0 }
 .tight { --gap: .25rem }
 .inbox { padding-block: .9rem .25rem }
 .inbox > * { margin: 0 }
 .inbox h2 { font-size: 1.15rem }
 .inbox li { flex-wrap: wrap; justify-content: end }
-.inbox li > div { flex: 1 1 14rem }
+.inbox li > div { flex: 1 1 18rem }
 .inbox small { white-space: normal }
 .picker { display: grid; gap: .375rem }
 .picker input { width: 100% }
 q { overflow-wrap: anywhere }
-td.row-buttons { grid-column: 1 / -1 }
+/* On a phone each row of a table is a card, and its buttons get a line of their own. */
+td.row-buttons { flex-basis: 100% }
+td.row-buttons::before { display: none }
 .table-search { max-width: 20rem }
 
 .kicker {
@@ -46,19 +54,43 @@ td.row-buttons { grid-column: 1 / -1 }
   text-transform: uppercase;
 }
 
-.regular-mark { display: inline-flex; align-items: center; gap: .25rem; color: var(--gold-text); font-size: .85rem; font-weight: 600 }
+.regular-mark {
+  display: inline-flex;
+  align-items: center;
+  gap: .25rem;
+  color: var(--gold-text);
+  font-size: .85rem;
+  font-weight: 600;
+}
+
 .regular-mark svg { width: 1em; height: 1em; color: var(--gold); fill: var(--gold) }
 
 /* A sheet has a row for each pitch or day: its title, and then its morning and afternoon. */
 
 .sheet { padding: 0; list-style: none }
-.sheet > li { display: grid; grid-template-columns: 1fr; gap: .5rem .75rem; margin: 0; padding-block: .75rem; border-top: 1px solid var(--border) }
+
+.sheet > li {
+  display: grid;
+  grid-template-columns: 1fr;
+  gap: .5rem .75rem;
+  margin: 0;
+  padding-block: .75rem;
+  border-top: 1px solid var(--border);
+}
+
 .sheet-title { align-self: center }
 .sheet-title > * { margin: 0 }
 .sheet-title h3 { font-size: 1.1rem }
 .sheet-title a { color: inherit; text-decoration: none }
 .sheet-title a:hover { text-decoration: underline }
-.sheet-title p { display: flex; flex-wrap: wrap; gap: 0 .75rem; color: var(--muted-foreground); font-size: .85rem }
+
+.sheet-title p {
+  display: flex;
+  flex-wrap: wrap;
+  gap: 0 .75rem;
+  color: var(--muted-foreground);
+  font-size: .85rem;
+}
 
 @media (width >= 48rem) {
   .sheet > li { grid-template-columns: minmax(0, 2fr) minmax(0, 3fr) minmax(0, 3fr) }
@@ -66,8 +98,23 @@ td.row-buttons { grid-column: 1 / -1 }
 
 /* How it works */
 
-.explainer { display: grid; grid-template-columns: repeat(auto-fit, minmax(min(100%, 14rem), 1fr)); gap: 2rem; padding: 0; list-style: none }
-.explainer li { display: grid; align-content: start; gap: .5rem; margin: 0; padding-top: 1rem; border-top: 3px solid }
+.explainer {
+  display: grid;
+  grid-template-columns: repeat(auto-fit, minmax(min(100%, 14rem), 1fr));
+  gap: 2rem;
+  padding: 0;
+  list-style: none;
+}
+
+.explainer li {
+  display: grid;
+  align-content: start;
+  gap: .5rem;
+  margin: 0;
+  padding-top: 1rem;
+  border-top: 3px solid;
+}
+
 .explainer li > * { margin: 0 }
 .explainer svg { width: 1.75rem; height: 1.75rem; color: var(--primary-text) }
 
@@ -87,7 +134,15 @@ td.row-buttons { grid-column: 1 / -1 }
 
 .masthead { display: grid; gap: .75rem }
 .masthead > * { margin: 0 }
-.masthead h1 { padding-block: .5rem; border-top: 4px solid; border-bottom: 1px solid; font-size: clamp(3rem, 8vw, 4.5rem); line-height: 1.1 }
+
+.masthead h1 {
+  padding-block: .5rem;
+  border-top: 4px solid;
+  border-bottom: 1px solid;
+  font-size: clamp(3rem, 8vw, 4.5rem);
+  line-height: 1.1;
+}
+
 .masthead .lede { font: italic 1.5rem var(--font-heading) }
 .masthead ul { display: grid; gap: .75rem; margin-top: .5rem; padding: 0; list-style: none }
 .masthead li { display: flex; align-items: center; gap: .75rem; margin: 0 }

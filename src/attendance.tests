@@ -3,6 +3,7 @@ import server/scenarios { TestClient }
 import ../share/shifts { Shift, afternoon, morning }
 import ./bookings { Cast, cast, reserve }
 import ./main { play }
+import ./people { invited }
 import ./standings
 
 pub fn mark(office: TestClient, booking_id: Str, to: Attendance, from: Attendance = :unrecorded) {
@@ -122,5 +123,13 @@ test "only an absence frees a pitch, and undoing it takes the pitch back" with s
       Server.attendance.record(Seen.of(Mark { ..excused, is_released: true }), :unrecorded)
     )
     expect reserve(bo, station, morning(3), bo_id) fails e and e.message.contains("Someone else")
+  })
+}
+
+test "staff who aren't admins book and record too" with scenarios {
+  play(() => {
+    (Cast { ann_id, station, .. }, (clerk, _)) = (cast(), invited("clerk", :staff))
+    _ = recorded(clerk, station, morning(0), ann_id)
+    expect clerk.send(Server.standings.of_pitch(station)).map(it => it.name) == ["ann"]
   })
 }

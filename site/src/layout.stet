@@ -1,10 +1,10 @@
 // What the screens share.
 import avatar { Avatar }
 import icons { Icon }
-import router
 import widgets/dialog
 import widgets/toasts
 import ../../src/account
+import ./main_nav { MainNav }
 import ./sign_in { SignInAgain }
 
 // Goes around every screen, including the sign-in form.
@@ -43,35 +43,7 @@ pub view Shell(children: view()) in Layout {
   <div class="shell">
     <header>
       <a class="brand" href="/"><Icon name={icons.newspaper}/>"Pitch Book"</a>
-      <nav>
-        if @is_office {
-          <a href="/office/day" aria-current={current("/office/day")}>
-            <Icon name={icons.clipboard_check}/>"Day sheet"
-          </a>
-          <a href="/office/pitches" aria-current={current("/office/pitches")}>
-            <Icon name={icons.map_pin}/>"Pitches"
-          </a>
-          <a href="/office/vendors" aria-current={current("/office/vendors")}>
-            <Icon name={icons.users}/>"Vendors"
-          </a>
-          <a href="/people" aria-current={current("/people")}>
-            <Icon name={icons.key_round}/>"People"
-          </a>
-        } else if @is_vendor {
-          <a href="/" aria-current={if router.segments().is_empty() { "page" }}>
-            <Icon name={icons.house}/>"Home"
-          </a>
-          <a href="/book" aria-current={current("/book")}>
-            <Icon name={icons.calendar_plus}/>"Book"
-          </a>
-          <a href="/record" aria-current={current("/record")}>
-            <Icon name={icons.history}/>"Record"
-          </a>
-        }
-        <a href="/rules" aria-current={current("/rules")}>
-          <Icon name={icons.book_open}/>"Rules"
-        </a>
-      </nav>
+      <MainNav is_office={@is_office} is_vendor={@is_vendor}/>
       <div class="row">
         <a class="me" href="/account" aria-label="Your account">
           <Avatar name={@name}/><span class="wide-only">{@name}</span>
@@ -81,12 +53,6 @@ pub view Shell(children: view()) in Layout {
     </header>
     <main class="flow">children()</main>
   </div>
-}
-
-// A link to a section is current on each screen inside it.
-fn current(section: Str) -> Literal? {
-  path = "/{router.segments().join("/")}"
-  if path.starts_with(section) { "page" } else { none }
 }
 
 // An input and its label. If what's typed is refused, Stet puts the reason after the label, inside

@@ -9,7 +9,15 @@
 }
 
 .vacant { border-style: dashed; background: none }
-.line { display: flex; flex-wrap: wrap; align-items: center; justify-content: space-between; gap: .25rem .5rem }
+
+.line {
+  display: flex;
+  flex-wrap: wrap;
+  align-items: center;
+  justify-content: space-between;
+  gap: .25rem .5rem;
+}
+
 .line + .line { padding-top: .5rem; border-top: 1px solid var(--border) }
 .line p { display: grid; margin: 0; line-height: 1.3 }
 .line p :is(small, span) { color: var(--muted-foreground) }
