@@ -132,3 +132,13 @@ test "a pitch's own screen has the vendor's standing and every day that can be b
     expect becomes_true(15s, () => tab.is_visible("Station is closed."))
   })
 }
+
+test "an excused vendor sees that they're away, and others see the shift as taken"
+    with scenarios, test_tabs {
+  play(() => {
+    Cast { office, ann, ann_id, bo, station, .. } = cast()
+    _ = recorded(office, station, afternoon(1), ann_id, :excused)
+    expect slots(ann.open_tab("/book"))[3] == "You're down as away"
+    expect slots(bo.open_tab("/book"))[3] == "Taken"
+  })
+}

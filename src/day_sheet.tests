@@ -1,6 +1,6 @@
 import test_tabs { css }
 import server/scenarios
-import ../share/shifts { afternoon, morning }
+import ../share/shifts { afternoon, march, morning }
 import ./account { joined }
 import ./attendance { mark, recorded }
 import ./bookings { Cast, cast, reserve }
@@ -117,5 +117,27 @@ test "the office is reminded of newcomers, and of a time zone that isn't its own
       "1 person is waiting to be let in. See who",
       "Shifts start and end by the time in Pacific/Honolulu, which isn't this device's time. An admin can change that",
     ]
+  })
+}
+
+test "the sheet offers Book from the oldest day that counts to the last that the regular can have"
+    with scenarios {
+  play(() => {
+    Cast { office, ann_id, station, .. } = cast()
+    _ = recorded(office, station, morning(0), ann_id)
+    openings = [-27, -26, 8, 9, 15, 16].map(day => {
+      office.send(Server.day_sheet.of_day(march(day))).pitches[1].shifts[0].opening
+    })
+
+    expect openings == [:to_nobody, :to_anyone, :to_anyone, :to_regular, :to_regular, :to_nobody]
+  })
+}
+
+test "the arrows move a week at a time" with scenarios, test_tabs {
+  play(() => {
+    tab = cast().office.open_tab("/office/day?date=2027-03-03")
+    tab.click("A week earlier")
+    expect tab.texts(css("h1")) == ["Wednesday 24 February"]
+    expect tab.texts(css(".day-strip b")) == ["22", "23", "24", "25", "26", "27", "28"]
   })
 }

@@ -27,6 +27,7 @@ export query of_vendor(user: User, db: State, now: Now, vendor_id: Text) -> Hist
 }
 
 fn history_of(db: State, viewer: Viewer, today: Today, vendor_id: Str) -> History {
+  // This refuses a viewer who may not see the vendor.
   pitches = progress.of_vendor(db, viewer, today, vendor_id)
   entries = access.diary(db, viewer, vendor_id, from: today.recent_shifts(days_listed).0)
   History {

@@ -4,6 +4,7 @@ import ../share/shifts { afternoon, morning }
 import ./attendance { mark, recorded }
 import ./bookings { Cast, cast, reserve }
 import ./main { play }
+import ./pitches
 
 fn verdicts(tab: BrowserTab) -> List<Text> { tab.texts(css(".verdict > *")) }
 
@@ -99,5 +100,17 @@ test "a long list of shifts starts short" with scenarios, test_tabs {
     expect tab.texts(css(".leaf b")) == ["2", "3", "4", "5"]
     tab.click("Show all 6")
     expect tab.texts(css(".leaf b")) == ["2", "3", "4", "5", "6", "7"]
+  })
+}
+
+test "the first screen drops a shift when it ends, and a pitch when it closes" with scenarios {
+  play(() => {
+    Cast { office, ann, ann_id, station, market, .. } = cast()
+    _ = (reserve(ann, station, morning(1), ann_id), reserve(ann, market, afternoon(1), ann_id))
+    office.send(Server.pitches.set_closed(station, true))
+    move_clock(4h)
+    shown = ann.send(Server.home.overview()) else panic("she's a vendor")
+    expect shown.upcoming.map(row => row.pitch_name) == ["Market"]
+    expect shown.pitches.map(it => it.pitch_name) == ["Market"]
   })
 }

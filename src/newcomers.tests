@@ -79,3 +79,15 @@ test "a newcomer isn't added twice if the office already books for them" with sc
     expect let_in(office, "ann") fails e and e.message.starts_with("Ann is already listed.")
   })
 }
+
+test "someone who is turned away is signed out, and is no longer waiting"
+    with scenarios, test_tabs {
+  play(() => {
+    (office, mal) = (signed_in("admin"), joined("mal"))
+    tab = office.open_tab("/office/vendors")
+    tab.click("Turn mal away")
+    tab.click("Turn them away")
+    expect office.send(Server.newcomers.list()).is_empty()
+    expect mal.send(Server.account.my_name()) fails e and e.kind is :signed_out
+  })
+}
