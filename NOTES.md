@@ -6,7 +6,8 @@
    has vendors see how close they are, which depends on how often others turned up. A vendor is
    given one figure for each pitch: how many shifts separate them from the regular, or from whoever
    is closest behind. It comes with no name, date or reason. Someone who knows who sells at a pitch,
-   and watches that figure every day, could still guess that a shift didn't count.
+   and watches that figure every day, could still work out that a shift didn't count, or guess at an
+   excuse if one counted while the corner stood empty.
 2. **What does "the most recent attended shifts" mean?** We read it as the largest number of
    attended shifts in a recent period, and not as the latest shift. The brief gives no periods, so an
    admin sets them. They start as 28 days for "recent", with booking 7 days ahead for anyone and 14
@@ -43,14 +44,14 @@ Standing:
   whoever started there first. If no recent shift counts, the pitch has no regular.
 - An excused shift counts just as an attended one does. A missed or unrecorded one doesn't count.
 - Only the office records attendance, and nobody has attended or missed a shift before it starts.
-- A shift that has been recorded can't be canceled, so nobody can wipe out an absence.
+- A shift can't be canceled while it's recorded, so a vendor can't wipe out an absence.
 - A change of regular never cancels a booking.
 
 Privacy:
 
 - A vendor is never shown another vendor's name, attendance, or reason for being away.
 - To other vendors, an excused shift looks like an attended one, and a missed shift looks like one
-  that hasn't been recorded yet.
+  that hasn't been recorded yet, unless the office chooses to release the pitch.
 
 ## Other rules
 
@@ -77,3 +78,5 @@ Privacy:
   Asking changes nothing until the office excuses the shift. If it declines, they can ask again.
 - Time away excuses a vendor's unrecorded shifts between two days. Only a booked shift can be
   excused, so for a long absence the office keeps booking their usual shifts and excusing them.
+- A vendor who is made staff gets the office's screens and rights, even over their own record.
+- A vendor's record lists the last year. Older shifts are kept, and still decide who started first.
