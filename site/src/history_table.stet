@@ -4,10 +4,12 @@ import extra/data_table { FilterOption }
 import ../../src/booking { Attendance }
 import ../../src/records { BookingRow }
 import ./mark_badge { MarkBadge }
+import ./office/mark_buttons { MarkButtons }
+import ./vendor/own_shift_buttons { OwnShiftButtons }
 import ./words
 
-// `actions` draws the buttons at the end of a row.
-pub view HistoryTable(rows: List<BookingRow>, actions: view(BookingRow)) {
+// Each row ends with the office's buttons, or else the vendor's.
+pub view HistoryTable(rows: List<BookingRow>, is_office: Bool) {
   live marks =
     Attendance.all.map(it => FilterOption { value: it.name, label: words.attendance(it) })
   live columns = [
@@ -31,7 +33,7 @@ pub view HistoryTable(rows: List<BookingRow>, actions: view(BookingRow)) {
           <MarkBadge row={row}/>
           if row.mark.reason is some(reason) { <q class="muted">{reason}</q> }
         </span>
-        else => actions(row)
+        else => if is_office { <MarkButtons row={row}/> } else { <OwnShiftButtons row={row}/> }
       }
     }
   </data_table.Table>

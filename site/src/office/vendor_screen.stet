@@ -6,7 +6,6 @@ import /src/vendors { ListedVendor }
 import ../history_table { HistoryTable }
 import ../layout { Shell }
 import ../progress_card { ProgressCard, SquaresKey }
-import ./mark_buttons { MarkButtons }
 import ./time_away_dialog { TimeAwayDialog }
 import ./vendor_forms { EditVendorDialog }
 
@@ -37,9 +36,7 @@ view VendorScreen(id: Text) at "/office/vendors/{id}" in Shell {
       <h2>"Shifts"</h2>
       <button on.click={@is_excusing = true}>"Time away"</button>
     </header>
-    <HistoryTable rows={@record.shifts}>
-      view actions(row) { <MarkButtons row={row}/> }
-    </HistoryTable>
+    <HistoryTable rows={@record.shifts} is_office={true}/>
   </section>
   if @is_excusing {
     <TimeAwayDialog vendor={@vendor} today={@record.today} on.close={@is_excusing = false}/>

@@ -2,7 +2,6 @@
 import /src/history
 import ../history_table { HistoryTable }
 import ../layout { Shell }
-import ./own_shift_buttons { OwnShiftButtons }
 
 view RecordScreen() at "/record" in Shell {
   live record = await Server.history.mine()
@@ -14,7 +13,5 @@ view RecordScreen() at "/record" in Shell {
       <p>"Your shifts from the last year. Only you and the office can see this."</p>
     </hgroup>
   </header>
-  <HistoryTable rows={@record.shifts}>
-    view actions(row) { <OwnShiftButtons row={row}/> }
-  </HistoryTable>
+  <HistoryTable rows={@record.shifts} is_office={false}/>
 }
