@@ -1,3 +1,4 @@
+import tasks
 import test_tabs { css }
 import server/scenarios { TestClient }
 import ../share/shifts { Shift, afternoon, morning }
@@ -5,6 +6,7 @@ import ./bookings { Cast, cast, reserve }
 import ./main { play }
 import ./people { invited }
 import ./standings
+import ./history
 
 pub fn mark(office: TestClient, booking_id: Str, to: Attendance, from: Attendance = :unrecorded) {
   office.send(Server.attendance.record(Seen.of(Mark { booking_id, attendance: from }), to))
@@ -131,5 +133,27 @@ test "staff who aren't admins book and record too" with scenarios {
     (Cast { ann_id, station, .. }, (clerk, _)) = (cast(), invited("clerk", :staff))
     _ = recorded(clerk, station, morning(0), ann_id)
     expect clerk.send(Server.standings.of_pitch(station)).map(it => it.name) == ["ann"]
+  })
+}
+
+test "if a vendor cancels just as the office excuses them, only one of those happens"
+    with scenarios {
+  play(() => {
+    Cast { office, ann, ann_id, station, .. } = cast()
+    booked = Mark { booking_id: reserve(ann, station, morning(2), ann_id), attendance: :unrecorded }
+    replies = simulate(only: [], () => {
+      tasks.map_index(2, i => {
+        if i == 0 {
+          return ann.post_call(Server.bookings.cancel(booked.booking_id))
+        }
+
+        office.post_call(Server.attendance.record(Seen.of(booked), :excused))
+      })
+    })
+
+    (is_canceled, is_excused) = (replies[0].status() == 200, replies[1].status() == 200)
+    left = ann.send(Server.history.mine()).shifts.map(row => row.mark.attendance)
+    expect is_canceled != is_excused
+    expect if is_canceled { left.is_empty() } else { left == [:excused] }
   })
 }
