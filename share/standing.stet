@@ -62,16 +62,36 @@ pub fn Standing.is_regular(self) -> Bool { self is :regular(_) | :unrivaled }
 
 pub fn standing_of(vendor_id: Str, tallies: [Tally]) -> Standing {
   claim result.is_regular() == (regular(tallies)?.vendor_id == vendor_id)
+  claim (result is :vacant) == (every tally in tallies { tally.shifts == 0 })
 
   // Nobody is told that they've nothing left to do while someone else is the regular.
   claim if result is :behind(needed) { needed >= 1 }
 
-  // The regular is never told that they're safer than they are.
+  // That many shifts would put them ahead of the regular, and one fewer wouldn't.
+  claim if result is :behind(needed) and regular(tallies) is some(best) {
+    if tallies.first_where(tally => tally.vendor_id == vendor_id) is some(own) {
+      would_lead(own, needed, best) and not would_lead(own, needed - 1, best)
+    } else {
+      needed == best.shifts + 1
+    }
+  }
+
+  // The regular is never told that they're safer than they are. The figure is at most their own
+  // count, so that holds even against someone who isn't in `tallies` and starts from nothing.
+  claim if result is :unrivaled {
+    every other in tallies { other.vendor_id == vendor_id or other.shifts == 0 }
+  }
+
   claim if result is :regular(rival_needs) and regular(tallies) is some(own) {
-    every other in tallies {
-      other.vendor_id == vendor_id
-        or other.shifts == 0
-        or not would_lead(other, rival_needs - 1, own)
+    1 <= rival_needs <= own.shifts and every other in tallies {
+      other.vendor_id == vendor_id or not would_lead(other, rival_needs - 1, own)
+    }
+  }
+
+  // Nor are they given a false alarm: a vendor with a recent shift really is that close.
+  claim if result is :regular(rival_needs) and regular(tallies) is some(own) {
+    any other in tallies {
+      other.vendor_id != vendor_id and other.shifts > 0 and would_lead(other, rival_needs, own)
     }
   }
 
