@@ -2,7 +2,7 @@
 // make their own checks, so a slip in one of those can't also loosen a rule.
 import server/private_rows { Private }
 import ../share/shifts { Today }
-import ./booking { Attendance, Booking }
+import ./booking { Attendance, Booking, Request }
 import ./ledger
 import ./state { State }
 
@@ -49,6 +49,15 @@ pub fn only_regulars_are_early(before: State, after: State, today: Today) -> Boo
   })
 }
 
+// This asks about the end of the change, so one change can't both close a pitch and book it.
+pub fn new_ones_can_be_worked(before: State, after: State) -> Bool {
+  after.bookings.all_changes(before.bookings, (_, was, now) => {
+    (none, some(made)) = (was, now) else return true
+    after.pitches.get(inside(made).pitch_id)?.is_closed == false
+      and after.vendors.get(made.owner)?.has_left == false
+  })
+}
+
 fn holds_pitch(stored: Private<Booking>?) -> Bool {
   stored is some(row) and not inside(row).is_released
 }
@@ -70,6 +79,24 @@ pub fn keep_their_attendance(before: State, after: State) -> Bool {
   )
 }
 
+fn is_released(stored: Private<Booking>?) -> Bool {
+  stored is some(row) and inside(row).is_released
+}
+
+pub fn keep_their_releases(before: State, after: State) -> Bool {
+  after.bookings.all_changes(before.bookings, (_, was, now) => is_released(was) == is_released(now))
+}
+
+fn request_in(stored: Private<Booking>?) -> Request? { inside(try stored).request }
+
+// A vendor may ask, ask again, or cancel the whole booking. Any other edit would take the request
+// off the office's list, or lose its answer.
+pub fn none_is_answered(before: State, after: State) -> Bool {
+  after.bookings.all_changes(before.bookings, (_, was, now) => {
+    now is none or request_in(now) == request_in(was) or request_in(now)?.is_answered == false
+  })
+}
+
 pub fn none_is_marked_early(before: State, after: State, today: Today) -> Bool {
   after.bookings.all_changes(before.bookings, (_, was, now) => {
     marked = now else return true
@@ -79,11 +106,15 @@ pub fn none_is_marked_early(before: State, after: State, today: Today) -> Bool {
   })
 }
 
+pub fn none_is_canceled(before: State, after: State) -> Bool {
+  after.bookings.all_changes(before.bookings, (_, _, now) => now is not none)
+}
+
 // Only attendance, the house rules, the list of vendors and the clock decide who is the regular. A
 // change that cancels a booking has to leave the first three alone. That includes the attendance of
 // the booking itself, so a recorded one can't be canceled.
 pub fn cancel_only_by_themselves(before: State, after: State) -> Bool {
-  after.bookings.all_changes(before.bookings, (_, _, now) => now is not none)
+  none_is_canceled(before, after)
     or (keep_their_attendance(before, after)
       and after.periods == before.periods
       and after.zone == before.zone

@@ -3,7 +3,7 @@
 import server/saved_state
 import ../share/shifts { Shift, afternoon, march, morning }
 import ./roles { Role }
-import ./state { Vendor }
+import ./state { Pitch, Vendor }
 
 fn booked(vendor_id: Str, shift: Shift, pitch_id: Str = "station") -> Private<Booking> {
   Private(vendor_id, Booking { pitch_id, shift })
@@ -21,6 +21,10 @@ fn sample_state() -> State {
     sample.vendors.insert(id, Vendor { name: "Someone", badge: "", account_id: "{id}'s account" })
   }
 
+  for id in ["station", "market"] {
+    sample.pitches.insert(id, Pitch { name: "Somewhere", area: "", note: "" })
+  }
+
   sample.bookings.insert("last week", marked(-6, :attended))
   sample.bookings.insert("now", booked("ann", morning(1)))
   sample.bookings.insert("tomorrow", booked("ann", morning(2)))
@@ -29,8 +33,16 @@ fn sample_state() -> State {
 
 // Returns the name of the rule that stops `who` from making this edit to the sample, or else "".
 fn broken_rule(who: Str, make_edit: fn(edit State)) -> Text {
-  role = if who == "office" { Role.admin } else { Role.member }
-  before = sample_state()
+  broken_rule_in(sample_state(), who, make_edit)
+}
+
+fn broken_rule_in(before: State, who: Str, make_edit: fn(edit State)) -> Text {
+  role = match who {
+    "office" => Role.admin
+    "clerk" => Role.staff
+    else => Role.member
+  }
+
   var after = copy before
   var tx = saved_state.fake_tx("{who}'s account", march(1).start_of_day() + 9h, role.rank())
   make_edit(edit after)
@@ -126,4 +138,63 @@ test "a released pitch can go to someone else, and can't then be taken back" {
   var after = copy before
   after.bookings.put("tomorrow", booked("ann", morning(2)))
   expect not have_one_vendor_each(before, after)
+}
+
+fn close(edit db: State, pitch_id: Str) {
+  _ = db.pitches.update(pitch_id, pitch => { pitch.is_closed = true })
+}
+
+test "a closed pitch, or a vendor who has left, gets no new booking" {
+  rule = "a closed pitch, or a vendor who has left, gets no new booking"
+  var before = sample_state()
+  close(edit before, "station")
+  _ = before.vendors.update("ann", vendor => { vendor.has_left = true })
+  (vendor_id, pitch_id, expected) = each(
+    ("bo", "market", ""),
+    ("bo", "station", rule),
+    ("ann", "market", rule),
+    ("bo", "nowhere", rule),
+    ("nobody", "market", rule),
+  )
+  made = booked(vendor_id, morning(3), pitch_id)
+  expect broken_rule_in(before, "office", db => db.bookings.put("new", made)) == expected
+
+  // What was booked already can still be recorded or canceled.
+  expect broken_rule_in(before, "office", db => db.bookings.put("now", marked(1, :attended))) == ""
+  expect broken_rule_in(before, "ann", db => db.bookings.remove("tomorrow")) == ""
+}
+
+test "closing a pitch cancels no booking" {
+  expect broken_rule("office", db => close(edit db, "station")) == ""
+  expect "closing a pitch cancels no booking" == broken_rule("office", db => {
+    close(edit db, "station")
+    db.bookings.remove("tomorrow")
+  })
+}
+
+// Returns the rule that stops `who` from changing Ann's booking for tomorrow like this, or else "".
+fn changing(who: Str, from: Booking, to: Booking) -> Text {
+  var before = sample_state()
+  before.bookings.put("tomorrow", Private("ann", from))
+  broken_rule_in(before, who, db => db.bookings.put("tomorrow", Private("ann", to)))
+}
+
+test "only the office releases a pitch, or takes one back" {
+  held = Booking { pitch_id: "station", shift: morning(2), attendance: :excused }
+  released = Booking { ..held, is_released: true }
+  (from, to) = each((held, released), (released, held))
+  expect changing("clerk", from, to) == ""
+  expect changing("ann", from, to) == "only the office releases a pitch, or takes one back"
+}
+
+test "only the office answers a request" {
+  plain = Booking { pitch_id: "station", shift: morning(2) }
+  asking = Booking { ..plain, request: Request { reason: "Flu", is_answered: false } }
+  declined = Booking { ..plain, request: Request { reason: "Flu", is_answered: true } }
+  for (from, to) in [(asking, declined), (plain, declined), (asking, plain), (declined, plain)] {
+    expect changing("ann", from, to) == "only the office answers a request"
+  }
+
+  expect changing("clerk", asking, declined) == ""
+  expect changing("ann", each(plain, declined), asking) == ""
 }

@@ -147,6 +147,12 @@ pub State is saved_state.Stored {
     )
     proved require not_early
 
+    workable = tx.keeps_rule(
+      "a closed pitch, or a vendor who has left, gets no new booking",
+      booking_rules.new_ones_can_be_worked(before, after),
+    )
+    proved require workable
+
     not_moved = tx.keeps_rule("a booking never moves", booking_rules.none_moves(before, after))
     proved require not_moved
 
@@ -162,6 +168,18 @@ pub State is saved_state.Stored {
     )
     proved require office_records
 
+    office_releases = tx.keeps_rule(
+      "only the office releases a pitch, or takes one back",
+      is_office or booking_rules.keep_their_releases(before, after),
+    )
+    proved require office_releases
+
+    office_answers = tx.keeps_rule(
+      "only the office answers a request",
+      is_office or booking_rules.none_is_answered(before, after),
+    )
+    proved require office_answers
+
     not_marked_early = tx.keeps_rule(
       "nobody has attended or missed a shift before it starts",
       booking_rules.none_is_marked_early(before, after, today),
@@ -173,5 +191,15 @@ pub State is saved_state.Stored {
       booking_rules.cancel_only_by_themselves(before, after),
     )
     proved require bookings_stay
+
+    none_closes = pitches.all_changes(before.pitches, (_, was, now) => {
+      was?.is_closed == true or now?.is_closed != true
+    })
+
+    outlast_closing = tx.keeps_rule(
+      "closing a pitch cancels no booking",
+      none_closes or booking_rules.none_is_canceled(before, after),
+    )
+    proved require outlast_closing
   }
 }
