@@ -1,24 +1,24 @@
+import random
 import server/private_rows { Private }
-import ../share/shifts { afternoon, march, morning }
+import server/saved_state
+import ../share/shifts { Half, afternoon, march, morning }
+import ./access
 import ./booking { Attendance, Booking }
-import ./state { Vendor }
+import ./plain_book { Line, PlainBook }
+import ./progress
+import ./state { Pitch, RecentDays, Vendor }
 
-const vendor_ids: [Str] = ["ann", "bo", "cy"]
-
-// One line of the book. `back` counts shifts back from the afternoon of 3 March.
-data Line { vendor: Choice, is_elsewhere: Bool, back: Back, attendance: Attendance }
-type Choice = Int where 0 <= it < 3
-type Back = Int where 0 <= it < 28
-
-fn Line.shift(self) -> Shift {
-  if @back % 2 == 0 { afternoon(3 - @back / 2) } else { morning(3 - @back / 2) }
-}
+const vendor_ids: List<Text> = ["ann", "bo", "cy", "di"]
 
 // A book in which a week counts as recent.
 fn empty_book() -> State {
   var db = State {}
   db.periods.recent_days = 7
-  for id in vendor_ids { db.vendors.insert(id, Vendor { name: "Someone", badge: "" }) }
+  db.pitches.insert("station", Pitch { name: "Station", area: "", note: "" })
+  for id in vendor_ids {
+    db.vendors.insert(id, Vendor { name: "Someone", badge: "", account_id: id })
+  }
+
   db
 }
 
@@ -28,38 +28,71 @@ fn write(
   shift: Shift,
   attendance: Attendance,
   pitch_id: Str = "station",
+  is_released: Bool = false,
 ) {
   id = db.bookings.size().zero_pad(4)
-  db.bookings.insert(id, Private(vendor_id, Booking { pitch_id, shift, attendance }))
+  db.bookings.insert(id, Private(vendor_id, Booking { pitch_id, shift, attendance, is_released }))
 }
 
-// The brief, read slowly, for the station at 9:00 on 1 March. That's the shift that is 5 back, and
-// the week that ends with it began with the one that is 17 back.
-fn plain_regular(lines: [Line]) -> Text? {
-  counted = lines.filter(line => {
-    not line.is_elsewhere and line.back >= 5 and line.attendance is :attended | :excused
-  })
+type LineCount = Int where 0 <= it <= 40
 
-  var best: Text? = none, most = 0
-  for line in counted.sorted_by(line => -line.back) {
-    recent = counted.count(other => other.vendor == line.vendor and other.back <= 17)
-    if recent > most { (best, most) = (Text(vendor_ids[line.vendor]), recent) }
+// Returns one made-up book, as the server saves it and as the model does. Its shifts crowd onto the
+// days where an answer changes, so that ties and stand-ins are common.
+fn made_up_book(seed: u64, size: LineCount, recent_days: RecentDays) -> (State, PlainBook) {
+  var db = empty_book(), plain = PlainBook { vendor_ids, recent_days }, rng = random.new(seed)
+  db.periods.recent_days = recent_days
+  oldest = 2 - recent_days  // the oldest day that counts on 1 March
+  days = [-400, oldest - 1, oldest, oldest + 6, oldest + 7, 0, 1, 2]
+  for _ in 0..size {
+    attendance = Attendance.all[rng.below(4)]
+    line = Line {
+      id: plain.lines.size.zero_pad(4),
+      vendor_id: vendor_ids[rng.below(vendor_ids.size)],
+      pitch_id: if rng.below(5) == 0 { "market" } else { "station" },
+      day: days[rng.below(days.size)],
+      half: Half.all[rng.below(2)],
+      attendance,
+      is_released: attendance is :missed | :excused and rng.below(3) > 0,
+    }
+
+    if plain.clashes(line) { continue }
+    write(edit db, line.vendor_id, line.shift(), attendance, line.pitch_id, line.is_released)
+    plain.lines.push(line)
   }
 
-  best
+  for id in vendor_ids {
+    if rng.below(5) > 0 { continue }
+    _ = db.vendors.update(id, vendor => { vendor.has_left = true })
+    plain.left.push(id)
+  }
+
+  (db, plain)
 }
 
-test "the regular is the one that a plain reading of the brief finds" (drawn: List<Line>) {
-  var db = empty_book(), lines = List<Line>()
-  for line in drawn {
-    (vendor_id, pitch_id) =
-      (vendor_ids[line.vendor], if line.is_elsewhere { "market" } else { "station" })
-    if is_taken(db, pitch_id, line.shift()) or is_booked(db, vendor_id, line.shift()) { continue }
-    write(edit db, vendor_id, line.shift(), line.attendance, pitch_id)
-    lines.push(line)
-  }
+fn expect_same_figures(db: State, plain: PlainBook) {
+  today = Today { date: march(plain.day), hour: plain.hour }
+  expect regular_of(db, "station", today) == plain.regular("station")
+  for id in plain.selling() {
+    found = tally(db, "station", id, today)
+    expect found.map(it => it.started.1) == plain.start("station", id)?.id
+    expect (found?.shifts else 0) == plain.counted("station", id).size
 
-  expect regular_of(db, "station", Today { date: march(1), hour: 9 }) == plain_regular(lines)
+    viewer = access.author(db, saved_state.fake_tx(id, Moment.epoch(), 0))
+    expect progress.on_pitch(db, viewer, today, id, "station")
+      == plain.card("station", "Station", id)
+  }
+}
+
+test "the regular, and each vendor's figures, are those that a plain reading of the brief finds" (
+  seed: u64,
+  size: LineCount,
+  recent_days: RecentDays,
+) {
+  set_time_limit(2m)
+  (db, plain) = made_up_book(seed, size, recent_days)
+  for day in [1, 2] {
+    for hour in [0, 6, 7, 12, 13, 23] { expect_same_figures(db, PlainBook { ..plain, day, hour }) }
+  }
 }
 
 test "a shift counts from when it starts to the end of the seventh day" {
@@ -86,4 +119,13 @@ test "a vendor who has left isn't the regular" {
   write(edit db, "bo", morning(0), :attended)
   _ = db.vendors.update("ann", vendor => { vendor.has_left = true })
   expect regular_of(db, "station", Today { date: march(1), hour: 9 }) == "bo"
+}
+
+test "a released shift still counts, and its vendor started before their stand-in" {
+  var db = empty_book()
+  write(edit db, "bo", morning(0), :excused, is_released: true)
+  write(edit db, "ann", morning(0), :attended)
+  today = Today { date: march(1), hour: 9 }
+  expect standing_of(db, "station", "bo", today) == :regular(1)
+  expect standing_of(db, "station", "ann", today) == :behind(1)
 }
