@@ -49,6 +49,41 @@ pub fn only_regulars_are_early(before: State, after: State, today: Today) -> Boo
   })
 }
 
+// The rule above asks the ledger, just as booking does, so a miscount would get past both. The
+// prover can't follow the ledger's counts, so this one counts again as each early booking is saved.
+pub fn early_ones_pass_a_recount(before: State, after: State, today: Today) -> Bool {
+  after.bookings.all_changes(before.bookings, (_, was, now) => {
+    (none, some(made)) = (was, now) else return true
+    today.days_until(inside(made).shift) <= before.periods.open_days
+      or recounted_regular(before, inside(made).pitch_id, today) == made.owner
+  })
+}
+
+// Keep this apart from ledger.stet and standing.stet, since it's here to catch their mistakes.
+pub fn recounted_regular(db: State, pitch_id: Str, today: Today) -> Text? {
+  var counts = Map<Text, Int>()
+  for row in db.bookings.all_by(it => it.credit).under(pitch_id).reversed() {
+    stored = row.value()
+    shift = inside(stored).shift
+    if today.days_until(shift) <= -db.periods.recent_days { break }
+    if today.has_started(shift) and db.vendors.get(stored.owner)?.has_left == false {
+      counts.get_or_insert(stored.owner, 0) += 1
+    }
+  }
+
+  most = try counts.values().max()
+  leaders = counts.keys().filter(id => counts.get(id) == most)
+  if leaders is [only] { return only }
+
+  // The oldest shifts come first, so the first leader to appear started first.
+  for row in db.bookings.all_by(it => it.credit).under(pitch_id) {
+    owner = row.read(stored => copy stored.owner)
+    if leaders.has(owner) { return owner }
+  }
+
+  panic("a leader has a shift")
+}
+
 // This asks about the end of the change, so one change can't both close a pitch and book it.
 pub fn new_ones_can_be_worked(before: State, after: State) -> Bool {
   after.bookings.all_changes(before.bookings, (_, was, now) => {

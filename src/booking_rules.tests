@@ -78,6 +78,20 @@ test "only the regular books early" {
   expect adding("ann", booked("ann", morning(9), "market")) == rule
 }
 
+// While the ledger is right, the rule above refuses these first, so this asks the recount itself.
+test "a recount agrees that whoever books early is the regular" {
+  (made, passes) = each(
+    (booked("bo", afternoon(8)), true),
+    (booked("bo", morning(9)), false),
+    (booked("ann", morning(9)), true),
+    (booked("ann", morning(9), "market"), false),
+  )
+  before = sample_state()
+  var after = copy before
+  after.bookings.put("new", made)
+  expect early_ones_pass_a_recount(before, after, Today { date: march(1), hour: 9 }) == passes
+}
+
 test "a booking never moves" {
   moved =
     each(booked("bo", morning(2)), booked("ann", morning(3)), booked("ann", morning(2), "market"))

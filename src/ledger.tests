@@ -4,6 +4,7 @@ import server/saved_state
 import ../share/shifts { Half, afternoon, march, morning }
 import ./access
 import ./booking { Attendance, Booking }
+import ./booking_rules
 import ./plain_book { Line, PlainBook }
 import ./progress
 import ./state { Pitch, RecentDays, Vendor }
@@ -72,6 +73,7 @@ fn made_up_book(seed: u64, size: LineCount, recent_days: RecentDays) -> (State, 
 fn expect_same_figures(db: State, plain: PlainBook) {
   today = Today { date: march(plain.day), hour: plain.hour }
   expect regular_of(db, "station", today) == plain.regular("station")
+  expect booking_rules.recounted_regular(db, "station", today) == plain.regular("station")
   for id in plain.selling() {
     found = tally(db, "station", id, today)
     expect found.map(it => it.started.1) == plain.start("station", id)?.id

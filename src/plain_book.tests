@@ -18,7 +18,9 @@ pub data Line {
 
 pub fn Line.shift(self) -> Shift { Shift { date: march(@day), half: @half } }
 
-fn Line.starts_at(self) -> (Int, Int) { (@day, if @half is :morning { 7 } else { 13 }) }
+fn Line.starts_at(self) -> (Int, Int) {
+  (@day, if @half is :morning { 7 } else { 13 })
+}
 
 pub data PlainBook {
   vendor_ids: List<Text>,

@@ -147,6 +147,11 @@ pub State is saved_state.Stored {
     )
     proved require not_early
 
+    tx.guard_rule(
+      "a recount agrees that whoever books early is the regular",
+      booking_rules.early_ones_pass_a_recount(before, after, today),
+    )
+
     workable = tx.keeps_rule(
       "a closed pitch, or a vendor who has left, gets no new booking",
       booking_rules.new_ones_can_be_worked(before, after),
