@@ -2,6 +2,7 @@
 import server/private_rows { Private }
 import server/store
 import ../share/shifts { Shift }
+import ./booking_rules
 
 pub type Attendance = unrecorded | attended | missed | excused
 
@@ -58,6 +59,15 @@ pub data BookingIndexes {
 
 pub BookingIndexes is store.Indexes<Text, Private<Booking>> {
   fn add_keys(edit self, _id: Text, stored: Private<Booking>) {
+    // The rules and the mutations share these four indexes, so a slip here would get past both.
+    spec saved = booking_rules.inside(stored)
+    spec number = saved.shift.number()
+    spec counts = saved.attendance is :attended | :excused
+    claim gains(old @holder, @holder, (saved.pitch_id, number), not saved.is_released)
+    claim gains(old @diary, @diary, (stored.owner, number), true)
+    claim gains(old @credit, @credit, (saved.pitch_id, number), counts)
+    claim gains(old @own_credit, @own_credit, (stored.owner, saved.pitch_id, number), counts)
+
     booking = stored.read_for_index(@holder)
     shift = booking.shift.number()
     if not booking.is_released { @holder.add_unique((booking.pitch_id, shift)) }
@@ -69,5 +79,17 @@ pub BookingIndexes is store.Indexes<Text, Private<Booking>> {
       @credit.add((booking.pitch_id, shift))
       @own_credit.add((stored.owner, booking.pitch_id, shift))
     }
+  }
+}
+
+// Whether an index gained `key` if it should have, and nothing else.
+spec fn gains<K: store.SavedKey + Equal>(
+  was: store.Index<K>,
+  now: store.Index<K>,
+  key: K,
+  should: Bool,
+) -> Bool {
+  every other: K {
+    now.has(other) == (was.has(other) or (should and other == key))
   }
 }

@@ -79,6 +79,10 @@ pub fn State.today(self, now: Moment) -> Today {
 }
 
 pub fn State.vendor_id_of(self, account_id: Str) -> Text? {
+  claim every id: Text {
+    (result == id) == (@vendors.row(id)?.account_id == account_id)
+  }
+
   @vendors.find(it => it.account, account_id).map(((id, _)) => id)
 }
 
