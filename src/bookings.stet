@@ -6,6 +6,7 @@ import ../share/shifts { Shift, days_after, short_date }
 import ./access
 import ./access { Viewer }
 import ./booking { Booking }
+import ./booking_rules
 import ./ledger
 import ./state { State }
 
@@ -32,6 +33,19 @@ fn check_can_book(
   shift: Shift,
   vendor_id: Str,
 ) {
+  // `State.rules` would pass a server that refused everything, so this also says what's accepted.
+  spec local = db.today(now)
+  spec days = local.days_until(shift)
+  spec is_allowed =
+    asking.is_office or (asking.vendor_id == vendor_id and not local.has_ended(shift))
+  spec can_be_worked =
+    db.vendors.row(vendor_id)?.has_left == false and db.pitches.row(pitch_id)?.is_closed == false
+  spec is_in_reach = -db.periods.recent_days < days <= db.periods.regular_days
+    and (days <= db.periods.open_days or ledger.regular_of(db, pitch_id, local) == vendor_id)
+  spec is_free =
+    not ledger.is_booked(db, vendor_id, shift) and not ledger.is_taken(db, pitch_id, shift)
+  claim succeeds == (is_allowed and can_be_worked and is_in_reach and is_free)
+
   (vendor, pitch) = (access.vendor(db, asking, vendor_id), access.pitch(db, pitch_id))
   if vendor.has_left {
     fail calls.invalid("{vendor.name} is down as having left, so can't be booked.")
@@ -68,6 +82,10 @@ fn check_can_book(
 
 // A booking never moves, so its id says exactly what the person chose to cancel.
 export mutation cancel(_: User, edit db: State, edit tx: Tx, booking_id: Text) {
+  claim succeeds == can_cancel(old db, access.author(old db, old tx), old tx.now, booking_id)
+  claim if succeeds { db.bookings.row(booking_id) is none }
+  claim db.bookings.differs_only_at(old db.bookings, booking_id)
+
   author = access.author(db, tx)
   booking = access.booking(db, author, booking_id).booking
   if access.cancel_refusal(author, booking, db.today(tx.now)) is some(reason) {
@@ -75,4 +93,11 @@ export mutation cancel(_: User, edit db: State, edit tx: Tx, booking_id: Text) {
   }
 
   db.bookings.remove(booking_id)
+}
+
+spec fn can_cancel(db: State, asking: Viewer, now: Moment, booking_id: Text) -> Bool {
+  stored = db.bookings.row(booking_id) else return false
+  saved = booking_rules.inside(stored)
+  is_own_and_ahead = asking.vendor_id == stored.owner and not db.today(now).has_started(saved.shift)
+  saved.attendance is :unrecorded and (asking.is_office or is_own_and_ahead)
 }
