@@ -7,7 +7,10 @@
    given one figure for each pitch: how many shifts separate them from the regular, or from whoever
    is closest behind. It comes with no name, date or reason. Someone who knows who sells at a pitch,
    and watches that figure every day, could still work out that a shift didn't count, or guess at an
-   excuse if one counted while the corner stood empty.
+   excuse if one counted while the corner stood empty. Timing tells too. A shift that was excused
+   ahead of time moves the figure at 7:00 or 13:00 sharp, even if its pitch was released, while an
+   attended one only moves it once it's recorded. Should shifts count only from the next day? That
+   would hide the timing, but a vendor would wait overnight to earn a pitch, so we haven't done it.
 2. **What does "the most recent attended shifts" mean?** We read it as the largest number of
    attended shifts in a recent period, and not as the latest shift. The brief gives no periods, so an
    admin sets them. They start as 28 days for "recent", with booking 7 days ahead for anyone and 14
@@ -52,6 +55,9 @@ Privacy:
 - A vendor is never shown another vendor's name, attendance, or reason for being away.
 - To other vendors, an excused shift looks like an attended one, and a missed shift looks like one
   that hasn't been recorded yet, unless the office chooses to release the pitch.
+- Other vendors see a release as they would a cancellation.
+- The exception to those two is that an excused shift can move a rival's figure when it starts
+  (question 1).
 
 ## Other rules
 
@@ -70,9 +76,9 @@ Privacy:
   it can change as the office records a shift, or overnight as old ones drop out.
 - A shift can be excused ahead of time, and counts once it starts.
 - The office can correct any mark, or clear it. A cleared shift can be canceled.
-- An absent vendor's pitch stays taken unless the office releases it, which other vendors see as they
-  would a cancellation. An excused shift still counts, as does the stand-in's. If that's the first
-  shift there for both, whoever booked it first started first.
+- An absent vendor's pitch stays taken unless the office releases it. An excused shift still counts,
+  as does the stand-in's. If that's the first shift there for both, whoever booked it first started
+  first.
 - A vendor who has left is nobody's regular. One vendor can be the regular of several pitches.
 - A vendor can ask to be excused, before a shift or after it, while it's recent enough to count.
   Asking changes nothing until the office excuses the shift. If it declines, they can ask again.

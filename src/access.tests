@@ -1,10 +1,11 @@
 import calls { Edit, Seen }
 import server/access_test { Customer }
-import server/scenarios { Reply, TestClient, anonymous }
+import server/scenarios { Reply, TestClient, anonymous, move_clock }
 import server/two_worlds
 import ../share/shifts { Shift, afternoon, march, morning }
 import ./account { joined, signed_in }
 import ./attendance { Mark, mark, recorded }
+import ./booking { Attendance }
 import ./bookings { Cast, cast, reserve }
 import ./excuses
 import ./main { play }
@@ -15,6 +16,9 @@ import ./state { Periods }
 import ./time_away
 import ./vendors { add_vendor }
 import ./house_rules
+import ./board
+import ./history
+import ./home
 
 // This fails if a user can see or change what's another's, or use what's only for staff. It finds
 // each export by itself. Whatever is meant to be shared is listed here.
@@ -87,10 +91,90 @@ test "a rival can't tell that someone has asked to be excused from a coming shif
   })
 }
 
+test "until the shift starts, a rival can't tell an excused vendor's release from a cancellation"
+    with scenarios {
+  set_time_limit(5m)
+  two_worlds.run(play, worlds => {
+    (people, seen) = rivals(afternoon(1))
+    release_or_cancel(edit worlds, people, seen, :excused)
+    look_after(people, 3h + 50m)
+    pry(people, seen)
+  })
+}
+
+test "a rival can never tell a missed shift's release from a cancellation" with scenarios {
+  set_time_limit(5m)
+  two_worlds.run(play, worlds => {
+    (people, seen) = rivals(morning(1))
+    release_or_cancel(edit worlds, people, seen, :missed)
+    _ = recorded(people.office, people.station, morning(1), people.bo_id)
+    watch_until_tomorrow(people, seen)
+  })
+}
+
+test "a rival can't tell a shift that was excused ahead of time from one marked attended as it starts"
+    with scenarios {
+  set_time_limit(5m)
+  two_worlds.run(play, worlds => {
+    (people, seen) = rivals(afternoon(1))
+    _ = worlds.secretly_either(
+      owner: people.ann,
+      outsiders: [people.bo, anonymous()],
+      () => {
+        reply = people.office.post_call(Server.attendance.record(seen, :excused))
+        move_clock(4h)
+        reply
+      },
+      () => {
+        move_clock(4h)
+        people.office.post_call(Server.attendance.record(seen, :attended))
+      },
+    )
+    watch_until_tomorrow(people, seen)
+  })
+}
+
+// Bo's figure measures him against Cy here, so this shows that nothing else gives Ann away.
+test "as an excused shift starts and ends, a vendor whose figure it doesn't move learns nothing"
+    with scenarios {
+  set_time_limit(5m)
+  is_released = each(false, true)
+  two_worlds.run(play, worlds => {
+    (people, seen) = rivals(afternoon(1))
+    cy_id = add_vendor(people.office, "cy")
+    for day in -5..=-3 {
+      _ = recorded(people.office, people.station, morning(day), cy_id)
+    }
+
+    if is_released {
+      release_or_cancel(edit worlds, people, seen, :excused)
+    } else {
+      _ = worlds.secretly(owner: people.ann, outsiders: [people.bo, anonymous()], () => {
+        people.office.post_call(Server.attendance.record(seen, :excused))
+      })
+    }
+
+    watch_until_tomorrow(people, seen)
+  })
+}
+
+// This is what the tests above leave out. NOTES.md asks the owner whether it's too much.
+test "an excused shift moves a close rival's figure as it starts, even if the pitch was released"
+    with scenarios {
+  play(() => {
+    (Cast { office, ann_id, bo, station, .. }, _) = rivals(afternoon(1))
+    _ = office.send(Server.time_away.excuse(ann_id, march(1), march(1), each(false, true)))
+    move_clock(3h + 50m)
+    expect bo.send(Server.board.of_pitch(station)).progress.standing == :regular(1)
+    move_clock(10m)
+    expect bo.send(Server.board.of_pitch(station)).progress.standing == :behind(1)
+  })
+}
+
 test "a vendor can't tell who has booked a shift, or who is the regular" with scenarios {
   set_time_limit(5m)
   two_worlds.run(play, worlds => {
-    Cast { office, ann, ann_id, bo, station, .. } = cast()
+    Cast { office, ann, ann_id, bo, station, .. } = cast_with_an_invitation()
     cy_id = add_vendor(office, "cy")
     _ = worlds.secretly_either(
       owner: ann,
@@ -102,14 +186,57 @@ test "a vendor can't tell who has booked a shift, or who is the regular" with sc
   })
 }
 
+// two_worlds only tries the route that sets a password once it has seen someone use it.
+fn cast_with_an_invitation() -> Cast {
+  _ = invited("di")
+  cast()
+}
+
 // Ann and Bo are level on the station, and Ann has booked it for `shift`. Returns that booking as
 // the office sees it.
 fn rivals(shift: Shift) -> (Cast, Seen<Mark>) {
-  people = cast()
+  people = cast_with_an_invitation()
   _ = recorded(people.office, people.station, morning(-2), people.bo_id)
   _ = recorded(people.office, people.station, morning(-1), people.ann_id)
   booking_id = reserve(people.ann, people.station, shift, people.ann_id)
   (people, Seen.of(Mark { booking_id, attendance: :unrecorded }))
+}
+
+// In one world the office records this absence and releases Ann's pitch, and in the other it
+// cancels her booking.
+fn release_or_cancel(
+  edit worlds: two_worlds.Worlds,
+  people: Cast,
+  seen: Seen<Mark>,
+  absence: Attendance,
+) {
+  (office, booking_id) = (people.office, seen.value.booking_id)
+  _ = worlds.secretly_either(
+    owner: people.ann,
+    outsiders: [people.bo, anonymous()],
+    () => {
+      mark(office, booking_id, absence)
+      office.post_call(Server.attendance.release(Seen.of(Mark { booking_id, attendance: absence })))
+    },
+    () => office.post_call(Server.bookings.cancel(booking_id)),
+  )
+}
+
+// two_worlds only tries every route when the scene ends, so Bo also reads his screens on the way.
+fn look_after(people: Cast, time: Duration) {
+  move_clock(time)
+  _ = people.bo.send(Server.home.overview())
+  _ = people.bo.send(Server.history.mine())
+  _ = people.bo.send(Server.board.of_day(none))
+  _ = people.bo.send(Server.board.of_pitch(people.station))
+}
+
+// From 9:00, these steps reach the start of the afternoon, its end, and the next morning.
+fn watch_until_tomorrow(people: Cast, seen: Seen<Mark>) {
+  for time in [0h, 4h, 6h, 14h] {
+    look_after(people, time)
+    pry(people, seen)
+  }
 }
 
 // Bo tries the writes whose refusals could give something away.
