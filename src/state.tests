@@ -54,3 +54,38 @@ test "today is the date in the book's time zone" {
   expect State {}.today(late_on_monday) == Today { date: march(1), hour: 23 }
   expect State { zone: "Asia/Tokyo" }.today(late_on_monday) == Today { date: march(2), hour: 8 }
 }
+
+fn wall_clock(zone: Str, utc: Str) -> Text {
+  today = State { zone }.today(time.parse("{utc}:00Z") else panic("that isn't a time"))
+  "{today.date} {today.hour}h"
+}
+
+test wall_clock {
+  // London skips 1:00 on 28 March, so that day's morning and its end come an hour sooner.
+  "Europe/London", "2027-03-27T06:00"       => "2027-03-27 6h"
+  "Europe/London", "2027-03-28T00:59"       => "2027-03-28 0h"
+  "Europe/London", "2027-03-28T01:00"       => "2027-03-28 2h"
+  "Europe/London", "2027-03-28T06:00"       => "2027-03-28 7h"
+  "Europe/London", "2027-03-28T22:59"       => "2027-03-28 23h"
+  "Europe/London", "2027-03-28T23:00"       => "2027-03-29 0h"
+
+  // It has 1:00 twice on 31 October.
+  "Europe/London", "2027-10-30T23:00"       => "2027-10-31 0h"
+  "Europe/London", "2027-10-31T00:59"       => "2027-10-31 1h"
+  "Europe/London", "2027-10-31T01:00"       => "2027-10-31 1h"
+  "Europe/London", "2027-10-31T06:59"       => "2027-10-31 6h"
+  "Europe/London", "2027-10-31T23:59"       => "2027-10-31 23h"
+
+  // Santiago changes at midnight, so the date depends on it too.
+  "America/Santiago", "2027-04-04T02:59"    => "2027-04-03 23h"
+  "America/Santiago", "2027-04-04T03:00"    => "2027-04-03 23h"
+  "America/Santiago", "2027-04-04T04:00"    => "2027-04-04 0h"
+  "America/Santiago", "2027-09-05T03:59"    => "2027-09-04 23h"
+  "America/Santiago", "2027-09-05T04:00"    => "2027-09-05 1h"
+
+  // Lord Howe Island moves by half an hour on 3 October.
+  "Australia/Lord_Howe", "2027-10-01T20:29" => "2027-10-02 6h"
+  "Australia/Lord_Howe", "2027-10-01T20:30" => "2027-10-02 7h"
+  "Australia/Lord_Howe", "2027-10-02T19:59" => "2027-10-03 6h"
+  "Australia/Lord_Howe", "2027-10-02T20:00" => "2027-10-03 7h"
+}
