@@ -76,6 +76,23 @@ test "a rival can't tell a missed shift from one that hasn't been recorded" with
   })
 }
 
+test "a vendor with no shift on a pitch can't tell whether its regular turned up" with scenarios {
+  set_time_limit(5m)
+  two_worlds.run(play, worlds => {
+    people = cast_with_an_invitation()
+    _ = recorded(people.office, people.station, morning(0), people.ann_id)
+    booking_id = reserve(people.ann, people.station, morning(1), people.ann_id)
+    seen = Seen.of(Mark { booking_id, attendance: :unrecorded })
+    _ = worlds.secretly_either(
+      owner: people.ann,
+      outsiders: [people.bo, anonymous()],
+      () => people.office.post_call(Server.attendance.record(seen, :missed)),
+      () => people.office.post_call(Server.attendance.record(seen, :attended)),
+    )
+    watch_until_tomorrow(people, seen)
+  })
+}
+
 test "a rival can't tell that someone has asked to be excused from a coming shift, or been excused"
     with scenarios {
   set_time_limit(5m)
