@@ -106,6 +106,18 @@ pub fn standing_of(vendor_id: Str, tallies: [Tally]) -> Standing {
   :regular(shifts_to_overtake(rival, leader))
 }
 
+// A figure moves with other vendors' attendance. So someone with no recent shift on a pitch is told
+// the same whatever the others have done there, as long as it has a regular.
+pub proof fn an_outsider_learns_nothing(vendor_id: Str, one: [Tally], other: [Tally]) {
+  require not is_in_the_running(vendor_id, one) and not is_in_the_running(vendor_id, other)
+  require regular(one) is not none and regular(other) is not none
+  claim standing_of(vendor_id, one) == standing_of(vendor_id, other)
+}
+
+spec fn is_in_the_running(vendor_id: Str, tallies: [Tally]) -> Bool {
+  any tally in tallies { tally.vendor_id == vendor_id and tally.shifts > 0 }
+}
+
 // Turning up never costs the regular their pitch.
 pub proof fn one_more_shift_keeps_the_pitch(before: [Tally], after: [Tally], at: Size) {
   require at < before.size and after.size == before.size and regular(before) == before[at]
