@@ -79,6 +79,8 @@ Privacy:
 - An absent vendor's pitch stays taken unless the office releases it. An excused shift still counts,
   as does the stand-in's. If that's the first shift there for both, whoever booked it first started
   first.
+- A vendor is only given a figure for a pitch while one of their recent shifts there counts. Anyone
+  else is just told whether it has a regular.
 - A vendor who has left is nobody's regular. One vendor can be the regular of several pitches.
 - A vendor can ask to be excused, before a shift or after it, while it's recent enough to count.
   Asking changes nothing until the office excuses the shift. If it declines, they can ask again.

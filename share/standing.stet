@@ -33,16 +33,10 @@ pub fn regular(tallies: [Tally]) -> Tally? {
 }
 
 // How many more shifts would put a vendor ahead of the leader, if the leader's tally stood still.
-// `challenger` is none for someone who has never sold there, and so would lose a tie.
-pub fn shifts_to_overtake(challenger: Tally?, leader: Tally) -> Int {
+pub fn shifts_to_overtake(behind: Tally, leader: Tally) -> Int {
   // That many are enough, and one fewer isn't.
-  claim if challenger is some(behind) {
-    would_lead(behind, result, leader) and not would_lead(behind, result - 1, leader)
-  } else {
-    result == leader.shifts + 1
-  }
+  claim would_lead(behind, result, leader) and not would_lead(behind, result - 1, leader)
 
-  behind = challenger else return leader.shifts + 1
   leader.shifts - behind.shifts + (if behind.started < leader.started { 0 } else { 1 })
 }
 
@@ -53,7 +47,8 @@ spec fn would_lead(behind: Tally, more: Int, leader: Tally) -> Bool {
 
 // All that a vendor is told about the others on a pitch. It has no name or date.
 pub type Standing =
-  | vacant  // There's no regular, so one shift would earn it.
+  | vacant    // There's no regular, so one shift would earn it.
+  | outsider  // There's a regular, and none of their own recent shifts counts.
   | behind(needed: Int)
   | regular(rival_needs: Int)
   | unrivaled  // They're the regular, and nobody else has a recent shift.
@@ -63,16 +58,17 @@ pub fn Standing.is_regular(self) -> Bool { self is :regular(_) | :unrivaled }
 pub fn standing_of(vendor_id: Str, tallies: [Tally]) -> Standing {
   claim result.is_regular() == (regular(tallies)?.vendor_id == vendor_id)
   claim (result is :vacant) == (every tally in tallies { tally.shifts == 0 })
+  claim (result is :vacant | :outsider) == not is_in_the_running(vendor_id, tallies)
 
   // Nobody is told that they've nothing left to do while someone else is the regular.
   claim if result is :behind(needed) { needed >= 1 }
 
   // That many shifts would put them ahead of the regular, and one fewer wouldn't.
   claim if result is :behind(needed) and regular(tallies) is some(best) {
-    if tallies.first_where(tally => tally.vendor_id == vendor_id) is some(own) {
-      would_lead(own, needed, best) and not would_lead(own, needed - 1, best)
-    } else {
-      needed == best.shifts + 1
+    any own in tallies {
+      own.vendor_id == vendor_id
+        and would_lead(own, needed, best)
+        and not would_lead(own, needed - 1, best)
     }
   }
 
@@ -97,8 +93,8 @@ pub fn standing_of(vendor_id: Str, tallies: [Tally]) -> Standing {
 
   leader = regular(tallies) else return :vacant
   if leader.vendor_id != vendor_id {
-    challenger = tallies.first_where(tally => tally.vendor_id == vendor_id)
-    return :behind(shifts_to_overtake(challenger, leader))
+    own = tallies.first_where(tally => tally.vendor_id == vendor_id and tally.shifts > 0)
+    return :behind(shifts_to_overtake(own else return :outsider, leader))
   }
 
   // Whoever would be the regular without them is the closest.

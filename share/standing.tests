@@ -23,11 +23,13 @@ test "a pitch with no recent shifts has no regular" {
 }
 
 test "a vendor who started first only has to draw level" {
-  tallies = [tally("ann", 5, 3), tally("bo", 3, 1), tally("cy", 3, 4), tally("di", 0, 0)]
+  tallies = [tally("ann", 5, 3), tally("bo", 3, 1), tally("cy", 3, 4)]
   expect standing_of("bo", tallies) == :behind(2)
   expect standing_of("cy", tallies) == :behind(3)
-  expect standing_of("di", tallies) == :behind(5)
-  expect standing_of("newcomer", tallies) == :behind(6)
+}
+
+test "a vendor with no recent shift is only told that there's a regular" {
+  expect standing_of(each("di", "newcomer"), [tally("ann", 5, 3), tally("di", 0, 0)]) is :outsider
 }
 
 test "the regular is told what the closest vendor needs" {

@@ -116,12 +116,14 @@ test "the board leaves out closed pitches, and is only for vendors who are selli
 test "a pitch's own screen has the vendor's standing and every day that can be booked"
     with scenarios, test_tabs {
   play(() => {
-    Cast { office, ann, bo_id, station, .. } = cast()
+    Cast { office, ann, ann_id, bo_id, station, .. } = cast()
     for day in [-1, 0] { _ = recorded(office, station, morning(day), bo_id) }
     _ = reserve(office, station, afternoon(1), bo_id)
     tab = ann.open_tab("/book")
     tab.click("Station")
-    expect tab.texts(css(".verdict b")) == ["3 shifts to go"]
+    expect tab.texts(css(".verdict b")) == ["Not in the running yet"]
+    _ = recorded(office, station, afternoon(0), ann_id)
+    expect becomes_true(15s, () => tab.texts(css(".verdict b")) == ["2 shifts to go"])
 
     tab.click("Book Station, Mon 8 Mar, afternoon")
     shown = slots(tab)

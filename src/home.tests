@@ -69,7 +69,9 @@ test "a vendor whose shifts have all dropped out still wins a tie" with scenario
     _ = recorded(office, station, morning(0), ann_id, :missed)
     expect ann.send(Server.home.overview()).map(it => it.pitches[0].standing) == :behind(1)
     move_clock(24h)
-    expect ann.send(Server.home.overview()).map(it => it.pitches[0].standing) == :behind(2)
+    expect ann.send(Server.home.overview()).map(it => it.pitches[0].standing) == :outsider
+    _ = recorded(office, station, morning(2), ann_id)
+    expect ann.send(Server.home.overview()).map(it => it.pitches[0].standing) == :behind(1)
   })
 }
 

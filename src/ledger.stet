@@ -43,9 +43,5 @@ pub fn regular_of(db: State, pitch_id: Str, today: Today) -> Text? {
 }
 
 pub fn standing_of(db: State, pitch_id: Str, vendor_id: Str, today: Today) -> Standing {
-  var contenders = tallies(db, pitch_id, today)
-
-  // A vendor with no recent shift may still have started first, and so need one fewer.
-  if tally(db, pitch_id, vendor_id, today) is some(own) and own.shifts == 0 { contenders.push(own) }
-  standing.standing_of(vendor_id, contenders)
+  standing.standing_of(vendor_id, tallies(db, pitch_id, today))
 }

@@ -84,6 +84,7 @@ pub fn PlainBook.selling(self) -> List<Text> { @vendor_ids.filter(id => not @lef
 
 fn PlainBook.standing(self, pitch_id: Str, vendor_id: Str) -> Standing {
   regular = @regular(pitch_id) else return :vacant
+  if @counted(pitch_id, vendor_id).is_empty() { return :outsider }
   if regular != vendor_id { return :behind(@needs(pitch_id, vendor_id)) }
 
   others = @selling().filter(id => id != vendor_id)

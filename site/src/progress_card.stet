@@ -39,6 +39,12 @@ view Verdict(progress: Progress) {
         <b>"{shifts(needed)} to go"</b>
         <p>"That's how many more it takes to become the regular, as things stand."</p>
       }
+      :outsider => {
+        <b>"Not in the running yet"</b>
+        <p>
+          "This pitch has a regular. Once one shift counts, this will say how many more it takes."
+        </p>
+      }
       :vacant => {
         <b>"1 shift to go"</b>
         <p>"This pitch has no regular, so one attended shift earns it."</p>
