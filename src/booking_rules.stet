@@ -155,3 +155,10 @@ pub fn cancel_only_by_themselves(before: State, after: State) -> Bool {
       and after.zone == before.zone
       and after.vendors.all_changes(before.vendors, (_, _, _) => false))
 }
+
+// Otherwise the office, in booking for a new regular, could push the old one off their shifts.
+pub fn cancel_one_at_a_time(before: State, after: State) -> Bool {
+  after.bookings.all_changes(before.bookings, (id, _, now) => {
+    now is not none or after.bookings.all_changes(before.bookings, (other, _, _) => other == id)
+  })
+}

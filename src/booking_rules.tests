@@ -212,3 +212,15 @@ test "only the office answers a request" {
   expect changing("clerk", asking, declined) == ""
   expect changing("ann", each(plain, declined), asking) == ""
 }
+
+test "a booking isn't canceled to make way for another, or along with one" {
+  rule = "a change that cancels a booking touches no other"
+  expect rule == broken_rule("office", db => {
+    db.bookings.remove("tomorrow")
+    db.bookings.put("new", booked("bo", morning(2)))
+  })
+
+  expect rule == broken_rule("office", db => {
+    for id in ["now", "tomorrow"] { db.bookings.remove(id) }
+  })
+}

@@ -201,6 +201,12 @@ pub State is saved_state.Stored {
     )
     proved require bookings_stay
 
+    none_is_pushed_out = tx.keeps_rule(
+      "a change that cancels a booking touches no other",
+      booking_rules.cancel_one_at_a_time(before, after),
+    )
+    proved require none_is_pushed_out
+
     none_closes = pitches.all_changes(before.pitches, (_, was, now) => {
       was?.is_closed == true or now?.is_closed != true
     })
