@@ -48,3 +48,19 @@ test "a regular keeps their pitch through a week away, though a stand-in works e
     expect standings.map(it => (it.name, it.shifts)) == [("ann", 7), ("bo", 6)]
   })
 }
+
+test "a vendor who is back early can book elsewhere, though a stand-in has their pitch"
+    with scenarios, test_tabs {
+  play(() => {
+    Cast { office, ann, ann_id, bo, bo_id, station, market } = cast()
+    _ = reserve(ann, station, morning(4), ann_id)
+    _ = office.send(Server.time_away.excuse(ann_id, march(1), march(7), true))
+    _ = reserve(bo, station, morning(4), bo_id)
+
+    tab = office.open_tab("/office/vendors/{ann_id}")
+    tab.click("Cancel ann, Thu 4 Mar, morning")
+    tab.click("Cancel the shift")
+    _ = reserve(ann, market, morning(4), ann_id)
+    expect bo.send(Server.history.mine()).shifts.map(row => row.pitch_name) == ["Station"]
+  })
+}
