@@ -157,3 +157,37 @@ test "if a vendor cancels just as the office excuses them, only one of those hap
     expect if is_canceled { left.is_empty() } else { left == [:excused] }
   })
 }
+
+test "whatever has happened to a booking, the office can undo it and leave the stand-in's alone"
+    with scenarios, test_tabs {
+  set_time_limit(5m)
+  (shift, attendance) = each(
+    (morning(0), Attendance.attended),
+    (morning(0), Attendance.missed),
+    (morning(0), Attendance.excused),
+    (morning(3), Attendance.unrecorded),
+    (morning(3), Attendance.excused),
+  )
+  is_released = attendance is :missed | :excused and each(false, true)
+  has_stand_in = is_released and each(false, true)
+  play(() => {
+    Cast { office, ann, ann_id, bo, bo_id, station, market } = cast()
+    booking_id = recorded(office, station, shift, ann_id, attendance)
+    if is_released {
+      office.send(Server.attendance.release(Seen.of(Mark { booking_id, attendance })))
+    }
+
+    if has_stand_in { _ = reserve(office, station, shift, bo_id) }
+    stand_ins = bo.send(Server.history.mine()).shifts
+
+    // A mark is cleared by pressing it again.
+    (tab, cancel) = (office.open_tab("/office/vendors/{ann_id}"), "Cancel ann, {shift.text()}")
+    if not tab.is_visible(cancel) { tab.click(css(".marks [aria-pressed=true]")) }
+    tab.click(cancel)
+    tab.click("Cancel the shift")
+
+    expect ann.send(Server.history.mine()).shifts.is_empty()
+    expect bo.send(Server.history.mine()).shifts == stand_ins
+    _ = reserve(office, market, shift, ann_id)
+  })
+}
