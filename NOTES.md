@@ -47,7 +47,8 @@ Standing:
   whoever started there first. If no recent shift counts, the pitch has no regular.
 - An excused shift counts just as an attended one does. A missed or unrecorded one doesn't count.
 - Only the office records attendance, and nobody has attended or missed a shift before it starts.
-- A shift can't be canceled while it's recorded, so a vendor can't wipe out an absence.
+- A shift can't be canceled while it's recorded, so a vendor can't wipe out an absence. The exception
+  is that the office can cancel one whose pitch it has released.
 - A change of regular never cancels a booking.
 
 Privacy:
@@ -75,7 +76,10 @@ Privacy:
 - "Recent" counts today as one of its days. The regular is worked out afresh whenever it's needed, so
   it can change as the office records a shift, or overnight as old ones drop out.
 - A shift can be excused ahead of time, and counts once it starts.
-- The office can correct any mark, or clear it. A cleared shift can be canceled.
+- The office can correct a mark or clear it, and a cleared shift can be canceled. Once a stand-in has
+  the pitch, the shift can only be missed, excused or canceled.
+- A released shift is still its vendor's booking, so they can't book another pitch for it until the
+  office cancels it.
 - An absent vendor's pitch stays taken unless the office releases it. An excused shift still counts,
   as does the stand-in's. If that's the first shift there for both, whoever booked it first started
   first.

@@ -267,13 +267,12 @@ fn pry(people: Cast, seen: Seen<Mark>) {
   try_to_release(people.bo, seen.value.booking_id)
 }
 
-// two_worlds can't make up arguments for this by itself.
+// two_worlds can't make up arguments for these by itself.
 fn try_to_release(vendor: TestClient, booking_id: Str) {
+  seen = Seen.of(Mark { booking_id, attendance: :excused })
   for outsider in [copy vendor, anonymous()] {
-    _ = outsider.post_call(Server.attendance.release(Seen.of(Mark {
-      booking_id,
-      attendance: :excused,
-    })))
+    _ = outsider.post_call(Server.attendance.release(seen))
+    _ = outsider.post_call(Server.attendance.cancel_released(seen))
   }
 }
 

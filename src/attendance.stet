@@ -46,7 +46,7 @@ export mutation record(
   takes_pitch_back = was_released and not entry.booking.is_released
   if takes_pitch_back and ledger.is_taken(db, entry.booking.pitch_id, entry.booking.shift) {
     fail calls.invalid(
-      "Someone else now has the pitch for that shift, so it has to stay an absence."
+      "Someone else now has the pitch for that shift, so it has to stay an absence or be canceled."
     )
   }
 
@@ -64,4 +64,13 @@ export mutation release(staff: Staff, edit db: State, seen: Seen<Mark>) {
 
   entry.booking.is_released = true
   access.save(edit db, entry)
+}
+
+// Takes a released shift off its vendor's record, as when they're back early and want another
+// pitch. Clearing the mark first won't do, since that takes the pitch back from any stand-in.
+export mutation cancel_released(staff: Staff, edit db: State, seen: Seen<Mark>) {
+  entry = access.booking(db, access.office(staff), seen.value.booking_id)
+  seen.check_unchanged(Mark(entry))
+  if not entry.booking.is_released { fail calls.invalid("That pitch hasn't been released.") }
+  db.bookings.remove(entry.id)
 }

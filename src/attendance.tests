@@ -128,6 +128,24 @@ test "only an absence frees a pitch, and undoing it takes the pitch back" with s
   })
 }
 
+test "a released shift is only canceled by the office, and only as they last saw it"
+    with scenarios {
+  play(() => {
+    Cast { office, ann, ann_id, station, .. } = cast()
+    booking_id = recorded(office, station, morning(1), ann_id, :missed)
+    missed = Mark { booking_id, attendance: :missed }
+    expect office.send(Server.attendance.cancel_released(Seen.of(missed))) fails e
+      and e.message == "That pitch hasn't been released."
+
+    office.send(Server.attendance.release(Seen.of(missed)))
+    released = Seen.of(Mark { ..missed, is_released: true })
+    expect ann.send(Server.attendance.cancel_released(released)) fails e and e.kind is :forbidden
+    office.send(Server.attendance.record(released, :excused))
+    expect office.send(Server.attendance.cancel_released(released)) fails e
+      and e.code == "changed_elsewhere"
+  })
+}
+
 test "staff who aren't admins book and record too" with scenarios {
   play(() => {
     (Cast { ann_id, station, .. }, (clerk, _)) = (cast(), invited("clerk", :staff))

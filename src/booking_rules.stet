@@ -145,13 +145,17 @@ pub fn none_is_canceled(before: State, after: State) -> Bool {
   after.bookings.all_changes(before.bookings, (_, _, now) => now is not none)
 }
 
-// Only attendance, the house rules, the list of vendors and the clock decide who is the regular. A
-// change that cancels a booking has to leave the first three alone. That includes the attendance of
-// the booking itself, so a recorded one can't be canceled.
+pub fn recorded_ones_stay(before: State, after: State) -> Bool {
+  after.bookings.all_changes(before.bookings, (_, was, now) => {
+    now is not none or attendance_in(was) is :unrecorded or is_released(was)
+  })
+}
+
+// Apart from the clock, only the house rules, the list of vendors and the bookings decide who is
+// the regular. So with the next rule, this keeps a change of regular from canceling anything.
 pub fn cancel_only_by_themselves(before: State, after: State) -> Bool {
   none_is_canceled(before, after)
-    or (keep_their_attendance(before, after)
-      and after.periods == before.periods
+    or (after.periods == before.periods
       and after.zone == before.zone
       and after.vendors.all_changes(before.vendors, (_, _, _) => false))
 }

@@ -118,16 +118,27 @@ test "nobody has attended or missed a shift before it starts" {
   expect broken_rule("office", db => db.bookings.put("tomorrow", marked(2, :excused))) == ""
 }
 
-test "a change that cancels a booking can't change attendance or the regular" {
-  rule = "a change that cancels a booking can't change attendance or the regular"
-  expect broken_rule("office", db => db.bookings.remove("last week")) == rule
-  cause = each(0..4)
+test "a recorded shift isn't canceled unless its pitch was released, and then only by the office" {
+  expect broken_rule("office", db => db.bookings.remove("last week"))
+    == "a recorded shift isn't canceled unless its pitch was released"
+
+  is_released = each(false, true)
+  var before = sample_state()
+  excused = Booking { pitch_id: "station", shift: morning(2), attendance: :excused, is_released }
+  before.bookings.put("tomorrow", Private("ann", excused))
+  for (who, may) in [("clerk", is_released), ("ann", false)] {
+    expect (broken_rule_in(before, who, db => db.bookings.remove("tomorrow")) == "") == may
+  }
+}
+
+test "a change that cancels a booking leaves the vendors and the house rules alone" {
+  rule = "a change that cancels a booking leaves the vendors and the house rules alone"
+  cause = each(0..3)
   expect rule == broken_rule("office", db => {
     db.bookings.remove("tomorrow")
     match cause {
-      0 => db.bookings.put("last week", marked(-6, :missed))
-      1 => db.periods.recent_days = 7
-      2 => db.zone = "Asia/Tokyo"
+      0 => db.periods.recent_days = 7
+      1 => db.zone = "Asia/Tokyo"
       else => db.vendors.put("ann", Vendor { name: "Ann", badge: "", has_left: true })
     }
   })
@@ -213,7 +224,7 @@ test "only the office answers a request" {
   expect changing("ann", each(plain, declined), asking) == ""
 }
 
-test "a booking isn't canceled to make way for another, or along with one" {
+test "a booking isn't canceled to make way for another, or along with a change to one" {
   rule = "a change that cancels a booking touches no other"
   expect rule == broken_rule("office", db => {
     db.bookings.remove("tomorrow")
@@ -222,5 +233,10 @@ test "a booking isn't canceled to make way for another, or along with one" {
 
   expect rule == broken_rule("office", db => {
     for id in ["now", "tomorrow"] { db.bookings.remove(id) }
+  })
+
+  expect rule == broken_rule("office", db => {
+    db.bookings.remove("tomorrow")
+    db.bookings.put("last week", marked(-6, :missed))
   })
 }

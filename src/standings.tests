@@ -117,8 +117,12 @@ fn record_in_both(people: Cast, edit plain: PlainBook, at: Int, attendance: Atte
   plain.lines.insert(at, line)
 }
 
-// Frees the pitch, by canceling an unrecorded shift or releasing an absence.
+// Cancels a shift that's unrecorded or released, or releases an absence.
 fn free_in_both(people: Cast, edit plain: PlainBook, at: Int) {
+  if plain.lines[at].is_released {
+    return people.office.send(Server.attendance.cancel_released(seen(plain.lines.remove(at))))
+  }
+
   releasing = Server.attendance.release(seen(plain.lines[at]))
   match plain.lines[at].attendance {
     :unrecorded => people.office.send(Server.bookings.cancel(plain.lines.remove(at).id))

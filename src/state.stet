@@ -195,8 +195,14 @@ pub State is saved_state.Stored {
     )
     proved require not_marked_early
 
+    records_stay = tx.keeps_rule(
+      "a recorded shift isn't canceled unless its pitch was released",
+      booking_rules.recorded_ones_stay(before, after),
+    )
+    proved require records_stay
+
     bookings_stay = tx.keeps_rule(
-      "a change that cancels a booking can't change attendance or the regular",
+      "a change that cancels a booking leaves the vendors and the house rules alone",
       booking_rules.cancel_only_by_themselves(before, after),
     )
     proved require bookings_stay

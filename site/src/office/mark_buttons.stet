@@ -1,6 +1,7 @@
 // What the office can do to one booking.
 import calls
 import widgets/dialog
+import widgets/toasts
 import /src/attendance
 import /src/booking { Attendance }
 import /src/records { BookingRow }
@@ -30,6 +31,19 @@ pub view MarkButtons(row: BookingRow) {
     if is_sure { await Server.attendance.release(@decision.seen) }
   }
 
+  fn cancel_released() {
+    is_sure = await dialog.confirm(
+      "Cancel {row.vendor_name}, {row.shift.text()}?",
+      detail: "The shift comes off their record, so it no longer counts, and they can book another pitch. Any stand-in keeps this one.",
+      accept: "Cancel the shift",
+      decline: "Keep it",
+      is_destructive: true,
+    )
+    if not is_sure { return }
+    await Server.attendance.cancel_released(@decision.seen)
+    toasts.show("The shift has been canceled.")
+  }
+
   // The marks come last, so that they stay under the pointer as the other buttons come and go.
   <div class="marks">
     if row.mark.attendance is :missed | :excused and not row.mark.is_released {
@@ -39,6 +53,15 @@ pub view MarkButtons(row: BookingRow) {
         on.click={await release()}
       >
         "Release"
+      </button>
+    }
+    if row.mark.is_released {
+      <button
+        class="ghost small"
+        aria-label="Cancel {row.vendor_name}, {row.shift.text()}"
+        on.click={await cancel_released()}
+      >
+        "Cancel"
       </button>
     }
     if row.may_cancel {
