@@ -1,6 +1,8 @@
 import test_tabs { css }
 import server/scenarios { TestClient }
+import ../share/shifts { morning }
 import ./account { signed_in }
+import ./bookings { Cast, cast, reserve }
 import ./main { play }
 
 // Adds a vendor who has no account, and returns their id.
@@ -36,5 +38,17 @@ test "vendors may share a name if a badge tells them apart, but may not share a 
     _ = office.send(Server.vendors.add(VendorDetails { name: "Bo", badge: "a7" }))
     expect office.send(Server.vendors.add(VendorDetails { name: "Cy", badge: "A7" })) fails e
       and e.message == "Bo already has that badge."
+  })
+}
+
+test "the day sheet tells two vendors with the same name apart" with scenarios, test_tabs {
+  play(() => {
+    Cast { office, station, market, .. } = cast()
+    for (pitch_id, badge) in [(market, "12"), (station, "40")] {
+      john_id = office.send(Server.vendors.add(VendorDetails { name: "John", badge }))
+      _ = reserve(office, pitch_id, morning(1), john_id)
+    }
+
+    expect office.open_tab("/office/day").texts(css(".line a")) == ["John (12)", "John (40)"]
   })
 }
