@@ -34,6 +34,8 @@ test "two pitches can't have names that look alike" with scenarios {
     (_, market) = (add_pitch(office, "Station"), add_pitch(office, "Market"))
     renaming = Edit.of(PitchDetails { name: "Market" }, PitchDetails { name: "station" })
     expect add_pitch(office, " STATION") fails e and e.message.contains("already a pitch")
+    _ = add_pitch(office, "Bus stop")
+    expect add_pitch(office, "Bus  stop") fails e and e.message.contains("already a pitch")
     expect office.send(Server.pitches.update(market, renaming)) fails e
       and e.message.contains("already a pitch")
   })

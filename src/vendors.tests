@@ -2,7 +2,9 @@ import test_tabs { css }
 import server/scenarios { TestClient }
 import ../share/shifts { morning }
 import ./account { signed_in }
+import ./attendance { recorded }
 import ./bookings { Cast, cast, reserve }
+import ./excuses
 import ./main { play }
 
 // Adds a vendor who has no account, and returns their id.
@@ -50,5 +52,47 @@ test "the day sheet tells two vendors with the same name apart" with scenarios, 
     }
 
     expect office.open_tab("/office/day").texts(css(".line a")) == ["John (12)", "John (40)"]
+  })
+}
+
+test "wherever the office is shown a vendor among others, their badge is there too"
+    with scenarios, test_tabs {
+  play(() => {
+    Cast { office, ann, ann_id, station, .. } = cast()
+    change = Edit.of(VendorDetails { name: "ann" }, VendorDetails { name: "John", badge: "12" })
+    _ = office.send(Server.vendors.update(ann_id, change))
+    _ = recorded(office, station, morning(0), ann_id)
+    ann.send(Server.excuses.ask(reserve(ann, station, morning(1), ann_id), "Flu"))
+
+    tab = office.open_tab("/office/pitches")
+    for step in ["Day sheet", "Pitches", "Station", "Book Station, Tue 9 Mar, morning"] {
+      tab.click(step)
+      shown = tab.screen()
+      expect shown.contains("John (12)") and not shown.replace("John (12)", "").contains("John")
+    }
+  })
+}
+
+test "a vendor is refused exactly when they'd look like one who is listed, or share a badge"
+    with scenarios {
+  // The entries in each group look the same on a page, or have the same badge.
+  groups: List<List<(Text, Text)>> = [
+    [("Al Bo", ""), ("al bo", ""), (" Al  Bo", " "), ("Al\u{a0}Bo", "")],
+    [("Al Bo", "1"), ("Al Bo (1)", ""), ("AL  BO", " 1 ")],
+    [("Al Bo", "a 2"), ("Cy", "A  2")],
+    [("AlBo", "")],
+  ]
+  first = each(0..4)
+  play(() => {
+    office = signed_in("admin")
+    for at, group in groups {
+      for turn in 0..group.size {
+        (name, badge) = copy group[(first + turn) % group.size]
+        details = VendorDetails { name, badge }
+        expect (office.post_call(Server.vendors.add(details)).status() == 200) == (turn == 0)
+      }
+
+      expect office.send(Server.vendors.list()).size == at + 1
+    }
   })
 }
