@@ -62,8 +62,9 @@ Privacy:
 
 ## Other rules
 
-- No two pitches have the same name, and no two vendors the same badge number, whatever the capitals.
-  Two vendors with the same name need a badge number to tell them apart.
+- No two pitches have the same name, and no two vendors the same badge number, whatever the capitals
+  or spacing. Two vendors with the same name need a badge number to tell them apart, and the office's
+  lists show it beside the name.
 - Pitches and vendors are never deleted. A pitch can be closed, and a vendor marked as having left.
 - A vendor needs no account. The office can link one to them later, which then sees their whole
   record, and can unlink it again.

@@ -104,7 +104,7 @@ fn sheet_pitch(
 
 fn regular_of(db: State, viewer: Viewer, today: Today, pitch_id: Str) -> Regular? {
   id = try ledger.regular_of(db, pitch_id, today)
-  Regular { id, name: access.vendor(db, viewer, id).name }
+  Regular { id, name: access.vendor(db, viewer, id).label() }
 }
 
 fn opening(db: State, days: Int, has_regular: Bool) -> Opening {

@@ -25,9 +25,9 @@ export query list(_: Staff) -> List<Newcomer> {
 // Makes the account a new vendor's, and returns that vendor's id.
 export mutation add_as_vendor(_: Staff, edit db: State, edit tx: Tx, account_id: Text) -> Text {
   id = tx.new_id()
-  name = waiting_name(db, account_id)
-  vendors.check_is_distinct(db, id, vendors.VendorDetails { name })
-  db.vendors.insert(id, Vendor { name, badge: "", account_id })
+  vendor = Vendor { name: waiting_name(db, account_id), badge: "", account_id }
+  vendors.check_is_distinct(db, id, vendor)
+  db.vendors.insert(id, vendor)
   id
 }
 

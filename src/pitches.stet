@@ -6,6 +6,7 @@ import server/backend { Now, Staff, Tx }
 import ./access
 import ./access { Viewer }
 import ./ledger
+import ./names
 import ./state { Area, Note, Pitch, PitchName, State }
 
 pub data PitchDetails { name: PitchName, area: Area = "", note: Note = "" }
@@ -20,7 +21,7 @@ pub fn PitchDetails.new(pitch: Pitch) -> PitchDetails {
 
 fn listed(db: State, viewer: Viewer, now: Moment, id: Str, pitch: Pitch) -> ListedPitch {
   regular_id = ledger.regular_of(db, id, db.today(now))
-  regular = regular_id.map(vendor_id => access.vendor(db, viewer, vendor_id).name)
+  regular = regular_id.map(vendor_id => access.vendor(db, viewer, vendor_id).label())
   ListedPitch { id, details: PitchDetails(pitch), regular, is_closed: pitch.is_closed }
 }
 
@@ -69,9 +70,9 @@ export mutation set_closed(_: Staff, edit db: State, pitch_id: Text, is_closed: 
 
 // Vendors know a pitch by its name, so two that look alike would send someone to the wrong corner.
 fn check_name_is_free(db: State, id: Str, name: Str) {
-  wanted = unicode.name_key(name)
+  wanted = names.key(name)
   for row in db.pitches.all() {
-    if row.key() != id and unicode.name_key(row.value().name) == wanted {
+    if row.key() != id and names.key(row.value().name) == wanted {
       fail calls.invalid("There's already a pitch with that name.", field: "name")
     }
   }

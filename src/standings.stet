@@ -24,7 +24,7 @@ export query of_pitch(staff: Staff, db: State, now: Now, pitch_id: Text) -> List
   leader = standing.regular(tallies) else return []
   tallies.sorted_by(tally => (-tally.shifts, tally.started)).map(tally => Contender {
     vendor_id: tally.vendor_id,
-    name: access.vendor(db, viewer, tally.vendor_id).name,
+    name: access.vendor(db, viewer, tally.vendor_id).label(),
     shifts: tally.shifts,
     started: access.booking(db, viewer, tally.started.1).booking.shift.date,
     needed: if tally == leader { 0 } else { standing.shifts_to_overtake(tally, leader) },

@@ -3,6 +3,7 @@
 import json { Json }
 import time { Date }
 import tzdata
+import unicode
 import server/members
 import server/saved_state
 import server/store
@@ -28,6 +29,11 @@ pub type Badge = Text where it.char_count() <= 12, "Keep the badge number to 12 
 
 // `account_id` is the account that they sign in with, if they have one.
 pub data Vendor { name: UserName, badge: Badge, account_id: Text? = none, has_left: Bool = false }
+
+// What to call a vendor among others, since two may share a name.
+pub fn Vendor.label(self) -> Text {
+  if @badge.is_blank() { @name } else { "{@name} ({unicode.trim(@badge)})" }
+}
 
 pub data VendorIndexes { account: store.Index<Text> }
 

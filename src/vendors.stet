@@ -5,11 +5,18 @@ import fields
 import unicode
 import server/backend { Staff, Tx }
 import ./access
+import ./names
 import ./state { Badge, State, UserName, Vendor }
 
 pub data VendorDetails { name: UserName, badge: Badge = "" }
 
-pub data ListedVendor { key id: Text, details: VendorDetails, signs_in: Bool, has_left: Bool }
+pub data ListedVendor {
+  key id: Text,
+  details: VendorDetails,
+  label: Text,
+  signs_in: Bool,
+  has_left: Bool,
+}
 
 pub ListedVendor is fields.Fields
 
@@ -21,6 +28,7 @@ fn listed(id: Str, vendor: Vendor) -> ListedVendor {
   ListedVendor {
     id,
     details: VendorDetails(vendor),
+    label: vendor.label(),
     signs_in: vendor.account_id is not none,
     has_left: vendor.has_left,
   }
@@ -37,8 +45,9 @@ export query one(staff: Staff, db: State, vendor_id: Text) -> ListedVendor {
 
 export mutation add(_: Staff, edit db: State, edit tx: Tx, details: VendorDetails) -> Text {
   id = tx.new_id()
-  check_is_distinct(db, id, details)
-  db.vendors.insert(id, Vendor { name: details.name, badge: details.badge })
+  vendor = Vendor { name: details.name, badge: details.badge }
+  check_is_distinct(db, id, vendor)
+  db.vendors.insert(id, vendor)
   id
 }
 
@@ -50,8 +59,9 @@ export mutation update(
 ) -> VendorDetails {
   saved = access.vendor(db, access.office(staff), vendor_id)
   details = change.over(VendorDetails(saved))
-  check_is_distinct(db, vendor_id, details)
-  db.vendors.put(vendor_id, Vendor { ..saved, name: details.name, badge: details.badge })
+  vendor = Vendor { ..saved, name: details.name, badge: details.badge }
+  check_is_distinct(db, vendor_id, vendor)
+  db.vendors.put(vendor_id, vendor)
   details
 }
 
@@ -60,19 +70,19 @@ export mutation set_left(staff: Staff, edit db: State, vendor_id: Text, has_left
   db.vendors.put(vendor_id, Vendor { ..saved, has_left })
 }
 
-// The office picks a vendor by name and badge, so no two may look the same in that list.
-pub fn check_is_distinct(db: State, id: Str, details: VendorDetails) {
-  (name, badge) = (unicode.name_key(details.name), unicode.name_key(details.badge))
+// The office knows a vendor by their label, so no two may look the same.
+pub fn check_is_distinct(db: State, id: Str, vendor: Vendor) {
+  (label, badge) = (names.key(vendor.label()), names.key(vendor.badge))
   for row in db.vendors.all() {
     other = row.value()
-    if row.key() == id or unicode.name_key(other.badge) != badge { continue }
-    if not badge.is_empty() {
+    if row.key() == id { continue }
+    if not badge.is_empty() and names.key(other.badge) == badge {
       fail calls.invalid("{other.name} already has that badge.", field: "badge")
     }
 
-    if unicode.name_key(other.name) == name {
+    if names.key(other.label()) == label {
       fail calls.invalid(
-        "{other.name} is already listed. If this is someone else, give one of them a badge number."
+        "{other.label()} is already listed. If this is someone else, give one of them a badge number."
       )
     }
   }

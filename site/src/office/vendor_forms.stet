@@ -72,9 +72,5 @@ pub view VendorPicker(choices: List<ListedVendor>?) {
 }
 
 fn as_option(vendor: ListedVendor) -> combobox.Option {
-  VendorDetails { name, badge } = vendor.details
-  combobox.Option {
-    value: vendor.id,
-    label: if badge.is_blank() { name } else { "{name} ({badge})" },
-  }
+  combobox.Option { value: vendor.id, label: vendor.label }
 }
