@@ -70,3 +70,18 @@ test "a request outlasts a mark of missed, and goes when the shift is canceled" 
     expect office.send(Server.excuses.waiting()).map(row => row.shift) == [morning(1)]
   })
 }
+
+test "a request is still waiting after the office corrects a mark of attended"
+    with scenarios, test_tabs {
+  play(() => {
+    Cast { office, ann, ann_id, station, .. } = cast()
+    ann.send(Server.excuses.ask(reserve(ann, station, morning(1), ann_id), "Flu"))
+    desk = office.open_tab("/office/day")
+    desk.click("Attended: ann, Mon 1 Mar, morning")
+    expect desk.count(css(".inbox")) == 0
+
+    desk.click("Missed: ann, Mon 1 Mar, morning")
+    expect ann.open_tab("/record").texts(css("tbody .badge")) == ["Missed", "Asked to be excused"]
+    expect desk.texts(css(".inbox q")) == ["Flu"]
+  })
+}
