@@ -132,6 +132,13 @@ pub fn none_is_answered(before: State, after: State) -> Bool {
   })
 }
 
+// Any mark may be a slip, and correcting it has to leave the vendor where they were.
+pub fn marks_keep_requests(before: State, after: State) -> Bool {
+  after.bookings.all_changes(before.bookings, (_, was, now) => {
+    now is none or attendance_in(now) == attendance_in(was) or request_in(now) == request_in(was)
+  })
+}
+
 pub fn none_is_marked_early(before: State, after: State, today: Today) -> Bool {
   after.bookings.all_changes(before.bookings, (_, was, now) => {
     marked = now else return true

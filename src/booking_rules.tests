@@ -224,6 +224,21 @@ test "only the office answers a request" {
   expect changing("ann", each(plain, declined), asking) == ""
 }
 
+test "a mark leaves a request as it was" {
+  asking = Booking {
+    pitch_id: "station",
+    shift: morning(2),
+    request: Request { reason: "Flu", is_answered: false },
+  }
+
+  excused = Booking { ..asking, attendance: :excused }
+  expect changing("clerk", asking, excused) == ""
+  for request in [none, some(Request { reason: "Flu", is_answered: true })] {
+    expect changing("clerk", asking, Booking { ..excused, request })
+      == "a mark leaves a request as it was"
+  }
+}
+
 test "a booking isn't canceled to make way for another, or along with a change to one" {
   rule = "a change that cancels a booking touches no other"
   expect rule == broken_rule("office", db => {

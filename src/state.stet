@@ -195,6 +195,12 @@ pub State is saved_state.Stored {
     )
     proved require office_answers
 
+    requests_stay = tx.keeps_rule(
+      "a mark leaves a request as it was",
+      booking_rules.marks_keep_requests(before, after),
+    )
+    proved require requests_stay
+
     not_marked_early = tx.keeps_rule(
       "nobody has attended or missed a shift before it starts",
       booking_rules.none_is_marked_early(before, after, today),
