@@ -89,6 +89,7 @@ Privacy:
 - A vendor who has left is nobody's regular. One vendor can be the regular of several pitches.
 - A vendor can ask to be excused, before a shift or after it, while it's recent enough to count.
   Asking changes nothing until the office excuses the shift. If it declines, they can ask again.
+  A request waits until it's declined or the shift counts, and waits again if that mark is taken back.
 - Time away excuses a vendor's unrecorded shifts between two days. Only a booked shift can be
   excused, so for a long absence the office keeps booking their usual shifts and excusing them.
 - A vendor who is made staff gets the office's screens and rights, even over their own record.

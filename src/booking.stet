@@ -27,18 +27,19 @@ pub data Booking {
   is_released: Bool = false,
 } where not is_released or attendance is :missed | :excused
 
-pub fn Booking.is_asking(self) -> Bool { @request?.is_answered == false }
+// A shift that counts has nothing left to ask for. If that mark is corrected, the request is back.
+pub fn Booking.is_asking(self) -> Bool {
+  @request?.is_answered == false and not @attendance.counts()
+}
 
-pub fn Booking.answer_request(edit self) {
+pub fn Booking.decline_request(edit self) {
   if edit @request is some(asked) { asked.is_answered = true }
 }
 
-// A vendor who isn't absent after all gets the pitch back, and a shift that counts has nothing left
-// to ask for.
+// A vendor who isn't absent after all gets the pitch back.
 pub fn Booking.record(edit self, attendance: Attendance) {
   if attendance is :unrecorded | :attended { @is_released = false }
   @attendance = attendance
-  if attendance.counts() { @answer_request() }
 }
 
 // Each row's owner is its vendor's id. A shift's key is its number.

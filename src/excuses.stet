@@ -20,7 +20,7 @@ export mutation ask(_: User, edit db: State, edit tx: Tx, booking_id: Text, reas
   access.save(edit db, entry)
 }
 
-// The requests that haven't been answered, in the order of their shifts.
+// The requests that are waiting for an answer, in the order of their shifts.
 export query waiting(staff: Staff, db: State, now: Now) -> List<BookingRow> {
   records.rows(db, access.office(staff), db.today(now), db.bookings.all_by(it => it.asked).keys())
 }
@@ -28,6 +28,6 @@ export query waiting(staff: Staff, db: State, now: Now) -> List<BookingRow> {
 export mutation decline(staff: Staff, edit db: State, seen: Seen<Mark>) {
   var entry = access.booking(db, access.office(staff), seen.value.booking_id)
   seen.check_unchanged(Mark(entry))
-  entry.booking.answer_request()
+  entry.booking.decline_request()
   access.save(edit db, entry)
 }

@@ -75,5 +75,6 @@ spec fn is_same_or_excused(was: Private<Booking>?, now: Private<Booking>?) -> Bo
     or (not has_moved
       and from.attendance is :unrecorded
       and to.attendance is :excused
+      and to.request == from.request
       and not from.is_released)
 }
