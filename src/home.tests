@@ -75,6 +75,19 @@ test "a vendor whose shifts have all dropped out still wins a tie" with scenario
   })
 }
 
+test "a regular who is excused ahead of time is told how long that keeps the pitch"
+    with scenarios, test_tabs {
+  play(() => {
+    Cast { office, ann, ann_id, station, .. } = cast()
+    _ = recorded(office, station, morning(-25), ann_id)
+    for day in [2, 9] {
+      _ = recorded(office, station, morning(day), ann_id, :excused)
+    }
+
+    expect verdicts(ann.open_tab("/"))[1].ends_with("it ends after Mon 5 Apr.")
+  })
+}
+
 test "a vendor's next shifts are in order, and leave out those that are over"
     with scenarios, test_tabs {
   play(() => {
