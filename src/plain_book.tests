@@ -1,5 +1,6 @@
 // The brief and NOTES.md, read slowly, for tests to compare the server with. It calls none of the
 // code that it checks, so it has its own hours and its own idea of what counts.
+import time { Date }
 import ../share/shifts { Half, Shift, march }
 import ../share/standing { Standing }
 import ./booking { Attendance }
@@ -92,6 +93,15 @@ fn PlainBook.standing(self, pitch_id: Str, vendor_id: Str) -> Standing {
   :regular(others.map(id => @needs(pitch_id, id)).min() else panic("there's a rival"))
 }
 
+// Lets one midnight after another pass, until none of their shifts counts.
+fn PlainBook.counts_until(self, pitch_id: Str, vendor_id: Str) -> Date? {
+  if @counted(pitch_id, vendor_id).is_empty() { return none }
+
+  var later = PlainBook { ..self, day: @day + 1, hour: 0 }
+  while not later.counted(pitch_id, vendor_id).is_empty() { later.day += 1 }
+  march(later.day - 1)
+}
+
 // All that a vendor's card for this pitch should say.
 pub fn PlainBook.card(self, pitch_id: Str, pitch_name: Str, vendor_id: Str) -> Progress {
   had = @lines
@@ -107,6 +117,6 @@ pub fn PlainBook.card(self, pitch_id: Str, pitch_name: Str, vendor_id: Str) -> P
     recent: had.map(line => RecentShift { shift: line.shift(), attendance: line.attendance }),
     counted: counted.size,
     expiring: counted.count(line => next_week.is_too_old(line)),
-    counts_until: counted.map(line => march(line.day + @recent_days - 1)).max(),
+    counts_until: @counts_until(pitch_id, vendor_id),
   }
 }
