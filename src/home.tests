@@ -47,7 +47,7 @@ test "a card draws each recent shift in its place, and says what will drop out"
     ]
     expect verdicts(tab) == [
       "The regular",
-      "Nobody else has a shift that counts. With no more shifts, it ends after Sat 27 Mar.",
+      "Nobody else has a shift that counts. With no more shifts, it ends after Mon 29 Mar.",
       "1 shift to go",
       "This pitch has no regular, so one attended shift earns it.",
     ]

@@ -19,16 +19,17 @@ pub data Progress {
   recent: List<RecentShift>,
   counted: Int,
   expiring: Int,        // how many of those will have stopped counting a week from now
-  counts_until: Date?,  // the last day on which any of them counts
+  counts_until: Date?,  // the last day before they'd have none, if they worked no more shifts
 }
 
 // Covers each pitch that's in use where they've had a recent shift, with their best first.
 pub fn of_vendor(db: State, viewer: Viewer, today: Today, vendor_id: Str) -> List<Progress> {
   if access.vendor(db, viewer, vendor_id).has_left { return [] }
 
-  booked = recent_bookings(db, viewer, today, vendor_id)
+  booked = recent_and_coming(db, viewer, today, vendor_id)
+  recent = booked.filter(booking => today.has_started(booking.shift))
   var found = List<Progress>()
-  for pitch_id in Set.of(booked.map(booking => booking.pitch_id)) {
+  for pitch_id in Set.of(recent.map(booking => booking.pitch_id)) {
     if access.pitch(db, pitch_id).is_closed { continue }
     found.push(summarize(db, today, vendor_id, pitch_id, booked))
   }
@@ -43,12 +44,12 @@ pub fn on_pitch(
   vendor_id: Str,
   pitch_id: Str,
 ) -> Progress {
-  summarize(db, today, vendor_id, pitch_id, recent_bookings(db, viewer, today, vendor_id))
+  summarize(db, today, vendor_id, pitch_id, recent_and_coming(db, viewer, today, vendor_id))
 }
 
-fn recent_bookings(db: State, viewer: Viewer, today: Today, vendor_id: Str) -> List<Booking> {
-  (first, last) = today.recent_shifts(db.periods.recent_days)
-  access.diary(db, viewer, vendor_id, from: first, through: last).map(entry => entry.booking)
+fn recent_and_coming(db: State, viewer: Viewer, today: Today, vendor_id: Str) -> List<Booking> {
+  (first, _) = today.recent_shifts(db.periods.recent_days)
+  access.diary(db, viewer, vendor_id, from: first).map(entry => entry.booking)
 }
 
 fn summarize(
@@ -59,8 +60,9 @@ fn summarize(
   booked: [Booking],
 ) -> Progress {
   here = booked.filter(booking => booking.pitch_id == pitch_id)
+  recent = here.filter(booking => today.has_started(booking.shift))
   days_counted = db.periods.recent_days
-  last_days = here
+  last_days = recent
     .filter(booking => booking.attendance.counts())
     .map(booking => days_after(booking.shift.date, days_counted - 1))
 
@@ -69,12 +71,24 @@ fn summarize(
     pitch_name: access.pitch(db, pitch_id).name,
     standing: ledger.standing_of(db, pitch_id, vendor_id, today),
     days: days_after(today.date, 1 - days_counted).through(today.date),
-    recent: here.map(booking => RecentShift {
+    recent: recent.map(booking => RecentShift {
       shift: booking.shift,
       attendance: booking.attendance,
     }),
     counted: last_days.size,
     expiring: last_days.count(day => day < days_after(today.date, 7)),
-    counts_until: last_days.last(),
+    counts_until: last_days.last().map(day => kept_until(day, here, days_counted)),
   }
+}
+
+// A shift that was excused ahead of time carries a standing on, if it comes before that has ended.
+fn kept_until(last_day: Date, booked: [Booking], days_counted: Int) -> Date {
+  var until = last_day
+  for booking in booked {
+    if booking.attendance.counts() and booking.shift.date <= until {
+      until = max(until, days_after(booking.shift.date, days_counted - 1))
+    }
+  }
+
+  until
 }
