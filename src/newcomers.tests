@@ -2,7 +2,8 @@ import test_tabs { css, open_tab }
 import server/scenarios { TestClient, becomes_true }
 import ./account { join_by_form, joined, signed_in }
 import ./main { play }
-import ./people
+import ./history
+import ./people { invited }
 import ./vendors { add_vendor }
 
 // Has someone join, and lets them in. Returns their client and their vendor id.
@@ -89,5 +90,16 @@ test "someone who is turned away is signed out, and is no longer waiting"
     tab.click("Turn them away")
     expect office.send(Server.newcomers.list()).is_empty()
     expect mal.send(Server.account.my_name()) fails e and e.kind is :signed_out
+  })
+}
+
+test "a clerk can't link their own account to a vendor, and keep that record once demoted"
+    with scenarios {
+  play(() => {
+    (office, (clerk, clerk_id)) = (signed_in("admin"), invited("clerk", :staff))
+    cy_id = add_vendor(office, "Cy")
+    _ = clerk.post_call(Server.newcomers.link(clerk_id, cy_id))
+    office.send(Server.people.set_role(clerk_id, :member))
+    expect clerk.send(Server.history.of_vendor(cy_id)) fails e and e.kind is :not_found
   })
 }
