@@ -103,3 +103,20 @@ test "a clerk can't link their own account to a vendor, and keep that record onc
     expect clerk.send(Server.history.of_vendor(cy_id)) fails e and e.kind is :not_found
   })
 }
+
+test "an account can be let in exactly when it's listed as waiting" with scenarios {
+  (role, is_disabled, is_new_vendor) = (each(Role.all), each(false, true), each(false, true))
+  play(() => {
+    (office, (_, account_id)) = (signed_in("admin"), invited("ann", role))
+    if is_disabled { office.send(Server.people.set_disabled(account_id, true)) }
+    is_listed = office.send(Server.newcomers.list()).any(it => it.account_id == account_id)
+    reply = if is_new_vendor {
+      office.post_call(Server.newcomers.add_as_vendor(account_id))
+    } else {
+      office.post_call(Server.newcomers.link(account_id, add_vendor(office, "Cy")))
+    }
+
+    expect is_listed == (role is :member and not is_disabled)
+    expect reply.status() == (if is_listed { 200 } else { 400 })
+  })
+}
