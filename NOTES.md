@@ -67,7 +67,7 @@ Privacy:
   lists show it beside the name.
 - Pitches and vendors are never deleted. A pitch can be closed, and a vendor marked as having left.
 - A vendor needs no account. The office can link one to them later, which then sees their whole
-  record, and can unlink it again.
+  record, and can unlink it again. It can't be a staff account or a disabled one.
 - Mornings are 7:00 to 13:00 and afternoons 13:00 to 19:00, every day of the week. Times are in the
   time zone that an admin picks, which starts as UTC.
 - A day opens for booking at midnight. A shift that's under way can still be booked.
