@@ -54,8 +54,9 @@ fn excuse_each(
   for id in ids {
     invariant every key: Text { is_same_or_excused(original.row(key), bookings.row(key)) }
 
-    stored = original.get(id) else continue
-    var booking = copy (access.entry(viewer, id, stored) else continue).booking
+    stored = original.get(id) else panic("the id is from the diary")
+    entry = access.entry(viewer, id, stored) else panic("the office sees every booking")
+    var booking = copy entry.booking
     if booking.attendance is not :unrecorded { continue }
     booking.record(:excused)
     if releases_pitches { booking.is_released = true }
