@@ -2,22 +2,39 @@
 
 ## Open questions
 
-1. **How much may a vendor's standing say about other vendors?** The brief hides absences, and also
-   has vendors see how close they are, which depends on how often others turned up. A vendor is
-   given one figure for each pitch: how many shifts separate them from the regular, or from whoever
-   is closest behind. It comes with no name, date or reason. Someone who knows who sells at a pitch,
-   and watches that figure every day, could still work out that a shift didn't count, or guess at an
-   excuse if one counted while the corner stood empty. Timing tells too. A shift that was excused
-   ahead of time moves the figure at 7:00 or 13:00 sharp, even if its pitch was released, while an
-   attended one only moves it once it's recorded. Should shifts count only from the next day? That
-   would hide the timing, but a vendor would wait overnight to earn a pitch, so we haven't done it.
-2. **What does "the most recent attended shifts" mean?** We read it as the largest number of
+1. **How much may a vendor's standing say about other vendors? Please decide this before going
+   live.** The brief hides absences, and also has vendors see how close they are, which depends on
+   how often others turned up. A vendor with a recent shift on a pitch is given one figure: how many
+   shifts separate them from the regular, or from whoever is closest behind. It has no name, date or
+   reason, but one who knows who sells there, and watches it, can work out that rival's absences:
+   - A shift was taken and the figure didn't move, so it was missed, or isn't recorded yet.
+   - The figure moved at 7:00 or 13:00 sharp, or for a shift that they worked as the stand-in, so it
+     was excused.
+
+   Other vendors get no figure, and only see a pitch gain its first regular or lose its last. That
+   also means that a newcomer can't see how far off a pitch is until they've worked it once.
+   To hide more, we could give a figure only when it's 3 or less, and update it weekly. Counting
+   shifts from the next day would only hide the timing, and only if they're recorded the same day.
+2. **Should a long excused absence freeze a standing?** Only booked shifts can be excused, and they
+   can only be booked two weeks ahead. So six weeks of time away covers the first two, unless the
+   office keeps booking and excusing more before others take them. If it doesn't, a regular who had
+   every morning loses the pitch to their stand-in on day 22. Time away could instead book their
+   usual shifts as each day opens, or stop their old shifts dropping out.
+3. **May a vendor who is also staff record their own attendance?** They can, so they could fill in
+   past shifts and make themselves the regular, and they see their rivals' absences. Only an admin
+   can give that role. We could require a colleague for anything on their own record.
+4. **Should the regular's figure allow for shifts that are about to drop out?** It doesn't. A card can
+   say "Another vendor is 4 shifts from taking over" two days before the pitch is lost with no more
+   shifts by anyone. The only warning is the line "4 will drop out within a week".
+5. **What does "the most recent attended shifts" mean?** We read it as the largest number of
    attended shifts in a recent period, and not as the latest shift. The brief gives no periods, so an
    admin sets them. They start as 28 days for "recent", with booking 7 days ahead for anyone and 14
    for the regular.
-3. **When did someone "start there"?** At their first attended or excused shift on that pitch,
-   however long ago that was. A booking that they missed or canceled isn't a start.
-4. **Should a regular's bookings be capped?** They aren't, so a regular who books and works every
+6. **When did someone "start there"?** At their first attended or excused shift on that pitch,
+   however long ago that was. A booking that they missed or canceled isn't a start. The office can
+   only fill in recent shifts, so years on a pitch in a paper book don't win a tie. It could be given
+   a start date to enter.
+7. **Should a regular's bookings be capped?** They aren't, so a regular who books and works every
    shift on a pitch can't be overtaken.
 
 ## Rules that always hold
@@ -57,8 +74,7 @@ Privacy:
 - To other vendors, an excused shift looks like an attended one, and a missed shift looks like one
   that hasn't been recorded yet, unless the office chooses to release the pitch.
 - Other vendors see a release as they would a cancellation.
-- The exception to those two is that an excused shift can move a rival's figure when it starts
-  (question 1).
+- The exception to those two is what a vendor can work out from their own standing (question 1).
 
 ## Other rules
 
@@ -90,7 +106,7 @@ Privacy:
 - A vendor can ask to be excused, before a shift or after it, while it's recent enough to count.
   Asking changes nothing until the office excuses the shift. If it declines, they can ask again.
   A request waits until it's declined or the shift counts, and waits again if that mark is taken back.
-- Time away excuses a vendor's unrecorded shifts between two days. Only a booked shift can be
-  excused, so for a long absence the office keeps booking their usual shifts and excusing them.
-- A vendor who is made staff gets the office's screens and rights, even over their own record.
+- Time away excuses a vendor's booked, unrecorded shifts between two days, and can release those.
+  It doesn't release one that was already excused.
+- A change of time zone leaves every mark as it is, even on a shift that now hasn't started.
 - A vendor's record lists the last year. Older shifts are kept, and still decide who started first.
