@@ -26,16 +26,6 @@
 4. **Should the regular's figure allow for shifts that are about to drop out?** It doesn't. A card can
    say "Another vendor is 4 shifts from taking over" two days before the pitch is lost with no more
    shifts by anyone. The only warning is the line "4 will drop out within a week".
-5. **What does "the most recent attended shifts" mean?** We read it as the largest number of
-   attended shifts in a recent period, and not as the latest shift. The brief gives no periods, so an
-   admin sets them. They start as 28 days for "recent", with booking 7 days ahead for anyone and 14
-   for the regular.
-6. **When did someone "start there"?** At their first attended or excused shift on that pitch,
-   however long ago that was. A booking that they missed or canceled isn't a start. The office can
-   only fill in recent shifts, so years on a pitch in a paper book don't win a tie. It could be given
-   a start date to enter.
-7. **Should a regular's bookings be capped?** They aren't, so a regular who books and works every
-   shift on a pitch can't be overtaken.
 
 ## Rules that always hold
 
@@ -62,6 +52,9 @@ Standing:
 
 - A pitch's regular is the vendor with the most recent shifts there that count. In a tie it's
   whoever started there first. If no recent shift counts, the pitch has no regular.
+- That means the largest number of shifts in the recent period, and not the latest shift.
+- A vendor started on a pitch at their first attended or excused shift there, however long ago that
+  was. A booking that they missed or canceled isn't a start.
 - An excused shift counts just as an attended one does. A missed or unrecorded one doesn't count.
 - Only the office records attendance, and nobody has attended or missed a shift before it starts.
 - A shift can't be canceled while it's recorded, so a vendor can't wipe out an absence. The exception
@@ -86,9 +79,13 @@ Privacy:
   record, and can unlink it again. It can't be a staff account or a disabled one.
 - Mornings are 7:00 to 13:00 and afternoons 13:00 to 19:00, every day of the week. Times are in the
   time zone that an admin picks, which starts as UTC.
+- An admin sets the periods. They start as 28 days for "recent", with booking 7 days ahead for anyone
+  and 14 for the regular.
+- A regular's bookings aren't capped, so one who works every shift on a pitch can't be overtaken.
 - A day opens for booking at midnight. A shift that's under way can still be booked.
 - The office can book a past shift that's recent enough to count, for someone who sold there without
-  booking. It can also cancel a shift that has started.
+  booking. It can't fill in older ones, so years on a pitch in a paper book don't win a tie. It can
+  also cancel a shift that has started.
 - Closing a pitch, or marking a vendor as having left, stops new bookings and cancels none.
 - "Recent" counts today as one of its days. The regular is worked out afresh whenever it's needed, so
   it can change as the office records a shift, or overnight as old ones drop out.
