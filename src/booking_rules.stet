@@ -31,11 +31,22 @@ pub fn none_moves(before: State, after: State) -> Bool {
   })
 }
 
-pub fn are_in_time(before: State, after: State, today: Today) -> Bool {
-  after.bookings.all_changes(before.bookings, (_, was, now) => match (was, now) {
-    (none, some(made)) => not today.has_ended(inside(made).shift)
-    (some(canceled), none) => not today.has_started(inside(canceled).shift)
-    else => true
+// Who is making a change. `vendor_id` is the vendor that their account was linked to before it.
+pub data Author { is_office: Bool, vendor_id: Text? }
+
+// Whether this change to one booking is the office's. To their own, anyone is just a vendor.
+fn Author.is_office_for(self, was: Private<Booking>?, now: Private<Booking>?) -> Bool {
+  is_own = @vendor_id is not none and (was?.owner == @vendor_id or now?.owner == @vendor_id)
+  @is_office and not is_own
+}
+
+pub fn are_in_time(before: State, after: State, author: Author, today: Today) -> Bool {
+  after.bookings.all_changes(before.bookings, (_, was, now) => {
+    author.is_office_for(was, now) or match (was, now) {
+      (none, some(made)) => not today.has_ended(inside(made).shift)
+      (some(canceled), none) => not today.has_started(inside(canceled).shift)
+      else => true
+    }
   })
 }
 
@@ -107,27 +118,29 @@ pub fn have_one_vendor_each(before: State, after: State) -> Bool {
   })
 }
 
-pub fn keep_their_attendance(before: State, after: State) -> Bool {
-  after.bookings.all_changes(
-    before.bookings,
-    (_, was, now) => attendance_in(was) == attendance_in(now),
-  )
+pub fn keep_their_attendance(before: State, after: State, author: Author) -> Bool {
+  after.bookings.all_changes(before.bookings, (_, was, now) => {
+    author.is_office_for(was, now) or attendance_in(was) == attendance_in(now)
+  })
 }
 
 fn is_released(stored: Private<Booking>?) -> Bool {
   stored is some(row) and inside(row).is_released
 }
 
-pub fn keep_their_releases(before: State, after: State) -> Bool {
-  after.bookings.all_changes(before.bookings, (_, was, now) => is_released(was) == is_released(now))
+pub fn keep_their_releases(before: State, after: State, author: Author) -> Bool {
+  after.bookings.all_changes(before.bookings, (_, was, now) => {
+    author.is_office_for(was, now) or is_released(was) == is_released(now)
+  })
 }
 
 fn request_in(stored: Private<Booking>?) -> Request? { inside(try stored).request }
 
 // A vendor may ask, ask again, or cancel the whole booking. Any other edit would take the request
 // off the office's list, or lose its answer.
-pub fn none_is_answered(before: State, after: State) -> Bool {
+pub fn none_is_answered(before: State, after: State, author: Author) -> Bool {
   after.bookings.all_changes(before.bookings, (_, was, now) => {
+    if author.is_office_for(was, now) { return true }
     now is none or request_in(now) == request_in(was) or request_in(now)?.is_answered == false
   })
 }

@@ -104,7 +104,7 @@ test "neither a pitch nor a vendor is booked twice for one shift" {
 }
 
 test "only the office records attendance" {
-  rule = "only the office records attendance"
+  rule = "only the office records attendance, and never their own"
   attendance = each(Attendance.attended, Attendance.missed, Attendance.excused)
   expect broken_rule("office", db => db.bookings.put("now", marked(1, attendance))) == ""
   expect broken_rule("ann", db => db.bookings.put("now", marked(1, attendance))) == rule
@@ -209,7 +209,8 @@ test "only the office releases a pitch, or takes one back" {
   released = Booking { ..held, is_released: true }
   (from, to) = each((held, released), (released, held))
   expect changing("clerk", from, to) == ""
-  expect changing("ann", from, to) == "only the office releases a pitch, or takes one back"
+  expect changing("ann", from, to)
+    == "only the office releases a pitch or takes one back, and never their own"
 }
 
 test "only the office answers a request" {
@@ -217,7 +218,7 @@ test "only the office answers a request" {
   asking = Booking { ..plain, request: Request { reason: "Flu", is_answered: false } }
   declined = Booking { ..plain, request: Request { reason: "Flu", is_answered: true } }
   for (from, to) in [(asking, declined), (plain, declined), (asking, plain), (declined, plain)] {
-    expect changing("ann", from, to) == "only the office answers a request"
+    expect changing("ann", from, to) == "only the office answers a request, and never their own"
   }
 
   expect changing("clerk", asking, declined) == ""
@@ -254,4 +255,43 @@ test "a booking isn't canceled to make way for another, or along with a change t
     db.bookings.remove("tomorrow")
     db.bookings.put("last week", marked(-6, :missed))
   })
+}
+
+test "to their own bookings, staff and admins can do just what a vendor can" {
+  var versions: List<Private<Booking>?> = [none]
+  (who, shift) = (each("clerk", "office"), each(afternoon(0), morning(1), morning(2)))
+  for attendance in Attendance.all {
+    for request in [none, some(false), some(true)] {
+      booking = Booking {
+        pitch_id: "station",
+        shift,
+        attendance,
+        request: request.map(is_answered => Request { reason: "Flu", is_answered }),
+      }
+
+      versions.push(Private("ann", booking))
+      if attendance is :missed | :excused {
+        versions.push(Private("ann", Booking { ..booking, is_released: true }))
+      }
+    }
+  }
+
+  for was in versions {
+    var as_vendor = sample_state()
+    for id in ["now", "tomorrow"] { as_vendor.bookings.remove(id) }
+    set_row(edit as_vendor, was)
+    var promoted = copy as_vendor
+    _ = promoted.vendors.update("ann", vendor => { vendor.account_id = "{who}'s account" })
+    for now in versions {
+      expect broken_rule_in(promoted, who, db => set_row(edit db, now))
+        == broken_rule_in(as_vendor, "ann", db => set_row(edit db, now))
+    }
+
+    expect broken_rule_in(promoted, who, db => db.bookings.put("new", booked("bo", morning(0))))
+      == ""
+  }
+}
+
+fn set_row(edit db: State, row: Private<Booking>?) {
+  if row is some(stored) { db.bookings.put("own", stored) } else { db.bookings.remove("own") }
 }

@@ -1,13 +1,18 @@
 // What a vendor who also works in the office can do to their own record.
-import calls { Seen }
-import server/scenarios { Reply }
-import ../share/shifts { morning }
+import calls { Edit, Seen }
+import server/scenarios { Reply, TestClient }
+import ../share/shifts { march, morning }
 import ./attendance { Mark, mark, recorded }
 import ./bookings { Cast, cast, reserve }
+import ./excuses
+import ./history
 import ./main { play }
 import ./newcomers
 import ./people { promote }
+import ./roles { Role }
 import ./standings
+import ./time_away
+import ./vendors { VendorDetails }
 
 fn needs_a_colleague(reply: Reply) -> Bool {
   reply.status() == 403 and reply.contains("a colleague has to")
@@ -32,5 +37,67 @@ test "a vendor who is made staff can't make themselves the regular" with scenari
 
     mark(bo, anns, :excused, from: :attended)
     bo.send(Server.bookings.cancel(reserve(bo, station, morning(2), bo_id)))
+  })
+}
+
+type Action =
+  | record
+  | clear
+  | release
+  | cancel_released
+  | time_away
+  | excuse_request
+  | decline_request
+  | book_past
+  | cancel_started
+  | rename
+  | set_left
+  | unlink
+
+// Bo has a booking under way with a request to be excused, a missed shift, and one that's released.
+data Bookings { asking: Mark, missed: Mark, released: Mark }
+
+fn give_bo_bookings(people: Cast) -> Bookings {
+  Cast { office, bo, bo_id, station, .. } = people
+  bo.send(Server.excuses.ask(reserve(bo, station, morning(1), bo_id), "Flu"))
+  _ = recorded(office, station, morning(0), bo_id, :missed)
+  _ = reserve(bo, station, morning(2), bo_id)
+  _ = office.send(Server.time_away.excuse(bo_id, march(2), march(2), true))
+  [released, asking, missed] =
+    bo.send(Server.history.mine()).shifts.map(row => row.mark) else panic("he has three")
+  Bookings { asking, missed, released }
+}
+
+fn act_on_bo(clerk: TestClient, action: Action, people: Cast, bos: Bookings) -> Reply {
+  (id, asking, missed) = (people.bo_id, Seen.of(bos.asking), Seen.of(bos.missed))
+  renaming = Edit.of(VendorDetails { name: "bo" }, VendorDetails { name: "Bo Lee" })
+  match action {
+    :record => clerk.post_call(Server.attendance.record(missed, :attended))
+    :clear => clerk.post_call(Server.attendance.record(missed, :unrecorded))
+    :release => clerk.post_call(Server.attendance.release(missed))
+    :cancel_released => clerk.post_call(Server.attendance.cancel_released(Seen.of(bos.released)))
+    :time_away => clerk.post_call(Server.time_away.excuse(id, march(1), march(7), false))
+    :excuse_request => clerk.post_call(Server.attendance.record(asking, :excused))
+    :decline_request => clerk.post_call(Server.excuses.decline(asking))
+    :book_past => clerk.post_call(Server.bookings.book(people.station, morning(-1), id))
+    :cancel_started => clerk.post_call(Server.bookings.cancel(bos.asking.booking_id))
+    :rename => clerk.post_call(Server.vendors.update(id, renaming))
+    :set_left => clerk.post_call(Server.vendors.set_left(id, true))
+    :unlink => clerk.post_call(Server.newcomers.unlink(id))
+  }
+}
+
+test "whatever the office does to a vendor, one who works there needs a colleague for"
+    with scenarios {
+  set_time_limit(5m)
+  (role, action) = (each(Role.staff, Role.admin), each(Action.all))
+  play(() => {
+    people = cast()
+    bos = give_bo_bookings(people)
+    for name in ["ann", "bo"] { promote(name, role) }
+    before = people.bo.send(Server.history.mine())
+    expect needs_a_colleague(act_on_bo(people.bo, action, people, bos))
+    expect people.bo.send(Server.history.mine()) == before
+    expect act_on_bo(people.ann, action, people, bos).status() == 200
   })
 }

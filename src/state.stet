@@ -138,7 +138,14 @@ pub State is saved_state.Stored {
       tx.keeps_rule("only the office changes a vendor, and none is removed", office_keeps_vendors)
     proved require kept_vendors
 
+    not_themselves = tx.keeps_rule(
+      "nobody changes the vendor that their account is linked to",
+      vendors.all_changes(before.vendors, (_, was, _) => was?.account_id != tx.user_id),
+    )
+    proved require not_themselves
+
     today = before.today(tx.now)
+    author = booking_rules.Author { is_office, vendor_id: before.vendor_id_of(tx.user_id) }
     own_bookings = tx.keeps_rule(
       "a vendor changes only their own bookings",
       is_office or booking_rules.are_all_own(before, after, tx.user_id),
@@ -147,7 +154,7 @@ pub State is saved_state.Stored {
 
     in_time = tx.keeps_rule(
       "a vendor can't book a shift that's over, or cancel one that has started",
-      is_office or booking_rules.are_in_time(before, after, today),
+      booking_rules.are_in_time(before, after, author, today),
     )
     proved require in_time
 
@@ -178,20 +185,20 @@ pub State is saved_state.Stored {
     proved require not_doubled
 
     office_records = tx.keeps_rule(
-      "only the office records attendance",
-      is_office or booking_rules.keep_their_attendance(before, after),
+      "only the office records attendance, and never their own",
+      booking_rules.keep_their_attendance(before, after, author),
     )
     proved require office_records
 
     office_releases = tx.keeps_rule(
-      "only the office releases a pitch, or takes one back",
-      is_office or booking_rules.keep_their_releases(before, after),
+      "only the office releases a pitch or takes one back, and never their own",
+      booking_rules.keep_their_releases(before, after, author),
     )
     proved require office_releases
 
     office_answers = tx.keeps_rule(
-      "only the office answers a request",
-      is_office or booking_rules.none_is_answered(before, after),
+      "only the office answers a request, and never their own",
+      booking_rules.none_is_answered(before, after, author),
     )
     proved require office_answers
 

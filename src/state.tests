@@ -43,6 +43,18 @@ test "only the office changes a vendor, and none is removed" {
   expect not is_allowed("clerk", office, db => db.vendors.remove("ann"))
 }
 
+test "nobody changes the vendor that their account is linked to" {
+  ann = Vendor { name: "Ann", badge: "", account_id: "ann" }
+  changed = each(
+    Vendor { ..ann, badge: "7" },
+    Vendor { ..ann, has_left: true },
+    Vendor { ..ann, account_id: none },
+  )
+  role = each(office, admin)
+  expect not is_allowed("ann", role, db => db.vendors.put("ann", changed))
+  expect is_allowed("colleague", role, db => db.vendors.put("ann", changed))
+}
+
 test "only an admin changes the house rules" {
   expect is_allowed("boss", admin, db => { db.zone = "Europe/Dublin" })
   expect not is_allowed("clerk", office, db => { db.zone = "Europe/Dublin" })
