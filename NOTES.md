@@ -20,10 +20,7 @@
    office keeps booking and excusing more before others take them. If it doesn't, a regular who had
    every morning loses the pitch to their stand-in on day 22. Time away could instead book their
    usual shifts as each day opens, or stop their old shifts dropping out.
-3. **May a vendor who is also staff record their own attendance?** They can, so they could fill in
-   past shifts and make themselves the regular, and they see their rivals' absences. Only an admin
-   can give that role. We could require a colleague for anything on their own record.
-4. **Should the regular's figure allow for shifts that are about to drop out?** It doesn't. A card can
+3. **Should the regular's figure allow for shifts that are about to drop out?** It doesn't. A card can
    say "Another vendor is 4 shifts from taking over" two days before the pitch is lost with no more
    shifts by anyone. The only warning is the line "4 will drop out within a week".
 
@@ -38,6 +35,9 @@ Who may see and do what:
 - **Office staff** see everything. They keep the lists of pitches and vendors, book and cancel for
   any vendor, and record attendance.
 - An **admin** also sets the house rules and gives out roles.
+- Over the vendor that it's linked to, a staff or admin account has only a vendor's powers. A
+  colleague has to mark, clear or release those shifts, give time away, answer a request, book a
+  shift that's over, cancel one that has started, and edit or unlink that vendor.
 
 Booking:
 
@@ -56,7 +56,8 @@ Standing:
 - A vendor started on a pitch at their first attended or excused shift there, however long ago that
   was. A booking that they missed or canceled isn't a start.
 - An excused shift counts just as an attended one does. A missed or unrecorded one doesn't count.
-- Only the office records attendance, and nobody has attended or missed a shift before it starts.
+- Only the office records attendance, and nobody records their own.
+- Nobody has attended or missed a shift before it starts.
 - A shift can't be canceled while it's recorded, so a vendor can't wipe out an absence. The exception
   is that the office can cancel one whose pitch it has released.
 - A change of regular never cancels a booking.
@@ -76,7 +77,8 @@ Privacy:
   lists show it beside the name.
 - Pitches and vendors are never deleted. A pitch can be closed, and a vendor marked as having left.
 - A vendor needs no account. The office can link one to them later, which then sees their whole
-  record, and can unlink it again. It can't be a staff account or a disabled one.
+  record, and can unlink it again. It can't be a staff account or a disabled one, though a linked
+  account can be made staff afterward.
 - Mornings are 7:00 to 13:00 and afternoons 13:00 to 19:00, every day of the week. Times are in the
   time zone that an admin picks, which starts as UTC.
 - An admin sets the periods. They start as 28 days for "recent", with booking 7 days ahead for anyone

@@ -1,10 +1,11 @@
 // Who may see and do what. Queries and mutations get their rows from these functions, and don't
 // test the user themselves. An export that takes `Staff` is only for the office.
-import calls
+import calls { CallError }
 import server/backend { Staff, Tx, User }
 import server/private_rows { Private }
 import ../share/shifts { Shift, Today }
 import ./booking { Booking }
+import ./booking_rules
 import ./roles { Role }
 import ./state { Pitch, State, Vendor }
 
@@ -20,14 +21,30 @@ pub fn author(db: State, tx: Tx) -> Viewer {
   Viewer { is_office: tx.role >= Role.staff.rank(), vendor_id: db.vendor_id_of(tx.user_id) }
 }
 
-pub fn office(_: Staff) -> Viewer { Viewer { is_office: true, vendor_id: none } }
+pub fn office(db: State, staff: Staff) -> Viewer {
+  Viewer { is_office: true, vendor_id: db.vendor_id_of(staff.id) }
+}
 
 // The office acts for every vendor, and a vendor only for themselves.
 pub fn Viewer.acts_for(self, vendor_id: Str) -> Bool { @is_office or @vendor_id == vendor_id }
 
+// Over the vendor that it's linked to, an office account has only a vendor's powers.
+pub fn Viewer.is_office_for(self, vendor_id: Str) -> Bool { @is_office and @vendor_id != vendor_id }
+
+fn needs_a_colleague() -> CallError {
+  calls.forbidden("This is your own record, so a colleague has to do that.")
+}
+
 pub fn vendor(db: State, asking: Viewer, id: Str) -> Vendor {
   if asking.acts_for(id) and db.vendors.get(id) is some(found) { return found }
   fail calls.not_found("There's no such vendor.")
+}
+
+// For an export that takes `Staff`, and changes a vendor or their shifts.
+pub fn vendor_to_manage(db: State, author: Viewer, id: Str) -> Vendor {
+  found = vendor(db, author, id)
+  if not author.is_office_for(id) { fail needs_a_colleague() }
+  found
 }
 
 // Returns the viewer's own id, if they're a vendor who can book.
@@ -61,6 +78,13 @@ pub fn entry(asking: Viewer, id: Str, stored: Private<Booking>) -> Entry? {
 
 // Someone else's booking gets the same answer as one that doesn't exist.
 pub fn booking(db: State, asking: Viewer, id: Str) -> Entry {
+  claim if succeeds {
+    result.id == id
+      and db.bookings.row(id) is some(stored)
+      and stored.owner == result.vendor_id
+      and identical(booking_rules.inside(stored), result.booking)
+  }
+
   if db.bookings.get(id) is some(stored) and entry(asking, id, stored) is some(found) {
     return found
   }
@@ -68,7 +92,19 @@ pub fn booking(db: State, asking: Viewer, id: Str) -> Entry {
   fail calls.not_found("That booking isn't there. It may have been canceled.")
 }
 
+// For an export that takes `Staff`, and changes a booking.
+pub fn booking_to_manage(db: State, author: Viewer, id: Str) -> Entry {
+  found = booking(db, author, id)
+  if not author.is_office_for(found.vendor_id) { fail needs_a_colleague() }
+  found
+}
+
 pub fn save(edit db: State, changed: Entry) {
+  // The proofs of `State.rules` rest on this.
+  claim db.bookings.row(changed.id) is some(stored)
+    and stored.owner == changed.vendor_id
+    and identical(booking_rules.inside(stored), changed.booking)
+
   db.bookings.put(changed.id, Private(changed.vendor_id, changed.booking))
 }
 
@@ -89,14 +125,24 @@ pub fn diary(
   rows.to_list().filter_map(((id, stored)) => entry(asking, id, stored))
 }
 
+pub fn check_can_book_past(asking: Viewer, vendor_id: Str) {
+  if not asking.is_office { fail calls.invalid("That shift is over.") }
+  if not asking.is_office_for(vendor_id) { fail needs_a_colleague() }
+}
+
 // Returns why the viewer can't cancel a booking that they can see, or none if they can.
-pub fn cancel_refusal(asking: Viewer, saved: Booking, today: Today) -> Str? {
-  if saved.attendance is not :unrecorded {
-    return "The office has recorded that shift, so it can't be canceled."
+pub fn cancel_refusal(asking: Viewer, saved: Entry, today: Today) -> CallError? {
+  has_started = today.has_started(saved.booking.shift)
+  if has_started and asking.is_office and not asking.is_office_for(saved.vendor_id) {
+    return needs_a_colleague()
   }
 
-  if today.has_started(saved.shift) and not asking.is_office {
-    return "That shift has started, so only the office can cancel it."
+  if saved.booking.attendance is not :unrecorded {
+    return calls.invalid("The office has recorded that shift, so it can't be canceled.")
+  }
+
+  if has_started and not asking.is_office {
+    return calls.invalid("That shift has started, so only the office can cancel it.")
   }
 
   none

@@ -29,13 +29,13 @@ pub fn Mark.new(entry: Entry) -> Mark {
 
 // Also corrects a mark, or clears one with `:unrecorded`.
 export mutation record(
-  staff: Staff,
+  _: Staff,
   edit db: State,
   edit tx: Tx,
   seen: Seen<Mark>,
   attendance: Attendance,
 ) {
-  var entry = access.booking(db, access.office(staff), seen.value.booking_id)
+  var entry = access.booking_to_manage(db, access.author(db, tx), seen.value.booking_id)
   seen.check_unchanged(Mark(entry))
   if attendance is :attended | :missed and not db.today(tx.now).has_started(entry.booking.shift) {
     fail calls.invalid("That shift hasn't started, so it can only be excused.")
@@ -55,8 +55,8 @@ export mutation record(
 
 // Lets someone else have an absent vendor's pitch for that shift. Recording an absence doesn't do
 // this by itself, since other vendors would see the pitch open up.
-export mutation release(staff: Staff, edit db: State, seen: Seen<Mark>) {
-  var entry = access.booking(db, access.office(staff), seen.value.booking_id)
+export mutation release(_: Staff, edit db: State, edit tx: Tx, seen: Seen<Mark>) {
+  var entry = access.booking_to_manage(db, access.author(db, tx), seen.value.booking_id)
   seen.check_unchanged(Mark(entry))
   if entry.booking.attendance is :unrecorded | :attended {
     fail calls.invalid("Only a missed or excused shift can be given to someone else.")
@@ -68,8 +68,8 @@ export mutation release(staff: Staff, edit db: State, seen: Seen<Mark>) {
 
 // Takes a released shift off its vendor's record, as when they're back early and want another
 // pitch. Clearing the mark first won't do, since that takes the pitch back from any stand-in.
-export mutation cancel_released(staff: Staff, edit db: State, seen: Seen<Mark>) {
-  entry = access.booking(db, access.office(staff), seen.value.booking_id)
+export mutation cancel_released(_: Staff, edit db: State, edit tx: Tx, seen: Seen<Mark>) {
+  entry = access.booking_to_manage(db, access.author(db, tx), seen.value.booking_id)
   seen.check_unchanged(Mark(entry))
   if not entry.booking.is_released { fail calls.invalid("That pitch hasn't been released.") }
   db.bookings.remove(entry.id)

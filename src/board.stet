@@ -124,7 +124,7 @@ fn Shopper.slot(self, db: State, pitch_id: Str, is_regular: Bool, shift: Shift) 
   own = access.booking_at(db, @viewer, @vendor_id, shift)
   if own is some(entry) and entry.booking.pitch_id == pitch_id {
     if entry.booking.attendance is :missed | :excused { return :away }
-    return :mine(entry.id, access.cancel_refusal(@viewer, entry.booking, @today) is none)
+    return :mine(entry.id, access.cancel_refusal(@viewer, entry, @today) is none)
   }
 
   if ledger.is_taken(db, pitch_id, shift) { return :taken }

@@ -36,8 +36,12 @@ fn check_can_book(
   // `State.rules` would pass a server that refused everything, so this also says what's accepted.
   spec local = db.today(now)
   spec days = local.days_until(shift)
-  spec is_allowed =
-    asking.is_office or (asking.vendor_id == vendor_id and not local.has_ended(shift))
+  spec is_allowed = if asking.vendor_id == vendor_id {
+    not local.has_ended(shift)
+  } else {
+    asking.is_office
+  }
+
   spec can_be_worked =
     db.vendors.row(vendor_id)?.has_left == false and db.pitches.row(pitch_id)?.is_closed == false
   spec is_in_reach = -db.periods.recent_days < days <= db.periods.regular_days
@@ -56,7 +60,7 @@ fn check_can_book(
   }
 
   today = db.today(now)
-  if today.has_ended(shift) and not asking.is_office { fail calls.invalid("That shift is over.") }
+  if today.has_ended(shift) { access.check_can_book_past(asking, vendor_id) }
 
   // The office may fill in a shift that someone worked without booking, as long as it would count.
   if today.days_until(shift) <= -db.periods.recent_days {
@@ -87,17 +91,15 @@ export mutation cancel(_: User, edit db: State, edit tx: Tx, booking_id: Text) {
   claim db.bookings.differs_only_at(old db.bookings, booking_id)
 
   author = access.author(db, tx)
-  booking = access.booking(db, author, booking_id).booking
-  if access.cancel_refusal(author, booking, db.today(tx.now)) is some(reason) {
-    fail calls.invalid(reason)
-  }
-
+  entry = access.booking(db, author, booking_id)
+  if access.cancel_refusal(author, entry, db.today(tx.now)) is some(refusal) { fail refusal }
   db.bookings.remove(booking_id)
 }
 
 spec fn can_cancel(db: State, asking: Viewer, now: Moment, booking_id: Text) -> Bool {
   stored = db.bookings.row(booking_id) else return false
   saved = booking_rules.inside(stored)
-  is_own_and_ahead = asking.vendor_id == stored.owner and not db.today(now).has_started(saved.shift)
-  saved.attendance is :unrecorded and (asking.is_office or is_own_and_ahead)
+  is_ahead = not db.today(now).has_started(saved.shift)
+  is_allowed = if asking.vendor_id == stored.owner { is_ahead } else { asking.is_office }
+  saved.attendance is :unrecorded and is_allowed
 }

@@ -31,7 +31,7 @@ pub data DaySheet {
 }
 
 export query of_day(staff: Staff, db: State, now: Now, date: Date?) -> DaySheet {
-  (viewer, today) = (access.office(staff), db.today(now))
+  (viewer, today) = (access.office(db, staff), db.today(now))
   day = date else today.date
   week = day.monday().through(days_after(day.monday(), 6))
   booked = booked_on(db, viewer, today, day)
@@ -54,7 +54,7 @@ pub data PitchOnDay { date: Date, pitch: SheetPitch }
 
 // One pitch's row from the sheet of each day that can be booked.
 export query of_pitch(staff: Staff, db: State, now: Now, pitch_id: Text) -> List<PitchOnDay> {
-  (viewer, today, pitch) = (access.office(staff), db.today(now), access.pitch(db, pitch_id))
+  (viewer, today, pitch) = (access.office(db, staff), db.today(now), access.pitch(db, pitch_id))
   db.periods.bookable_dates(today.date).map(date => {
     booked = booked_on(db, viewer, today, date)
     PitchOnDay { date, pitch: sheet_pitch(db, viewer, today, date, pitch_id, pitch, booked) }

@@ -22,11 +22,16 @@ export mutation ask(_: User, edit db: State, edit tx: Tx, booking_id: Text, reas
 
 // The requests that are waiting for an answer, in the order of their shifts.
 export query waiting(staff: Staff, db: State, now: Now) -> List<BookingRow> {
-  records.rows(db, access.office(staff), db.today(now), db.bookings.all_by(it => it.asked).keys())
+  records.rows(
+    db,
+    access.office(db, staff),
+    db.today(now),
+    db.bookings.all_by(it => it.asked).keys(),
+  )
 }
 
-export mutation decline(staff: Staff, edit db: State, seen: Seen<Mark>) {
-  var entry = access.booking(db, access.office(staff), seen.value.booking_id)
+export mutation decline(_: Staff, edit db: State, edit tx: Tx, seen: Seen<Mark>) {
+  var entry = access.booking_to_manage(db, access.author(db, tx), seen.value.booking_id)
   seen.check_unchanged(Mark(entry))
   entry.booking.decline_request()
   access.save(edit db, entry)

@@ -30,9 +30,9 @@ export mutation add_as_vendor(_: Staff, edit db: State, edit tx: Tx, account_id:
 }
 
 // Gives the account to a vendor whom the office has been booking for, along with their record.
-export mutation link(staff: Staff, edit db: State, edit tx: Tx, account_id: Text, vendor_id: Text) {
+export mutation link(_: Staff, edit db: State, edit tx: Tx, account_id: Text, vendor_id: Text) {
   _ = waiting_name(db, tx, account_id)
-  vendor = access.vendor(db, access.office(staff), vendor_id)
+  vendor = access.vendor_to_manage(db, access.author(db, tx), vendor_id)
   if vendor.account_id is not none {
     fail calls.invalid("{vendor.name} already signs in with another account.")
   }
@@ -41,8 +41,8 @@ export mutation link(staff: Staff, edit db: State, edit tx: Tx, account_id: Text
 }
 
 // Undoes a link, as when the wrong vendor was picked. The account is then waiting again.
-export mutation unlink(staff: Staff, edit db: State, vendor_id: Text) {
-  vendor = access.vendor(db, access.office(staff), vendor_id)
+export mutation unlink(_: Staff, edit db: State, edit tx: Tx, vendor_id: Text) {
+  vendor = access.vendor_to_manage(db, access.author(db, tx), vendor_id)
   db.vendors.put(vendor_id, Vendor { ..vendor, account_id: none })
 }
 

@@ -7,12 +7,13 @@
 import server/backend { After, Staff, Tx }
 import server/members
 import server/password_reset
+import ./access
 import ./account
 import ./account { UserName }
 import ./account_mail
 import ./roles
 import ./roles { Role }
-import ./state { database, State }
+import ./state { database, State, Vendor }
 
 // If the role went to whoever joined first, a stranger could take over a new server. If no admin
 // can sign in, a new ADMIN_EMAIL adds another, who can then disable the old ones.
@@ -73,7 +74,8 @@ export mutation withdraw(staff: Staff, edit db: State, edit tx: Tx, id: Text) {
   members.withdraw_invitation(edit tx, id, members.as_staff(staff), database)
   db.names.remove(id)
   if db.vendor_id_of(id) is some(vendor_id) {
-    _ = db.vendors.update(vendor_id, vendor => { vendor.account_id = none })
+    vendor = access.vendor_to_manage(db, access.author(db, tx), vendor_id)
+    db.vendors.put(vendor_id, Vendor { ..vendor, account_id: none })
   }
 }
 

@@ -31,11 +31,11 @@ pub fn by_name(db: State) -> List<(Text, Pitch)> {
 }
 
 export query list(staff: Staff, db: State, now: Now) -> List<ListedPitch> {
-  by_name(db).map(((id, pitch)) => listed(db, access.office(staff), now, id, pitch))
+  by_name(db).map(((id, pitch)) => listed(db, access.office(db, staff), now, id, pitch))
 }
 
 export query one(staff: Staff, db: State, now: Now, pitch_id: Text) -> ListedPitch {
-  listed(db, access.office(staff), now, pitch_id, access.pitch(db, pitch_id))
+  listed(db, access.office(db, staff), now, pitch_id, access.pitch(db, pitch_id))
 }
 
 export mutation add(_: Staff, edit db: State, edit tx: Tx, details: PitchDetails) -> Text {

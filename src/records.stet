@@ -32,7 +32,7 @@ pub fn row(db: State, viewer: Viewer, today: Today, entry: Entry) -> BookingRow 
     vendor_id: entry.vendor_id,
     vendor_name: access.vendor(db, viewer, entry.vendor_id).label(),
     has_started: today.has_started(booking.shift),
-    may_cancel: access.cancel_refusal(viewer, booking, today) is none,
+    may_cancel: access.cancel_refusal(viewer, entry, today) is none,
     may_ask: access.request_refusal(db, viewer, entry, today) is none,
   }
 }

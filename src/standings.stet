@@ -19,7 +19,7 @@ pub Contender is fields.Fields
 
 // Lists the vendors who have a recent shift that counts, with the regular first.
 export query of_pitch(staff: Staff, db: State, now: Now, pitch_id: Text) -> List<Contender> {
-  viewer = access.office(staff)
+  viewer = access.office(db, staff)
   tallies = ledger.tallies(db, pitch_id, db.today(now))
   leader = standing.regular(tallies) else return []
   tallies.sorted_by(tally => (-tally.shifts, tally.started)).map(tally => Contender {

@@ -40,7 +40,7 @@ export query list(_: Staff, db: State) -> List<ListedVendor> {
 }
 
 export query one(staff: Staff, db: State, vendor_id: Text) -> ListedVendor {
-  listed(vendor_id, access.vendor(db, access.office(staff), vendor_id))
+  listed(vendor_id, access.vendor(db, access.office(db, staff), vendor_id))
 }
 
 export mutation add(_: Staff, edit db: State, edit tx: Tx, details: VendorDetails) -> Text {
@@ -52,12 +52,13 @@ export mutation add(_: Staff, edit db: State, edit tx: Tx, details: VendorDetail
 }
 
 export mutation update(
-  staff: Staff,
+  _: Staff,
   edit db: State,
+  edit tx: Tx,
   vendor_id: Text,
   change: Edit<VendorDetails>,
 ) -> VendorDetails {
-  saved = access.vendor(db, access.office(staff), vendor_id)
+  saved = access.vendor_to_manage(db, access.author(db, tx), vendor_id)
   details = change.over(VendorDetails(saved))
   vendor = Vendor { ..saved, name: details.name, badge: details.badge }
   check_is_distinct(db, vendor_id, vendor)
@@ -65,8 +66,8 @@ export mutation update(
   details
 }
 
-export mutation set_left(staff: Staff, edit db: State, vendor_id: Text, has_left: Bool) {
-  saved = access.vendor(db, access.office(staff), vendor_id)
+export mutation set_left(_: Staff, edit db: State, edit tx: Tx, vendor_id: Text, has_left: Bool) {
+  saved = access.vendor_to_manage(db, access.author(db, tx), vendor_id)
   db.vendors.put(vendor_id, Vendor { ..saved, has_left })
 }
 
