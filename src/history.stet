@@ -14,7 +14,12 @@ import ./state { State }
 const days_listed = 365
 
 // `shifts` has the last year's, and all that are to come, with the latest first.
-pub data History { today: Date, shifts: List<BookingRow>, pitches: List<Progress> }
+pub data History {
+  today: Date,
+  may_manage: Bool,
+  shifts: List<BookingRow>,
+  pitches: List<Progress>,
+}
 
 export query mine(user: User, db: State, now: Now) -> History {
   viewer = access.viewer(db, user)
@@ -32,6 +37,7 @@ fn history_of(db: State, viewer: Viewer, today: Today, vendor_id: Str) -> Histor
   entries = access.diary(db, viewer, vendor_id, from: today.recent_shifts(days_listed).0)
   History {
     today: today.date,
+    may_manage: viewer.is_office_for(vendor_id),
     shifts: entries.reversed().map(entry => records.row(db, viewer, today, entry)),
     pitches,
   }

@@ -1,7 +1,8 @@
 // What a vendor who also works in the office can do to their own record.
 import calls { Edit, Seen }
+import test_tabs { css }
 import server/scenarios { Reply, TestClient }
-import ../share/shifts { march, morning }
+import ../share/shifts { afternoon, march, morning }
 import ./attendance { Mark, mark, recorded }
 import ./bookings { Cast, cast, reserve }
 import ./excuses
@@ -99,5 +100,33 @@ test "whatever the office does to a vendor, one who works there needs a colleagu
     expect needs_a_colleague(act_on_bo(people.bo, action, people, bos))
     expect people.bo.send(Server.history.mine()) == before
     expect act_on_bo(people.ann, action, people, bos).status() == 200
+  })
+}
+
+test "the office's screens give someone a vendor's buttons for their own shifts"
+    with scenarios, test_tabs {
+  play(() => {
+    Cast { office, ann_id, bo, bo_id, station, market, .. } = cast()
+    for shift in [morning(1), afternoon(1)] { _ = reserve(bo, station, shift, bo_id) }
+    _ = reserve(office, market, morning(1), ann_id)
+    promote("bo", :staff)
+
+    tab = bo.open_tab("/office/vendors/{bo_id}")
+    expect tab.texts(css("main header button")).is_empty()
+    expect tab.has_text(css("main .alert"), "a colleague has to")
+    expect tab.texts(css("tbody button")) == ["Ask to be excused", "Cancel", "Ask to be excused"]
+    tab.click("Ask to be excused from Mon 1 Mar, morning")
+    tab.type("What's happened?", "Flu")
+    tab.click("Send")
+
+    tab.click("Day sheet")
+    expect tab.is_visible("A colleague has to answer this.")
+      and tab.count(css(".inbox button")) == 0
+    expect tab.count(css("small", text: "A colleague has to mark your shifts.")) == 2
+    expect tab.count(css(".marks")) == 1 and tab.is_visible("Attended: ann, Mon 1 Mar, morning")
+    expect not tab.is_visible("Cancel bo, Mon 1 Mar, morning")
+    tab.click("Cancel bo, Mon 1 Mar, afternoon")
+    tab.click("Cancel the shift")
+    expect bo.send(Server.history.mine()).shifts.map(row => row.shift) == [morning(1)]
   })
 }

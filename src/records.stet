@@ -15,6 +15,7 @@ pub data BookingRow {
   vendor_id: Text,
   vendor_name: Text,
   has_started: Bool,
+  may_manage: Bool,  // whether the viewer has the office's powers over it
   may_cancel: Bool,
   may_ask: Bool,
 }
@@ -32,6 +33,7 @@ pub fn row(db: State, viewer: Viewer, today: Today, entry: Entry) -> BookingRow 
     vendor_id: entry.vendor_id,
     vendor_name: access.vendor(db, viewer, entry.vendor_id).label(),
     has_started: today.has_started(booking.shift),
+    may_manage: viewer.is_office_for(entry.vendor_id),
     may_cancel: access.cancel_refusal(viewer, entry, today) is none,
     may_ask: access.request_refusal(db, viewer, entry, today) is none,
   }

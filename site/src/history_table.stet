@@ -9,7 +9,7 @@ import ./vendor/own_shift_buttons { OwnShiftButtons }
 import ./words
 
 // Each row ends with the office's buttons, or else the vendor's.
-pub view HistoryTable(rows: List<BookingRow>, is_office: Bool) {
+pub view HistoryTable(rows: List<BookingRow>) {
   live marks =
     Attendance.all.map(it => FilterOption { value: it.name, label: words.attendance(it) })
   live columns = [
@@ -33,7 +33,7 @@ pub view HistoryTable(rows: List<BookingRow>, is_office: Bool) {
           <MarkBadge row={row}/>
           if row.mark.reason is some(reason) { <q class="muted">{reason}</q> }
         </span>
-        else => if is_office { <MarkButtons row={row}/> } else { <OwnShiftButtons row={row}/> }
+        else => if row.may_manage { <MarkButtons row={row}/> } else { <OwnShiftButtons row={row}/> }
       }
     }
   </data_table.Table>

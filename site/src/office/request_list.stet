@@ -25,18 +25,22 @@ view RequestRow(row: BookingRow) {
         if row.mark.attendance is :missed { " · marked as missed" }
       </small>
     </div>
-    <button
-      class="ghost"
-      aria-label="Decline {@subject}"
-      on.click={await Server.excuses.decline(@decision.seen)}
-    >
-      "Decline"
-    </button>
-    <button
-      aria-label="Excuse {@subject}"
-      on.click={await Server.attendance.record(@decision.seen, :excused)}
-    >
-      "Excuse"
-    </button>
+    if row.may_manage {
+      <button
+        class="ghost"
+        aria-label="Decline {@subject}"
+        on.click={await Server.excuses.decline(@decision.seen)}
+      >
+        "Decline"
+      </button>
+      <button
+        aria-label="Excuse {@subject}"
+        on.click={await Server.attendance.record(@decision.seen, :excused)}
+      >
+        "Excuse"
+      </button>
+    } else {
+      <small class="muted">"A colleague has to answer this."</small>
+    }
   </li>
 }

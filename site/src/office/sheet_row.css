@@ -23,3 +23,4 @@
 .line p :is(small, span) { color: var(--muted-foreground) }
 .line a { color: inherit; font-weight: 600; text-decoration: none }
 .line a:hover { text-decoration: underline }
+.own { flex-basis: 100% }

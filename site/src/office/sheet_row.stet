@@ -1,6 +1,8 @@
 // One pitch on one day, with the office's buttons for its morning and afternoon.
 import icons { Icon }
 import /src/day_sheet { SheetPitch, SheetShift }
+import ../cancel_button { CancelButton }
+import ../mark_badge { MarkBadge }
 import ./book_dialog { BookDialog }
 import ./mark_buttons { MarkButtons }
 
@@ -24,7 +26,17 @@ view ShiftCell(pitch: SheetPitch, slot: SheetShift) {
           </small>
           <a href="/office/vendors/{row.vendor_id}">{row.vendor_name}</a>
         </p>
-        <MarkButtons row={row}/>
+        if row.may_manage {
+          <MarkButtons row={row}/>
+        } else {
+          <span class="row tight">
+            if row.may_cancel {
+              <CancelButton booking_id={row.id} subject={row.vendor_name} shift={row.shift}/>
+            }
+            <MarkBadge row={row}/>
+          </span>
+          <small class="own muted">"A colleague has to mark your shifts."</small>
+        }
       </div>
     }
     if slot.opening is not :to_nobody {

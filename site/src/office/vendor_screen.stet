@@ -15,7 +15,7 @@ view VendorScreen(id: Text) at "/office/vendors/{id}" in Shell {
   var is_excusing = false
 
   <title>{@vendor.details.name}</title>
-  <VendorHeader vendor={@vendor}/>
+  <VendorHeader vendor={@vendor} may_manage={@record.may_manage}/>
   if not @record.pitches.is_empty() {
     <div class="cards">
       for progress in @record.pitches {
@@ -34,16 +34,18 @@ view VendorScreen(id: Text) at "/office/vendors/{id}" in Shell {
   <section>
     <header>
       <h2>"Shifts"</h2>
-      <button on.click={@is_excusing = true}>"Time away"</button>
+      if @record.may_manage {
+        <button on.click={@is_excusing = true}>"Time away"</button>
+      }
     </header>
-    <HistoryTable rows={@record.shifts} is_office={true}/>
+    <HistoryTable rows={@record.shifts}/>
   </section>
   if @is_excusing {
     <TimeAwayDialog vendor={@vendor} today={@record.today} on.close={@is_excusing = false}/>
   }
 }
 
-view VendorHeader(vendor: ListedVendor) {
+view VendorHeader(vendor: ListedVendor, may_manage: Bool) {
   live details = vendor.details
   var is_editing = false
 
@@ -69,16 +71,23 @@ view VendorHeader(vendor: ListedVendor) {
         if vendor.signs_in { "Books online" } else { "Books through the office" }
       </p>
     </hgroup>
-    if vendor.signs_in {
-      <button class="ghost" on.click={await unlink()}>"Unlink account"</button>
+    if may_manage {
+      if vendor.signs_in {
+        <button class="ghost" on.click={await unlink()}>"Unlink account"</button>
+      }
+      if vendor.has_left {
+        <button on.click={await Server.vendors.set_left(vendor.id, false)}>"Welcome back"</button>
+      } else {
+        <button class="ghost" on.click={await mark_as_left()}>"Mark as left"</button>
+      }
+      <button on.click={@is_editing = true}>"Edit"</button>
     }
-    if vendor.has_left {
-      <button on.click={await Server.vendors.set_left(vendor.id, false)}>"Welcome back"</button>
-    } else {
-      <button class="ghost" on.click={await mark_as_left()}>"Mark as left"</button>
-    }
-    <button on.click={@is_editing = true}>"Edit"</button>
   </header>
+  if not may_manage {
+    <p class="alert">
+      "This is your own record, so a colleague has to edit it, mark your shifts or give you time away."
+    </p>
+  }
   if vendor.has_left {
     <p class="alert warning">"{@details.name} has left, so they can't be booked."</p>
   }

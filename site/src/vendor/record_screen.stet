@@ -13,5 +13,5 @@ view RecordScreen() at "/record" in Shell {
       <p>"Your shifts from the last year. Only you and the office can see this."</p>
     </hgroup>
   </header>
-  <HistoryTable rows={@record.shifts} is_office={false}/>
+  <HistoryTable rows={@record.shifts}/>
 }
