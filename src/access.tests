@@ -93,6 +93,48 @@ test "a vendor with no shift on a pitch can't tell whether its regular turned up
   })
 }
 
+test "a vendor who is far behind can't tell whether the regular turned up" with scenarios {
+  set_time_limit(5m)
+  absence = each(Attendance.missed, Attendance.excused)
+  two_worlds.run(play, worlds => {
+    people = cast_with_an_invitation()
+    for day in -19..=0 {
+      _ = recorded(people.office, people.station, morning(day), people.ann_id)
+    }
+
+    _ = recorded(people.office, people.station, afternoon(0), people.bo_id)
+    booking_id = reserve(people.ann, people.station, morning(1), people.ann_id)
+    seen = Seen.of(Mark { booking_id, attendance: :unrecorded })
+    _ = worlds.secretly_either(
+      owner: people.ann,
+      outsiders: [people.bo, anonymous()],
+      () => people.office.post_call(Server.attendance.record(seen, absence)),
+      () => people.office.post_call(Server.attendance.record(seen, :attended)),
+    )
+    watch_until_tomorrow(people, seen)
+  })
+}
+
+test "a regular who is far ahead can't tell whether their only rival turned up" with scenarios {
+  set_time_limit(5m)
+  two_worlds.run(play, worlds => {
+    people = cast_with_an_invitation()
+    for day in -19..=0 {
+      _ = recorded(people.office, people.station, morning(day), people.bo_id)
+    }
+
+    booking_id = reserve(people.office, people.station, afternoon(0), people.ann_id)
+    seen = Seen.of(Mark { booking_id, attendance: :unrecorded })
+    _ = worlds.secretly_either(
+      owner: people.ann,
+      outsiders: [people.bo, anonymous()],
+      () => people.office.post_call(Server.attendance.record(seen, :missed)),
+      () => people.office.post_call(Server.attendance.record(seen, :attended)),
+    )
+    watch_until_tomorrow(people, seen)
+  })
+}
+
 test "a rival can't tell that someone has asked to be excused from a coming shift, or been excused"
     with scenarios {
   set_time_limit(5m)
