@@ -110,6 +110,27 @@ pub proof fn an_outsider_learns_nothing(vendor_id: Str, one: [Tally], other: [Ta
   claim standing_of(vendor_id, one) == standing_of(vendor_id, other)
 }
 
+// Outside a close race, a vendor is told the same whatever the others have done, as long as the
+// pitch has a regular and that's them in both cases or in neither.
+pub proof fn only_a_close_race_shows(vendor_id: Str, one: [Tally], other: [Tally]) {
+  require is_in_the_running(vendor_id, one) and is_in_the_running(vendor_id, other)
+  require (regular(one)?.vendor_id == vendor_id) == (regular(other)?.vendor_id == vendor_id)
+  require not is_close_race(vendor_id, one) and not is_close_race(vendor_id, other)
+  claim standing_of(vendor_id, one) == standing_of(vendor_id, other)
+}
+
+// Whether 3 shifts would win this vendor the pitch, or win it from them, even for a newcomer.
+spec fn is_close_race(vendor_id: Str, tallies: [Tally]) -> Bool {
+  best = regular(tallies) else return false
+  if best.vendor_id != vendor_id {
+    return any own in tallies { own.vendor_id == vendor_id and would_lead(own, 3, best) }
+  }
+
+  best.shifts < 3 or any other in tallies {
+    other.vendor_id != vendor_id and other.shifts > 0 and would_lead(other, 3, best)
+  }
+}
+
 spec fn is_in_the_running(vendor_id: Str, tallies: [Tally]) -> Bool {
   any tally in tallies { tally.vendor_id == vendor_id and tally.shifts > 0 }
 }
