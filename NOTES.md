@@ -2,25 +2,12 @@
 
 ## Open questions
 
-1. **How much may a vendor's standing say about other vendors? Please decide this before going
-   live.** The brief hides absences, and also has vendors see how close they are, which depends on
-   how often others turned up. A vendor with a recent shift on a pitch is given one figure: how many
-   shifts separate them from the regular, or from whoever is closest behind. It has no name, date or
-   reason, but one who knows who sells there, and watches it, can work out that rival's absences:
-   - A shift was taken and the figure didn't move, so it was missed, or isn't recorded yet.
-   - The figure moved at 7:00 or 13:00 sharp, or for a shift that they worked as the stand-in, so it
-     was excused.
-
-   Other vendors get no figure, and only see a pitch gain its first regular or lose its last. That
-   also means that a newcomer can't see how far off a pitch is until they've worked it once.
-   To hide more, we could give a figure only when it's 3 or less, and update it weekly. Counting
-   shifts from the next day would only hide the timing, and only if they're recorded the same day.
-2. **Should a long excused absence freeze a standing?** Only booked shifts can be excused, and they
+1. **Should a long excused absence freeze a standing?** Only booked shifts can be excused, and they
    can only be booked two weeks ahead. So six weeks of time away covers the first two, unless the
    office keeps booking and excusing more before others take them. If it doesn't, a regular who had
    every morning loses the pitch to their stand-in on day 22. Time away could instead book their
    usual shifts as each day opens, or stop their old shifts dropping out.
-3. **Should the regular's figure allow for shifts that are about to drop out?** It doesn't. A card can
+2. **Should the regular's figure allow for shifts that are about to drop out?** It doesn't. A card can
    say "Another vendor is 4 shifts from taking over" two days before the pitch is lost with no more
    shifts by anyone. The only warning is the line "4 will drop out within a week".
 
@@ -68,7 +55,9 @@ Privacy:
 - To other vendors, an excused shift looks like an attended one, and a missed shift looks like one
   that hasn't been recorded yet, unless the office chooses to release the pitch.
 - Other vendors see a release as they would a cancellation.
-- The exception to those two is what a vendor can work out from their own standing (question 1).
+- The exception to those two is what a vendor can work out from their own standing in a close race.
+- Other vendors' attendance changes nothing that a vendor is shown, except whether a pitch has a
+  regular, whether it's them, what that lets them book, a figure of 3 or less, and a released shift.
 
 ## Other rules
 
@@ -101,6 +90,11 @@ Privacy:
   first.
 - A vendor is only given a figure for a pitch while one of their recent shifts there counts. Anyone
   else is just told whether it has a regular.
+- A vendor's figure is exact if it's 3 or less, and otherwise "more than 3", whether they're behind or
+  the regular. The office's figures are exact, except on the card of the vendor that they're linked to.
+- A regular with no rival is told, in the same words, what a newcomer would need. That's one more than
+  a vendor would who started there before them and comes back.
+- Every regular is shown the last day on which any of their own shifts would still count.
 - A vendor who has left is nobody's regular. One vendor can be the regular of several pitches.
 - A vendor can ask to be excused, before a shift or after it, while it's recent enough to count.
   Asking changes nothing until the office excuses the shift. If it declines, they can ask again.

@@ -45,17 +45,47 @@ spec fn would_lead(behind: Tally, more: Int, leader: Tally) -> Bool {
     or (behind.shifts + more == leader.shifts and behind.started < leader.started)
 }
 
-// All that a vendor is told about the others on a pitch. It has no name or date.
+// A larger figure would let a vendor follow someone else's attendance from far off.
+pub const largest_figure = 3
+
+// How a vendor stands against the others on a pitch. It has no name or date.
 pub type Standing =
   | vacant    // There's no regular, so one shift would earn it.
   | outsider  // There's a regular, and none of their own recent shifts counts.
   | behind(needed: Int)
+  | far_behind  // They need more than `largest_figure`.
   | regular(rival_needs: Int)
-  | unrivaled  // They're the regular, and nobody else has a recent shift.
+  | far_ahead  // They're the regular, and anyone else needs more than `largest_figure`.
 
-pub fn Standing.is_regular(self) -> Bool { self is :regular(_) | :unrivaled }
+pub fn Standing.is_regular(self) -> Bool { self is :regular(_) | :far_ahead }
 
+// What a vendor is told.
 pub fn standing_of(vendor_id: Str, tallies: [Tally]) -> Standing {
+  claim if result is :behind(figure) | :regular(figure) { figure <= 3 }
+  claim result is :far_behind | :far_ahead or result == exact_standing_of(vendor_id, tallies)
+
+  // "More than 3" is only said when it's true.
+  claim if result is :far_ahead {
+    regular(tallies)?.vendor_id == vendor_id and not is_close_race(vendor_id, tallies)
+  }
+
+  claim if result is :far_behind {
+    regular(tallies) is some(best) and best.vendor_id != vendor_id and any own in tallies {
+      own.vendor_id == vendor_id and own.shifts > 0 and not would_lead(own, 3, best)
+    }
+  }
+
+  exact = exact_standing_of(vendor_id, tallies)
+  match exact {
+    :behind(needed) if needed > largest_figure => :far_behind
+    :regular(rival_needs) if rival_needs > largest_figure => :far_ahead
+    else => exact
+  }
+}
+
+// What the office is told.
+pub fn exact_standing_of(vendor_id: Str, tallies: [Tally]) -> Standing {
+  claim result is not :far_behind | :far_ahead
   claim result.is_regular() == (regular(tallies)?.vendor_id == vendor_id)
   claim (result is :vacant) == (every tally in tallies { tally.shifts == 0 })
   claim (result is :vacant | :outsider) == not is_in_the_running(vendor_id, tallies)
@@ -72,23 +102,25 @@ pub fn standing_of(vendor_id: Str, tallies: [Tally]) -> Standing {
     }
   }
 
-  // The regular is never told that they're safer than they are. The figure is at most their own
+  // The regular is never told that a rival needs more than they do. The figure is at most their own
   // count, so that holds even against someone who isn't in `tallies` and starts from nothing.
-  claim if result is :unrivaled {
-    every other in tallies { other.vendor_id == vendor_id or other.shifts == 0 }
-  }
-
-  claim if result is :regular(rival_needs) and regular(tallies) is some(own) {
+  spec has_rival = any other in tallies { other.vendor_id != vendor_id and other.shifts > 0 }
+  claim if has_rival and result is :regular(rival_needs) and regular(tallies) is some(own) {
     1 <= rival_needs <= own.shifts and every other in tallies {
       other.vendor_id == vendor_id or not would_lead(other, rival_needs - 1, own)
     }
   }
 
   // Nor are they given a false alarm: a vendor with a recent shift really is that close.
-  claim if result is :regular(rival_needs) and regular(tallies) is some(own) {
+  claim if has_rival and result is :regular(rival_needs) and regular(tallies) is some(own) {
     any other in tallies {
       other.vendor_id != vendor_id and other.shifts > 0 and would_lead(other, rival_needs, own)
     }
+  }
+
+  // With no rival, it's what a newcomer would need, who would lose a tie.
+  claim if not has_rival and result is :regular(rival_needs) and regular(tallies) is some(own) {
+    rival_needs == own.shifts + 1
   }
 
   leader = regular(tallies) else return :vacant
@@ -98,7 +130,8 @@ pub fn standing_of(vendor_id: Str, tallies: [Tally]) -> Standing {
   }
 
   // Whoever would be the regular without them is the closest.
-  rival = regular(tallies.filter(tally => tally.vendor_id != vendor_id)) else return :unrivaled
+  others = tallies.filter(tally => tally.vendor_id != vendor_id)
+  rival = regular(others) else return :regular(leader.shifts + 1)
   :regular(shifts_to_overtake(rival, leader))
 }
 

@@ -35,5 +35,10 @@ test "a vendor with no recent shift is only told that there's a regular" {
 test "the regular is told what the closest vendor needs" {
   tallies = [tally("cy", 3, 4), tally("ann", 5, 3), tally("bo", 3, 1)]
   expect standing_of("ann", tallies) == :regular(2)
-  expect standing_of("ann", [tally("ann", 5, 3), tally("di", 0, 0)]) is :unrivaled
+}
+
+test "a regular with no rival is told what a newcomer would need" {
+  expect standing_of("ann", [tally("ann", 2, 3), tally("di", 0, 0)]) == :regular(3)
+  expect standing_of("ann", [tally("ann", 3, 3)]) is :far_ahead
+  expect exact_standing_of("ann", [tally("ann", 3, 3)]) == :regular(4)
 }

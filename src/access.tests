@@ -217,7 +217,7 @@ test "as an excused shift starts and ends, a vendor whose figure it doesn't move
   })
 }
 
-// This is what the tests above leave out. NOTES.md asks the owner whether it's too much.
+// This is what the tests above leave out, and README.md gives it as a limit.
 test "an excused shift moves a close rival's figure as it starts, even if the pitch was released"
     with scenarios {
   play(() => {

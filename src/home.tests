@@ -6,7 +6,7 @@ import ./bookings { Cast, cast, reserve }
 import ./main { play }
 import ./pitches
 
-fn verdicts(tab: BrowserTab) -> List<Text> { tab.texts(css(".verdict > *")) }
+pub fn verdicts(tab: BrowserTab) -> List<Text> { tab.texts(css(".verdict > *")) }
 
 test "each vendor sees how close they are, and a tie goes to whoever started first"
     with scenarios, test_tabs {
@@ -18,13 +18,21 @@ test "each vendor sees how close they are, and a tie goes to whoever started fir
     _ = recorded(office, station, morning(-5), ann_id, :excused)
 
     (anns, bos) = (ann.open_tab("/"), bo.open_tab("/"))
-    expect verdicts(anns) == ["The regular", "Another vendor is 2 shifts from taking over."]
+    expect verdicts(anns) == [
+      "The regular",
+      "Another vendor is 2 shifts from taking over.",
+      "With no more worked, shifts here count until Mon 22 Mar.",
+    ]
     expect verdicts(bos)[0] == "2 shifts to go"
 
     for day in [-2, -1] { _ = recorded(office, station, morning(day), bo_id) }
     expect becomes_true(15s, () => verdicts(anns)[0] == "1 shift to go")
     expect becomes_true(15s, () => {
-      verdicts(bos) == ["The regular", "Another vendor is 1 shift from taking over."]
+      verdicts(bos) == [
+        "The regular",
+        "Another vendor is 1 shift from taking over.",
+        "With no more worked, shifts here count until Fri 26 Mar.",
+      ]
     })
   })
 }
@@ -47,7 +55,8 @@ test "a card draws each recent shift in its place, and says what will drop out"
     ]
     expect verdicts(tab) == [
       "The regular",
-      "Nobody else has a shift that counts. With no more shifts, it ends after Mon 29 Mar.",
+      "Another vendor is more than 3 shifts from taking over.",
+      "With no more worked, shifts here count until Mon 29 Mar.",
       "1 shift to go",
       "This pitch has no regular, so one attended shift earns it.",
     ]
@@ -84,7 +93,7 @@ test "a regular who is excused ahead of time is told how long that keeps the pit
       _ = recorded(office, station, morning(day), ann_id, :excused)
     }
 
-    expect verdicts(ann.open_tab("/"))[1].ends_with("it ends after Mon 5 Apr.")
+    expect verdicts(ann.open_tab("/"))[2].ends_with("count until Mon 5 Apr.")
   })
 }
 

@@ -2,7 +2,7 @@
 // so nothing here can look inside a booking.
 import ../share/shifts { Shift, Today }
 import ../share/standing
-import ../share/standing { Standing, Tally }
+import ../share/standing { Tally }
 import ./state { State }
 
 pub fn is_taken(db: State, pitch_id: Str, shift: Shift) -> Bool {
@@ -40,8 +40,4 @@ pub fn tallies(db: State, pitch_id: Str, today: Today) -> List<Tally> {
 // Returns the id of the pitch's regular.
 pub fn regular_of(db: State, pitch_id: Str, today: Today) -> Text? {
   standing.regular(tallies(db, pitch_id, today))?.vendor_id
-}
-
-pub fn standing_of(db: State, pitch_id: Str, vendor_id: Str, today: Today) -> Standing {
-  standing.standing_of(vendor_id, tallies(db, pitch_id, today))
 }

@@ -7,6 +7,7 @@ import ./booking { Attendance, Booking }
 import ./booking_rules
 import ./plain_book { Line, PlainBook }
 import ./progress
+import ./roles { Role }
 import ./state { Pitch, RecentDays, Vendor }
 
 const vendor_ids: List<Text> = ["ann", "bo", "cy", "di"]
@@ -82,6 +83,10 @@ fn expect_same_figures(db: State, plain: PlainBook) {
     viewer = access.author(db, saved_state.fake_tx(id, Moment.epoch(), 0))
     expect progress.on_pitch(db, viewer, today, id, "station")
       == plain.card("station", "Station", id)
+
+    office = access.author(db, saved_state.fake_tx("clerk", Moment.epoch(), Role.staff.rank()))
+    expect progress.on_pitch(db, office, today, id, "station")
+      == plain.card("station", "Station", id, is_for_office: true)
   }
 }
 
@@ -128,6 +133,7 @@ test "a released shift still counts, and its vendor started before their stand-i
   write(edit db, "bo", morning(0), :excused, is_released: true)
   write(edit db, "ann", morning(0), :attended)
   today = Today { date: march(1), hour: 9 }
-  expect standing_of(db, "station", "bo", today) == :regular(1)
-  expect standing_of(db, "station", "ann", today) == :behind(1)
+  found = tallies(db, "station", today)
+  expect standing.standing_of("bo", found) == :regular(1)
+  expect standing.standing_of("ann", found) == :behind(1)
 }

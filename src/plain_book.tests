@@ -83,14 +83,17 @@ pub fn PlainBook.needs(self, pitch_id: Str, vendor_id: Str) -> Int {
 
 pub fn PlainBook.selling(self) -> List<Text> { @vendor_ids.filter(id => not @left.has(id)) }
 
-fn PlainBook.standing(self, pitch_id: Str, vendor_id: Str) -> Standing {
+fn PlainBook.standing(self, pitch_id: Str, vendor_id: Str, is_for_office: Bool) -> Standing {
   regular = @regular(pitch_id) else return :vacant
   if @counted(pitch_id, vendor_id).is_empty() { return :outsider }
-  if regular != vendor_id { return :behind(@needs(pitch_id, vendor_id)) }
+  if regular != vendor_id {
+    needed = @needs(pitch_id, vendor_id)
+    return if needed <= 3 or is_for_office { :behind(needed) } else { :far_behind }
+  }
 
-  others = @selling().filter(id => id != vendor_id)
-  if others.all(id => @counted(pitch_id, id).is_empty()) { return :unrivaled }
-  :regular(others.map(id => @needs(pitch_id, id)).min() else panic("there's a rival"))
+  rivals = @selling().filter(id => id != vendor_id and not @counted(pitch_id, id).is_empty())
+  closest = rivals.map(id => @needs(pitch_id, id)).min() else @needs(pitch_id, "a newcomer")
+  if closest <= 3 or is_for_office { :regular(closest) } else { :far_ahead }
 }
 
 // Lets one midnight after another pass, until none of their shifts counts.
@@ -103,7 +106,13 @@ fn PlainBook.counts_until(self, pitch_id: Str, vendor_id: Str) -> Date? {
 }
 
 // All that a vendor's card for this pitch should say.
-pub fn PlainBook.card(self, pitch_id: Str, pitch_name: Str, vendor_id: Str) -> Progress {
+pub fn PlainBook.card(
+  self,
+  pitch_id: Str,
+  pitch_name: Str,
+  vendor_id: Str,
+  is_for_office: Bool = false,
+) -> Progress {
   had = @lines
     .filter(line => line.pitch_id == pitch_id and line.vendor_id == vendor_id)
     .filter(line => @has_started(line) and not @is_too_old(line))
@@ -112,7 +121,7 @@ pub fn PlainBook.card(self, pitch_id: Str, pitch_name: Str, vendor_id: Str) -> P
   Progress {
     pitch_id,
     pitch_name,
-    standing: @standing(pitch_id, vendor_id),
+    standing: @standing(pitch_id, vendor_id, is_for_office),
     days: List.filled_by(@recent_days, back => march(@day - back)).reversed(),
     recent: had.map(line => RecentShift { shift: line.shift(), attendance: line.attendance }),
     counted: counted.size,

@@ -6,6 +6,7 @@ import ./access
 import ./access { Viewer }
 import ./booking { Attendance, Booking }
 import ./ledger
+import ../share/standing
 import ../share/standing { Standing }
 import ./state { State }
 
@@ -31,7 +32,7 @@ pub fn of_vendor(db: State, viewer: Viewer, today: Today, vendor_id: Str) -> Lis
   var found = List<Progress>()
   for pitch_id in Set.of(recent.map(booking => booking.pitch_id)) {
     if access.pitch(db, pitch_id).is_closed { continue }
-    found.push(summarize(db, today, vendor_id, pitch_id, booked))
+    found.push(summarize(db, viewer, today, vendor_id, pitch_id, booked))
   }
 
   found.sorted_by(progress => (not progress.standing.is_regular(), -progress.counted))
@@ -44,7 +45,7 @@ pub fn on_pitch(
   vendor_id: Str,
   pitch_id: Str,
 ) -> Progress {
-  summarize(db, today, vendor_id, pitch_id, recent_and_coming(db, viewer, today, vendor_id))
+  summarize(db, viewer, today, vendor_id, pitch_id, recent_and_coming(db, viewer, today, vendor_id))
 }
 
 fn recent_and_coming(db: State, viewer: Viewer, today: Today, vendor_id: Str) -> List<Booking> {
@@ -54,11 +55,18 @@ fn recent_and_coming(db: State, viewer: Viewer, today: Today, vendor_id: Str) ->
 
 fn summarize(
   db: State,
+  viewer: Viewer,
   today: Today,
   vendor_id: Str,
   pitch_id: Str,
   booked: [Booking],
 ) -> Progress {
+  // Only the office is given a large figure, and not on their own card.
+  claim if succeeds and result.standing is :behind(figure) | :regular(figure) {
+    figure <= 3 or (viewer.is_office and viewer.vendor_id != vendor_id)
+  }
+
+  tallies = ledger.tallies(db, pitch_id, today)
   here = booked.filter(booking => booking.pitch_id == pitch_id)
   recent = here.filter(booking => today.has_started(booking.shift))
   days_counted = db.periods.recent_days
@@ -69,7 +77,11 @@ fn summarize(
   Progress {
     pitch_id,
     pitch_name: access.pitch(db, pitch_id).name,
-    standing: ledger.standing_of(db, pitch_id, vendor_id, today),
+    standing: if viewer.is_office_for(vendor_id) {
+      standing.exact_standing_of(vendor_id, tallies)
+    } else {
+      standing.standing_of(vendor_id, tallies)
+    },
     days: days_after(today.date, 1 - days_counted).through(today.date),
     recent: recent.map(booking => RecentShift {
       shift: booking.shift,

@@ -1,6 +1,8 @@
 // How a vendor stands on one pitch, with a square for each shift that they've had there lately.
 import icons { Icon }
+import time { Date }
 import ../../share/shifts { Half, Shift, short_date }
+import ../../share/standing { largest_figure }
 import ../../src/booking { Attendance }
 import ../../src/progress { Progress }
 import ./words
@@ -21,24 +23,18 @@ pub view ProgressCard(progress: Progress, title: Text, children: view()) {
 view Verdict(progress: Progress) {
   <div class="verdict">
     match progress.standing {
-      :regular(rival_needs) => {
-        <b><Icon name={icons.star}/>"The regular"</b>
-        <p class.close={rival_needs <= 2}>
-          "Another vendor is {shifts(rival_needs)} from taking over."
-        </p>
-      }
-      :unrivaled => {
-        <b><Icon name={icons.star}/>"The regular"</b>
-        if progress.counts_until is some(day) {
-          <p>
-            "Nobody else has a shift that counts. With no more shifts, it ends after {short_date(day)}."
-          </p>
-        }
-      }
-      :behind(needed) => {
-        <b>"{shifts(needed)} to go"</b>
-        <p>"That's how many more it takes to become the regular, as things stand."</p>
-      }
+      :regular(rival_needs) => <Regular
+        rival_needs={shifts(rival_needs)}
+        is_close={rival_needs <= 2}
+        counts_until={progress.counts_until}
+      />
+      :far_ahead => <Regular
+        rival_needs="more than {shifts(largest_figure)}"
+        is_close={false}
+        counts_until={progress.counts_until}
+      />
+      :behind(needed) => <Behind needed={shifts(needed)}/>
+      :far_behind => <Behind needed="More than {shifts(largest_figure)}"/>
       :outsider => {
         <b>"Not in the running yet"</b>
         <p>
@@ -51,6 +47,19 @@ view Verdict(progress: Progress) {
       }
     }
   </div>
+}
+
+view Regular(rival_needs: Text, is_close: Bool, counts_until: Date?) {
+  <b><Icon name={icons.star}/>"The regular"</b>
+  <p class.close={is_close}>"Another vendor is {rival_needs} from taking over."</p>
+  if counts_until is some(day) {
+    <p>"With no more worked, shifts here count until {short_date(day)}."</p>
+  }
+}
+
+view Behind(needed: Text) {
+  <b>"{needed} to go"</b>
+  <p>"That's how many more it takes to become the regular, as things stand."</p>
 }
 
 fn shifts(count: Int) -> Text { count.with_noun("shift", "shifts") }

@@ -1,0 +1,61 @@
+// Days are counted from 1 March, so day 0 is 28 February and day -19 is the 9th.
+import test_tabs
+import server/scenarios
+import ../share/shifts { afternoon, morning }
+import ./attendance { mark, recorded }
+import ./bookings { Cast, cast }
+import ./history
+import ./home { verdicts }
+import ./main { play }
+import ./people { promote }
+import ./standings
+
+test "far from the regular, a vendor is told more than 3, and the office the exact figure"
+    with scenarios, test_tabs {
+  (attendance, needed) =
+    each((Attendance.attended, 21), (Attendance.missed, 20), (Attendance.excused, 21))
+  play(() => {
+    Cast { office, ann, ann_id, bo, bo_id, station, .. } = cast()
+    for day in -19..=0 { _ = recorded(office, station, morning(day), ann_id) }
+    _ = recorded(office, station, afternoon(0), bo_id)
+    _ = recorded(office, station, morning(1), ann_id, attendance)
+
+    expect verdicts(bo.open_tab("/"))[0] == "More than 3 shifts to go"
+    expect verdicts(ann.open_tab("/"))[..2]
+      == ["The regular", "Another vendor is more than 3 shifts from taking over."]
+    expect office.send(Server.standings.of_pitch(station)).map(it => it.needed) == [0, needed]
+    expect verdicts(office.open_tab("/office/vendors/{bo_id}"))[0] == "{needed} shifts to go"
+
+    promote("bo", :staff)
+    expect bo.send(Server.history.of_vendor(bo_id)).pitches[0].standing is :far_behind
+  })
+}
+
+test "a figure of 3 is given to both vendors, and one of 4 to neither" with scenarios, test_tabs {
+  play(() => {
+    Cast { office, ann, ann_id, bo, bo_id, station, .. } = cast()
+    for day in -4..=0 { _ = recorded(office, station, morning(day), ann_id) }
+    for day in [-2, -1] { _ = recorded(office, station, afternoon(day), bo_id) }
+    latest = recorded(office, station, afternoon(0), bo_id)
+    expect verdicts(ann.open_tab("/"))[1] == "Another vendor is 3 shifts from taking over."
+    expect verdicts(bo.open_tab("/"))[0] == "3 shifts to go"
+
+    mark(office, latest, :unrecorded, from: :attended)
+    expect verdicts(ann.open_tab("/"))[1]
+      == "Another vendor is more than 3 shifts from taking over."
+    expect verdicts(bo.open_tab("/"))[0] == "More than 3 shifts to go"
+  })
+}
+
+test "a regular with no rival is told what a newcomer would need, in the same words"
+    with scenarios, test_tabs {
+  play(() => {
+    Cast { office, ann, ann_id, station, .. } = cast()
+    for day in [-1, 0] { _ = recorded(office, station, morning(day), ann_id) }
+    expect verdicts(ann.open_tab("/")) == [
+      "The regular",
+      "Another vendor is 3 shifts from taking over.",
+      "With no more worked, shifts here count until Sat 27 Mar.",
+    ]
+  })
+}
