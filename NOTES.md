@@ -94,7 +94,8 @@ Privacy:
   the regular. The office's figures are exact, except on the card of the vendor that they're linked to.
 - A regular with no rival is told, in the same words, what a newcomer would need. That's one more than
   a vendor would who started there before them and comes back.
-- Every regular is shown the last day on which any of their own shifts would still count.
+- Every regular is shown the last day on which any of their own shifts would still count. That includes
+  one that's excused ahead, even if there are days before it on which none counts.
 - A vendor who has left is nobody's regular. One vendor can be the regular of several pitches.
 - A vendor can ask to be excused, before a shift or after it, while it's recent enough to count.
   Asking changes nothing until the office excuses the shift. If it declines, they can ask again.

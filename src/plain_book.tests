@@ -96,13 +96,16 @@ fn PlainBook.standing(self, pitch_id: Str, vendor_id: Str, is_for_office: Bool) 
   if closest <= 3 or is_for_office { :regular(closest) } else { :far_ahead }
 }
 
-// Lets one midnight after another pass, until none of their shifts counts.
+// Looks at the end of each coming day, until all of their shifts are too old.
 fn PlainBook.counts_until(self, pitch_id: Str, vendor_id: Str) -> Date? {
-  if @counted(pitch_id, vendor_id).is_empty() { return none }
+  own = @lines.filter(line => line.vendor_id == vendor_id)
+  var later = PlainBook { ..self, lines: own, hour: 23 }, last: Date? = none
+  while own.any(line => not later.is_too_old(line)) {
+    if not later.counted(pitch_id, vendor_id).is_empty() { last = march(later.day) }
+    later.day += 1
+  }
 
-  var later = PlainBook { ..self, day: @day + 1, hour: 0 }
-  while not later.counted(pitch_id, vendor_id).is_empty() { later.day += 1 }
-  march(later.day - 1)
+  last
 }
 
 // All that a vendor's card for this pitch should say.

@@ -20,7 +20,7 @@ pub data Progress {
   recent: List<RecentShift>,
   counted: Int,
   expiring: Int,        // how many of those will have stopped counting a week from now
-  counts_until: Date?,  // the last day before they'd have none, if they worked no more shifts
+  counts_until: Date?,  // the last day that any would count, including those excused ahead
 }
 
 // Covers each pitch that's in use where they've had a recent shift, with their best first.
@@ -70,9 +70,10 @@ fn summarize(
   here = booked.filter(booking => booking.pitch_id == pitch_id)
   recent = here.filter(booking => today.has_started(booking.shift))
   days_counted = db.periods.recent_days
-  last_days = recent
-    .filter(booking => booking.attendance.counts())
-    .map(booking => days_after(booking.shift.date, days_counted - 1))
+  credited = here.filter(booking => booking.attendance.counts()).map(booking => booking.shift)
+  last_days = credited
+    .filter(shift => today.has_started(shift))
+    .map(shift => days_after(shift.date, days_counted - 1))
 
   Progress {
     pitch_id,
@@ -89,18 +90,6 @@ fn summarize(
     }),
     counted: last_days.size,
     expiring: last_days.count(day => day < days_after(today.date, 7)),
-    counts_until: last_days.last().map(day => kept_until(day, here, days_counted)),
+    counts_until: credited.last().map(shift => days_after(shift.date, days_counted - 1)),
   }
-}
-
-// A shift that was excused ahead of time carries a standing on, if it comes before that has ended.
-fn kept_until(last_day: Date, booked: [Booking], days_counted: Int) -> Date {
-  var until = last_day
-  for booking in booked {
-    if booking.attendance.counts() and booking.shift.date <= until {
-      until = max(until, days_after(booking.shift.date, days_counted - 1))
-    }
-  }
-
-  until
 }

@@ -59,3 +59,13 @@ test "a regular with no rival is told what a newcomer would need, in the same wo
     ]
   })
 }
+
+test "a shift that's excused ahead sets the last day, even if none counts for a while before it"
+    with scenarios, test_tabs {
+  play(() => {
+    Cast { office, ann, ann_id, station, .. } = cast()
+    _ = recorded(office, station, morning(-17), ann_id)
+    _ = recorded(office, station, morning(14), ann_id, :excused)
+    expect verdicts(ann.open_tab("/"))[2].ends_with("count until Sat 10 Apr.")
+  })
+}
