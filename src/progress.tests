@@ -1,6 +1,6 @@
 // Days are counted from 1 March, so day 0 is 28 February and day -19 is the 9th.
 import test_tabs
-import server/scenarios
+import server/scenarios { TestClient, move_clock }
 import ../share/shifts { afternoon, morning }
 import ./attendance { mark, recorded }
 import ./bookings { Cast, cast }
@@ -67,5 +67,39 @@ test "a shift that's excused ahead sets the last day, even if none counts for a 
     _ = recorded(office, station, morning(-17), ann_id)
     _ = recorded(office, station, morning(14), ann_id, :excused)
     expect verdicts(ann.open_tab("/"))[2].ends_with("count until Sat 10 Apr.")
+  })
+}
+
+const warning = "Without more shifts here, this standing will end soon."
+
+fn is_warned(vendor: TestClient) -> Bool { vendor.open_tab("/").is_visible(warning) }
+
+// Ann leads by six shifts to three, but four of hers are about to drop out.
+fn fading_lead() -> Cast {
+  people = cast()
+  for shift in [
+    morning(-26), afternoon(-26), morning(-25), afternoon(-25), morning(-8), morning(-7),
+  ] {
+    _ = recorded(people.office, people.station, shift, people.ann_id)
+  }
+
+  for day in -4..=-2 {
+    _ = recorded(people.office, people.station, afternoon(day), people.bo_id)
+  }
+
+  people
+}
+
+test "a regular whose lead is about to drop out is warned" with scenarios, test_tabs {
+  play(() => {
+    Cast { ann, bo, .. } = fading_lead()
+    expect verdicts(ann.open_tab("/"))[1]
+      == "Another vendor is more than 3 shifts from taking over."
+    expect is_warned(ann) and not is_warned(bo)
+    move_clock(24h)
+    expect verdicts(ann.open_tab("/"))[1] == "Another vendor is 2 shifts from taking over."
+    expect is_warned(ann)
+    move_clock(24h)
+    expect verdicts(bo.open_tab("/"))[0] == "The regular" and not is_warned(ann)
   })
 }
