@@ -40,11 +40,17 @@ type LineCount = Int where 0 <= it <= 40
 
 // Returns one made-up book, as the server saves it and as the model does. Its shifts crowd onto the
 // days where an answer changes, so that ties and stand-ins are common.
-fn made_up_book(seed: u64, size: LineCount, recent_days: RecentDays) -> (State, PlainBook) {
+fn made_up_book(
+  seed: u64,
+  size: LineCount,
+  recent_days: RecentDays,
+  more_days: [Int] = [],
+) -> (State, PlainBook) {
   var db = empty_book(), plain = PlainBook { vendor_ids, recent_days }, rng = random.new(seed)
   db.periods.recent_days = recent_days
   oldest = 2 - recent_days  // the oldest day that counts on 1 March
-  days = [-400, oldest - 1, oldest, oldest + 6, oldest + 7, 0, 1, 2]
+  var days: List<Int> = [-400, oldest - 1, oldest, oldest + 6, oldest + 7, 0, 1, 2]
+  days.extend(more_days)
   for _ in 0..size {
     attendance = Attendance.all[rng.below(4)]
     line = Line {
@@ -100,6 +106,33 @@ test "the regular, and each vendor's figures, are those that a plain reading of 
   for day in [1, 2] {
     for hour in [0, 6, 7, 12, 13, 23] { expect_same_figures(db, PlainBook { ..plain, day, hour }) }
   }
+}
+
+test "a regular who isn't warned keeps the pitch for seven quiet days, and one who is warned doesn't" (
+  seed: u64,
+  size: LineCount,
+  recent_days: RecentDays,
+) {
+  set_time_limit(2m)
+  var (db, plain) = made_up_book(seed, size, recent_days, more_days: [4 - recent_days, 4, 7, 8])
+  plain.hour = each(0, 9, 23)
+  expect_same_figures(db, plain)
+
+  today = Today { date: march(1), hour: plain.hour }
+  id = regular_of(db, "station", today) else return
+  viewer = access.author(db, saved_state.fake_tx(id, Moment.epoch(), 0))
+  is_warned = progress.on_pitch(db, viewer, today, id, "station").is_at_risk
+  for line in plain.lines {
+    if line.vendor_id != id and not plain.has_started(line) { db.bookings.remove(line.id) }
+  }
+
+  var is_kept = true
+  for hours in plain.hour..=plain.hour + 7 * 24 {
+    later = Today { date: march(1 + hours / 24), hour: hours % 24 }
+    if regular_of(db, "station", later) != id { is_kept = false }
+  }
+
+  expect is_kept != is_warned
 }
 
 test "a shift counts from when it starts to the end of the seventh day" {

@@ -96,6 +96,18 @@ fn PlainBook.standing(self, pitch_id: Str, vendor_id: Str, is_for_office: Bool) 
   if closest <= 3 or is_for_office { :regular(closest) } else { :far_ahead }
 }
 
+// The book as it would stay if nobody worked again, and only this vendor's coming shifts counted.
+fn PlainBook.with_no_more_shifts(self, vendor_id: Str) -> PlainBook {
+  PlainBook { ..self, lines: @lines.filter(line => line.vendor_id == vendor_id or @has_started(line)) }
+}
+
+fn PlainBook.is_at_risk(self, pitch_id: Str, vendor_id: Str) -> Bool {
+  quiet = @with_no_more_shifts(vendor_id)
+  @regular(pitch_id) == vendor_id and [1, 2, 3, 4, 5, 6, 7].any(nights => {
+    PlainBook { ..quiet, day: @day + nights, hour: 0 }.regular(pitch_id) != vendor_id
+  })
+}
+
 // Looks at the end of each coming day, until all of their shifts are too old.
 fn PlainBook.counts_until(self, pitch_id: Str, vendor_id: Str) -> Date? {
   own = @lines.filter(line => line.vendor_id == vendor_id)
@@ -125,6 +137,7 @@ pub fn PlainBook.card(
     pitch_id,
     pitch_name,
     standing: @standing(pitch_id, vendor_id, is_for_office),
+    is_at_risk: @is_at_risk(pitch_id, vendor_id),
     days: List.filled_by(@recent_days, back => march(@day - back)).reversed(),
     recent: had.map(line => RecentShift { shift: line.shift(), attendance: line.attendance }),
     counted: counted.size,

@@ -16,6 +16,7 @@ pub data Progress {
   key pitch_id: Text,
   pitch_name: Text,
   standing: Standing,
+  is_at_risk: Bool = false,  // They're the regular, but without more shifts they soon won't be.
   days: List<Date>,  // the recent period, which ends today
   recent: List<RecentShift>,
   counted: Int,
