@@ -7,9 +7,6 @@
    office keeps booking and excusing more before others take them. If it doesn't, a regular who had
    every morning loses the pitch to their stand-in on day 22. Time away could instead book their
    usual shifts as each day opens, or stop their old shifts dropping out.
-2. **Should the regular's figure allow for shifts that are about to drop out?** It doesn't. A card can
-   say "Another vendor is 4 shifts from taking over" two days before the pitch is lost with no more
-   shifts by anyone. The only warning is the line "4 will drop out within a week".
 
 ## Rules that always hold
 
@@ -48,6 +45,8 @@ Standing:
 - A shift can't be canceled while it's recorded, so a vendor can't wipe out an absence. The exception
   is that the office can cancel one whose pitch it has released.
 - A change of regular never cancels a booking.
+- A regular who is given no warning keeps the pitch for seven days, unless a rival gains shifts or the
+  office changes something.
 
 Privacy:
 
@@ -57,7 +56,8 @@ Privacy:
 - Other vendors see a release as they would a cancellation.
 - The exception to those two is what a vendor can work out from their own standing in a close race.
 - Other vendors' attendance changes nothing that a vendor is shown, except whether a pitch has a
-  regular, whether it's them, what that lets them book, a figure of 3 or less, and a released shift.
+  regular, whether it's them, what that lets them book, a figure of 3 or less, the warning, and a
+  released shift.
 
 ## Other rules
 
@@ -96,6 +96,10 @@ Privacy:
   a vendor would who started there before them and comes back.
 - Every regular is shown the last day on which any of their own shifts would still count. That includes
   one that's excused ahead, even if there are days before it on which none counts.
+- A regular's card has a warning exactly when, with no more shifts worked, they wouldn't be the regular
+  just after one of the next seven midnights. Their own shifts that are excused ahead count once they
+  start, and other vendors' shifts that don't count yet play no part. The warning has no date or
+  number, and doesn't say whether anyone would take over.
 - A vendor who has left is nobody's regular. One vendor can be the regular of several pitches.
 - A vendor can ask to be excused, before a shift or after it, while it's recent enough to count.
   Asking changes nothing until the office excuses the shift. If it declines, they can ask again.

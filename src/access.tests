@@ -12,6 +12,7 @@ import ./main { play }
 import ./newcomers { let_in }
 import ./people { invited }
 import ./pitches { add_pitch }
+import ./progress { give_ann_a_fading_lead }
 import ./state { Periods }
 import ./time_away
 import ./vendors { add_vendor }
@@ -132,6 +133,26 @@ test "a regular who is far ahead can't tell whether their only rival turned up" 
       () => people.office.post_call(Server.attendance.record(seen, :attended)),
     )
     watch_until_tomorrow(people, seen)
+  })
+}
+
+test "a regular's warning doesn't show that a rival's coming shift has been excused"
+    with scenarios {
+  set_time_limit(5m)
+  two_worlds.run(play, worlds => {
+    people = cast_with_an_invitation()
+    give_ann_a_fading_lead(people)
+    Cast { office, ann, ann_id, bo, bo_id, station, .. } = people
+    _ = recorded(office, station, morning(2), ann_id, :excused)
+    booking_id = reserve(bo, station, afternoon(2), bo_id)
+    seen = Seen.of(Mark { booking_id, attendance: :unrecorded })
+    _ = worlds.secretly(owner: bo, outsiders: [ann, anonymous()], () => {
+      office.post_call(Server.attendance.record(seen, :excused))
+    })
+
+    _ = ann.post_call(Server.bookings.cancel(booking_id))
+    _ = ann.post_call(Server.excuses.decline(seen))
+    try_to_release(ann, booking_id)
   })
 }
 

@@ -98,7 +98,10 @@ fn PlainBook.standing(self, pitch_id: Str, vendor_id: Str, is_for_office: Bool) 
 
 // The book as it would stay if nobody worked again, and only this vendor's coming shifts counted.
 fn PlainBook.with_no_more_shifts(self, vendor_id: Str) -> PlainBook {
-  PlainBook { ..self, lines: @lines.filter(line => line.vendor_id == vendor_id or @has_started(line)) }
+  PlainBook {
+    ..self,
+    lines: @lines.filter(line => line.vendor_id == vendor_id or @has_started(line)),
+  }
 }
 
 fn PlainBook.is_at_risk(self, pitch_id: Str, vendor_id: Str) -> Bool {

@@ -1,5 +1,5 @@
-// How one vendor stands on each pitch, for them or the office. Apart from `standing`, it's all from
-// their own bookings.
+// How one vendor stands on each pitch, for them or the office. Apart from `standing` and
+// `is_at_risk`, it's all from their own bookings.
 import time { Date }
 import ../share/shifts { Shift, Today, days_after }
 import ./access
@@ -16,7 +16,7 @@ pub data Progress {
   key pitch_id: Text,
   pitch_name: Text,
   standing: Standing,
-  is_at_risk: Bool = false,  // They're the regular, but without more shifts they soon won't be.
+  is_at_risk: Bool,  // They're the regular, but without more shifts they soon won't be.
   days: List<Date>,  // the recent period, which ends today
   recent: List<RecentShift>,
   counted: Int,
@@ -84,6 +84,7 @@ fn summarize(
     } else {
       standing.standing_of(vendor_id, tallies)
     },
+    is_at_risk: ledger.is_at_risk(db, pitch_id, vendor_id, today, tallies),
     days: days_after(today.date, 1 - days_counted).through(today.date),
     recent: recent.map(booking => RecentShift {
       shift: booking.shift,

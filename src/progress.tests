@@ -23,6 +23,7 @@ test "far from the regular, a vendor is told more than 3, and the office the exa
     expect verdicts(bo.open_tab("/"))[0] == "More than 3 shifts to go"
     expect verdicts(ann.open_tab("/"))[..2]
       == ["The regular", "Another vendor is more than 3 shifts from taking over."]
+    expect not is_warned(ann)
     expect office.send(Server.standings.of_pitch(station)).map(it => it.needed) == [0, needed]
     expect verdicts(office.open_tab("/office/vendors/{bo_id}"))[0] == "{needed} shifts to go"
 
@@ -57,6 +58,7 @@ test "a regular with no rival is told what a newcomer would need, in the same wo
       "Another vendor is 3 shifts from taking over.",
       "With no more worked, shifts here count until Sat 27 Mar.",
     ]
+    expect not is_warned(ann)
   })
 }
 
@@ -75,8 +77,7 @@ const warning = "Without more shifts here, this standing will end soon."
 fn is_warned(vendor: TestClient) -> Bool { vendor.open_tab("/").is_visible(warning) }
 
 // Ann leads by six shifts to three, but four of hers are about to drop out.
-fn fading_lead() -> Cast {
-  people = cast()
+pub fn give_ann_a_fading_lead(people: Cast) {
   for shift in [
     morning(-26), afternoon(-26), morning(-25), afternoon(-25), morning(-8), morning(-7),
   ] {
@@ -86,13 +87,13 @@ fn fading_lead() -> Cast {
   for day in -4..=-2 {
     _ = recorded(people.office, people.station, afternoon(day), people.bo_id)
   }
-
-  people
 }
 
 test "a regular whose lead is about to drop out is warned" with scenarios, test_tabs {
   play(() => {
-    Cast { ann, bo, .. } = fading_lead()
+    people = cast()
+    give_ann_a_fading_lead(people)
+    Cast { ann, bo, .. } = people
     expect verdicts(ann.open_tab("/"))[1]
       == "Another vendor is more than 3 shifts from taking over."
     expect is_warned(ann) and not is_warned(bo)
@@ -101,5 +102,34 @@ test "a regular whose lead is about to drop out is warned" with scenarios, test_
     expect is_warned(ann)
     move_clock(24h)
     expect verdicts(bo.open_tab("/"))[0] == "The regular" and not is_warned(ann)
+  })
+}
+
+test "a regular's own excused shift can lift the warning, and a rival's doesn't bring it back"
+    with scenarios, test_tabs {
+  play(() => {
+    people = cast()
+    give_ann_a_fading_lead(people)
+    Cast { office, ann, ann_id, bo_id, station, .. } = people
+    _ = recorded(office, station, morning(2), ann_id, :excused)
+    expect not is_warned(ann)
+
+    before = ann.send(Server.home.overview())
+    _ = recorded(office, station, afternoon(2), bo_id, :excused)
+    expect ann.send(Server.home.overview()) == before
+  })
+}
+
+test "a regular with no rival is warned from seven midnights before their last shift drops out"
+    with scenarios, test_tabs {
+  (day, is_warned_today) = each((-20, true), (-19, false))
+  play(() => {
+    Cast { office, ann, ann_id, station, .. } = cast()
+    _ = recorded(office, station, morning(day), ann_id)
+    expect is_warned(ann) == is_warned_today
+    move_clock(14h + 50m)
+    expect is_warned(ann) == is_warned_today
+    move_clock(10m)
+    expect is_warned(ann)
   })
 }

@@ -12,6 +12,9 @@ pub view ProgressCard(progress: Progress, title: Text, children: view()) {
   <article class="card progress" class.regular={progress.standing.is_regular()}>
     <header><h3>{title}</h3>children()</header>
     <Verdict progress={progress}/>
+    if progress.is_at_risk {
+      <p class="alert warning">"Without more shifts here, this standing will end soon."</p>
+    }
     <RecentShifts progress={progress}/>
     <p class="tally">
       "{progress.counted.with_noun("shift counts", "shifts count")} from the last {progress.days.size} days."
