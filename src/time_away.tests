@@ -1,5 +1,5 @@
-import test_tabs { css }
-import server/scenarios { move_clock }
+import test_tabs { BrowserTab, css, wait }
+import server/scenarios { TestClient, move_clock }
 import ../share/shifts { afternoon, march, morning }
 import ./attendance { recorded }
 import ./bookings { Cast, cast, reserve }
@@ -62,5 +62,32 @@ test "a vendor who is back early can book elsewhere, though a stand-in has their
     tab.click("Cancel the shift")
     _ = reserve(ann, market, morning(4), ann_id)
     expect bo.send(Server.history.mine()).shifts.map(row => row.pitch_name) == ["Station"]
+  })
+}
+
+// Gives the vendor time away by the form, and returns the office's tab.
+fn give_time_away(office: TestClient, vendor_id: Str, first_day: Int, last_day: Int) -> BrowserTab {
+  tab = office.open_tab("/office/vendors/{vendor_id}")
+  tab.click("Time away")
+  tab.type("First day", "{march(first_day)}")
+  tab.type("Last day", "{march(last_day)}")
+  tab.click("Excuse shifts")
+  tab
+}
+
+test "the office is told which days of time away aren't covered, until it dismisses that"
+    with scenarios, test_tabs {
+  runs_on = each(true, false)
+  play(() => {
+    Cast { office, ann, ann_id, station, .. } = cast()
+    for day in 1..=7 { _ = reserve(ann, station, morning(day), ann_id) }
+    tab = give_time_away(office, ann_id, 1, if runs_on { 35 } else { 7 })
+    expect tab.is_visible("7 shifts were excused.")
+
+    notice = "Mon 8 Mar to Sun 4 Apr aren't covered. ann has no booking then, so nothing counts for them on those days."
+    wait(10m)
+    expect tab.is_visible(notice) == runs_on
+    if runs_on { tab.click("Dismiss") }
+    expect tab.count(css("dialog[open]")) == 0 and not tab.screen().contains("covered")
   })
 }
