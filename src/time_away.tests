@@ -1,7 +1,9 @@
+import random
 import test_tabs { BrowserTab, css, wait }
 import server/scenarios { TestClient, move_clock }
-import ../share/shifts { afternoon, march, morning }
+import ../share/shifts { Half, afternoon, march, morning, short_date }
 import ./attendance { recorded }
+import ./booking { Attendance }
 import ./bookings { Cast, cast, reserve }
 import ./main { play }
 import ./history
@@ -89,5 +91,41 @@ test "the office is told which days of time away aren't covered, until it dismis
     expect tab.is_visible(notice) == runs_on
     if runs_on { tab.click("Dismiss") }
     expect tab.count(css("dialog[open]")) == 0 and not tab.screen().contains("covered")
+  })
+}
+
+test "whatever is booked, the office is told just the days after the last booking in the time away" (
+  seed: u64,
+) with scenarios, test_tabs {
+  set_time_limit(5m)
+  play(() => {
+    Cast { office, ann_id, bo_id, station, market, .. } = cast()
+    var rng = random.new(seed), booked = List<Int>()
+    _ = reserve(office, market, morning(8), bo_id)
+    for day in -3..=8 {
+      if rng.below(2) == 0 { continue }
+      attendance = Attendance.all[if day < 1 { rng.below(4) } else { 0 }]
+      shift = Shift { date: march(day), half: Half.all[rng.below(2)] }
+      _ = recorded(
+        office,
+        [station, market][if day < 8 { rng.below(2) } else { 0 }],
+        shift,
+        ann_id,
+        attendance,
+      )
+      booked.push(day)
+    }
+
+    // Later tries overlap earlier ones, so some find nothing left to excuse.
+    for _ in 0..4 {
+      first = rng.below(12) - 3
+      last = first + rng.below(8)
+      shown = give_time_away(office, ann_id, first, last).screen()
+      latest = booked.filter(day => first <= day <= last).max() else last
+      expect shown.contains("n't covered") == (latest < last)
+      (from, to) = (short_date(march(latest + 1)), short_date(march(last)))
+      if latest + 1 == last { expect shown.contains("{to} isn't covered.") }
+      if latest + 1 < last { expect shown.contains("{from} to {to} aren't covered.") }
+    }
   })
 }
