@@ -2,11 +2,12 @@
 
 ## Open questions
 
-1. **Should a long excused absence freeze a standing?** Only booked shifts can be excused, and they
-   can only be booked two weeks ahead. So six weeks of time away covers the first two, unless the
-   office keeps booking and excusing more before others take them. If it doesn't, a regular who had
-   every morning loses the pitch to their stand-in on day 22. Time away could instead book their
-   usual shifts as each day opens, or stop their old shifts dropping out.
+1. **Should a long excused absence freeze a standing?** This is a limit that's still to be lifted.
+   Only booked shifts can be excused, and they can only be booked two weeks ahead. So six weeks of time
+   away covers the first two, unless the office keeps booking and excusing more before others take
+   them. It's told which days are left, but if it does nothing, a regular who had every morning loses
+   the pitch to their stand-in on day 22. Time away could instead book their usual shifts as each day
+   opens, or stop their old shifts dropping out.
 
 ## Rules that always hold
 
@@ -106,5 +107,8 @@ Privacy:
   A request waits until it's declined or the shift counts, and waits again if that mark is taken back.
 - Time away excuses a vendor's booked, unrecorded shifts between two days, and can release those.
   It doesn't release one that was already excused.
+- If time away runs past the day of the vendor's last booking within it, the office is told which days
+  come after that, and that nothing counts for the vendor on them. That stays on the screen until it's
+  dismissed, and is said even if nothing was left to excuse. Gaps before that booking aren't listed.
 - A change of time zone leaves every mark as it is, even on a shift that now hasn't started.
 - A vendor's record lists the last year. Older shifts are kept, and still decide who started first.

@@ -3,15 +3,18 @@ import calls
 import time { Date }
 import server/backend { Staff, Tx }
 import server/private_rows { Private }
-import ../share/shifts { Shift }
+import ../share/shifts { Shift, days_after, short_date }
 import ./access
-import ./access { Viewer }
+import ./access { Entry, Viewer }
 import ./booking { Booking, Bookings }
 import ./booking_rules
 import ./state { State }
 
-// Excuses the vendor's shifts on these days, and returns how many. It leaves alone any that has
-// been recorded, so it can't undo a colleague's mark.
+// `notice` says which days aren't covered, if the time away runs past its last booking.
+pub data Outcome { excused: Int, notice: Text? }
+
+// Excuses the vendor's shifts on these days. It leaves alone any that has been recorded, so it
+// can't undo a colleague's mark.
 export mutation excuse(
   _: Staff,
   edit db: State,
@@ -20,23 +23,40 @@ export mutation excuse(
   first_day: Date,
   last_day: Date,
   releases_pitches: Bool,
-) -> Int {
+) -> Outcome {
   author = access.author(db, tx)
-  _ = access.vendor_to_manage(db, author, vendor_id)
+  vendor = access.vendor_to_manage(db, author, vendor_id)
   if last_day < first_day {
     fail calls.invalid("The last day can't be before the first.", field: "last_day")
   }
 
   from = Shift { date: first_day, half: :morning }.number()
   through = Shift { date: last_day, half: :afternoon }.number()
-  ids = access.diary(db, author, vendor_id, from: from, through: through).map(entry => entry.id)
+  booked = access.diary(db, author, vendor_id, from: from, through: through)
+  notice = uncovered_days(vendor.name, booked, last_day)
 
+  ids = booked.map(entry => entry.id)
   excused = excuse_each(edit db.bookings, author, vendor_id, ids, releases_pitches)
   if excused == 0 {
-    fail calls.invalid("They have no unrecorded shifts on those days.")
+    refusal = "They have no unrecorded shifts on those days."
+    fail calls.invalid(if notice is some(days) { "{refusal} {days}" } else { refusal })
   }
 
-  excused
+  Outcome { excused, notice }
+}
+
+fn uncovered_days(name: Str, booked: [Entry], last_day: Date) -> Text? {
+  last_booked = (try booked.last()).booking.shift.date
+  if last_booked == last_day { return none }
+
+  first_day = days_after(last_booked, 1)
+  why = "{name} has no booking then, so nothing counts for them"
+  if first_day == last_day {
+    return "{short_date(last_day)} isn't covered. {why} on that day."
+  }
+
+  year = if last_day.year == first_day.year { "" } else { " {last_day.year}" }
+  "{short_date(first_day)} to {short_date(last_day)}{year} aren't covered. {why} on those days."
 }
 
 fn excuse_each(

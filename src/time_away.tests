@@ -1,6 +1,6 @@
 import random
 import test_tabs { BrowserTab, css, wait }
-import server/scenarios { TestClient, move_clock }
+import server/scenarios { TestClient, becomes_true, move_clock }
 import ../share/shifts { Half, afternoon, march, morning, short_date }
 import ./attendance { recorded }
 import ./booking { Attendance }
@@ -42,7 +42,7 @@ test "a regular keeps their pitch through a week away, though a stand-in works e
     Cast { office, ann_id, bo_id, station, .. } = cast()
     _ = recorded(office, station, morning(0), ann_id)
     for day in 2..=7 { _ = reserve(office, station, morning(day), ann_id) }
-    expect office.send(Server.time_away.excuse(ann_id, march(2), march(7), true)) == 6
+    expect office.send(Server.time_away.excuse(ann_id, march(2), march(7), true)).excused == 6
 
     move_clock(24h * 6)
     for day in 2..=7 { _ = recorded(office, station, morning(day), bo_id) }
@@ -67,37 +67,58 @@ test "a vendor who is back early can book elsewhere, though a stand-in has their
   })
 }
 
-// Gives the vendor time away by the form, and returns the office's tab.
-fn give_time_away(office: TestClient, vendor_id: Str, first_day: Int, last_day: Int) -> BrowserTab {
+// Returns the office's tab, with the form ready to send for time away from today.
+fn fill_in_time_away(office: TestClient, vendor_id: Str, last_day: Int) -> BrowserTab {
   tab = office.open_tab("/office/vendors/{vendor_id}")
   tab.click("Time away")
-  tab.type("First day", "{march(first_day)}")
   tab.type("Last day", "{march(last_day)}")
-  tab.click("Excuse shifts")
   tab
 }
 
 test "the office is told which days of time away aren't covered, until it dismisses that"
     with scenarios, test_tabs {
+  set_time_limit(2m)
   runs_on = each(true, false)
   play(() => {
     Cast { office, ann, ann_id, station, .. } = cast()
     for day in 1..=7 { _ = reserve(ann, station, morning(day), ann_id) }
-    tab = give_time_away(office, ann_id, 1, if runs_on { 35 } else { 7 })
+    tab = fill_in_time_away(office, ann_id, if runs_on { 35 } else { 7 })
+    tab.click("Excuse shifts")
     expect tab.is_visible("7 shifts were excused.")
 
     notice = "Mon 8 Mar to Sun 4 Apr aren't covered. ann has no booking then, so nothing counts for them on those days."
     wait(10m)
     expect tab.is_visible(notice) == runs_on
-    if runs_on { tab.click("Dismiss") }
+    if runs_on { tab.click("Got it") }
     expect tab.count(css("dialog[open]")) == 0 and not tab.screen().contains("covered")
+  })
+}
+
+test "the days that aren't covered are shown even if the first reply is lost"
+    with scenarios, test_tabs {
+  play(() => {
+    Cast { office, ann, ann_id, station, .. } = cast()
+    _ = reserve(ann, station, morning(2), ann_id)
+    tab = fill_in_time_away(office, ann_id, 3)
+    tab.set_network(:lost_reply(1))
+    tab.click("Excuse shifts")
+    expect becomes_true(15s, () => tab.screen().contains("Wed 3 Mar isn't covered."))
+  })
+}
+
+test "time away that runs to the end of the calendar says which year that is" with scenarios {
+  play(() => {
+    Cast { office, ann, ann_id, station, .. } = cast()
+    _ = reserve(ann, station, morning(2), ann_id)
+    (first, last) = (Date { year: 1, month: 1, day: 1 }, Date { year: 9999, month: 12, day: 31 })
+    notice = office.send(Server.time_away.excuse(ann_id, first, last, false)).notice else ""
+    expect notice.starts_with("Wed 3 Mar to Fri 31 Dec 9999 aren't covered.")
   })
 }
 
 test "whatever is booked, the office is told just the days after the last booking in the time away" (
   seed: u64,
-) with scenarios, test_tabs {
-  set_time_limit(5m)
+) with scenarios {
   play(() => {
     Cast { office, ann_id, bo_id, station, market, .. } = cast()
     var rng = random.new(seed), booked = List<Int>()
@@ -120,12 +141,12 @@ test "whatever is booked, the office is told just the days after the last bookin
     for _ in 0..4 {
       first = rng.below(12) - 3
       last = first + rng.below(8)
-      shown = give_time_away(office, ann_id, first, last).screen()
+      reply = office.post_call(Server.time_away.excuse(ann_id, march(first), march(last), false))
       latest = booked.filter(day => first <= day <= last).max() else last
-      expect shown.contains("n't covered") == (latest < last)
+      expect reply.contains("n't covered") == (latest < last)
       (from, to) = (short_date(march(latest + 1)), short_date(march(last)))
-      if latest + 1 == last { expect shown.contains("{to} isn't covered.") }
-      if latest + 1 < last { expect shown.contains("{from} to {to} aren't covered.") }
+      if latest + 1 == last { expect reply.contains("{to} isn't covered.") }
+      if latest + 1 < last { expect reply.contains("{from} to {to} aren't covered.") }
     }
   })
 }

@@ -6,11 +6,13 @@ import /src/time_away
 import /src/vendors { ListedVendor }
 import ../layout { Field, SaveOrCancel }
 
-pub view TimeAwayDialog(vendor: ListedVendor, today: Date, on.close) {
+// `on.uncovered` gets a notice that has to outlast this dialog, and that a toast would drop too soon.
+pub view TimeAwayDialog(vendor: ListedVendor, today: Date, on.uncovered: Text, on.close) {
   fn excuse(first_day: Date, last_day: Date, releases_pitches: Bool) {
-    count = await Server.time_away.excuse(vendor.id, first_day, last_day, releases_pitches)
-    toasts.show("{count.with_noun("shift was", "shifts were")} excused.", kind: :success)
+    outcome = await Server.time_away.excuse(vendor.id, first_day, last_day, releases_pitches)
+    toasts.show("{outcome.excused.with_noun("shift was", "shifts were")} excused.", kind: :success)
     await on.close()
+    if outcome.notice is some(notice) { await on.uncovered(notice) }
   }
 
   <dialog.Dialog aria-label="Time away" on.close={on.close()}>
@@ -29,4 +31,12 @@ pub view TimeAwayDialog(vendor: ListedVendor, today: Date, on.close) {
       <SaveOrCancel save="Excuse shifts" on.cancel={on.close()}/>
     </form>
   </dialog.Dialog>
+}
+
+pub view UncoveredDialog(notice: Text, on.close) {
+  <dialog.AlertDialog aria-label="Some days aren't covered" on.close={on.close()}>
+    <h2>"Some days aren't covered"</h2>
+    <p class="alert warning" role="alert">{notice}</p>
+    <footer><button class="primary" on.click={on.close()}>"Got it"</button></footer>
+  </dialog.AlertDialog>
 }

@@ -6,13 +6,14 @@ import /src/vendors { ListedVendor }
 import ../history_table { HistoryTable }
 import ../layout { Shell }
 import ../progress_card { ProgressCard, SquaresKey }
-import ./time_away_dialog { TimeAwayDialog }
+import ./time_away_dialog { TimeAwayDialog, UncoveredDialog }
 import ./vendor_forms { EditVendorDialog }
 
 view VendorScreen(id: Text) at "/office/vendors/{id}" in Shell {
   live vendor = await Server.vendors.one(id)
   live record = await Server.history.of_vendor(id)
   var is_excusing = false
+  var uncovered: Text? = none
 
   <title>{@vendor.details.name}</title>
   <VendorHeader vendor={@vendor} may_manage={@record.may_manage}/>
@@ -41,8 +42,9 @@ view VendorScreen(id: Text) at "/office/vendors/{id}" in Shell {
     <HistoryTable rows={@record.shifts}/>
   </section>
   if @is_excusing {
-    <TimeAwayDialog vendor={@vendor} today={@record.today} on.close={@is_excusing = false}/>
+    <TimeAwayDialog vendor={@vendor} today={@record.today} on.uncovered={@uncovered = value} on.close={@is_excusing = false}/>
   }
+  if @uncovered is some(notice) { <UncoveredDialog notice={notice} on.close={@uncovered = none}/> }
 }
 
 view VendorHeader(vendor: ListedVendor, may_manage: Bool) {
