@@ -9,7 +9,7 @@ import ./excuses
 import ./history
 import ./main { play }
 import ./newcomers
-import ./people { promote }
+import ./people { invited, promote }
 import ./roles { Role }
 import ./standings
 import ./time_away
@@ -128,5 +128,13 @@ test "the office's screens give someone a vendor's buttons for their own shifts"
     tab.click("Cancel bo, Mon 1 Mar, afternoon")
     tab.click("Cancel the shift")
     expect bo.send(Server.history.mine()).shifts.map(row => row.shift) == [morning(1)]
+  })
+}
+
+test "staff can't link another account to their own record" with scenarios {
+  play(() => {
+    (Cast { bo, bo_id, .. }, (_, account_id)) = (cast(), invited("cy"))
+    promote("bo", :staff)
+    expect needs_a_colleague(bo.post_call(Server.newcomers.link(account_id, bo_id)))
   })
 }
