@@ -2,7 +2,11 @@
 
 ## Open questions
 
-1. **Should a long excused absence freeze a standing?** This is a limit that's still to be lifted.
+1. **Should the date on a regular's card stop at a gap?** Say that her last shift counts until 10 March,
+   and her next is excused for the 14th. We read "the last day on which any of their own shifts would
+   still count" as 10 April, though none counts from 11 March until that shift starts. She's
+   warned from 4 March. The card could say 10 March instead.
+2. **Should a long excused absence freeze a standing?** This is a limit that's still to be lifted.
    Only booked shifts can be excused, and they can only be booked two weeks ahead. So six weeks of time
    away covers the first two, unless the office keeps booking and excusing more before others take
    them. It's told which days are left, but if it does nothing, a regular who had every morning loses
@@ -100,7 +104,8 @@ Privacy:
 - A regular's card has a warning exactly when, with no more shifts worked, they wouldn't be the regular
   just after one of the next seven midnights. Their own shifts that are excused ahead count once they
   start, and other vendors' shifts that don't count yet play no part. The warning has no date or
-  number, and doesn't say whether anyone would take over.
+  number, and doesn't say whether anyone would take over. With "recent" set to 7 days, every regular
+  has it unless they have a shift excused ahead.
 - A vendor who has left is nobody's regular. One vendor can be the regular of several pitches.
 - A vendor can ask to be excused, before a shift or after it, while it's recent enough to count.
   Asking changes nothing until the office excuses the shift. If it declines, they can ask again.
