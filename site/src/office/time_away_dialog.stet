@@ -6,7 +6,8 @@ import /src/time_away
 import /src/vendors { ListedVendor }
 import ../layout { Field, SaveOrCancel }
 
-// `on.uncovered` gets a notice that has to outlast this dialog, and that a toast would drop too soon.
+// `on.uncovered` gets a notice that has to outlast this dialog, and that a toast would drop too
+// soon.
 pub view TimeAwayDialog(vendor: ListedVendor, today: Date, on.uncovered: Text, on.close) {
   fn excuse(first_day: Date, last_day: Date, releases_pitches: Bool) {
     outcome = await Server.time_away.excuse(vendor.id, first_day, last_day, releases_pitches)

@@ -42,9 +42,16 @@ view VendorScreen(id: Text) at "/office/vendors/{id}" in Shell {
     <HistoryTable rows={@record.shifts}/>
   </section>
   if @is_excusing {
-    <TimeAwayDialog vendor={@vendor} today={@record.today} on.uncovered={@uncovered = value} on.close={@is_excusing = false}/>
+    <TimeAwayDialog
+      vendor={@vendor}
+      today={@record.today}
+      on.uncovered={@uncovered = value}
+      on.close={@is_excusing = false}
+    />
   }
-  if @uncovered is some(notice) { <UncoveredDialog notice={notice} on.close={@uncovered = none}/> }
+  if @uncovered is some(notice) {
+    <UncoveredDialog notice={notice} on.close={@uncovered = none}/>
+  }
 }
 
 view VendorHeader(vendor: ListedVendor, may_manage: Bool) {
