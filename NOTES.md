@@ -2,16 +2,10 @@
 
 ## Open questions
 
-1. **Should the date on a regular's card stop at a gap?** Say that her last shift counts until 10 March,
-   and her next is excused for the 14th. We read "the last day on which any of their own shifts would
-   still count" as 10 April, though none counts from 11 March until that shift starts. She's
-   warned from 4 March. The card could say 10 March instead.
-2. **Should a long excused absence freeze a standing?** This is a limit that's still to be lifted.
-   Only booked shifts can be excused, and they can only be booked two weeks ahead. So six weeks of time
-   away covers the first two, unless the office keeps booking and excusing more before others take
-   them. It's told which days are left, but if it does nothing, a regular who had every morning loses
-   the pitch to their stand-in on day 22. Time away could instead book their usual shifts as each day
-   opens, or stop their old shifts dropping out.
+1. **Should time away that's over still block another?** Say that Ann's ran to 10 March, and on the
+   12th the office gives her the 10th to the 20th. We refuse that as an overlap, and name the earlier
+   one's days, since it's no longer shown. The office can start from the 11th, and mark any earlier
+   shift by hand.
 
 ## Rules that always hold
 
@@ -19,14 +13,15 @@ Who may see and do what:
 
 - A **visitor** sees only the sign-in form. Someone who has **just joined** sees only their own
   account and the house rules, until the office says which vendor they are.
-- A **vendor** sees the pitches, which shifts are open, and their own bookings, attendance and
-  standing. They book and cancel for themselves, and can ask to be excused.
-- **Office staff** see everything. They keep the lists of pitches and vendors, book and cancel for
-  any vendor, and record attendance.
+- A **vendor** sees the pitches, which shifts are open, and their own bookings, attendance,
+  standing, usual shifts and time away. They book and cancel for themselves, add and remove their
+  usual shifts, and can ask to be excused.
+- **Office staff** see everything. They keep the lists of pitches and vendors, book, cancel and keep
+  usual shifts for any vendor, record attendance, and give and end time away.
 - An **admin** also sets the house rules and gives out roles.
 - Over the vendor that it's linked to, a staff or admin account has only a vendor's powers. A
-  colleague has to mark, clear or release those shifts, give time away, answer a request, book a
-  shift that's over, cancel one that has started, and edit or unlink that vendor.
+  colleague has to mark, clear or release those shifts, give or end time away, answer a request, book
+  a shift that's over, cancel one that has started, and edit or unlink that vendor.
 
 Booking:
 
@@ -36,6 +31,8 @@ Booking:
 - A vendor can't book or cancel for anyone else, book a shift that's over, or cancel one that has
   started.
 - A booking never moves to another vendor, pitch or shift.
+- A usual shift never makes a booking that its vendor couldn't have made by hand at that moment.
+- A vendor has at most one usual shift for a weekday and half. Removing one cancels no booking.
 
 Standing:
 
@@ -46,6 +43,8 @@ Standing:
   was. A booking that they missed or canceled isn't a start.
 - An excused shift counts just as an attended one does. A missed or unrecorded one doesn't count.
 - Only the office records attendance, and nobody records their own.
+- No shift is excused unless the office marked it, or gave time away that covers it. Time away never
+  covers a later booking by hand, or a usual shift that the vendor adds later.
 - Nobody has attended or missed a shift before it starts.
 - A shift can't be canceled while it's recorded, so a vendor can't wipe out an absence. The exception
   is that the office can cancel one whose pitch it has released.
@@ -61,8 +60,12 @@ Privacy:
 - Other vendors see a release as they would a cancellation.
 - The exception to those two is what a vendor can work out from their own standing in a close race.
 - Other vendors' attendance changes nothing that a vendor is shown, except whether a pitch has a
-  regular, whether it's them, what that lets them book, a figure of 3 or less, the warning, and a
-  released shift.
+  regular, whether it's them, what that lets them book, a figure of 3 or less, the warning, a
+  released shift, and which shifts get booked automatically.
+- That last one is an exception to all of these. Attendance decides whether a usual shift is paused,
+  how far ahead it books and who goes first, and other vendors see which shifts are then taken.
+- Unless the office releases the pitch, other vendors see the same shifts taken whether a vendor is on
+  time away or is marked attended each day.
 
 ## Other rules
 
@@ -100,7 +103,8 @@ Privacy:
 - A regular with no rival is told, in the same words, what a newcomer would need. That's one more than
   a vendor would who started there before them and comes back.
 - Every regular is shown the last day on which any of their own shifts would still count. That includes
-  one that's excused ahead, even if there are days before it on which none counts.
+  one that's excused ahead, and the date doesn't stop at a gap. If her last shift counts until 10
+  March and her next is excused for the 14th, her card says 10 April.
 - A regular's card has a warning exactly when, with no more shifts worked, they wouldn't be the regular
   just after one of the next seven midnights. Their own shifts that are excused ahead count once they
   start, and other vendors' shifts that don't count yet play no part. The warning has no date or
@@ -110,10 +114,40 @@ Privacy:
 - A vendor can ask to be excused, before a shift or after it, while it's recent enough to count.
   Asking changes nothing until the office excuses the shift. If it declines, they can ask again.
   A request waits until it's declined or the shift counts, and waits again if that mark is taken back.
-- Time away excuses a vendor's booked, unrecorded shifts between two days, and can release those.
-  It doesn't release one that was already excused.
-- If time away runs past the day of the vendor's last booking within it, the office is told which days
-  come after that, and that nothing counts for the vendor on them. That stays on the screen until it's
-  dismissed, and is said even if nothing was left to excuse. Gaps before that booking aren't listed.
 - A change of time zone leaves every mark as it is, even on a shift that now hasn't started.
 - A vendor's record lists the last year. Older shifts are kept, and still decide who started first.
+
+Usual shifts:
+
+- A usual shift is a pitch, a weekday and a half. Different vendors may have the same one. If several
+  weekdays are added at once and one is refused, none is added.
+- Its dates are tried when it's added, and within a minute after each midnight, or after starting if the
+  app was off at midnight. That's each date that hasn't started and is within the vendor's reach.
+- Each date is tried once, so one that was taken or is later canceled has to be booked by hand. A usual
+  shift that's removed and added again is a new one, which tries every date afresh.
+- At midnight the regular goes first, and then whoever added theirs first.
+- It's paused while the pitch is closed, the vendor has left, or none of their recent shifts there
+  counts. Nothing is tried until the next midnight after that ends. It can be added while it would be
+  paused, though the form only offers open pitches.
+- A date that couldn't be booked is shown until it starts, except while the vendor has that booking
+  after all. One that they already had when it was tried isn't shown.
+- A change of time zone that moves the date forward counts as a midnight.
+
+Time away:
+
+- Time away excuses a vendor's booked, unrecorded shifts between two days, and can release those.
+  It doesn't release one that was already excused. It's shown through its last day.
+- It also covers the usual shifts that they had when it was given, and any that the office adds later.
+  When one of those is booked automatically for a day within it, that's excused at once, and released if
+  the office chose that. Another vendor's usual shift can then get the pitch the same night.
+- It's refused if it overlaps another of that vendor's, or if their usual shifts aren't those that the
+  form listed.
+- For a vendor with no usual shifts, not even a paused one, it's refused if there's nothing to excuse.
+  And if it runs past the day of their last booking within it, the office is told which days come after
+  that, and that nothing counts for the vendor on them. That stays on the screen until it's dismissed,
+  and is said even if nothing was left to excuse. Gaps before that booking aren't listed.
+- The office can end it early, with the vendor back on any day from today to its last. From that day on,
+  each shift that it excused is unrecorded and holds its pitch again, unless it has started or been
+  marked since. Releasing a shift isn't marking it. If no days remain, the time away goes.
+- A shift whose pitch a stand-in holds by then stays excused and released, and the office is told which
+  until it dismisses that. A stand-in whose own shift was released doesn't hold it.
