@@ -11,6 +11,24 @@ pub data Shift { date: Date, half: Half }
 // Numbers the shifts in order of time, two to a day.
 pub fn Shift.number(self) -> Int { @date.day_number() * 2 + Int(@half) }
 
+pub table Weekday | label: Str {
+  monday          | "Monday"
+  tuesday         | "Tuesday"
+  wednesday       | "Wednesday"
+  thursday        | "Thursday"
+  friday          | "Friday"
+  saturday        | "Saturday"
+  sunday          | "Sunday"
+}
+
+pub fn weekday_of(date: Date) -> Weekday { Weekday.all[date.weekday() - 1] }
+
+// A shift that comes round each week.
+pub data Weekly { weekday: Weekday, half: Half }
+
+// Numbers a week's shifts in order of time, from Monday morning.
+pub fn Weekly.number(self) -> Int { Int(@weekday) * 2 + Int(@half) }
+
 // The local date and hour. The server works it out, since a phone's clock may be wrong.
 pub data Today { date: Date, hour: time.Hour }
 
@@ -52,12 +70,8 @@ pub fn days_after(date: Date, days: Int) -> Date { date.plus_days(days) else dat
 
 // ## In words
 
-const weekdays: [Str; 7] = [
-  "Monday", "Tuesday", "Wednesday", "Thursday", "Friday", "Saturday", "Sunday",
-]
-
 // As in "Mon".
-pub fn short_weekday(date: Date) -> Text { weekdays[date.weekday() - 1].first_bytes(3) }
+pub fn short_weekday(date: Date) -> Text { weekday_of(date).label.first_bytes(3) }
 
 // As in "Mon 1 Mar".
 pub fn short_date(date: Date) -> Text {
@@ -66,11 +80,14 @@ pub fn short_date(date: Date) -> Text {
 
 // As in "Monday 1 March".
 pub fn long_date(date: Date) -> Text {
-  "{weekdays[date.weekday() - 1]} {date.day} {time.month_names[date.month - 1]}"
+  "{weekday_of(date).label} {date.day} {time.month_names[date.month - 1]}"
 }
 
 // As in "Mon 1 Mar, morning".
 pub fn Shift.text(self) -> Text { "{short_date(@date)}, {@half.name}" }
+
+// As in "Monday morning".
+pub fn Weekly.text(self) -> Text { "{@weekday.label} {@half.name}" }
 
 // As in "7:00–13:00".
 pub fn Half.hours(self) -> Text { "{@start_hour}:00–{@end_hour}:00" }

@@ -8,6 +8,7 @@ import ./booking { Booking }
 import ./booking_rules
 import ./roles { Role }
 import ./state { Pitch, State, Vendor }
+import ./usual_shift { UsualShift }
 
 // Who is asking. Only this module can make one, so an export can't ask as someone else.
 pub check Viewer { pub readonly is_office: Bool, pub readonly vendor_id: Text? }
@@ -61,19 +62,21 @@ pub fn pitch(db: State, id: Str) -> Pitch {
   db.pitches.get(id) else fail calls.not_found("There's no such pitch.")
 }
 
-// A booking that the viewer may see.
-pub data Entry { id: Text, vendor_id: Text, booking: Booking }
-
-// This is the only way to look inside a saved booking, as main.stet claims.
-pub fn entry(asking: Viewer, id: Str, stored: Private<Booking>) -> Entry? {
+// This is the only way to look inside a vendor's private row, as main.stet claims.
+pub fn look_inside<T: Copy + Owned>(asking: Viewer, stored: Private<T>) -> T? {
   claim (result is not none) == (asking.is_office or asking.vendor_id == stored.owner)
 
   if not asking.acts_for(stored.owner) { return none }
-  Entry {
-    id,
-    vendor_id: stored.owner,
-    booking: try stored.read(private_rows.read_as(stored.owner)),
-  }
+  stored.read(private_rows.read_as(stored.owner))
+}
+
+// A booking that the viewer may see.
+pub data Entry { id: Text, vendor_id: Text, booking: Booking }
+
+pub fn entry(asking: Viewer, id: Str, stored: Private<Booking>) -> Entry? {
+  claim (result is not none) == (asking.is_office or asking.vendor_id == stored.owner)
+
+  Entry { id, vendor_id: stored.owner, booking: try look_inside(asking, stored) }
 }
 
 // Someone else's booking gets the same answer as one that doesn't exist.
@@ -123,6 +126,18 @@ pub fn diary(
 ) -> List<Entry> {
   rows = db.bookings.all_by(it => it.diary).from((vendor_id, from)).through((vendor_id, through))
   rows.to_list().filter_map(((id, stored)) => entry(asking, id, stored))
+}
+
+// A vendor's usual shifts with their ids, from Monday morning.
+pub fn usual_week(db: State, asking: Viewer, vendor_id: Str) -> List<(Text, UsualShift)> {
+  rows = db.usual_shifts.all_by(it => it.week).under(vendor_id).to_list()
+  rows.filter_map(((id, stored)) => some((id, try look_inside(asking, stored))))
+}
+
+// Someone else's usual shift gets the same answer as one that doesn't exist.
+pub fn check_usual_shift(db: State, asking: Viewer, id: Str) {
+  if db.usual_shifts.get(id) is some(stored) and asking.acts_for(stored.owner) { return }
+  fail calls.not_found("That usual shift isn't there. It may have been removed.")
 }
 
 pub fn check_can_book_past(asking: Viewer, vendor_id: Str) {

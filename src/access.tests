@@ -15,6 +15,7 @@ import ./pitches { add_pitch }
 import ./progress { give_ann_a_fading_lead }
 import ./state { Periods }
 import ./time_away
+import ./usual_week { add_usual }
 import ./vendors { add_vendor }
 import ./house_rules
 import ./board
@@ -32,6 +33,7 @@ test "each route keeps users apart" with scenarios {
     :shared("/_calls/house_rules/zones"),
     :shared("/_calls/board/*"),
     :shared_input("/_calls/bookings/book", "pitch_id"),
+    :shared_input("/_calls/usual_week/add", "pitch_id"),
   ])
 }
 
@@ -374,6 +376,7 @@ fn set_up_users(name: Str) -> Customer {
   user.send(Server.excuses.ask(reserve(user, pitch_id, morning(2), vendor_id), "{name} is ill"))
   _ = reserve(user, pitch_id, morning(3), vendor_id)
   mark(admin, recorded(admin, pitch_id, morning(0), vendor_id), :missed, from: :attended)
+  add_usual(user, vendor_id, pitch_id, [:friday])
   periods = admin.send(Server.house_rules.current()).periods
   _ = admin.send(Server.house_rules.set_periods(Edit.of(periods, Periods { regular_days: 15 })))
   expect signed_out.post("/_calls/sign_out", "").status() == 204

@@ -15,7 +15,7 @@ fn marked(day: Int, attendance: Attendance) -> Private<Booking> {
 
 // It's 9:00 on 1 March. Ann attended at the station last week, so she is its regular. She has it
 // now, and tomorrow morning too.
-fn sample_state() -> State {
+pub fn sample_state() -> State {
   var sample = State {}
   for id in ["ann", "bo"] {
     sample.vendors.insert(id, Vendor { name: "Someone", badge: "", account_id: "{id}'s account" })
@@ -36,7 +36,7 @@ fn broken_rule(who: Str, make_edit: fn(edit State)) -> Text {
   broken_rule_in(sample_state(), who, make_edit)
 }
 
-fn broken_rule_in(before: State, who: Str, make_edit: fn(edit State)) -> Text {
+pub fn broken_rule_in(before: State, who: Str, make_edit: fn(edit State)) -> Text {
   role = match who {
     "office" => Role.admin
     "clerk" => Role.staff

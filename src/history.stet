@@ -10,6 +10,8 @@ import ./progress { Progress }
 import ./records
 import ./records { BookingRow }
 import ./state { State }
+import ./usual_week
+import ./usual_week { UsualRow }
 
 const days_listed = 365
 
@@ -19,6 +21,7 @@ pub data History {
   may_manage: Bool,
   shifts: List<BookingRow>,
   pitches: List<Progress>,
+  usual_week: List<UsualRow>,
 }
 
 export query mine(user: User, db: State, now: Now) -> History {
@@ -40,5 +43,6 @@ fn history_of(db: State, viewer: Viewer, today: Today, vendor_id: Str) -> Histor
     may_manage: viewer.is_office_for(vendor_id),
     shifts: entries.reversed().map(entry => records.row(db, viewer, today, entry)),
     pitches,
+    usual_week: usual_week.rows(db, viewer, vendor_id),
   }
 }

@@ -8,6 +8,8 @@ import ./progress { Progress }
 import ./records
 import ./records { BookingRow }
 import ./state { State }
+import ./usual_week
+import ./usual_week { UsualRow }
 
 pub data Overview {
   name: Text,
@@ -15,6 +17,7 @@ pub data Overview {
   today: Date,
   upcoming: List<BookingRow>,
   pitches: List<Progress>,
+  usual_week: List<UsualRow>,
 }
 
 // This is none for an account that isn't a vendor's.
@@ -32,5 +35,6 @@ export query overview(user: User, db: State, now: Now) -> Overview? {
     today: today.date,
     upcoming: upcoming.map(entry => records.row(db, viewer, today, entry)),
     pitches: progress.of_vendor(db, viewer, today, vendor_id),
+    usual_week: usual_week.rows(db, viewer, vendor_id),
   }
 }

@@ -17,9 +17,9 @@ import ./people
 import ./routes
 import ./state { database }
 
-// Only `access.entry` and the rules can look inside a saved booking. This doesn't cover a copy, or
-// what the indexes in booking.stet say.
-claim never uses private_rows.read_as except [access.entry, state.State.rules]
+// Only `access.look_inside` and the rules can look inside a private row. This doesn't cover a copy,
+// or what the indexes say.
+claim never uses private_rows.read_as except [access.look_inside, state.State.rules]
 
 fn main() {
   system.private_file_modes()  // so that this machine's other users can't read what it saves

@@ -18,6 +18,7 @@ import ./reset
 import ./standings
 import ./state { database }
 import ./time_away
+import ./usual_week
 import ./vendors
 
 // To keep one user from filling the server, add `calls_per_tenant` (`stet doc OVERLOAD`).
@@ -44,6 +45,7 @@ pub fn add(edit router: backend.Router) {
   reset.add_routes(edit router)
   standings.add_routes(edit router)
   time_away.add_routes(edit router)
+  usual_week.add_routes(edit router)
   vendors.add_routes(edit router)
   backend.add_sign_out(edit router, database)
   router.background(() => account_mail.send_codes(database))

@@ -11,6 +11,8 @@ import ../share/shifts { Today, days_after }
 import ./booking { Bookings }
 import ./booking_rules
 import ./roles { Role }
+import ./usual_rules
+import ./usual_shift { UsualShifts }
 
 // A form shows the message that follows each `where`.
 pub type UserName = Text
@@ -75,6 +77,7 @@ pub type State {
   pub pitches: store.Table<Text, Pitch> = store.Table(),   // by id
   pub vendors: store.Table<Text, Vendor, store.InMemory, VendorIndexes> = store.Table(),
   pub bookings: Bookings = store.Table(),
+  pub usual_shifts: UsualShifts = store.Table(),
 }
 
 pub State is store.Tables
@@ -113,7 +116,7 @@ pub State is saved_state.Stored {
   // This runs after every change. If a rule is broken, nothing is saved. Each `proved require` has
   // the prover show that no mutation ever gets that far.
   fn rules(before: State, after: State, edit tx: saved_state.Tx) {
-    State { periods, zone, names, pitches, vendors, bookings: _ } = after
+    State { periods, zone, names, pitches, vendors, bookings: _, usual_shifts: _ } = after
     is_office = tx.role >= Role.staff.rank()
 
     only_own_name = names.all_changes(before.names, (member_id, _, _) => member_id == tx.user_id)
@@ -241,5 +244,11 @@ pub State is saved_state.Stored {
       none_closes or booking_rules.none_is_canceled(before, after),
     )
     proved require outlast_closing
+
+    own_usual_shifts = tx.keeps_rule(
+      "only its vendor or the office adds or removes a usual shift, and none is edited",
+      usual_rules.are_kept_by_their_vendors(before, after, author),
+    )
+    proved require own_usual_shifts
   }
 }

@@ -1,0 +1,25 @@
+// These tests break each rule on purpose, as booking_rules.tests does.
+import server/private_rows { Private }
+import ../share/shifts { Weekday, Weekly }
+import ./booking_rules { broken_rule_in, sample_state }
+import ./usual_shift { UsualShift }
+
+fn anns(weekday: Weekday) -> Private<UsualShift> {
+  Private("ann", UsualShift { pitch_id: "station", weekly: Weekly { weekday, half: :morning } })
+}
+
+// Ann usually has the station on Wednesday mornings, of which the next is the 3rd.
+fn usual_state() -> State {
+  var db = sample_state()
+  db.usual_shifts.insert("wednesdays", anns(:wednesday))
+  db
+}
+
+test "only its vendor or the office adds or removes a usual shift, and none is edited" {
+  rule = "only its vendor or the office adds or removes a usual shift, and none is edited"
+  (who, expected) = each(("ann", ""), ("clerk", ""), ("bo", rule), ("stranger", rule))
+  before = usual_state()
+  expect broken_rule_in(before, who, db => db.usual_shifts.put("new", anns(:friday))) == expected
+  expect broken_rule_in(before, who, db => db.usual_shifts.remove("wednesdays")) == expected
+  expect broken_rule_in(before, who, db => db.usual_shifts.put("wednesdays", anns(:friday))) == rule
+}

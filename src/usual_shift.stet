@@ -1,0 +1,20 @@
+// A saved usual shift, which a vendor works every week.
+import server/private_rows { Private }
+import server/store
+import ../share/shifts { Weekly }
+
+pub data UsualShift { pitch_id: Text, weekly: Weekly }
+
+// Each row's owner is its vendor's id. Ids go up, so rows are in the order that they were added.
+pub type UsualShifts = store.Table<Text, Private<UsualShift>, store.InMemory, UsualIndexes>
+
+pub data UsualIndexes {
+  week: store.Index<(Text, Int)>,  // by vendor and place in the week
+}
+
+pub UsualIndexes is store.Indexes<Text, Private<UsualShift>> {
+  fn add_keys(edit self, _id: Text, stored: Private<UsualShift>) {
+    usual = stored.read_for_index(@week)
+    @week.add_unique((stored.owner, usual.weekly.number()))
+  }
+}
