@@ -26,6 +26,9 @@ pub fn office(db: State, staff: Staff) -> Viewer {
   Viewer { is_office: true, vendor_id: db.vendor_id_of(staff.id) }
 }
 
+// A usual shift books with its vendor's powers and no more. main.stet limits who may call this.
+pub fn as_vendor(vendor_id: Str) -> Viewer { Viewer { is_office: false, vendor_id } }
+
 // The office acts for every vendor, and a vendor only for themselves.
 pub fn Viewer.acts_for(self, vendor_id: Str) -> Bool { @is_office or @vendor_id == vendor_id }
 
@@ -114,6 +117,10 @@ pub fn save(edit db: State, changed: Entry) {
 pub fn booking_at(db: State, asking: Viewer, vendor_id: Str, shift: Shift) -> Entry? {
   (id, stored) = try db.bookings.find(it => it.diary, (vendor_id, shift.number()))
   entry(asking, id, stored)
+}
+
+pub fn has_booked(db: State, asking: Viewer, vendor_id: Str, pitch_id: Str, shift: Shift) -> Bool {
+  booking_at(db, asking, vendor_id, shift)?.booking.pitch_id == pitch_id
 }
 
 // A vendor's bookings in order of time, between two shifts' numbers.

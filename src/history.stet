@@ -43,6 +43,6 @@ fn history_of(db: State, viewer: Viewer, today: Today, vendor_id: Str) -> Histor
     may_manage: viewer.is_office_for(vendor_id),
     shifts: entries.reversed().map(entry => records.row(db, viewer, today, entry)),
     pitches,
-    usual_week: usual_week.rows(db, viewer, vendor_id),
+    usual_week: usual_week.rows(db, viewer, today, vendor_id),
   }
 }

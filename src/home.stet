@@ -35,6 +35,6 @@ export query overview(user: User, db: State, now: Now) -> Overview? {
     today: today.date,
     upcoming: upcoming.map(entry => records.row(db, viewer, today, entry)),
     pitches: progress.of_vendor(db, viewer, today, vendor_id),
-    usual_week: usual_week.rows(db, viewer, vendor_id),
+    usual_week: usual_week.rows(db, viewer, today, vendor_id),
   }
 }

@@ -16,10 +16,14 @@ import ./access
 import ./people
 import ./routes
 import ./state { database }
+import ./usual_booking
 
 // Only `access.look_inside` and the rules can look inside a private row. This doesn't cover a copy,
 // or what the indexes say.
 claim never uses private_rows.read_as except [access.look_inside, state.State.rules]
+
+// Only the booking of usual shifts acts as a vendor who isn't asking, and it returns nothing.
+claim never uses access.as_vendor except [usual_booking.book_dates]
 
 fn main() {
   system.private_file_modes()  // so that this machine's other users can't read what it saves

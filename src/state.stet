@@ -12,7 +12,7 @@ import ./booking { Bookings }
 import ./booking_rules
 import ./roles { Role }
 import ./usual_rules
-import ./usual_shift { UsualShifts }
+import ./usual_shift { UsualShifts, UsualTries }
 
 // A form shows the message that follows each `where`.
 pub type UserName = Text
@@ -78,6 +78,7 @@ pub type State {
   pub vendors: store.Table<Text, Vendor, store.InMemory, VendorIndexes> = store.Table(),
   pub bookings: Bookings = store.Table(),
   pub usual_shifts: UsualShifts = store.Table(),
+  pub usual_tries: UsualTries = store.Table(),
 }
 
 pub State is store.Tables
@@ -116,7 +117,7 @@ pub State is saved_state.Stored {
   // This runs after every change. If a rule is broken, nothing is saved. Each `proved require` has
   // the prover show that no mutation ever gets that far.
   fn rules(before: State, after: State, edit tx: saved_state.Tx) {
-    State { periods, zone, names, pitches, vendors, bookings: _, usual_shifts: _ } = after
+    State { periods, zone, names, pitches, vendors, bookings: _, usual_shifts: _, usual_tries: _ } = after
     is_office = tx.role >= Role.staff.rank()
 
     only_own_name = names.all_changes(before.names, (member_id, _, _) => member_id == tx.user_id)

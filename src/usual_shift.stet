@@ -1,4 +1,5 @@
 // A saved usual shift, which a vendor works every week.
+import time { Date }
 import server/private_rows { Private }
 import server/store
 import ../share/shifts { Weekly }
@@ -18,3 +19,9 @@ pub UsualIndexes is store.Indexes<Text, Private<UsualShift>> {
     @week.add_unique((stored.owner, usual.weekly.number()))
   }
 }
+
+// What came of trying a date. One that the vendor already had is `:booked`.
+pub type Try = booked | refused
+
+// By usual shift and date.
+pub type UsualTries = store.Table<(Text, Date), Try>

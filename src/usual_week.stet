@@ -1,24 +1,54 @@
 // A vendor's usual shifts. They keep their own, and the office anyone's.
 import calls
 import fields
+import time { Date }
 import server/backend { Tx, User }
 import server/private_rows { Private }
-import ../share/shifts { Half, Weekday, Weekly }
+import ../share/shifts { Half, Shift, Today, Weekday, Weekly }
 import ./access
 import ./access { Viewer }
 import ./state { State }
+import ./usual_booking
+import ./usual_booking { Pause }
 import ./usual_shift { UsualShift }
+import ./ledger
 
-pub data UsualRow { key id: Text, weekly: Weekly, pitch_name: Text }
+pub data UsualRow {
+  key id: Text,
+  weekly: Weekly,
+  pitch_name: Text,
+  pause: Pause?,
+  is_waiting: Bool,      // It has dates to try at midnight, as when a pause has just ended.
+  unbooked: List<Date>,  // the coming dates that were tried, but couldn't be booked
+}
 
 pub UsualRow is fields.Fields
 
-pub fn rows(db: State, viewer: Viewer, vendor_id: Str) -> List<UsualRow> {
-  access.usual_week(db, viewer, vendor_id).map(((id, usual)) => UsualRow {
-    id,
-    weekly: usual.weekly,
-    pitch_name: access.pitch(db, usual.pitch_id).name,
+pub fn rows(db: State, viewer: Viewer, today: Today, vendor_id: Str) -> List<UsualRow> {
+  access.usual_week(db, viewer, vendor_id).map(((id, usual)) => {
+    UsualShift { pitch_id, weekly } = usual
+    pause = usual_booking.pause(db, today, vendor_id, pitch_id)
+    reach = db.periods.reach(ledger.regular_of(db, pitch_id, today) == vendor_id)
+    unbooked = refused_dates(db, id).filter(date => {
+      shift = Shift { date, half: weekly.half }
+      not today.has_started(shift) and not access.has_booked(db, viewer, vendor_id, pitch_id, shift)
+    })
+
+    UsualRow {
+      id,
+      weekly,
+      pitch_name: access.pitch(db, pitch_id).name,
+      pause,
+      is_waiting: pause is none
+        and not usual_booking.untried(db, today, id, usual, reach).is_empty(),
+      unbooked,
+    }
   })
+}
+
+fn refused_dates(db: State, usual_id: Str) -> List<Date> {
+  tries = db.usual_tries.all().under(usual_id).to_list()
+  tries.filter(((_, outcome)) => outcome is :refused).map(((key, _)) => key.1)
 }
 
 export mutation add(
@@ -36,18 +66,24 @@ export mutation add(
     fail calls.invalid("Choose at least one day.", field: "weekdays")
   }
 
+  var ids = List<Text>()
   for weekday in Weekday.all.filter(it => weekdays.has(it)) {
     weekly = Weekly { weekday, half }
     if db.usual_shifts.count_by(it => it.week, (vendor_id, weekly.number())) > 0 {
       fail calls.invalid("{vendor.name} already has a usual shift on {weekly.text()}.")
     }
 
-    db.usual_shifts.insert(tx.new_id(), Private(vendor_id, UsualShift { pitch_id, weekly }))
+    id = tx.new_id()
+    db.usual_shifts.insert(id, Private(vendor_id, UsualShift { pitch_id, weekly }))
+    ids.push(id)
   }
+
+  usual_booking.book_dates(edit db, edit tx, pitch_id, ids)
 }
 
 // A usual shift is never edited, so its id says exactly what the person chose to remove.
 export mutation remove(_: User, edit db: State, edit tx: Tx, usual_id: Text) {
   access.check_usual_shift(db, access.author(db, tx), usual_id)
   db.usual_shifts.remove(usual_id)
+  _ = db.usual_tries.remove_range(:under(usual_id))
 }
