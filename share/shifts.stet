@@ -29,6 +29,8 @@ pub data Weekly { weekday: Weekday, half: Half }
 // Numbers a week's shifts in order of time, from Monday morning.
 pub fn Weekly.number(self) -> Int { Int(@weekday) * 2 + Int(@half) }
 
+pub fn Shift.weekly(self) -> Weekly { Weekly { weekday: weekday_of(@date), half: @half } }
+
 // The local date and hour. The server works it out, since a phone's clock may be wrong.
 pub data Today { date: Date, hour: time.Hour }
 

@@ -7,7 +7,7 @@ import ./ledger
 import ./state { State }
 
 // Only `State.rules` may run this, as main.stet claims. Proofs use it too.
-pub fn inside(stored: Private<Booking>) -> Booking {
+pub fn inside<T: Copy + Owned>(stored: Private<T>) -> T {
   stored.read(private_rows.read_as(stored.owner)) else never
 }
 
@@ -32,7 +32,8 @@ pub fn none_moves(before: State, after: State) -> Bool {
 }
 
 // Who is making a change. `vendor_id` is the vendor that their account was linked to before it.
-pub data Author { is_office: Bool, vendor_id: Text? }
+// `is_app` says that it's made for nobody, as at midnight.
+pub data Author { is_office: Bool, is_app: Bool, vendor_id: Text? }
 
 // Whether this change to one booking is the office's. To their own, anyone is just a vendor.
 fn Author.is_office_for(self, was: Private<Booking>?, now: Private<Booking>?) -> Bool {

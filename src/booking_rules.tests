@@ -5,7 +5,7 @@ import ../share/shifts { Shift, afternoon, march, morning }
 import ./roles { Role }
 import ./state { Pitch, Vendor }
 
-fn booked(vendor_id: Str, shift: Shift, pitch_id: Str = "station") -> Private<Booking> {
+pub fn booked(vendor_id: Str, shift: Shift, pitch_id: Str = "station") -> Private<Booking> {
   Private(vendor_id, Booking { pitch_id, shift })
 }
 
@@ -44,7 +44,8 @@ pub fn broken_rule_in(before: State, who: Str, make_edit: fn(edit State)) -> Tex
   }
 
   var after = copy before
-  var tx = saved_state.fake_tx("{who}'s account", march(1).start_of_day() + 9h, role.rank())
+  account_id: Text = if who == "app" { "" } else { "{who}'s account" }
+  var tx = saved_state.fake_tx(account_id, march(1).start_of_day() + 9h, role.rank())
   make_edit(edit after)
   saved_state.run_rules(before, after, edit tx)
   if tx.broken_rule is some(rule) { "{rule.text()}" } else { "" }

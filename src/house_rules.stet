@@ -4,6 +4,7 @@ import tzdata
 import server/backend { Staff, Tx, User }
 import ./roles
 import ./state { Periods, State }
+import ./usual_booking
 
 pub data HouseRules { periods: Periods, zone: Text }
 
@@ -31,5 +32,7 @@ export mutation set_zone(_: Staff, edit db: State, edit tx: Tx, zone: Text) {
     fail calls.invalid("There's no such time zone.", field: "zone")
   }
 
+  old_date = db.today(tx.now).date
   db.zone = zone
+  usual_booking.move_rounds(edit db, tx.now, old_date)
 }

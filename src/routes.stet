@@ -18,6 +18,7 @@ import ./reset
 import ./standings
 import ./state { database }
 import ./time_away
+import ./usual_booking
 import ./usual_week
 import ./vendors
 
@@ -50,6 +51,7 @@ pub fn add(edit router: backend.Router) {
   backend.add_sign_out(edit router, database)
   router.background(() => account_mail.send_codes(database))
   router.background(() => account_mail.send_links(database))
+  router.background(() => usual_booking.run_rounds())
 }
 
 // Says who sent each request.

@@ -4,6 +4,7 @@ import json { Json }
 import time { Date }
 import tzdata
 import unicode
+import zone { Zone }
 import server/members
 import server/saved_state
 import server/store
@@ -12,7 +13,7 @@ import ./booking { Bookings }
 import ./booking_rules
 import ./roles { Role }
 import ./usual_rules
-import ./usual_shift { UsualShifts, UsualTries }
+import ./usual_shift { Rounds, UsualShifts, UsualTries }
 
 // A form shows the message that follows each `where`.
 pub type UserName = Text
@@ -79,13 +80,20 @@ pub type State {
   pub bookings: Bookings = store.Table(),
   pub usual_shifts: UsualShifts = store.Table(),
   pub usual_tries: UsualTries = store.Table(),
+  pub rounds: Rounds = store.Table(),
 }
 
 pub State is store.Tables
 
+fn State.local_zone(self) -> Zone { tzdata.load(@zone) else panic("only a known zone is saved") }
+
 pub fn State.today(self, now: Moment) -> Today {
-  local = (tzdata.load(@zone) else panic("only a known zone is saved")).to_local(now)
+  local = @local_zone().to_local(now)
   Today { date: local.date, hour: local.time.hour }
+}
+
+pub fn State.next_midnight(self, now: Moment) -> Moment {
+  @local_zone().start_of_day(days_after(@today(now).date, 1))
 }
 
 pub fn State.vendor_id_of(self, account_id: Str) -> Text? {
@@ -117,7 +125,18 @@ pub State is saved_state.Stored {
   // This runs after every change. If a rule is broken, nothing is saved. Each `proved require` has
   // the prover show that no mutation ever gets that far.
   fn rules(before: State, after: State, edit tx: saved_state.Tx) {
-    State { periods, zone, names, pitches, vendors, bookings: _, usual_shifts: _, usual_tries: _ } = after
+    State {
+      periods,
+      zone,
+      names,
+      pitches,
+      vendors,
+      bookings: _,
+      usual_shifts: _,
+      usual_tries: _,
+      rounds: _,
+    } = after
+
     is_office = tx.role >= Role.staff.rank()
 
     only_own_name = names.all_changes(before.names, (member_id, _, _) => member_id == tx.user_id)
@@ -149,12 +168,23 @@ pub State is saved_state.Stored {
     proved require not_themselves
 
     today = before.today(tx.now)
-    author = booking_rules.Author { is_office, vendor_id: before.vendor_id_of(tx.user_id) }
+    author = booking_rules.Author {
+      is_office,
+      is_app: tx.user_id == "",
+      vendor_id: before.vendor_id_of(tx.user_id),
+    }
+
     own_bookings = tx.keeps_rule(
       "a vendor changes only their own bookings",
-      is_office or booking_rules.are_all_own(before, after, tx.user_id),
+      is_office or author.is_app or booking_rules.are_all_own(before, after, tx.user_id),
     )
     proved require own_bookings
+
+    only_usual = tx.keeps_rule(
+      "by itself, the app only books usual shifts that haven't started",
+      not author.is_app or usual_rules.only_usual_ones_are_booked(before, after, today),
+    )
+    proved require only_usual
 
     in_time = tx.keeps_rule(
       "a vendor can't book a shift that's over, or cancel one that has started",

@@ -101,3 +101,24 @@ test wall_clock {
   "Australia/Lord_Howe", "2027-10-02T19:59" => "2027-10-03 6h"
   "Australia/Lord_Howe", "2027-10-02T20:00" => "2027-10-03 7h"
 }
+
+test "the next midnight is the first moment of a later day, even as the clocks change" {
+  db = State {
+    zone: each(
+      "Europe/London",
+      "America/Santiago",
+      "America/Havana",
+      "America/Nuuk",
+      "Australia/Lord_Howe",
+    ),
+  }
+
+  for day in [14, 28, 35, 189, 217, 245, 252] {
+    for hour in -24..=24 {
+      now = march(day).start_of_day() + 1h * hour
+      (date, midnight) = (db.today(now).date, db.next_midnight(now))
+      expect now < midnight and db.today(midnight - 1ms).date == date
+      expect db.today(midnight).date == days_after(date, 1)
+    }
+  }
+}

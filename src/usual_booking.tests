@@ -1,12 +1,15 @@
-import server/scenarios { TestClient, move_clock }
+import tasks
+import server/scenarios { TestClient, kill, move_clock, start, wait }
 import ../share/shifts { Weekday, afternoon, march, morning }
-import ./attendance { recorded }
+import ./attendance { mark, recorded }
 import ./bookings { Cast, cast, reserve }
 import ./history
+import ./house_rules
 import ./main { play }
+import ./newcomers { let_in }
 import ./pitches
 import ./usual_week { add_usual, cast_with_a_regular, week_of }
-import ./vendors
+import ./vendors { add_vendor }
 
 // Days are counted as `march` counts them.
 pub fn day_of(date: Date) -> Int { date.day_number() - march(0).day_number() }
@@ -24,6 +27,14 @@ pub fn unbooked_days(client: TestClient, vendor_id: Str) -> List<Int> {
 pub fn booking_id_of(client: TestClient, vendor_id: Str, shift: Shift) -> Text {
   rows = client.send(Server.history.of_vendor(vendor_id)).shifts
   rows.first_where(row => row.shift == shift)?.id else panic("that shift isn't booked")
+}
+
+// Goes on to the same time on a later day, letting each night's round run.
+pub fn pass_days(days: Int) {
+  for _ in 0..days {
+    move_clock(24h)
+    wait(3s)
+  }
 }
 
 fn cancel(client: TestClient, vendor_id: Str, shift: Shift) {
@@ -78,5 +89,186 @@ test "a usual shift that's added while it would be paused says why, and tries no
     add_usual(ann, ann_id, station, [:friday])
     expect week_of(ann, ann_id)[0].pause == why
     expect booked_days(ann, ann_id) == [2] and unbooked_days(ann, ann_id) == []
+  })
+}
+
+test "each date is booked once as it comes within reach, until the usual shift is removed"
+    with scenarios {
+  play(() => {
+    Cast { ann, ann_id, station, market, .. } = cast_with_a_regular()
+    add_usual(ann, ann_id, station, [:monday, :wednesday])
+    cancel(ann, ann_id, morning(10))
+    pass_days(1)
+    expect booked_days(ann, ann_id) == [3, 8, 15]
+    pass_days(1)
+    expect booked_days(ann, ann_id) == [3, 8, 15, 17] and unbooked_days(ann, ann_id) == []
+
+    ann.send(Server.usual_week.remove(week_of(ann, ann_id)[1].id))
+    pass_days(8)
+    expect booked_days(ann, ann_id) == [3, 8, 15, 17, 22]
+    expect add_usual(ann, ann_id, market, [:monday]) fails e and e.kind is :invalid
+  })
+}
+
+test "the regular gets a shared usual shift, or else whoever added it first" with scenarios {
+  ann_adds_it = each(false, true)
+  play(() => {
+    Cast { office, ann, ann_id, bo, bo_id, station, .. } = cast_with_a_regular()
+    (cy, cy_id) = let_in(office, "cy")
+    _ = recorded(office, station, afternoon(-1), cy_id)
+    add_usual(bo, bo_id, station, [:tuesday], :afternoon)
+    add_usual(cy, cy_id, station, [:tuesday], :afternoon)
+    expect booked_days(bo, bo_id) == [2] and unbooked_days(cy, cy_id) == [2]
+    if ann_adds_it {
+      add_usual(ann, ann_id, station, [:tuesday], :afternoon)
+      expect booked_days(ann, ann_id) == [9] and unbooked_days(ann, ann_id) == [2]
+      return
+    }
+
+    pass_days(1)
+    expect booked_days(bo, bo_id) == [2, 9]
+    cancel(bo, bo_id, afternoon(9))
+    pass_days(1)
+    expect booked_days(bo, bo_id) == [2] and unbooked_days(cy, cy_id) == [9]
+    _ = reserve(cy, station, afternoon(9), cy_id)
+  })
+}
+
+test "when a pitch reopens, the regular goes first though they added theirs last" with scenarios {
+  play(() => {
+    Cast { office, ann, ann_id, bo, bo_id, station, .. } = cast_with_a_regular()
+    office.send(Server.pitches.set_closed(station, true))
+    add_usual(bo, bo_id, station, [:friday])
+    add_usual(ann, ann_id, station, [:friday])
+    office.send(Server.pitches.set_closed(station, false))
+    pass_days(1)
+    expect booked_days(ann, ann_id) == [5, 12] and unbooked_days(bo, bo_id) == [5]
+  })
+}
+
+test "a paused usual shift resumes at the next midnight, and not at a restart" with scenarios {
+  is_closed = each(false, true)
+  play(() => {
+    Cast { office, bo, bo_id, station, .. } = cast_with_a_regular()
+    di_id = add_vendor(office, "Di")
+    add_usual(office, di_id, station, [:friday], :afternoon)
+    expect week_of(office, di_id)[0].pause == :nothing_counts
+    _ = recorded(office, station, afternoon(-2), di_id)
+    if is_closed {
+      office.send(Server.pitches.set_closed(station, true))
+      pass_days(2)
+      office.send(Server.pitches.set_closed(station, false))
+    }
+
+    add_usual(bo, bo_id, station, [:sunday])
+    start([])
+    wait(2m)
+    waiting = week_of(office, di_id)[0]
+    expect waiting.pause is none and waiting.is_waiting and booked_days(office, di_id) == []
+    pass_days(1)
+    expect booked_days(office, di_id) == [5] and not week_of(office, di_id)[0].is_waiting
+  })
+}
+
+test "a usual shift pauses on the night that its vendor's last shift there stops counting"
+    with scenarios {
+  play(() => {
+    Cast { office, ann, ann_id, station, .. } = cast()
+    _ = recorded(office, station, morning(-25), ann_id)
+    add_usual(ann, ann_id, station, Weekday.all)
+    pass_days(3)
+    expect booked_days(ann, ann_id).last() == 16
+    expect week_of(ann, ann_id).all(row => row.pause == :nothing_counts)
+  })
+}
+
+test "a server that was off catches up when it starts" with scenarios {
+  play(() => {
+    Cast { ann, ann_id, station, .. } = cast_with_a_regular()
+    add_usual(ann, ann_id, station, [:tuesday])
+    expect booked_days(ann, ann_id) == [2, 9]
+    kill()
+    move_clock(24h * 9)
+    start([])
+    wait(59s)
+    expect booked_days(ann, ann_id) == [2, 9, 16, 23]
+  })
+}
+
+test "a regular who loses the pitch keeps their bookings, and then has anyone's reach"
+    with scenarios {
+  play(() => {
+    Cast { office, ann, ann_id, bo_id, station, .. } = cast_with_a_regular()
+    add_usual(ann, ann_id, station, [:tuesday])
+    for day in -6..=-1 {
+      mark(office, booking_id_of(office, ann_id, morning(day)), :missed, from: :attended)
+    }
+
+    _ = recorded(office, station, afternoon(-1), bo_id)
+    pass_days(7)
+    expect booked_days(ann, ann_id) == [2, 9] and unbooked_days(ann, ann_id) == []
+    pass_days(1)
+    expect booked_days(ann, ann_id) == [2, 9, 16]
+  })
+}
+
+test "dates are booked within a minute after midnight in the book's time zone" with scenarios {
+  (zone, hours_left) = each(("UTC", 15), ("Asia/Tokyo", 6), ("America/New_York", 20))
+  play(() => {
+    Cast { office, ann, ann_id, station, .. } = cast_with_a_regular()
+    add_usual(ann, ann_id, station, [:tuesday])
+    office.send(Server.house_rules.set_zone(zone))
+    wait(1h * hours_left - 2m)
+    while ann.send(Server.history.mine()).today == march(1) {
+      expect booked_days(ann, ann_id) == [2, 9]
+      wait(20s)
+    }
+
+    wait(30s)
+    expect booked_days(ann, ann_id) == [2, 9, 16]
+  })
+}
+
+test "a change of time zone that opens a new day counts as a midnight" with scenarios {
+  play(() => {
+    Cast { office, ann, ann_id, station, .. } = cast_with_a_regular()
+    add_usual(ann, ann_id, station, [:tuesday])
+    move_clock(8h)
+    office.send(Server.house_rules.set_zone("Asia/Tokyo"))
+    wait(59s)
+    expect booked_days(ann, ann_id) == [2, 9, 16]
+  })
+}
+
+test "a night's dates are booked once, even if the server crashes or its disk fails"
+    with scenarios {
+  set_time_limit(2m)
+  play(() => {
+    Cast { ann, ann_id, bo, bo_id, station, .. } = cast_with_a_regular()
+    add_usual(ann, ann_id, station, [:tuesday])
+    add_usual(bo, bo_id, station, [:tuesday], :afternoon)
+    simulate(() => pass_days(1))
+    wait(2m)
+    expect booked_days(ann, ann_id) == [2, 9, 16] and unbooked_days(ann, ann_id) == []
+    expect booked_days(bo, bo_id) == [2, 9] and unbooked_days(bo, bo_id) == []
+  })
+}
+
+test "when people add the same usual shift at once, each vendor has it once and one gets the date"
+    with scenarios {
+  play(() => {
+    Cast { office, ann, ann_id, bo, bo_id, station, .. } = cast_with_a_regular()
+    racers = [(copy ann, ann_id), (copy office, ann_id), (copy bo, bo_id), (copy office, bo_id)]
+    simulate(only: [], () => {
+      replies = tasks.map_index(racers.size, i => {
+        racers[i].0.post_call(Server.usual_week.add(racers[i].1, station, [:friday], :morning))
+      })
+
+      expect replies.count(reply => reply.status() == 200) == 2
+      expect replies.count(reply => reply.contains("already has a usual shift")) == 2
+    })
+
+    expect (booked_days(ann, ann_id) + booked_days(bo, bo_id)).sorted() == [5, 12]
+    expect unbooked_days(ann, ann_id) + unbooked_days(bo, bo_id) == [5]
   })
 }

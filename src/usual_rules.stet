@@ -1,11 +1,30 @@
 // The rules about usual shifts, which `State.rules` holds every change to. As in
 // booking_rules.stet, the mutations make their own checks.
-import ./booking_rules { Author }
+import server/private_rows { Private }
+import ../share/shifts { Today }
+import ./booking { Booking }
+import ./booking_rules { Author, inside }
 import ./state { State }
+import ./usual_shift { UsualShift }
 
 pub fn are_kept_by_their_vendors(before: State, after: State, author: Author) -> Bool {
   after.usual_shifts.all_changes(before.usual_shifts, (_, was, now) => match (was, now) {
     (none, some(row)) | (some(row), none) => author.is_office or author.vendor_id == row.owner
     else => false
+  })
+}
+
+// The usual shift that this booking is one of the dates of.
+fn usual_shift_of(db: State, made: Private<Booking>) -> UsualShift? {
+  booking = inside(made)
+  (_, stored) =
+    try db.usual_shifts.find(it => it.week, (made.owner, booking.shift.weekly().number()))
+  if inside(stored).pitch_id == booking.pitch_id { inside(stored) } else { none }
+}
+
+pub fn only_usual_ones_are_booked(before: State, after: State, today: Today) -> Bool {
+  after.bookings.all_changes(before.bookings, (_, was, now) => {
+    (none, some(made)) = (was, now) else return false
+    usual_shift_of(before, made) is not none and not today.has_started(inside(made).shift)
   })
 }

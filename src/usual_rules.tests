@@ -1,7 +1,7 @@
 // These tests break each rule on purpose, as booking_rules.tests does.
 import server/private_rows { Private }
-import ../share/shifts { Weekday, Weekly }
-import ./booking_rules { broken_rule_in, sample_state }
+import ../share/shifts { Weekday, Weekly, afternoon, morning }
+import ./booking_rules { booked, broken_rule_in, sample_state }
 import ./usual_shift { UsualShift }
 
 fn anns(weekday: Weekday) -> Private<UsualShift> {
@@ -17,9 +17,29 @@ fn usual_state() -> State {
 
 test "only its vendor or the office adds or removes a usual shift, and none is edited" {
   rule = "only its vendor or the office adds or removes a usual shift, and none is edited"
-  (who, expected) = each(("ann", ""), ("clerk", ""), ("bo", rule), ("stranger", rule))
+  (who, expected) =
+    each(("ann", ""), ("clerk", ""), ("bo", rule), ("stranger", rule), ("app", rule))
   before = usual_state()
   expect broken_rule_in(before, who, db => db.usual_shifts.put("new", anns(:friday))) == expected
   expect broken_rule_in(before, who, db => db.usual_shifts.remove("wednesdays")) == expected
   expect broken_rule_in(before, who, db => db.usual_shifts.put("wednesdays", anns(:friday))) == rule
+}
+
+test "by itself, the app only books usual shifts that haven't started" {
+  rule = "by itself, the app only books usual shifts that haven't started"
+  var before = usual_state()
+  before.usual_shifts.insert("mondays", anns(:monday))
+  before.bookings.remove("now")
+  (made, expected) = each(
+    (booked("ann", morning(3)), ""),
+    (booked("ann", morning(15)), ""),
+    (booked("ann", morning(17)), "only the regular books early"),
+    (booked("ann", morning(1)), rule),
+    (booked("ann", morning(4)), rule),
+    (booked("ann", afternoon(3)), rule),
+    (booked("ann", morning(3), "market"), rule),
+    (booked("bo", morning(3)), rule),
+  )
+  expect broken_rule_in(before, "app", db => db.bookings.put("new", made)) == expected
+  expect broken_rule_in(before, "app", db => db.bookings.remove("tomorrow")) == rule
 }

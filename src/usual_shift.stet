@@ -11,12 +11,14 @@ pub type UsualShifts = store.Table<Text, Private<UsualShift>, store.InMemory, Us
 
 pub data UsualIndexes {
   week: store.Index<(Text, Int)>,  // by vendor and place in the week
+  pitch: store.Index<Text>,
 }
 
 pub UsualIndexes is store.Indexes<Text, Private<UsualShift>> {
   fn add_keys(edit self, _id: Text, stored: Private<UsualShift>) {
     usual = stored.read_for_index(@week)
     @week.add_unique((stored.owner, usual.weekly.number()))
+    @pitch.add(usual.pitch_id)
   }
 }
 
@@ -25,3 +27,12 @@ pub type Try = booked | refused
 
 // By usual shift and date.
 pub type UsualTries = store.Table<(Text, Date), Try>
+
+// When a pitch's usual shifts are next tried, by the pitch's id.
+pub type Rounds = store.Table<Text, Moment, store.InMemory, RoundIndexes>
+
+pub data RoundIndexes { due: store.Due }
+
+pub RoundIndexes is store.Indexes<Text, Moment> {
+  fn add_keys(edit self, _pitch_id: Text, due: Moment) { @due.add(due) }
+}

@@ -79,6 +79,7 @@ export mutation add(
   }
 
   usual_booking.book_dates(edit db, edit tx, pitch_id, ids)
+  if not db.rounds.has(pitch_id) { db.rounds.put(pitch_id, db.next_midnight(tx.now)) }
 }
 
 // A usual shift is never edited, so its id says exactly what the person chose to remove.
