@@ -80,6 +80,14 @@ pub fn short_date(date: Date) -> Text {
   "{short_weekday(date)} {date.day} {time.month_names[date.month - 1].first_bytes(3)}"
 }
 
+// As in "Mon 1 Mar to Sun 4 Apr". A date has its year if that isn't today's.
+pub fn short_dates(first: Date, last: Date, today: Date) -> Text {
+  dates: List<Date> = if first == last { [first] } else { [first, last] }
+  dates
+    .map(it => if it.year == today.year { short_date(it) } else { "{short_date(it)} {it.year}" })
+    .join(" to ")
+}
+
 // As in "Monday 1 March".
 pub fn long_date(date: Date) -> Text {
   "{weekday_of(date).label} {date.day} {time.month_names[date.month - 1]}"

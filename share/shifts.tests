@@ -18,3 +18,5 @@ expect afternoon(0).number() + 1 == morning(1).number()
 expect morning(1).number() + 1 == afternoon(1).number()
 expect afternoon(0).text() == "Sun 28 Feb, afternoon"
 expect long_date(march(3)) == "Wednesday 3 March"
+expect short_dates(march(3), march(3), march(1)) == "Wed 3 Mar"
+expect short_dates(march(3), march(307), march(1)) == "Wed 3 Mar to Sat 1 Jan 2028"

@@ -4,6 +4,7 @@ import calls { CallError }
 import server/backend { Staff, Tx, User }
 import server/private_rows { Private }
 import ../share/shifts { Shift, Today }
+import ./away { TimeAway }
 import ./booking { Booking }
 import ./booking_rules
 import ./roles { Role }
@@ -145,6 +146,12 @@ pub fn usual_week(db: State, asking: Viewer, vendor_id: Str) -> List<(Text, Usua
 pub fn check_usual_shift(db: State, asking: Viewer, id: Str) {
   if db.usual_shifts.get(id) is some(stored) and asking.acts_for(stored.owner) { return }
   fail calls.not_found("That usual shift isn't there. It may have been removed.")
+}
+
+// All of a vendor's times away with their ids, including those that are over.
+pub fn times_away(db: State, asking: Viewer, vendor_id: Str) -> List<(Text, TimeAway)> {
+  rows = db.times_away.all_with_key(it => it.vendor, vendor_id).to_list()
+  rows.filter_map(((id, stored)) => some((id, try look_inside(asking, stored))))
 }
 
 pub fn check_can_book_past(asking: Viewer, vendor_id: Str) {

@@ -35,8 +35,8 @@ pub fn none_moves(before: State, after: State) -> Bool {
 // `is_app` says that it's made for nobody, as at midnight.
 pub data Author { is_office: Bool, is_app: Bool, vendor_id: Text? }
 
-// Whether this change to one booking is the office's. To their own, anyone is just a vendor.
-fn Author.is_office_for(self, was: Private<Booking>?, now: Private<Booking>?) -> Bool {
+// Whether this change to one row is the office's. To their own, anyone is just a vendor.
+pub fn Author.is_office_for<T>(self, was: Private<T>?, now: Private<T>?) -> Bool {
   is_own = @vendor_id is not none and (was?.owner == @vendor_id or now?.owner == @vendor_id)
   @is_office and not is_own
 }

@@ -10,6 +10,8 @@ import ./progress { Progress }
 import ./records
 import ./records { BookingRow }
 import ./state { State }
+import ./time_away
+import ./time_away { AwayRow }
 import ./usual_week
 import ./usual_week { UsualRow }
 
@@ -22,6 +24,7 @@ pub data History {
   shifts: List<BookingRow>,
   pitches: List<Progress>,
   usual_week: List<UsualRow>,
+  times_away: List<AwayRow>,
 }
 
 export query mine(user: User, db: State, now: Now) -> History {
@@ -44,5 +47,6 @@ fn history_of(db: State, viewer: Viewer, today: Today, vendor_id: Str) -> Histor
     shifts: entries.reversed().map(entry => records.row(db, viewer, today, entry)),
     pitches,
     usual_week: usual_week.rows(db, viewer, today, vendor_id),
+    times_away: time_away.rows(db, viewer, today, vendor_id),
   }
 }

@@ -8,6 +8,8 @@ import ./progress { Progress }
 import ./records
 import ./records { BookingRow }
 import ./state { State }
+import ./time_away
+import ./time_away { AwayRow }
 import ./usual_week
 import ./usual_week { UsualRow }
 
@@ -18,6 +20,7 @@ pub data Overview {
   upcoming: List<BookingRow>,
   pitches: List<Progress>,
   usual_week: List<UsualRow>,
+  times_away: List<AwayRow>,
 }
 
 // This is none for an account that isn't a vendor's.
@@ -36,5 +39,6 @@ export query overview(user: User, db: State, now: Now) -> Overview? {
     upcoming: upcoming.map(entry => records.row(db, viewer, today, entry)),
     pitches: progress.of_vendor(db, viewer, today, vendor_id),
     usual_week: usual_week.rows(db, viewer, today, vendor_id),
+    times_away: time_away.rows(db, viewer, today, vendor_id),
   }
 }

@@ -77,7 +77,7 @@ fn act_on_bo(clerk: TestClient, action: Action, people: Cast, bos: Bookings) -> 
     :clear => clerk.post_call(Server.attendance.record(missed, :unrecorded))
     :release => clerk.post_call(Server.attendance.release(missed))
     :cancel_released => clerk.post_call(Server.attendance.cancel_released(Seen.of(bos.released)))
-    :time_away => clerk.post_call(Server.time_away.excuse(id, march(1), march(7), false))
+    :time_away => clerk.post_call(Server.time_away.excuse(id, march(1), march(1), false))
     :excuse_request => clerk.post_call(Server.attendance.record(asking, :excused))
     :decline_request => clerk.post_call(Server.excuses.decline(asking))
     :book_past => clerk.post_call(Server.bookings.book(people.station, morning(-1), id))

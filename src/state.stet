@@ -9,6 +9,8 @@ import server/members
 import server/saved_state
 import server/store
 import ../share/shifts { Today, days_after }
+import ./away { TimesAway }
+import ./away_rules
 import ./booking { Bookings }
 import ./booking_rules
 import ./roles { Role }
@@ -81,6 +83,7 @@ pub type State {
   pub usual_shifts: UsualShifts = store.Table(),
   pub usual_tries: UsualTries = store.Table(),
   pub rounds: Rounds = store.Table(),
+  pub times_away: TimesAway = store.Table(),
 }
 
 pub State is store.Tables
@@ -135,6 +138,7 @@ pub State is saved_state.Stored {
       usual_shifts: _,
       usual_tries: _,
       rounds: _,
+      times_away: _,
     } = after
 
     is_office = tx.role >= Role.staff.rank()
@@ -281,5 +285,13 @@ pub State is saved_state.Stored {
       usual_rules.are_kept_by_their_vendors(before, after, author),
     )
     proved require own_usual_shifts
+
+    office_gives_time = tx.keeps_rule(
+      "only the office gives or ends time away, and never their own",
+      away_rules.are_kept_by_the_office(before, after, author),
+    )
+    proved require office_gives_time
+
+    tx.guard_rule("a vendor's times away don't overlap", away_rules.none_overlap(before, after))
   }
 }

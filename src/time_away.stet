@@ -1,14 +1,30 @@
-// Excusing many shifts at once, as for a stay in hospital.
+// Time away excuses many shifts at once, as for a stay in hospital.
 import calls
 import time { Date }
 import server/backend { Staff, Tx }
 import server/private_rows { Private }
-import ../share/shifts { Shift, days_after, short_date }
+import ../share/shifts { Shift, Today, days_after, short_date, short_dates }
 import ./access
 import ./access { Entry, Viewer }
+import ./away { TimeAway }
 import ./booking { Booking, Bookings }
 import ./booking_rules
 import ./state { State }
+
+pub data AwayRow { key id: Text, first_day: Date, last_day: Date, releases_pitches: Bool }
+
+// A vendor's times away that aren't over, in order.
+pub fn rows(db: State, viewer: Viewer, today: Today, vendor_id: Str) -> List<AwayRow> {
+  access.times_away(db, viewer, vendor_id)
+    .filter(((_, away)) => away.last_day >= today.date)
+    .map(((id, away)) => AwayRow {
+      id,
+      first_day: away.first_day,
+      last_day: away.last_day,
+      releases_pitches: away.releases_pitches,
+    })
+    .sorted_by(row => row.first_day)
+}
 
 // `notice` says which days aren't covered, if the time away runs past its last booking.
 pub data Outcome { excused: Int, notice: Text? }
@@ -29,6 +45,20 @@ export mutation excuse(
   if last_day < first_day {
     fail calls.invalid("The last day can't be before the first.", field: "last_day")
   }
+
+  for (_, other) in access.times_away(db, author, vendor_id) {
+    if other.first_day <= last_day and first_day <= other.last_day {
+      days = short_dates(other.first_day, other.last_day, db.today(tx.now).date)
+      fail calls.invalid("That overlaps the time away that {vendor.name} was given for {days}.")
+    }
+  }
+
+  away_id = tx.new_id()
+  db.times_away.insert(away_id, Private(vendor_id, TimeAway {
+    first_day,
+    last_day,
+    releases_pitches,
+  }))
 
   from = Shift { date: first_day, half: :morning }.number()
   through = Shift { date: last_day, half: :afternoon }.number()

@@ -8,6 +8,8 @@ import ./bookings { Cast, cast, reserve }
 import ./main { play }
 import ./history
 import ./standings
+import ./usual_booking { day_of }
+import ./home
 
 test "time away excuses just that vendor's unrecorded shifts on those days"
     with scenarios, test_tabs {
@@ -32,7 +34,36 @@ test "time away excuses just that vendor's unrecorded shifts on those days"
       == ["Booked", "Excused", "Excused", "Missed", "Not recorded yet"]
     expect office.send(Server.history.of_vendor(bo_id)).shifts[0].mark.attendance is :unrecorded
     expect office.send(Server.time_away.excuse(ann_id, march(1), march(3), false)) fails e
+      and e.message == "That overlaps the time away that ann was given for Mon 1 Mar to Wed 3 Mar."
+    expect office.send(Server.time_away.excuse(ann_id, march(5), march(6), false)) fails e
       and e.message == "They have no unrecorded shifts on those days."
+    expect days_away(office, ann_id) == [(1, 3)]
+  })
+}
+
+// The first and last day of each time away that's shown.
+pub fn days_away(client: TestClient, vendor_id: Str) -> List<(Int, Int)> {
+  shown = client.send(Server.history.of_vendor(vendor_id)).times_away
+  shown.map(row => (day_of(row.first_day), day_of(row.last_day)))
+}
+
+test "time away is kept, and its vendor and the office see it through its last day" with scenarios {
+  play(() => {
+    Cast { office, ann, ann_id, bo, bo_id, station, .. } = cast()
+    for day in [2, 4] { _ = reserve(ann, station, morning(day), ann_id) }
+    _ = reserve(bo, station, morning(3), bo_id)
+    for (id, first, last) in [(ann_id, 4, 9), (ann_id, 2, 3), (bo_id, 3, 4)] {
+      _ = office.send(Server.time_away.excuse(id, march(first), march(last), false))
+    }
+
+    move_clock(24h * 2 + 14h)
+    expect days_away(office, ann_id) == [(2, 3), (4, 9)] and days_away(bo, bo_id) == [(3, 4)]
+    expect ann.send(Server.home.overview())?.times_away
+      == office.send(Server.history.of_vendor(ann_id)).times_away
+    move_clock(1h)
+    expect days_away(ann, ann_id) == [(4, 9)]
+    expect office.send(Server.time_away.excuse(ann_id, march(1), march(2), false)) fails e
+      and e.message.ends_with("was given for Tue 2 Mar to Wed 3 Mar.")
   })
 }
 
@@ -137,11 +168,16 @@ test "whatever is booked, the office is told just the days after the last bookin
       booked.push(day)
     }
 
-    // Later tries overlap earlier ones, so some find nothing left to excuse.
+    var kept = List<(Int, Int)>()
     for _ in 0..4 {
       first = rng.below(12) - 3
       last = first + rng.below(8)
       reply = office.post_call(Server.time_away.excuse(ann_id, march(first), march(last), false))
+      overlaps = kept.any(((from, to)) => max(from, first) <= min(to, last))
+      expect reply.contains("That overlaps") == overlaps
+      if overlaps { continue }
+      if reply.status() == 200 { kept.push((first, last)) }
+
       latest = booked.filter(day => first <= day <= last).max() else last
       expect reply.contains("n't covered") == (latest < last)
       (from, to) = (short_date(march(latest + 1)), short_date(march(last)))

@@ -9,7 +9,7 @@ fn anns(weekday: Weekday) -> Private<UsualShift> {
 }
 
 // Ann usually has the station on Wednesday mornings, of which the next is the 3rd.
-fn usual_state() -> State {
+pub fn usual_state() -> State {
   var db = sample_state()
   db.usual_shifts.insert("wednesdays", anns(:wednesday))
   db
