@@ -1,9 +1,9 @@
 // These tests break each rule on purpose, as booking_rules.tests does.
 import server/private_rows { Private }
-import ../share/shifts { march }
+import ../share/shifts { march, morning }
 import ./away { TimeAway }
 import ./booking_rules { broken_rule_in }
-import ./usual_rules { usual_state }
+import ./usual_rules { anns, usual_state }
 
 fn away_from(
   first: Int,
@@ -48,4 +48,53 @@ test "a vendor's times away don't overlap" {
     (away_from(1, 20), rule),
   )
   expect broken_rule_in(away_state(), "clerk", db => db.times_away.put("new", given)) == expected
+}
+
+fn excused(day: Int, pitch_id: Str = "station", is_released: Bool = false) -> Private<Booking> {
+  Private("ann", Booking { pitch_id, shift: morning(day), attendance: :excused, is_released })
+}
+
+test "a new booking is unrecorded, unless time away covers it" {
+  rule = "a new booking is unrecorded, unless time away covers it"
+  var before = away_state()
+  before.usual_shifts.insert("thursdays", anns(:thursday))
+  before.usual_shifts.insert("fridays", anns(:friday, ["hospital"]))
+  before.times_away.insert("holiday", away_from(12, 12, releases_pitches: true))
+  before.times_away.insert("bo's", away_from(1, 20, "bo"))
+  (made, expected) = each(
+    (excused(4), ""),
+    (excused(10), ""),
+    (excused(12, is_released: true), ""),
+    (excused(3), rule),
+    (excused(11), rule),
+    (excused(5), rule),
+    (excused(10, is_released: true), rule),
+    (excused(12), rule),
+  )
+  expect broken_rule_in(before, each("app", "clerk"), db => db.bookings.put("new", made))
+    == expected
+}
+
+test "time away covers no new booking that isn't a usual shift's" {
+  var before = away_state()
+  before.usual_shifts.insert("thursdays", anns(:thursday))
+  made = each(excused(6), excused(4, "market"))
+  expect broken_rule_in(before, "clerk", db => db.bookings.put("new", made))
+    == "a new booking is unrecorded, unless time away covers it"
+}
+
+test "a vendor can't make their own booking an excused one, even during time away" {
+  expect broken_rule_in(away_state(), "ann", db => db.bookings.put("new", excused(10)))
+    == "only the office records attendance, and never their own"
+}
+
+test "time away doesn't cover a usual shift that its vendor adds later" {
+  rule = "time away doesn't cover a usual shift that its vendor adds later"
+  (who, is_own) = each(("clerk", false), ("clerk", true), ("ann", true))
+  var before = away_state()
+  if who == "clerk" and is_own { make_ann_the_clerk(edit before) }
+  expect broken_rule_in(before, who, db => db.usual_shifts.put("new", anns(:friday, ["hospital"])))
+    == ""
+  expect broken_rule_in(before, who, db => db.usual_shifts.put("new", anns(:friday)))
+    == (if is_own { rule } else { "" })
 }

@@ -222,15 +222,16 @@ pub State is saved_state.Stored {
     )
     proved require not_doubled
 
+    // The app only makes new bookings, and a later rule has it mark those just as the office said.
     office_records = tx.keeps_rule(
       "only the office records attendance, and never their own",
-      booking_rules.keep_their_attendance(before, after, author),
+      author.is_app or booking_rules.keep_their_attendance(before, after, author),
     )
     proved require office_records
 
     office_releases = tx.keeps_rule(
       "only the office releases a pitch or takes one back, and never their own",
-      booking_rules.keep_their_releases(before, after, author),
+      author.is_app or booking_rules.keep_their_releases(before, after, author),
     )
     proved require office_releases
 
@@ -293,5 +294,17 @@ pub State is saved_state.Stored {
     proved require office_gives_time
 
     tx.guard_rule("a vendor's times away don't overlap", away_rules.none_overlap(before, after))
+
+    only_covered = tx.keeps_rule(
+      "a new booking is unrecorded, unless time away covers it",
+      away_rules.only_covered_ones_start_marked(before, after),
+    )
+    proved require only_covered
+
+    later_ones_left_out = tx.keeps_rule(
+      "time away doesn't cover a usual shift that its vendor adds later",
+      away_rules.none_covers_what_a_vendor_adds(before, after, author),
+    )
+    proved require later_ones_left_out
   }
 }

@@ -1,9 +1,9 @@
 // Time away excuses many shifts at once, as for a stay in hospital.
-import calls
+import calls { Seen }
 import time { Date }
 import server/backend { Staff, Tx }
 import server/private_rows { Private }
-import ../share/shifts { Shift, Today, days_after, short_date, short_dates }
+import ../share/shifts { Shift, Today, Weekly, days_after, short_date, short_dates }
 import ./access
 import ./access { Entry, Viewer }
 import ./away { TimeAway }
@@ -11,10 +11,17 @@ import ./booking { Booking, Bookings }
 import ./booking_rules
 import ./state { State }
 
-pub data AwayRow { key id: Text, first_day: Date, last_day: Date, releases_pitches: Bool }
+pub data AwayRow {
+  key id: Text,
+  first_day: Date,
+  last_day: Date,
+  releases_pitches: Bool,
+  leaves_out: List<Weekly>,  // the usual shifts that the vendor has added since
+}
 
 // A vendor's times away that aren't over, in order.
 pub fn rows(db: State, viewer: Viewer, today: Today, vendor_id: Str) -> List<AwayRow> {
+  week = access.usual_week(db, viewer, vendor_id).map(((_, usual)) => usual)
   access.times_away(db, viewer, vendor_id)
     .filter(((_, away)) => away.last_day >= today.date)
     .map(((id, away)) => AwayRow {
@@ -22,15 +29,18 @@ pub fn rows(db: State, viewer: Viewer, today: Today, vendor_id: Str) -> List<Awa
       first_day: away.first_day,
       last_day: away.last_day,
       releases_pitches: away.releases_pitches,
+      leaves_out: week.filter(usual => usual.not_covered_by.has(id)).map(usual => usual.weekly),
     })
     .sorted_by(row => row.first_day)
 }
 
-// `notice` says which days aren't covered, if the time away runs past its last booking.
+// `notice` says which days aren't covered, if a vendor who has no usual shifts is away past their
+// last booking.
 pub data Outcome { excused: Int, notice: Text? }
 
 // Excuses the vendor's shifts on these days. It leaves alone any that has been recorded, so it
-// can't undo a colleague's mark.
+// can't undo a colleague's mark. `listed` has the ids of the usual shifts that the office was
+// shown, since this covers those too.
 export mutation excuse(
   _: Staff,
   edit db: State,
@@ -39,6 +49,7 @@ export mutation excuse(
   first_day: Date,
   last_day: Date,
   releases_pitches: Bool,
+  listed: Seen<List<Text>> = Seen.of(List<Text>()),
 ) -> Outcome {
   author = access.author(db, tx)
   vendor = access.vendor_to_manage(db, author, vendor_id)
@@ -53,6 +64,12 @@ export mutation excuse(
     }
   }
 
+  usual_ids = access.usual_week(db, author, vendor_id).map(((id, _)) => id)
+  listed.check_unchanged(
+    usual_ids,
+    message: "Their usual shifts have changed. Check the list, and try again.",
+  )
+
   away_id = tx.new_id()
   db.times_away.insert(away_id, Private(vendor_id, TimeAway {
     first_day,
@@ -63,11 +80,11 @@ export mutation excuse(
   from = Shift { date: first_day, half: :morning }.number()
   through = Shift { date: last_day, half: :afternoon }.number()
   booked = access.diary(db, author, vendor_id, from: from, through: through)
-  notice = uncovered_days(vendor.name, booked, last_day)
+  notice = if usual_ids.is_empty() { uncovered_days(vendor.name, booked, last_day) } else { none }
 
   ids = booked.map(entry => entry.id)
   excused = excuse_each(edit db.bookings, author, vendor_id, ids, releases_pitches)
-  if excused == 0 {
+  if excused == 0 and usual_ids.is_empty() {
     refusal = "They have no unrecorded shifts on those days."
     fail calls.invalid(if notice is some(days) { "{refusal} {days}" } else { refusal })
   }

@@ -5,6 +5,7 @@ import server/jobs
 import server/private_rows { Private }
 import ../share/shifts { Shift, Today, days_after, weekday_of }
 import ./access
+import ./away { TimeAway }
 import ./booking { Booking }
 import ./bookings
 import ./ledger
@@ -73,13 +74,24 @@ pub fn book_dates(edit db: State, edit tx: Tx, pitch_id: Str, ids: [Text]) {
     usual = access.look_inside(vendor, stored) else panic("a vendor sees their own rows")
     if pause(db, today, vendor_id, pitch_id) is not none { continue }
 
+    covering = access.times_away(db, vendor, vendor_id).filter(((away_id, _)) => not usual.not_covered_by.has(away_id))
     for shift in untried(db, today, id, usual, db.periods.reach(regular_id == vendor_id)) {
       if bookings.can_book(db, vendor, tx.now, pitch_id, shift, vendor_id) {
-        db.bookings.insert(tx.new_id(), Private(vendor_id, Booking { pitch_id, shift }))
+        db.bookings.insert(tx.new_id(), Private(vendor_id, new_booking(pitch_id, shift, covering)))
       }
 
       is_theirs = access.has_booked(db, vendor, vendor_id, pitch_id, shift)
       db.usual_tries.put((id, shift.date), if is_theirs { :booked } else { :refused })
     }
   }
+}
+
+fn new_booking(pitch_id: Str, shift: Shift, covering: [(Text, TimeAway)]) -> Booking {
+  for (_, away) in covering {
+    if away.first_day <= shift.date <= away.last_day {
+      return Booking { pitch_id, shift, attendance: :excused, is_released: away.releases_pitches }
+    }
+  }
+
+  Booking { pitch_id, shift }
 }

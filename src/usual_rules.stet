@@ -15,7 +15,7 @@ pub fn are_kept_by_their_vendors(before: State, after: State, author: Author) ->
 }
 
 // The usual shift that this booking is one of the dates of.
-fn usual_shift_of(db: State, made: Private<Booking>) -> UsualShift? {
+pub fn usual_shift_of(db: State, made: Private<Booking>) -> UsualShift? {
   booking = inside(made)
   (_, stored) =
     try db.usual_shifts.find(it => it.week, (made.owner, booking.shift.weekly().number()))

@@ -4,7 +4,9 @@ import server/private_rows { Private }
 import server/store
 import ../share/shifts { Weekly }
 
-pub data UsualShift { pitch_id: Text, weekly: Weekly }
+// If its vendor added it, `not_covered_by` has the ids of the times away that they had by then. Any
+// other time away of theirs covers it.
+pub data UsualShift { pitch_id: Text, weekly: Weekly, not_covered_by: List<Text> }
 
 // Each row's owner is its vendor's id. Ids go up, so rows are in the order that they were added.
 pub type UsualShifts = store.Table<Text, Private<UsualShift>, store.InMemory, UsualIndexes>

@@ -26,7 +26,7 @@ pub UsualRow is fields.Fields
 
 pub fn rows(db: State, viewer: Viewer, today: Today, vendor_id: Str) -> List<UsualRow> {
   access.usual_week(db, viewer, vendor_id).map(((id, usual)) => {
-    UsualShift { pitch_id, weekly } = usual
+    UsualShift { pitch_id, weekly, .. } = usual
     pause = usual_booking.pause(db, today, vendor_id, pitch_id)
     reach = db.periods.reach(ledger.regular_of(db, pitch_id, today) == vendor_id)
     unbooked = refused_dates(db, id).filter(date => {
@@ -60,10 +60,17 @@ export mutation add(
   weekdays: List<Weekday>,
   half: Half,
 ) {
-  vendor = access.vendor(db, access.author(db, tx), vendor_id)
+  author = access.author(db, tx)
+  vendor = access.vendor(db, author, vendor_id)
   _ = access.pitch(db, pitch_id)
   if weekdays.is_empty() {
     fail calls.invalid("Choose at least one day.", field: "weekdays")
+  }
+
+  not_covered_by: List<Text> = if author.is_office_for(vendor_id) {
+    []
+  } else {
+    db.times_away.all_with_key(it => it.vendor, vendor_id).keys()
   }
 
   var ids = List<Text>()
@@ -74,7 +81,7 @@ export mutation add(
     }
 
     id = tx.new_id()
-    db.usual_shifts.insert(id, Private(vendor_id, UsualShift { pitch_id, weekly }))
+    db.usual_shifts.insert(id, Private(vendor_id, UsualShift { pitch_id, weekly, not_covered_by }))
     ids.push(id)
   }
 
