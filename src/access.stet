@@ -154,6 +154,16 @@ pub fn times_away(db: State, asking: Viewer, vendor_id: Str) -> List<(Text, Time
   rows.filter_map(((id, stored)) => some((id, try look_inside(asking, stored))))
 }
 
+// For an export that takes `Staff`, and changes time away. Returns it with its vendor's id.
+pub fn time_away_to_manage(db: State, author: Viewer, id: Str) -> (Text, TimeAway) {
+  if db.times_away.get(id) is some(stored) and look_inside(author, stored) is some(found) {
+    if not author.is_office_for(stored.owner) { fail needs_a_colleague() }
+    return (stored.owner, found)
+  }
+
+  fail calls.not_found("That time away isn't there. It may have been ended.")
+}
+
 pub fn check_can_book_past(asking: Viewer, vendor_id: Str) {
   if not asking.is_office { fail calls.invalid("That shift is over.") }
   if not asking.is_office_for(vendor_id) { fail needs_a_colleague() }

@@ -1,16 +1,17 @@
 // Time away for a vendor who has usual shifts.
 import calls { Seen }
+import tasks
 import server/scenarios { TestClient, move_clock }
 import ../share/shifts { Weekday, march, morning }
 import ./account { signed_in }
-import ./attendance { mark, recorded }
+import ./attendance { Mark, mark, recorded }
 import ./bookings { Cast, reserve }
 import ./history
 import ./main { play }
 import ./people { promote }
 import ./standings
 import ./time_away { Outcome, days_away }
-import ./usual_booking { booked_days, day_of, pass_days, unbooked_days }
+import ./usual_booking { booking_id_of, day_of, pass_days, unbooked_days }
 import ./usual_week { add_usual, cast_with_a_regular, week_of }
 import ./pitches
 
@@ -147,5 +148,88 @@ test "time away is refused if the vendor has a usual shift that the office wasn'
     expect office.send(Server.time_away.excuse(ann_id, march(2), march(31), false, listed)) fails e
       and e.message.starts_with("Their usual shifts have changed.")
     expect days_away(office, ann_id) == []
+  })
+}
+
+// Ends the vendor's next time away, and returns the days that stay with a stand-in.
+fn come_back(office: TestClient, vendor_id: Str, day: Int) -> List<Int> {
+  id = office.send(Server.history.of_vendor(vendor_id)).times_away[0].id
+  office.send(Server.time_away.end(id, march(day))).map(shift => day_of(shift.date))
+}
+
+test "ending time away early gives back the shifts that it excused, unless a stand-in has them"
+    with scenarios {
+  play(() => {
+    Cast { office, ann, ann_id, bo, bo_id, station, .. } = cast_with_a_regular()
+    add_usual(ann, ann_id, station, [:monday, :wednesday])
+    mark(office, booking_id_of(office, ann_id, morning(15)), :excused)
+    expect give_time_away(office, ann_id, 2, 31, releases: true).excused == 3
+    expect give_time_away(office, ann_id, 31, 33) fails e and e.message.starts_with("That overlaps")
+    _ = reserve(bo, station, morning(8), bo_id)
+
+    expect come_back(office, ann_id, 8) == [8]
+    expect marks(ann, ann_id)
+      == ["3 excused, released", "8 excused, released", "10 unrecorded", "15 excused"]
+    expect days_away(ann, ann_id) == [(2, 7)]
+    pass_days(2)
+    expect marks(ann, ann_id, first: 16) == ["17 unrecorded"]
+    expect reserve(bo, station, morning(10), bo_id) fails e
+      and e.message == "Someone else has booked that shift."
+  })
+}
+
+test "ending time away leaves a shift that has started or been marked since, and a release is no mark"
+    with scenarios {
+  play(() => {
+    Cast { office, ann, ann_id, station, .. } = cast_with_a_regular()
+    ids = [1, 2, 3, 4].map(day => reserve(ann, station, morning(day), ann_id))
+    _ = give_time_away(office, ann_id, 1, 4)
+    mark(office, ids[1], :unrecorded, from: :excused)
+    mark(office, ids[1], :excused)
+    office.send(Server.attendance.release(Seen.of(Mark {
+      booking_id: ids[2],
+      attendance: :excused,
+    })))
+
+    expect come_back(office, ann_id, 1) == []
+    expect marks(ann, ann_id) == ["1 excused", "2 excused", "3 unrecorded", "4 unrecorded"]
+    expect days_away(ann, ann_id) == [] and give_time_away(office, ann_id, 1, 4).excused == 2
+  })
+}
+
+test "a vendor can be back from today to the last day, and if no days remain the time away goes"
+    with scenarios {
+  day = each(0..=6)
+  play(() => {
+    Cast { office, ann, ann_id, station, .. } = cast_with_a_regular()
+    add_usual(ann, ann_id, station, [:monday])
+    _ = give_time_away(office, ann_id, 3, 5)
+    if day is 0 | 6 {
+      expect come_back(office, ann_id, day) fails e
+        and e.message.starts_with("Choose a day from today")
+      return
+    }
+
+    _ = come_back(office, ann_id, day)
+    expect days_away(ann, ann_id).first() == (if day > 3 { some((3, day - 1)) } else { none })
+  })
+}
+
+test "if a stand-in books just as time away is ended, one of the two has the pitch" with scenarios {
+  play(() => {
+    Cast { office, ann, ann_id, bo, bo_id, station, .. } = cast_with_a_regular()
+    _ = reserve(ann, station, morning(3), ann_id)
+    _ = give_time_away(office, ann_id, 2, 3, releases: true)
+    id = office.send(Server.history.of_vendor(ann_id)).times_away[0].id
+    simulate(only: [], () => {
+      replies = tasks.map_index(2, i => match i {
+        0 => bo.post_call(Server.bookings.book(station, morning(3), bo_id))
+        else => office.post_call(Server.time_away.end(id, march(3)))
+      })
+
+      bo_has_it = replies[0].status() == 200
+      expect replies[1].status() == 200 and replies[1].contains("2027-03-03") == bo_has_it
+      expect marks(ann, ann_id) == [if bo_has_it { "3 excused, released" } else { "3 unrecorded" }]
+    })
   })
 }

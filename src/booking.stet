@@ -25,6 +25,7 @@ pub data Booking {
   attendance: Attendance = :unrecorded,
   request: Request? = none,
   is_released: Bool = false,
+  excused_by: Text? = none,  // the id of the time away that excused it, if it's not been marked since
 } where not is_released or attendance is :missed | :excused
 
 // A shift that counts has nothing left to ask for. If that mark is corrected, the request is back.
@@ -40,6 +41,13 @@ pub fn Booking.decline_request(edit self) {
 pub fn Booking.record(edit self, attendance: Attendance) {
   if attendance is :unrecorded | :attended { @is_released = false }
   @attendance = attendance
+  @excused_by = none
+}
+
+pub fn Booking.excuse_for(edit self, away_id: Str, releases_pitch: Bool) {
+  @record(:excused)
+  @excused_by = away_id
+  if releases_pitch { @is_released = true }
 }
 
 // Each row's owner is its vendor's id. A shift's key is its number.

@@ -47,6 +47,7 @@ type Action =
   | release
   | cancel_released
   | time_away
+  | end_time_away
   | excuse_request
   | decline_request
   | book_past
@@ -55,8 +56,9 @@ type Action =
   | set_left
   | unlink
 
-// Bo has a booking under way with a request to be excused, a missed shift, and one that's released.
-data Bookings { asking: Mark, missed: Mark, released: Mark }
+// Bo has a booking under way with a request to be excused, a missed shift, and one that time away
+// has released.
+data Bookings { asking: Mark, missed: Mark, released: Mark, away_id: Text }
 
 fn give_bo_bookings(people: Cast) -> Bookings {
   Cast { office, bo, bo_id, station, .. } = people
@@ -66,7 +68,7 @@ fn give_bo_bookings(people: Cast) -> Bookings {
   _ = office.send(Server.time_away.excuse(bo_id, march(2), march(2), true))
   [released, asking, missed] =
     bo.send(Server.history.mine()).shifts.map(row => row.mark) else panic("he has three")
-  Bookings { asking, missed, released }
+  Bookings { asking, missed, released, away_id: bo.send(Server.history.mine()).times_away[0].id }
 }
 
 fn act_on_bo(clerk: TestClient, action: Action, people: Cast, bos: Bookings) -> Reply {
@@ -78,6 +80,7 @@ fn act_on_bo(clerk: TestClient, action: Action, people: Cast, bos: Bookings) -> 
     :release => clerk.post_call(Server.attendance.release(missed))
     :cancel_released => clerk.post_call(Server.attendance.cancel_released(Seen.of(bos.released)))
     :time_away => clerk.post_call(Server.time_away.excuse(id, march(1), march(1), false))
+    :end_time_away => clerk.post_call(Server.time_away.end(bos.away_id, march(2)))
     :excuse_request => clerk.post_call(Server.attendance.record(asking, :excused))
     :decline_request => clerk.post_call(Server.excuses.decline(asking))
     :book_past => clerk.post_call(Server.bookings.book(people.station, morning(-1), id))

@@ -9,6 +9,7 @@ import ./access { Entry, Viewer }
 import ./away { TimeAway }
 import ./booking { Booking, Bookings }
 import ./booking_rules
+import ./ledger
 import ./state { State }
 
 pub data AwayRow {
@@ -83,7 +84,7 @@ export mutation excuse(
   notice = if usual_ids.is_empty() { uncovered_days(vendor.name, booked, last_day) } else { none }
 
   ids = booked.map(entry => entry.id)
-  excused = excuse_each(edit db.bookings, author, vendor_id, ids, releases_pitches)
+  excused = excuse_each(edit db.bookings, author, vendor_id, ids, away_id, releases_pitches)
   if excused == 0 and usual_ids.is_empty() {
     refusal = "They have no unrecorded shifts on those days."
     fail calls.invalid(if notice is some(days) { "{refusal} {days}" } else { refusal })
@@ -111,6 +112,7 @@ fn excuse_each(
   viewer: Viewer,
   vendor_id: Str,
   ids: [Text],
+  away_id: Str,
   releases_pitches: Bool,
 ) -> Int {
   // The proofs of `State.rules` rest on these.
@@ -131,8 +133,7 @@ fn excuse_each(
     entry = access.entry(viewer, id, stored) else panic("the office sees every booking")
     var booking = copy entry.booking
     if booking.attendance is not :unrecorded { continue }
-    booking.record(:excused)
-    if releases_pitches { booking.is_released = true }
+    booking.excuse_for(away_id, releases_pitches)
     bookings.put(id, Private(stored.owner, booking))
     excused += 1
   }
@@ -152,4 +153,47 @@ spec fn is_same_or_excused(vendor_id: Str, was: Private<Booking>?, now: Private<
       and to.attendance is :excused
       and to.request == from.request
       and not from.is_released)
+}
+
+// Ends time away early. Returns the shifts that stay excused, since a stand-in has their pitch.
+export mutation end(
+  _: Staff,
+  edit db: State,
+  edit tx: Tx,
+  away_id: Text,
+  back_on: Date,
+) -> List<Shift> {
+  (author, today) = (access.author(db, tx), db.today(tx.now))
+  (vendor_id, away) = access.time_away_to_manage(db, author, away_id)
+  if not (today.date <= back_on <= away.last_day) {
+    fail calls.invalid(
+      "Choose a day from today to the last day of the time away.",
+      field: "back_on",
+    )
+  }
+
+  if back_on <= away.first_day {
+    db.times_away.remove(away_id)
+  } else {
+    db.times_away.put(away_id, Private(vendor_id, TimeAway {
+      ..away,
+      last_day: days_after(back_on, -1),
+    }))
+  }
+
+  var stood_in = List<Shift>()
+  from = Shift { date: back_on, half: :morning }.number()
+  for listed in access.diary(db, author, vendor_id, from: from) {
+    var entry = access.booking_to_manage(db, author, listed.id)
+    Booking { pitch_id, shift, is_released, excused_by, .. } = entry.booking
+    if excused_by != away_id or today.has_started(shift) { continue }
+    if is_released and ledger.is_taken(db, pitch_id, shift) {
+      stood_in.push(shift)
+    } else {
+      entry.booking.record(:unrecorded)
+      access.save(edit db, entry)
+    }
+  }
+
+  stood_in
 }

@@ -87,11 +87,8 @@ pub fn book_dates(edit db: State, edit tx: Tx, pitch_id: Str, ids: [Text]) {
 }
 
 fn new_booking(pitch_id: Str, shift: Shift, covering: [(Text, TimeAway)]) -> Booking {
-  for (_, away) in covering {
-    if away.first_day <= shift.date <= away.last_day {
-      return Booking { pitch_id, shift, attendance: :excused, is_released: away.releases_pitches }
-    }
-  }
-
-  Booking { pitch_id, shift }
+  var booking = Booking { pitch_id, shift }
+  on_that_day = covering.first_where(((_, away)) => away.first_day <= shift.date <= away.last_day)
+  if on_that_day is some((away_id, away)) { booking.excuse_for(away_id, away.releases_pitches) }
+  booking
 }
