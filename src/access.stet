@@ -52,9 +52,15 @@ pub fn vendor_to_manage(db: State, author: Viewer, id: Str) -> Vendor {
   found
 }
 
+fn not_let_in() -> CallError { calls.forbidden("This is for vendors whom the office has let in.") }
+
+pub fn check_is_let_in(asking: Viewer) {
+  if not asking.is_office and asking.vendor_id is none { fail not_let_in() }
+}
+
 // Returns the viewer's own id, if they're a vendor who can book.
 pub fn selling_vendor_id(db: State, asking: Viewer) -> Text {
-  id = asking.vendor_id else fail calls.forbidden("This is for vendors whom the office has let in.")
+  id = asking.vendor_id else fail not_let_in()
   if vendor(db, asking, id).has_left {
     fail calls.forbidden("The office has you down as having left, so you can't book.")
   }

@@ -94,6 +94,15 @@ export query of_pitch(user: User, db: State, now: Now, pitch_id: Text) -> PitchB
   }
 }
 
+pub data PitchChoice { id: Text, name: Text }
+
+// The pitches to choose from for a usual shift.
+export query open_pitches(user: User, db: State) -> List<PitchChoice> {
+  access.check_is_let_in(access.viewer(db, user))
+  in_use = pitches.by_name(db).filter(((_, pitch)) => not pitch.is_closed)
+  in_use.map(((id, pitch)) => PitchChoice { id, name: pitch.name })
+}
+
 // A vendor who is looking for a shift.
 type Shopper { viewer: Viewer, vendor_id: Text, today: Today }
 

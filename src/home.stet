@@ -14,6 +14,7 @@ import ./usual_week
 import ./usual_week { UsualRow }
 
 pub data Overview {
+  vendor_id: Text,
   name: Text,
   has_left: Bool,
   today: Date,
@@ -33,6 +34,7 @@ export query overview(user: User, db: State, now: Now) -> Overview? {
     .filter(entry => not today.has_ended(entry.booking.shift))
 
   Overview {
+    vendor_id,
     name: vendor.name,
     has_left: vendor.has_left,
     today: today.date,

@@ -115,7 +115,7 @@ test "the office's screens give someone a vendor's buttons for their own shifts"
     promote("bo", :staff)
 
     tab = bo.open_tab("/office/vendors/{bo_id}")
-    expect tab.texts(css("main header button")).is_empty()
+    expect tab.texts(css("main header button")) == ["Add usual shifts"]
     expect tab.has_text(css("main .alert"), "a colleague has to")
     expect tab.texts(css("tbody button")) == ["Ask to be excused", "Cancel", "Ask to be excused"]
     tab.click("Ask to be excused from Mon 1 Mar, morning")

@@ -19,7 +19,7 @@ view RulesScreen() at "/rules" in Shell {
       <h2>"Book a shift"</h2>
       <p>
         "Anyone can book an open pitch up to " <strong>"{days(@periods.open_days)} ahead"</strong>
-        ". Mornings are {Half.morning.hours()} and afternoons {Half.afternoon.hours()}. You can cancel until your shift starts."
+        ". Mornings are {Half.morning.hours()} and afternoons {Half.afternoon.hours()}. You can cancel until your shift starts. Add your usual shifts, and they're booked for you each week."
       </p>
     </li>
     <li>

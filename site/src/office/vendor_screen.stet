@@ -6,6 +6,7 @@ import /src/vendors { ListedVendor }
 import ../history_table { HistoryTable }
 import ../layout { Shell }
 import ../progress_card { ProgressCard, SquaresKey }
+import ../usual_week_section { UsualWeekSection }
 import ./time_away_dialog { TimeAwayDialog, UncoveredDialog }
 import ./vendor_forms { EditVendorDialog }
 
@@ -32,6 +33,7 @@ view VendorScreen(id: Text) at "/office/vendors/{id}" in Shell {
     </div>
     <SquaresKey/>
   }
+  <UsualWeekSection title="Usual week" vendor_id={id} rows={@record.usual_week}/>
   <section>
     <header>
       <h2>"Shifts"</h2>

@@ -6,6 +6,7 @@ import /src/home { Overview }
 import /src/records { BookingRow }
 import ../mark_badge { MarkBadge }
 import ../progress_card { ProgressCard, SquaresKey }
+import ../usual_week_section { UsualWeekSection }
 import ./own_shift_buttons { OwnShiftButtons }
 
 const first_few = 4
@@ -45,6 +46,7 @@ pub view VendorHome(overview: Overview) {
       }
     </section>
   </div>
+  <UsualWeekSection title="Your usual week" vendor_id={overview.vendor_id} rows={overview.usual_week}/>
 }
 
 // A regular may have two weeks booked, which on a phone would push their standing out of sight.
