@@ -1,6 +1,7 @@
 // Time away for a vendor who has usual shifts.
 import calls { Seen }
 import tasks
+import test_tabs { css, wait }
 import server/scenarios { TestClient, move_clock }
 import ../share/shifts { Weekday, march, morning }
 import ./account { signed_in }
@@ -231,5 +232,67 @@ test "if a stand-in books just as time away is ended, one of the two has the pit
       expect replies[1].status() == 200 and replies[1].contains("2027-03-03") == bo_has_it
       expect marks(ann, ann_id) == [if bo_has_it { "3 excused, released" } else { "3 unrecorded" }]
     })
+  })
+}
+
+test "the form lists the usual shifts that it covers, and the vendor then sees their time away"
+    with scenarios, test_tabs {
+  set_time_limit(2m)
+  play(() => {
+    Cast { office, ann, ann_id, station, market, .. } = cast_with_a_regular()
+    add_usual(ann, ann_id, station, [:monday])
+    add_usual(ann, ann_id, market, [:friday], :afternoon)
+    tab = office.open_tab("/office/vendors/{ann_id}")
+    tab.click("Time away")
+    expect tab.texts(css("dialog li"))
+      == ["Monday morning, Station", "Friday afternoon, Market (paused, so it isn't being booked)"]
+    expect tab.has_text(css("dialog label small"), "a stand-in can still overtake")
+    tab.type("Last day", "2027-04-04")
+    tab.click("Excuse shifts")
+    expect tab.is_visible("2 shifts were excused.") and tab.count(css("dialog[open]")) == 0
+    expect tab.is_visible("Time away: Mon 1 Mar to Sun 4 Apr")
+
+    add_usual(ann, ann_id, station, [:thursday])
+    add_usual(office, ann_id, station, [:saturday])
+    home = ann.open_tab("/")
+    expect home.texts(css(".time-away > div > *")) == [
+      "Time away: Mon 1 Mar to Sun 4 Apr",
+      "The shifts that it covers are excused, and other vendors see them as taken.",
+      "Added since, and not covered: Thursday morning.",
+    ]
+    expect home.count(css(".time-away button")) == 0
+
+    promote("ann", :staff)
+    home.visit("/office/vendors/{ann_id}")
+    expect home.count(css(".time-away")) == 1 and home.count(css(".time-away button")) == 0
+  })
+}
+
+test "the office is told which shifts stay with a stand-in, until it dismisses that"
+    with scenarios, test_tabs {
+  set_time_limit(2m)
+  has_stand_in = each(true, false)
+  play(() => {
+    Cast { office, ann, ann_id, bo, bo_id, station, .. } = cast_with_a_regular()
+    add_usual(ann, ann_id, station, [:monday, :wednesday])
+    _ = give_time_away(office, ann_id, 2, 31, releases: true)
+    if has_stand_in {
+      for day in [3, 8] { _ = reserve(bo, station, morning(day), bo_id) }
+    }
+
+    tab = office.open_tab("/office/vendors/{ann_id}")
+    expect tab.has_text(css(".time-away"), "other vendors can book them")
+    tab.click("End early: Tue 2 Mar to Wed 31 Mar")
+    tab.type("Back on", "2027-04-01")
+    tab.click("End time away")
+    expect tab.is_visible("Choose a day from today to the last day of the time away.")
+    tab.type("Back on", "2027-03-02")
+    tab.click("End time away")
+    wait(1m)
+    expect tab.is_visible(
+      "These stay excused and released: Wed 3 Mar, morning; Mon 8 Mar, morning."
+    ) == has_stand_in
+    if has_stand_in { tab.click("Got it") }
+    expect tab.count(css("dialog[open]")) == 0 and tab.count(css(".time-away")) == 0
   })
 }

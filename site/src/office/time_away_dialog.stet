@@ -1,16 +1,20 @@
 // Where the office excuses all of a vendor's shifts between two days.
+import calls
 import time { Date }
 import widgets/dialog
 import widgets/toasts
 import /src/time_away
+import /src/usual_week { UsualRow }
 import /src/vendors { ListedVendor }
 import ../layout { Field, SaveOrCancel }
 
 // `on.uncovered` gets a notice that has to outlast this dialog, and that a toast would drop too
 // soon.
-pub view TimeAwayDialog(vendor: ListedVendor, today: Date, on.uncovered: Text, on.close) {
+pub view TimeAwayDialog(vendor: ListedVendor, usual_week: List<UsualRow>, today: Date, on.uncovered: Text, on.close) {
+  live listed = calls.deciding_on(usual_week.map(row => row.id))
+
   fn excuse(first_day: Date, last_day: Date, releases_pitches: Bool) {
-    outcome = await Server.time_away.excuse(vendor.id, first_day, last_day, releases_pitches)
+    outcome = await Server.time_away.excuse(vendor.id, first_day, last_day, releases_pitches, @listed.seen)
     toasts.show("{outcome.excused.with_noun("shift was", "shifts were")} excused.", kind: :success)
     await on.close()
     if outcome.notice is some(notice) { await on.uncovered(notice) }
@@ -19,8 +23,9 @@ pub view TimeAwayDialog(vendor: ListedVendor, today: Date, on.uncovered: Text, o
   <dialog.Dialog aria-label="Time away" on.close={on.close()}>
     <h2>"Time away for {vendor.details.name}"</h2>
     <p class="muted">
-      "This excuses each shift that they have booked on these days, unless it's already recorded. To cover shifts that they'd usually work, book those first."
+      "This excuses each shift that they have booked on these days, unless it's already recorded."
     </p>
+    <CoveredShifts usual_week={usual_week}/>
     // allow(unchecked-edit): the form only suggests today's date.
     <form on.submit={await excuse(form)}>
       <Field label="First day" name="first_day" type="date" value={today} required/>
@@ -28,10 +33,27 @@ pub view TimeAwayDialog(vendor: ListedVendor, today: Date, on.uncovered: Text, o
       <label>
         <input name="releases_pitches" type="checkbox"/>
         "Let other vendors book their pitches meanwhile"
+        <small>"A stand-in's shifts still count, so a stand-in can still overtake them."</small>
       </label>
       <SaveOrCancel save="Excuse shifts" on.cancel={on.close()}/>
     </form>
   </dialog.Dialog>
+}
+
+view CoveredShifts(usual_week: List<UsualRow>) {
+  if usual_week.is_empty() {
+    <p class="muted">"They have no usual shifts. It will cover any that the office adds."</p>
+  } else {
+    <p class="muted">"It also covers these usual shifts, and any that the office adds later:"</p>
+    <ul>
+      for row in usual_week {
+        <li>
+          "{row.weekly.text()}, {row.pitch_name}"
+          if row.pause is not none { <span class="warning">" (paused, so it isn't being booked)"</span> }
+        </li>
+      }
+    </ul>
+  }
 }
 
 pub view UncoveredDialog(notice: Text, on.close) {

@@ -6,6 +6,7 @@ import /src/vendors { ListedVendor }
 import ../history_table { HistoryTable }
 import ../layout { Shell }
 import ../progress_card { ProgressCard, SquaresKey }
+import ../times_away { TimesAway }
 import ../usual_week_section { UsualWeekSection }
 import ./time_away_dialog { TimeAwayDialog, UncoveredDialog }
 import ./vendor_forms { EditVendorDialog }
@@ -18,6 +19,7 @@ view VendorScreen(id: Text) at "/office/vendors/{id}" in Shell {
 
   <title>{@vendor.details.name}</title>
   <VendorHeader vendor={@vendor} may_manage={@record.may_manage}/>
+  <TimesAway rows={@record.times_away} today={@record.today} may_end={@record.may_manage}/>
   if not @record.pitches.is_empty() {
     <div class="cards">
       for progress in @record.pitches {
@@ -46,6 +48,7 @@ view VendorScreen(id: Text) at "/office/vendors/{id}" in Shell {
   if @is_excusing {
     <TimeAwayDialog
       vendor={@vendor}
+      usual_week={@record.usual_week}
       today={@record.today}
       on.uncovered={@uncovered = value}
       on.close={@is_excusing = false}

@@ -6,6 +6,7 @@ import /src/home { Overview }
 import /src/records { BookingRow }
 import ../mark_badge { MarkBadge }
 import ../progress_card { ProgressCard, SquaresKey }
+import ../times_away { TimesAway }
 import ../usual_week_section { UsualWeekSection }
 import ./own_shift_buttons { OwnShiftButtons }
 
@@ -23,6 +24,7 @@ pub view VendorHome(overview: Overview) {
       "The office has you down as having left. Talk to them to start booking again."
     </p>
   }
+  <TimesAway rows={overview.times_away} today={overview.today}/>
   <div class="columns">
     <section>
       <h2>"Your next shifts"</h2>
