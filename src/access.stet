@@ -52,7 +52,9 @@ pub fn vendor_to_manage(db: State, author: Viewer, id: Str) -> Vendor {
   found
 }
 
-fn not_let_in() -> CallError { calls.forbidden("This is for vendors whom the office has let in.") }
+fn not_let_in() -> CallError {
+  calls.forbidden("This is for vendors whom the office has let in.")
+}
 
 pub fn check_is_let_in(asking: Viewer) {
   if not asking.is_office and asking.vendor_id is none { fail not_let_in() }

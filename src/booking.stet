@@ -25,7 +25,8 @@ pub data Booking {
   attendance: Attendance = :unrecorded,
   request: Request? = none,
   is_released: Bool = false,
-  excused_by: Text? = none,  // the id of the time away that excused it, if it's not been marked since
+  // the id of the time away that excused it, if it's not been marked since
+  excused_by: Text? = none,
 } where not is_released or attendance is :missed | :excused
 
 // A shift that counts has nothing left to ask for. If that mark is corrected, the request is back.

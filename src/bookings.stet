@@ -25,7 +25,14 @@ export mutation book(
   id
 }
 
-pub fn can_book(db: State, asking: Viewer, now: Moment, pitch_id: Str, shift: Shift, vendor_id: Str) -> Bool {
+pub fn can_book(
+  db: State,
+  asking: Viewer,
+  now: Moment,
+  pitch_id: Str,
+  shift: Shift,
+  vendor_id: Str,
+) -> Bool {
   check_can_book(db, asking, now, pitch_id, shift, vendor_id) catch _ { return false }
   true
 }

@@ -74,7 +74,8 @@ pub fn book_dates(edit db: State, edit tx: Tx, pitch_id: Str, ids: [Text]) {
     usual = access.look_inside(vendor, stored) else panic("a vendor sees their own rows")
     if pause(db, today, vendor_id, pitch_id) is not none { continue }
 
-    covering = access.times_away(db, vendor, vendor_id).filter(((away_id, _)) => not usual.not_covered_by.has(away_id))
+    covering = access.times_away(db, vendor, vendor_id)
+      .filter(((away_id, _)) => not usual.not_covered_by.has(away_id))
     for shift in untried(db, today, id, usual, db.periods.reach(regular_id == vendor_id)) {
       if bookings.can_book(db, vendor, tx.now, pitch_id, shift, vendor_id) {
         db.bookings.insert(tx.new_id(), Private(vendor_id, new_booking(pitch_id, shift, covering)))

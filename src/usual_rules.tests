@@ -5,7 +5,11 @@ import ./booking_rules { booked, broken_rule_in, sample_state }
 import ./usual_shift { UsualShift }
 
 pub fn anns(weekday: Weekday, not_covered_by: List<Text> = []) -> Private<UsualShift> {
-  Private("ann", UsualShift { pitch_id: "station", weekly: Weekly { weekday, half: :morning }, not_covered_by })
+  Private("ann", UsualShift {
+    pitch_id: "station",
+    weekly: Weekly { weekday, half: :morning },
+    not_covered_by,
+  })
 }
 
 // Ann usually has the station on Wednesday mornings, of which the next is the 3rd.

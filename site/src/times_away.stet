@@ -30,7 +30,14 @@ pub view TimesAway(rows: List<AwayRow>, today: Date, may_end: Bool = false) {
     </div>
   }
   if @ending_id is some(away_id) {
-    <BackEarlyDialog away_id={away_id} today={today} on.stood_in={@stood_in = value} on.close={@ending_id = none}/>
+    <BackEarlyDialog
+      away_id={away_id}
+      today={today}
+      on.stood_in={@stood_in = value}
+      on.close={@ending_id = none}
+    />
   }
-  if not @stood_in.is_empty() { <StandInDialog shifts={@stood_in} on.close={@stood_in = []}/> }
+  if not @stood_in.is_empty() {
+    <StandInDialog shifts={@stood_in} on.close={@stood_in = []}/>
+  }
 }

@@ -2,9 +2,7 @@
 .choices { display: grid; grid-template-columns: repeat(auto-fit, minmax(8.5rem, 1fr)); gap: .4rem }
 
 .choices label {
-  align-items: center;
-  min-height: 44px;
-  padding-inline: .75rem;
+  padding: .75rem;
   border: 1px solid var(--border);
   border-radius: var(--radius);
 }

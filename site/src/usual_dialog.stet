@@ -23,7 +23,9 @@ pub view UsualDialog(vendor_id: Text, on.close) {
       <fieldset class="choices" name="weekdays">
         <legend>"Days"</legend>
         for weekday in Weekday.all {
-          <label><input type="checkbox" name="weekdays" value={weekday.name}/>{weekday.label}</label>
+          <label>
+            <input type="checkbox" name="weekdays" value={weekday.name}/>{weekday.label}
+          </label>
         }
       </fieldset>
       <fieldset class="choices" name="half">

@@ -9,7 +9,9 @@ pub view UsualWeekSection(title: Str, vendor_id: Text, rows: List<UsualRow>) {
   var is_adding = false
 
   <section>
-    <header><h2>{title}</h2><button on.click={@is_adding = true}>"Add usual shifts"</button></header>
+    <header>
+      <h2>{title}</h2><button on.click={@is_adding = true}>"Add usual shifts"</button>
+    </header>
     if rows.is_empty() {
       <p class="muted">"There are no usual shifts yet. They're booked automatically each week."</p>
     } else {
@@ -18,7 +20,9 @@ pub view UsualWeekSection(title: Str, vendor_id: Text, rows: List<UsualRow>) {
       </ul>
     }
   </section>
-  if @is_adding { <UsualDialog vendor_id={vendor_id} on.close={@is_adding = false}/> }
+  if @is_adding {
+    <UsualDialog vendor_id={vendor_id} on.close={@is_adding = false}/>
+  }
 }
 
 view UsualItem(row: UsualRow) {
@@ -37,7 +41,9 @@ view UsualItem(row: UsualRow) {
       <strong>{row.weekly.text()}</strong>
       <small>{row.pitch_name}</small>
       if row.pause is some(pause) { <p class="warning">"Paused, since {reason(pause)}."</p> }
-      if row.is_waiting { <p class="muted">"Its next dates will be tried at midnight."</p> }
+      if row.is_waiting {
+        <p class="muted">"Its next dates will be tried at midnight."</p>
+      }
       if not row.unbooked.is_empty() {
         <p class="danger">"Couldn't be booked: {row.unbooked.map(short_date).join(", ")}."</p>
       }
@@ -49,7 +55,7 @@ view UsualItem(row: UsualRow) {
 }
 
 table reason(pause: Pause) -> Str {
-  :vendor_left => "the vendor has left"
-  :pitch_closed => "the pitch is closed"
+  :vendor_left    => "the vendor has left"
+  :pitch_closed   => "the pitch is closed"
   :nothing_counts => "it needs a recent shift there that was attended or excused"
 }

@@ -6,7 +6,8 @@ import /share/shifts { Shift, short_date }
 import /src/time_away
 import ../layout { Field, SaveOrCancel }
 
-// `on.stood_in` gets the shifts that stay with a stand-in, since that list has to outlast this dialog.
+// `on.stood_in` gets the shifts that stay with a stand-in, since that list has to outlast this
+// dialog.
 pub view BackEarlyDialog(away_id: Text, today: Date, on.stood_in: List<Shift>, on.close) {
   fn end(back_on: Date) {
     stood_in = await Server.time_away.end(away_id, back_on)

@@ -10,11 +10,18 @@ import ../layout { Field, SaveOrCancel }
 
 // `on.uncovered` gets a notice that has to outlast this dialog, and that a toast would drop too
 // soon.
-pub view TimeAwayDialog(vendor: ListedVendor, usual_week: List<UsualRow>, today: Date, on.uncovered: Text, on.close) {
+pub view TimeAwayDialog(
+  vendor: ListedVendor,
+  usual_week: List<UsualRow>,
+  today: Date,
+  on.uncovered: Text,
+  on.close,
+) {
   live listed = calls.deciding_on(usual_week.map(row => row.id))
 
   fn excuse(first_day: Date, last_day: Date, releases_pitches: Bool) {
-    outcome = await Server.time_away.excuse(vendor.id, first_day, last_day, releases_pitches, @listed.seen)
+    outcome =
+      await Server.time_away.excuse(vendor.id, first_day, last_day, releases_pitches, @listed.seen)
     toasts.show("{outcome.excused.with_noun("shift was", "shifts were")} excused.", kind: :success)
     await on.close()
     if outcome.notice is some(notice) { await on.uncovered(notice) }
@@ -49,7 +56,9 @@ view CoveredShifts(usual_week: List<UsualRow>) {
       for row in usual_week {
         <li>
           "{row.weekly.text()}, {row.pitch_name}"
-          if row.pause is not none { <span class="warning">" (paused, so it isn't being booked)"</span> }
+          if row.pause is not none {
+            <span class="warning">" (paused, so it isn't being booked)"</span>
+          }
         </li>
       }
     </ul>

@@ -48,7 +48,11 @@ pub view VendorHome(overview: Overview) {
       }
     </section>
   </div>
-  <UsualWeekSection title="Your usual week" vendor_id={overview.vendor_id} rows={overview.usual_week}/>
+  <UsualWeekSection
+    title="Your usual week"
+    vendor_id={overview.vendor_id}
+    rows={overview.usual_week}
+  />
 }
 
 // A regular may have two weeks booked, which on a phone would push their standing out of sight.
