@@ -77,6 +77,7 @@ pub fn pitch(db: State, id: Str) -> Pitch {
 // This is the only way to look inside a vendor's private row, as main.stet claims.
 pub fn look_inside<T: Copy + Owned>(asking: Viewer, stored: Private<T>) -> T? {
   claim (result is not none) == (asking.is_office or asking.vendor_id == stored.owner)
+  claim if result is some(found) { identical(found, booking_rules.inside(stored)) }
 
   if not asking.acts_for(stored.owner) { return none }
   stored.read(private_rows.read_as(stored.owner))
@@ -158,6 +159,12 @@ pub fn check_usual_shift(db: State, asking: Viewer, id: Str) {
 
 // All of a vendor's times away with their ids, including those that are over.
 pub fn times_away(db: State, asking: Viewer, vendor_id: Str) -> List<(Text, TimeAway)> {
+  claim every found in result {
+    db.times_away.row(found.0) is some(stored)
+      and stored.owner == vendor_id
+      and booking_rules.inside(stored) == found.1
+  }
+
   rows = db.times_away.all_with_key(it => it.vendor, vendor_id).to_list()
   rows.filter_map(((id, stored)) => some((id, try look_inside(asking, stored))))
 }

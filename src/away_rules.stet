@@ -1,10 +1,11 @@
 // The rules about time away, which `State.rules` holds every change to. As in booking_rules.stet,
 // the mutations make their own checks.
-import server/private_rows { Private }
+import ./away { TimesAway }
 import ./booking { Booking }
 import ./booking_rules { Author, inside }
 import ./state { State }
 import ./usual_rules
+import ./usual_shift { UsualShift }
 
 pub fn are_kept_by_the_office(before: State, after: State, author: Author) -> Bool {
   after.times_away.all_changes(before.times_away, (_, was, now) => author.is_office_for(was, now))
@@ -22,22 +23,24 @@ pub fn none_overlap(before: State, after: State) -> Bool {
   })
 }
 
-// Whether this booking is a usual shift's, and is marked as the time away that covers it says.
-fn is_covered(db: State, made: Private<Booking>) -> Bool {
-  (booking, usual) = (inside(made), usual_rules.usual_shift_of(db, made) else return false)
-  theirs = db.times_away.all_with_key(it => it.vendor, made.owner).to_list()
-  booking.attendance is :excused and theirs.any(((id, stored)) => {
-    away = inside(stored)
-    away.first_day <= booking.shift.date <= away.last_day
-      and not usual.not_covered_by.has(id)
-      and booking.is_released == away.releases_pitches
-  })
+// Whether time away covers this booking of a usual shift, and it's marked as that says.
+pub fn covers(times_away: TimesAway, vendor_id: Str, usual: UsualShift, booking: Booking) -> Bool {
+  away_id = booking.excused_by else return false
+  stored = times_away.get(away_id) else return false
+  away = inside(stored)
+  stored.owner == vendor_id
+    and away.first_day <= booking.shift.date <= away.last_day
+    and not usual.not_covered_by.has(away_id)
+    and booking.attendance is :excused
+    and booking.is_released == away.releases_pitches
 }
 
 pub fn only_covered_ones_start_marked(before: State, after: State) -> Bool {
   after.bookings.all_changes(before.bookings, (_, was, now) => {
     (none, some(made)) = (was, now) else return true
-    inside(made).attendance is :unrecorded or is_covered(after, made)
+    inside(made).attendance is :unrecorded
+      or (usual_rules.usual_shift_of(after, made) is some(usual)
+        and covers(after.times_away, made.owner, usual, inside(made)))
   })
 }
 

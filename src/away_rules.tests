@@ -50,8 +50,19 @@ test "a vendor's times away don't overlap" {
   expect broken_rule_in(away_state(), "clerk", db => db.times_away.put("new", given)) == expected
 }
 
-fn excused(day: Int, pitch_id: Str = "station", is_released: Bool = false) -> Private<Booking> {
-  Private("ann", Booking { pitch_id, shift: morning(day), attendance: :excused, is_released })
+fn excused(
+  day: Int,
+  pitch_id: Str = "station",
+  is_released: Bool = false,
+  by: Str = "hospital",
+) -> Private<Booking> {
+  Private("ann", Booking {
+    pitch_id,
+    shift: morning(day),
+    attendance: :excused,
+    is_released,
+    excused_by: by,
+  })
 }
 
 test "a new booking is unrecorded, unless time away covers it" {
@@ -64,12 +75,14 @@ test "a new booking is unrecorded, unless time away covers it" {
   (made, expected) = each(
     (excused(4), ""),
     (excused(10), ""),
-    (excused(12, is_released: true), ""),
+    (excused(12, is_released: true, by: "holiday"), ""),
     (excused(3), rule),
     (excused(11), rule),
     (excused(5), rule),
     (excused(10, is_released: true), rule),
-    (excused(12), rule),
+    (excused(12, by: "holiday"), rule),
+    (excused(4, by: "bo's"), rule),
+    (excused(4, by: "nothing"), rule),
   )
   expect broken_rule_in(before, each("app", "clerk"), db => db.bookings.put("new", made))
     == expected

@@ -2,7 +2,7 @@
 // make their own checks, so a slip in one of those can't also loosen a rule.
 import server/private_rows { Private }
 import ../share/shifts { Today }
-import ./booking { Attendance, Booking, Request }
+import ./booking { Attendance, Booking, Bookings, Request }
 import ./ledger
 import ./state { State }
 
@@ -32,8 +32,7 @@ pub fn none_moves(before: State, after: State) -> Bool {
 }
 
 // Who is making a change. `vendor_id` is the vendor that their account was linked to before it.
-// `is_app` says that it's made for nobody, as at midnight.
-pub data Author { is_office: Bool, is_app: Bool, vendor_id: Text? }
+pub data Author { is_office: Bool, vendor_id: Text? }
 
 // Whether this change to one row is the office's. To their own, anyone is just a vendor.
 pub fn Author.is_office_for<T>(self, was: Private<T>?, now: Private<T>?) -> Bool {
@@ -117,6 +116,15 @@ pub fn have_one_vendor_each(before: State, after: State) -> Bool {
     (not takes_pitch or after.bookings.count_by(it => it.holder, (pitch_id, shift)) <= 1)
       and (was is not none or after.bookings.count_by(it => it.diary, (saved.owner, shift)) <= 1)
   })
+}
+
+// To prove the rule above, a loop keeps these true of each booking that it has saved.
+pub spec fn has_one_holder(bookings: Bookings, booking: Booking) -> Bool {
+  bookings.rows_with(it => it.holder, (booking.pitch_id, booking.shift.number())).size() <= 1
+}
+
+pub spec fn is_in_diary_once(bookings: Bookings, saved: Private<Booking>) -> Bool {
+  bookings.rows_with(it => it.diary, (saved.owner, inside(saved).shift.number())).size() <= 1
 }
 
 pub fn keep_their_attendance(before: State, after: State, author: Author) -> Bool {

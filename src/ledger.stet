@@ -6,10 +6,14 @@ import ../share/standing { Tally }
 import ./state { State }
 
 pub fn is_taken(db: State, pitch_id: Str, shift: Shift) -> Bool {
+  claim result == (db.bookings.rows_with(it => it.holder, (pitch_id, shift.number())).size() > 0)
+
   db.bookings.count_by(it => it.holder, (pitch_id, shift.number())) > 0
 }
 
 pub fn is_booked(db: State, vendor_id: Str, shift: Shift) -> Bool {
+  claim result == (db.bookings.rows_with(it => it.diary, (vendor_id, shift.number())).size() > 0)
+
   db.bookings.count_by(it => it.diary, (vendor_id, shift.number())) > 0
 }
 

@@ -172,21 +172,20 @@ pub State is saved_state.Stored {
     proved require not_themselves
 
     today = before.today(tx.now)
-    author = booking_rules.Author {
-      is_office,
-      is_app: tx.user_id == "",
-      vendor_id: before.vendor_id_of(tx.user_id),
-    }
+    vendor_id = before.vendor_id_of(tx.user_id)
 
+    // The midnight rounds are the app's own changes, which are made for nobody.
+    is_app = tx.user_id == "" and not is_office and vendor_id is none
+    author = booking_rules.Author { is_office, vendor_id }
     own_bookings = tx.keeps_rule(
       "a vendor changes only their own bookings",
-      is_office or author.is_app or booking_rules.are_all_own(before, after, tx.user_id),
+      is_office or is_app or booking_rules.are_all_own(before, after, tx.user_id),
     )
     proved require own_bookings
 
     only_usual = tx.keeps_rule(
       "by itself, the app only books usual shifts that haven't started",
-      not author.is_app or usual_rules.only_usual_ones_are_booked(before, after, today),
+      not is_app or usual_rules.only_usual_ones_are_booked(before, after, today),
     )
     proved require only_usual
 
@@ -225,13 +224,13 @@ pub State is saved_state.Stored {
     // The app only makes new bookings, and a later rule has it mark those just as the office said.
     office_records = tx.keeps_rule(
       "only the office records attendance, and never their own",
-      author.is_app or booking_rules.keep_their_attendance(before, after, author),
+      is_app or booking_rules.keep_their_attendance(before, after, author),
     )
     proved require office_records
 
     office_releases = tx.keeps_rule(
       "only the office releases a pitch or takes one back, and never their own",
-      author.is_app or booking_rules.keep_their_releases(before, after, author),
+      is_app or booking_rules.keep_their_releases(before, after, author),
     )
     proved require office_releases
 

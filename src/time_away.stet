@@ -9,7 +9,6 @@ import ./access { Entry, Viewer }
 import ./away { TimeAway }
 import ./booking { Booking, Bookings }
 import ./booking_rules
-import ./ledger
 import ./state { State }
 
 pub data AwayRow {
@@ -50,6 +49,7 @@ export mutation excuse(
   first_day: Date,
   last_day: Date,
   releases_pitches: Bool,
+  // allow(unchecked-edit): a page that sends no list has shown none, and that is still checked.
   listed: Seen<List<Text>> = Seen.of(List<Text>()),
 ) -> Outcome {
   author = access.author(db, tx)
@@ -181,19 +181,69 @@ export mutation end(
     }))
   }
 
-  var stood_in = List<Shift>()
   from = Shift { date: back_on, half: :morning }.number()
-  for listed in access.diary(db, author, vendor_id, from: from) {
-    var entry = access.booking_to_manage(db, author, listed.id)
-    Booking { pitch_id, shift, is_released, excused_by, .. } = entry.booking
-    if excused_by != away_id or today.has_started(shift) { continue }
-    if is_released and ledger.is_taken(db, pitch_id, shift) {
-      stood_in.push(shift)
+  ids = access.diary(db, author, vendor_id, from: from)
+    .filter(
+      entry => entry.booking.excused_by == away_id and not today.has_started(entry.booking.shift)
+    )
+    .map(entry => entry.id)
+  give_back_each(edit db.bookings, author, vendor_id, ids)
+}
+
+// Returns the shifts that can't be given back.
+fn give_back_each(
+  edit bookings: Bookings,
+  viewer: Viewer,
+  vendor_id: Str,
+  ids: [Text],
+) -> List<Shift> {
+  // The proofs of `State.rules` rest on these.
+  claim bookings.has_same_origin(old bookings)
+  claim every key: Text {
+    is_same_or_given_back(vendor_id, old bookings, bookings, key)
+  }
+
+  spec before = bookings
+  var stood_in = List<Shift>()
+  for id in ids {
+    invariant every key: Text { is_same_or_given_back(vendor_id, before, bookings, key) }
+
+    stored = bookings.get(id) else panic("the id is from the diary")
+    if stored.owner != vendor_id { panic("the diary is this vendor's") }
+    var booking = access.look_inside(viewer, stored) else panic("the office sees every booking")
+    place = (booking.pitch_id, booking.shift.number())
+    holders = bookings.count_by(it => it.holder, place)
+    if booking.is_released and holders > 0 {
+      stood_in.push(booking.shift)
     } else {
-      entry.booking.record(:unrecorded)
-      access.save(edit db, entry)
+      booking.record(:unrecorded)
+      spec was = bookings
+      bookings.put(id, Private(vendor_id, booking))
+      prove every other: Booking {
+        not booking_rules.has_one_holder(was, other)
+          or booking_rules.has_one_holder(bookings, other)
+      }
+
+      prove is_same_or_given_back(vendor_id, before, bookings, id)
     }
   }
 
   stood_in
+}
+
+spec fn is_same_or_given_back(
+  vendor_id: Str,
+  before: Bookings,
+  after: Bookings,
+  key: Text,
+) -> Bool {
+  (was, now) = (before.row(key), after.row(key))
+  (some(old_row), some(new_row)) = (was, now) else return was is none and now is none
+  (from, to) = (booking_rules.inside(old_row), booking_rules.inside(new_row))
+  identical(old_row, new_row)
+    or (old_row.owner == vendor_id
+      and new_row.owner == vendor_id
+      and (to.pitch_id, to.shift, to.request) == (from.pitch_id, from.shift, from.request)
+      and to.attendance is :unrecorded
+      and (not from.is_released or booking_rules.has_one_holder(after, to)))
 }

@@ -5,9 +5,12 @@ import server/jobs
 import server/private_rows { Private }
 import ../share/shifts { Shift, Today, days_after, weekday_of }
 import ./access
-import ./away { TimeAway }
-import ./booking { Booking }
+import ./access { Viewer }
+import ./booking { Booking, Bookings }
+import ./away_rules
+import ./booking_rules
 import ./bookings
+import ./usual_rules
 import ./ledger
 import ./state { State, database }
 import ./usual_shift { UsualShift }
@@ -24,6 +27,13 @@ pub fn pause(db: State, today: Today, vendor_id: Str, pitch_id: Str) -> Pause? {
 
 // A usual shift's dates that haven't started or been tried, up to `reach` days ahead.
 pub fn untried(db: State, today: Today, id: Str, usual: UsualShift, reach: Int) -> List<Shift> {
+  require reach >= 0
+  claim every shift in result {
+    shift.weekly() == usual.weekly
+      and not today.has_started(shift)
+      and today.days_until(shift) <= reach
+  }
+
   today.date.through(days_after(today.date, reach))
     .filter(date => weekday_of(date) == usual.weekly.weekday)
     .map(date => Shift { date, half: usual.weekly.half })
@@ -37,6 +47,8 @@ pub fn run_rounds() {
 
 // Pitches can go in any order, since a vendor's usual shifts never clash with each other.
 fn run_round(edit db: State, edit tx: Tx, pitch_id: Str) {
+  if tx.user_id != "" or db.vendor_id_of("") is not none { panic("a round is made for nobody") }
+
   ids = db.usual_shifts.all_with_key(it => it.pitch, pitch_id).keys()
   if ids.is_empty() { return db.rounds.remove(pitch_id) }
 
@@ -63,6 +75,14 @@ pub fn move_rounds(edit db: State, now: Moment, old_date: Date) {
 // Tries the dates of these usual shifts, which are all on one pitch. The regular's go first, and
 // then the oldest.
 pub fn book_dates(edit db: State, edit tx: Tx, pitch_id: Str, ids: [Text]) {
+  // The proofs of `State.rules` rest on these.
+  spec local = (old db).today(old tx.now)
+  spec regular = ledger.regular_of(old db, pitch_id, local)
+  claim only_adds_usual_bookings(old db, db, local, pitch_id, regular, ids)
+  claim tx.now == old tx.now and tx.role == old tx.role and tx.user_id == old tx.user_id
+
+  spec before = db
+  spec (now, role, user_id) = (tx.now, tx.role, tx.user_id)
   today = db.today(tx.now)
 
   // A shift that hasn't started doesn't count, so nothing that's booked here changes the regular.
@@ -70,15 +90,30 @@ pub fn book_dates(edit db: State, edit tx: Tx, pitch_id: Str, ids: [Text]) {
   in_turn =
     db.usual_shifts.get_all(ids).sorted_by(((id, stored)) => (regular_id != stored.owner, id))
   for (id, stored) in in_turn {
+    invariant only_adds_usual_bookings(before, db, today, pitch_id, regular_id, ids)
+    invariant tx.now == now and tx.role == role and tx.user_id == user_id
+
     (vendor_id, vendor) = (stored.owner, access.as_vendor(stored.owner))
     usual = access.look_inside(vendor, stored) else panic("a vendor sees their own rows")
+    if usual.pitch_id != pitch_id { panic("they're all on one pitch") }
     if pause(db, today, vendor_id, pitch_id) is not none { continue }
 
-    covering = access.times_away(db, vendor, vendor_id)
-      .filter(((away_id, _)) => not usual.not_covered_by.has(away_id))
-    for shift in untried(db, today, id, usual, db.periods.reach(regular_id == vendor_id)) {
+    due = untried(db, today, id, usual, db.periods.reach(regular_id == vendor_id))
+    for shift in due {
+      invariant only_adds_usual_bookings(before, db, today, pitch_id, regular_id, ids)
+      invariant tx.now == now and tx.role == role and tx.user_id == user_id
+
       if bookings.can_book(db, vendor, tx.now, pitch_id, shift, vendor_id) {
-        db.bookings.insert(tx.new_id(), Private(vendor_id, new_booking(pitch_id, shift, covering)))
+        made = new_booking(db, vendor, vendor_id, usual, shift)
+        prove identical(booking_rules.inside(stored), usual) and shift.weekly() == usual.weekly
+        prove identical(db.times_away, before.times_away)
+        prove ids.has(id) and identical(before.usual_shifts.row(id), some(stored))
+        prove is_date_of(before, made, stored)
+        prove is_date_of_any(before, made, ids)
+        prove not today.has_started(shift)
+        prove today.days_until(shift) <= before.periods.reach(regular_id == vendor_id)
+        prove could_book_by_hand(before, today, regular_id, made)
+        insert_in_free_shift(edit db.bookings, tx.new_id(), made)
       }
 
       is_theirs = access.has_booked(db, vendor, vendor_id, pitch_id, shift)
@@ -87,9 +122,100 @@ pub fn book_dates(edit db: State, edit tx: Tx, pitch_id: Str, ids: [Text]) {
   }
 }
 
-fn new_booking(pitch_id: Str, shift: Shift, covering: [(Text, TimeAway)]) -> Booking {
-  var booking = Booking { pitch_id, shift }
-  on_that_day = covering.first_where(((_, away)) => away.first_day <= shift.date <= away.last_day)
-  if on_that_day is some((away_id, away)) { booking.excuse_for(away_id, away.releases_pitches) }
-  booking
+// Even a booking that starts out released needs a free pitch, as one by hand would.
+fn insert_in_free_shift(edit saved: Bookings, id: Text, made: Private<Booking>) {
+  spec booking = booking_rules.inside(made)
+  spec number = booking.shift.number()
+  proved require saved.rows_with(it => it.holder, (booking.pitch_id, number)).size() == 0
+  proved require saved.rows_with(it => it.diary, (made.owner, number)).size() == 0
+
+  claim (old saved).row(id) is none and identical(saved.row(id), some(made))
+  claim saved.differs_only_at(old saved, id) and saved.has_same_origin(old saved)
+  claim booking_rules.has_one_holder(saved, booking) and booking_rules.is_in_diary_once(saved, made)
+  claim every other: Booking {
+    not booking_rules.has_one_holder(old saved, other) or booking_rules.has_one_holder(saved, other)
+  }
+
+  claim every other: Private<Booking> {
+    not booking_rules.is_in_diary_once(old saved, other)
+      or booking_rules.is_in_diary_once(saved, other)
+  }
+
+  saved.insert(id, made)
+}
+
+// It's excused if it falls within time away that covers the usual shift.
+fn new_booking(
+  db: State,
+  vendor: Viewer,
+  vendor_id: Str,
+  usual: UsualShift,
+  shift: Shift,
+) -> Private<Booking> {
+  spec made = booking_rules.inside(result)
+  claim result.owner == vendor_id
+    and made.pitch_id == usual.pitch_id
+    and identical(made.shift, shift)
+  claim made.request is none
+  claim made.attendance is :unrecorded or away_rules.covers(db.times_away, vendor_id, usual, made)
+
+  var booking = Booking { pitch_id: usual.pitch_id, shift }
+  covering = access.times_away(db, vendor, vendor_id).first_where(((id, away)) => {
+    away.first_day <= shift.date <= away.last_day and not usual.not_covered_by.has(id)
+  })
+
+  if covering is some((away_id, away)) { booking.excuse_for(away_id, away.releases_pitches) }
+  Private(vendor_id, booking)
+}
+
+// Whether all that has changed is that dates of these usual shifts have been tried and booked.
+spec fn only_adds_usual_bookings(
+  before: State,
+  after: State,
+  today: Today,
+  pitch_id: Str,
+  regular_id: Text?,
+  ids: [Text],
+) -> Bool {
+  identical(after, State { ..before, bookings: after.bookings, usual_tries: after.usual_tries })
+    and after.bookings.has_same_origin(before.bookings)
+    and every key: Text {
+      identical(before.bookings.row(key), after.bookings.row(key))
+        or (before.bookings.row(key) is none
+          and after.bookings.row(key) is some(made)
+          and is_date_of_any(before, made, ids)
+          and booking_rules.inside(made).pitch_id == pitch_id
+          and could_book_by_hand(before, today, regular_id, made)
+          and booking_rules.has_one_holder(after.bookings, booking_rules.inside(made))
+          and booking_rules.is_in_diary_once(after.bookings, made))
+    }
+}
+
+spec fn is_date_of_any(db: State, made: Private<Booking>, ids: [Text]) -> Bool {
+  any id: Text {
+    ids.has(id) and db.usual_shifts.row(id) is some(usual) and is_date_of(db, made, usual)
+  }
+}
+
+spec fn is_date_of(db: State, made: Private<Booking>, stored: Private<UsualShift>) -> Bool {
+  (booking, usual) = (booking_rules.inside(made), booking_rules.inside(stored))
+  made.owner == stored.owner
+    and booking.pitch_id == usual.pitch_id
+    and booking.shift.weekly() == usual.weekly
+    and booking.request is none
+    and (booking.attendance is :unrecorded
+      or away_rules.covers(db.times_away, made.owner, usual, booking))
+}
+
+spec fn could_book_by_hand(
+  db: State,
+  today: Today,
+  regular_id: Text?,
+  made: Private<Booking>,
+) -> Bool {
+  booking = booking_rules.inside(made)
+  not today.has_started(booking.shift)
+    and today.days_until(booking.shift) <= db.periods.reach(regular_id == made.owner)
+    and db.pitches.row(booking.pitch_id)?.is_closed == false
+    and db.vendors.row(made.owner)?.has_left == false
 }

@@ -16,6 +16,15 @@ pub fn are_kept_by_their_vendors(before: State, after: State, author: Author) ->
 
 // The usual shift that this booking is one of the dates of.
 pub fn usual_shift_of(db: State, made: Private<Booking>) -> UsualShift? {
+  claim every id: Text {
+    if db.usual_shifts.row(id) is some(row)
+        and row.owner == made.owner
+        and inside(row).pitch_id == inside(made).pitch_id
+        and inside(row).weekly == inside(made).shift.weekly() {
+      identical(result, some(inside(row)))
+    }
+  }
+
   booking = inside(made)
   (_, stored) =
     try db.usual_shifts.find(it => it.week, (made.owner, booking.shift.weekly().number()))

@@ -12,6 +12,7 @@ import ./usual_booking
 import ./usual_booking { Pause }
 import ./usual_shift { UsualShift }
 import ./ledger
+import ./booking_rules
 
 pub data UsualRow {
   key id: Text,
@@ -73,8 +74,25 @@ export mutation add(
     db.times_away.all_with_key(it => it.vendor, vendor_id).keys()
   }
 
+  prove author.is_office_for(vendor_id) or every id: Text {
+    db.times_away.row(id)?.owner != vendor_id or not_covered_by.has(id)
+  }
+
+  spec before = db.usual_shifts
   var ids = List<Text>()
   for weekday in Weekday.all.filter(it => weekdays.has(it)) {
+    invariant db.usual_shifts.has_same_origin(before)
+    invariant every key: Text {
+      if ids.has(key) {
+        before.row(key) is none
+          and db.usual_shifts.row(key) is some(added)
+          and added.owner == vendor_id
+          and booking_rules.inside(added).not_covered_by == not_covered_by
+      } else {
+        identical(db.usual_shifts.row(key), before.row(key))
+      }
+    }
+
     weekly = Weekly { weekday, half }
     if db.usual_shifts.count_by(it => it.week, (vendor_id, weekly.number())) > 0 {
       fail calls.invalid("{vendor.name} already has a usual shift on {weekly.text()}.")
