@@ -15,7 +15,8 @@ import ./pitches { add_pitch }
 import ./progress { give_ann_a_fading_lead }
 import ./state { Periods }
 import ./time_away
-import ./usual_week { add_usual }
+import ./usual_booking { pass_days }
+import ./usual_week { add_usual, week_of }
 import ./vendors { add_vendor }
 import ./house_rules
 import ./board
@@ -253,6 +254,54 @@ test "an excused shift moves a close rival's figure as it starts, even if the pi
   })
 }
 
+test "a rival can't tell a usual shift's dates from ones that were booked by hand" with scenarios {
+  set_time_limit(5m)
+  two_worlds.run(play, worlds => {
+    (people, seen) = rivals(afternoon(1))
+    Cast { ann, ann_id, bo, bo_id, station, .. } = people
+    _ = worlds.secretly_either(
+      owner: ann,
+      outsiders: [bo, anonymous()],
+      () => ann.post_call(Server.usual_week.add(ann_id, station, [:friday], :morning)),
+      () => ann.post_call(Server.bookings.book(station, morning(5), ann_id)),
+    )
+    add_usual(bo, bo_id, station, [:friday])
+    pry(people, seen)
+  })
+}
+
+test "a rival can't tell that time away is covering someone's usual shifts" with scenarios {
+  set_time_limit(5m)
+  two_worlds.run(play, worlds => {
+    (people, seen) = rivals(afternoon(1))
+    Cast { office, ann, ann_id, bo, bo_id, station, .. } = people
+    add_usual(ann, ann_id, station, [:tuesday, :friday])
+    listed = Seen.of(week_of(office, ann_id).map(row => row.id))
+    _ = worlds.secretly(owner: ann, outsiders: [bo, anonymous()], () => {
+      office.post_call(Server.time_away.excuse(ann_id, march(3), march(31), false, listed))
+    })
+
+    pass_days(1)
+    add_usual(bo, bo_id, station, [:tuesday])
+    pry(people, seen)
+  })
+}
+
+// README.md gives this as a limit too.
+test "a rival can see that a usual shift has stopped booking, once its vendor's only shift is missed"
+    with scenarios {
+  attendance = each(Attendance.attended, Attendance.missed)
+  play(() => {
+    Cast { office, ann, ann_id, bo, station, .. } = cast()
+    id = recorded(office, station, morning(0), ann_id, :excused)
+    add_usual(ann, ann_id, station, [:tuesday])
+    mark(office, id, attendance, from: :excused)
+    pass_days(1)
+    offer = bo.send(Server.board.of_pitch(station)).days[14].offers[0]
+    expect offer.shift == morning(16) and (offer.slot is :taken) == (attendance is :attended)
+  })
+}
+
 test "a vendor can't tell who has booked a shift, or who is the regular" with scenarios {
   set_time_limit(5m)
   two_worlds.run(play, worlds => {
@@ -336,6 +385,7 @@ fn pry(people: Cast, seen: Seen<Mark>) {
 fn try_to_release(vendor: TestClient, booking_id: Str) {
   seen = Seen.of(Mark { booking_id, attendance: :excused })
   for outsider in [copy vendor, anonymous()] {
+    _ = outsider.post_call(Server.time_away.excuse("any", march(1), march(1), true))
     _ = outsider.post_call(Server.attendance.release(seen))
     _ = outsider.post_call(Server.attendance.cancel_released(seen))
   }

@@ -1,13 +1,16 @@
 // Time away for a vendor who has usual shifts.
 import calls { Seen }
+import codec
 import tasks
 import test_tabs { css, wait }
 import server/scenarios { TestClient, move_clock }
 import ../share/shifts { Weekday, march, morning }
 import ./account { signed_in }
 import ./attendance { Mark, mark, recorded }
+import ./board
 import ./bookings { Cast, reserve }
 import ./history
+import ./home
 import ./main { play }
 import ./people { promote }
 import ./standings
@@ -69,6 +72,42 @@ test "a regular keeps their pitch through five weeks away, though a stand-in wor
         .map(it => (it.name, it.shifts))
       == [("ann", 28), ("bo", 28)]
   })
+}
+
+// What Bo is sent each day for five weeks, while Ann is away or else attends.
+fn what_bo_sees(is_away: Bool) -> List<Text> {
+  var seen = List<Text>()
+  play(() => {
+    Cast { office, ann_id, bo_id, station, .. } = cast_with_a_daily_regular()
+    add_usual(office, bo_id, station, [:friday])
+    if is_away { _ = give_time_away(office, ann_id, 1, 35) }
+    for day in 1..=35 {
+      (clerk, bo) = (signed_in("admin"), signed_in("bo"))
+      if not is_away {
+        mark(clerk, booking_id_of(clerk, ann_id, morning(day)), :attended)
+      }
+
+      seen.push(bo.post_call(Server.home.overview()).body)
+      seen.push(bo.post_call(Server.history.mine()).body)
+      seen.push(bo.post_call(Server.board.of_day(none)).body)
+      seen.push(bo.post_call(Server.board.of_pitch(station)).body)
+      pass_days(1)
+    }
+  })
+
+  seen.map(without_ids)
+}
+
+// Each server draws its own ids, which are 32 digits of hex.
+fn without_ids(body: Str) -> Text {
+  body.split('"').list().filter(part => part.size != 32 or codec.from_hex(part) is none).join("\"")
+}
+
+test "a rival is sent the same through five weeks, whether the regular is away or attends"
+    with scenarios {
+  set_time_limit(3m)
+  away = what_bo_sees(true)
+  expect away.size == 140 and away[139].contains("taken") and away == what_bo_sees(false)
 }
 
 test "time away covers what the office adds later, but not what its vendor does, even as staff"
