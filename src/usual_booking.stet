@@ -82,7 +82,6 @@ pub fn book_dates(edit db: State, edit tx: Tx, pitch_id: Str, ids: [Text]) {
   claim tx.now == old tx.now and tx.role == old tx.role and tx.user_id == old tx.user_id
 
   spec before = db
-  spec (now, role, user_id) = (tx.now, tx.role, tx.user_id)
   today = db.today(tx.now)
 
   // A shift that hasn't started doesn't count, so nothing that's booked here changes the regular.
@@ -90,9 +89,6 @@ pub fn book_dates(edit db: State, edit tx: Tx, pitch_id: Str, ids: [Text]) {
   in_turn =
     db.usual_shifts.get_all(ids).sorted_by(((id, stored)) => (regular_id != stored.owner, id))
   for (id, stored) in in_turn {
-    invariant only_adds_usual_bookings(before, db, today, pitch_id, regular_id, ids)
-    invariant tx.now == now and tx.role == role and tx.user_id == user_id
-
     (vendor_id, vendor) = (stored.owner, access.as_vendor(stored.owner))
     usual = access.look_inside(vendor, stored) else panic("a vendor sees their own rows")
     if usual.pitch_id != pitch_id { panic("they're all on one pitch") }
@@ -101,16 +97,11 @@ pub fn book_dates(edit db: State, edit tx: Tx, pitch_id: Str, ids: [Text]) {
     due = untried(db, today, id, usual, db.periods.reach(regular_id == vendor_id))
     for shift in due {
       invariant only_adds_usual_bookings(before, db, today, pitch_id, regular_id, ids)
-      invariant tx.now == now and tx.role == role and tx.user_id == user_id
 
       if bookings.can_book(db, vendor, tx.now, pitch_id, shift, vendor_id) {
         made = new_booking(db, vendor, vendor_id, usual, shift)
-        prove identical(booking_rules.inside(stored), usual) and shift.weekly() == usual.weekly
-        prove identical(db.times_away, before.times_away)
         prove ids.has(id) and identical(before.usual_shifts.row(id), some(stored))
-        prove is_date_of(before, made, stored)
         prove is_date_of_any(before, made, ids)
-        prove not today.has_started(shift)
         prove today.days_until(shift) <= before.periods.reach(regular_id == vendor_id)
         prove could_book_by_hand(before, today, regular_id, made)
         insert_in_free_shift(edit db.bookings, tx.new_id(), made)
