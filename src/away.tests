@@ -335,3 +335,22 @@ test "the office is told which shifts stay with a stand-in, until it dismisses t
     expect tab.count(css("dialog[open]")) == 0 and tab.count(css(".time-away")) == 0
   })
 }
+
+test "if a vendor adds a usual shift while the form is open, the office has to press again"
+    with scenarios, test_tabs {
+  set_time_limit(2m)
+  play(() => {
+    Cast { office, ann, ann_id, station, .. } = cast_with_a_regular()
+    tab = office.open_tab("/office/vendors/{ann_id}")
+    tab.click("Time away")
+    tab.type("Last day", "2027-03-31")
+    add_usual(ann, ann_id, station, [:monday])
+    wait(5s)
+    tab.click("Excuse shifts")
+    expect days_away(office, ann_id) == []
+      and tab.texts(css("dialog li")) == ["Monday morning, Station"]
+    wait(5s)
+    tab.click("Excuse shifts")
+    expect marks(ann, ann_id) == ["8 excused", "15 excused"]
+  })
+}
