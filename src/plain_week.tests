@@ -191,6 +191,11 @@ fn undo_in_both(people: Cast, edit plain: PlainWeek, at: Int) {
   }
 }
 
+fn close_in_both(people: Cast, edit plain: PlainWeek, pitch_id: Str, is_closed: Bool) {
+  people.office.send(Server.pitches.set_closed(pitch_id, is_closed))
+  if is_closed { plain.closed.push(pitch_id) } else { plain.closed.retain(id => id != pitch_id) }
+}
+
 // The server is off meanwhile, so however many nights that is, it has one round.
 fn pass_hours(edit plain: PlainWeek, hours: Int) {
   kill()
@@ -246,7 +251,15 @@ test "through weeks of usual shifts and time away, every record is what a plain 
       plain.book.lines.push(Line { ..line, attendance: :attended })
     }
 
-    for serial in 0..30 {
+    // Two vendors are seldom tried for one date together, unless they've both been paused.
+    close_in_both(people, edit plain, people.station, true)
+    for serial, vendor_id in vendor_ids {
+      usual = Usual { serial, vendor_id, pitch_id: people.station, weekday: 6, half: :morning }
+      add_in_both(people, edit plain, usual, false)
+    }
+
+    close_in_both(people, edit plain, people.station, false)
+    for serial in 2..32 {
       take_a_step(people, edit plain, edit rng, serial)
       for id in vendor_ids { expect_same_record(people, plain, id) }
     }
@@ -276,11 +289,7 @@ fn take_a_step(people: Cast, edit plain: PlainWeek, edit rng: random.Rng, serial
     8 | 9 if not plain.aways.is_empty() =>
       come_back_in_both(people, edit plain, rng.below(plain.aways.size), soon)
     10 | 11 => undo_in_both(people, edit plain, rng.below(plain.book.lines.size))
-    12 => {
-      closes = coin and not plain.closed.has(pitch_id)
-      people.office.send(Server.pitches.set_closed(pitch_id, closes))
-      if closes { plain.closed.push(pitch_id) } else { plain.closed.retain(id => id != pitch_id) }
-    }
+    12 => close_in_both(people, edit plain, pitch_id, coin and not plain.closed.has(pitch_id))
     else => pass_hours(edit plain, [5, 24, 24, 100][rng.below(4)])
   }
 }

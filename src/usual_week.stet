@@ -74,6 +74,7 @@ export mutation add(
     db.times_away.all_with_key(it => it.vendor, vendor_id).keys()
   }
 
+  // The proofs of `State.rules` rest on this, and on the invariants below.
   prove author.is_office_for(vendor_id) or every id: Text {
     db.times_away.row(id)?.owner != vendor_id or not_covered_by.has(id)
   }
