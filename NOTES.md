@@ -2,10 +2,10 @@
 
 ## Open questions
 
-1. **Should time away that's over still block another?** Say that Ann's ran to 10 March, and on the
-   12th the office gives her the 10th to the 20th. We refuse that as an overlap, and name the earlier
-   one's days, since it's no longer shown. The office can start from the 11th, and mark any earlier
-   shift by hand.
+1. **Should a mark that's made and cleared again stop "Mark the rest attended"?** Say that the open
+   list has Ann, and a colleague marks her missed and then clears that. Her shift is again just as it
+   was listed, so confirming marks it, as her own Attended button would. To refuse, each booking would
+   have to save a revision.
 
 ## Rules that always hold
 
@@ -46,6 +46,8 @@ Standing:
 - No shift is excused unless the office marked it, or gave time away that covers it. Time away never
   covers a later booking by hand, or a usual shift that the vendor adds later.
 - Nobody has attended or missed a shift before it starts.
+- "Mark the rest attended" never changes a mark that's already been made, or a shift that it didn't
+  list. The listed shifts are all marked, or none is.
 - A shift can't be canceled while it's recorded, so a vendor can't wipe out an absence. The exception
   is that the office can cancel one whose pitch it has released.
 - A change of regular never cancels a booking.
@@ -117,6 +119,19 @@ Privacy:
 - A change of time zone leaves every mark as it is, even on a shift that now hasn't started.
 - A vendor's record lists the last year. Older shifts are kept, and still decide who started first.
 
+Marking the rest of a day attended:
+
+- It lists the day's unrecorded shifts on every pitch, closed ones included, in the sheet's order. The
+  button isn't shown if there's none to list.
+- It leaves out a shift that hasn't started, one that's the staff member's own, and one whose request
+  to be excused is waiting. The list says how many, and counts each under the first of those reasons
+  that fits. A shift whose request was declined is listed.
+- The list stays as it is while it's open, even past midnight. A shift that's booked or starts
+  meanwhile stays unrecorded, and doesn't stop the others.
+- If a listed shift has been marked, canceled or asked about meanwhile, confirming saves nothing, even
+  if that request has been declined since. The office is told so, and is shown that day's list as it
+  now stands, which includes any new booking and may be empty.
+
 Usual shifts:
 
 - A usual shift is a pitch, a weekday and a half. Different vendors may have the same one. If several
@@ -140,8 +155,9 @@ Time away:
 - It also covers the usual shifts that they had when it was given, and any that the office adds later.
   When one of those is booked automatically for a day within it, that's excused at once, and released if
   the office chose that. Another vendor's usual shift can then get the pitch the same night.
-- It's refused if it overlaps another of that vendor's, or if their usual shifts aren't those that the
-  form listed.
+- It's refused if it overlaps another of that vendor's, even one that's over and no longer shown. The
+  refusal names the other's days.
+- It's also refused if their usual shifts aren't those that the form listed.
 - For a vendor with no usual shifts, not even a paused one, it's refused if there's nothing to excuse.
   And if it runs past the day of their last booking within it, the office is told which days come after
   that, and that nothing counts for the vendor on them. That stays on the screen until it's dismissed,
