@@ -384,10 +384,12 @@ fn pry(people: Cast, seen: Seen<Mark>) {
 // two_worlds can't make up arguments for these by itself.
 fn try_to_release(vendor: TestClient, booking_id: Str) {
   seen = Seen.of(Mark { booking_id, attendance: :excused })
+  unrecorded = Mark { booking_id, attendance: :unrecorded }
   for outsider in [copy vendor, anonymous()] {
     _ = outsider.post_call(Server.time_away.excuse("any", march(1), march(1), true))
     _ = outsider.post_call(Server.attendance.release(seen))
     _ = outsider.post_call(Server.attendance.cancel_released(seen))
+    _ = outsider.post_call(Server.attendance.mark_rest(Seen.of([unrecorded])))
   }
 }
 

@@ -53,6 +53,26 @@ export mutation record(
   access.save(edit db, entry)
 }
 
+// Marks all of the listed shifts attended, or else none. It's refused unless each is still as the
+// office saw it, has started, is unrecorded, and has no request waiting.
+export mutation mark_rest(_: Staff, edit db: State, edit tx: Tx, listed: Seen<List<Mark>>) {
+  (author, today) = (access.author(db, tx), db.today(tx.now))
+  var entries = List<Entry>()
+  for seen in listed.value {
+    if not db.bookings.has(seen.booking_id) { continue }
+    entry = access.booking_to_manage(db, author, seen.booking_id)
+    is_due = entry.booking.attendance is :unrecorded and today.has_started(entry.booking.shift)
+    if is_due and not entry.booking.is_asking() { entries.push(entry) }
+  }
+
+  // A shift that was passed over above makes the two lists differ.
+  listed.check_unchanged(entries.map(entry => Mark(entry)))
+  for edit entry in entries {
+    entry.booking.record(:attended)
+    access.save(edit db, entry)
+  }
+}
+
 // Lets someone else have an absent vendor's pitch for that shift. Recording an absence doesn't do
 // this by itself, since other vendors would see the pitch open up.
 export mutation release(_: Staff, edit db: State, edit tx: Tx, seen: Seen<Mark>) {

@@ -43,6 +43,7 @@ test "a vendor who is made staff can't make themselves the regular" with scenari
 
 type Action =
   | record
+  | mark_rest
   | clear
   | release
   | cancel_released
@@ -56,19 +57,26 @@ type Action =
   | set_left
   | unlink
 
-// Bo has a booking under way with a request to be excused, a missed shift, and one that time away
-// has released.
-data Bookings { asking: Mark, missed: Mark, released: Mark, away_id: Text }
+// Bo has a booking under way with a request to be excused, a missed shift, one that's still to
+// record, and one that time away has released.
+data Bookings { asking: Mark, missed: Mark, unrecorded: Mark, released: Mark, away_id: Text }
 
 fn give_bo_bookings(people: Cast) -> Bookings {
   Cast { office, bo, bo_id, station, .. } = people
   bo.send(Server.excuses.ask(reserve(bo, station, morning(1), bo_id), "Flu"))
   _ = recorded(office, station, morning(0), bo_id, :missed)
+  _ = reserve(office, station, morning(-2), bo_id)
   _ = reserve(bo, station, morning(2), bo_id)
   _ = office.send(Server.time_away.excuse(bo_id, march(2), march(2), true))
-  [released, asking, missed] =
-    bo.send(Server.history.mine()).shifts.map(row => row.mark) else panic("he has three")
-  Bookings { asking, missed, released, away_id: bo.send(Server.history.mine()).times_away[0].id }
+  [released, asking, missed, unrecorded] =
+    bo.send(Server.history.mine()).shifts.map(row => row.mark) else panic("he has four")
+  Bookings {
+    asking,
+    missed,
+    unrecorded,
+    released,
+    away_id: bo.send(Server.history.mine()).times_away[0].id,
+  }
 }
 
 fn act_on_bo(clerk: TestClient, action: Action, people: Cast, bos: Bookings) -> Reply {
@@ -76,6 +84,7 @@ fn act_on_bo(clerk: TestClient, action: Action, people: Cast, bos: Bookings) -> 
   renaming = Edit.of(VendorDetails { name: "bo" }, VendorDetails { name: "Bo Lee" })
   match action {
     :record => clerk.post_call(Server.attendance.record(missed, :attended))
+    :mark_rest => clerk.post_call(Server.attendance.mark_rest(Seen.of([bos.unrecorded])))
     :clear => clerk.post_call(Server.attendance.record(missed, :unrecorded))
     :release => clerk.post_call(Server.attendance.release(missed))
     :cancel_released => clerk.post_call(Server.attendance.cancel_released(Seen.of(bos.released)))
