@@ -8,6 +8,7 @@ import /src/excuses
 import /src/newcomers
 import ../day_strip { DayLink, DayStrip }
 import ../layout { Shell }
+import ./mark_rest { MarkRest }
 import ./reminders { Reminders }
 import ./request_list { RequestList }
 import ./sheet_row { SheetRow }
@@ -20,6 +21,8 @@ view DayScreen(date: Date? = none) at "/office/day" in Shell {
   <title>"Day sheet"</title>
   <header>
     <hgroup><h1>{long_date(@sheet.date)}</h1><p>{summary(@sheet)}</p></hgroup>
+    // Going to another day closes its list, but midnight doesn't.
+    <MarkRest key={date} sheet={@sheet}/>
     <div class="row">
       <a
         class="button icon"
@@ -47,6 +50,7 @@ view DayScreen(date: Date? = none) at "/office/day" in Shell {
       <a class="button primary" href="/office/pitches">"Add your pitches"</a>
     </div>
   }
+
   <ul class="sheet">
     for pitch in @sheet.pitches key "{pitch.id} {@sheet.date}" {
       <SheetRow pitch={pitch}><PitchTitle pitch={pitch}/></SheetRow>
