@@ -10,7 +10,7 @@ import ./excuses
 import ./history
 import ./main { play }
 import ./mark_rest { attendance_on, marks_on }
-import ./people { invited }
+import ./people { invited, promote }
 import ./pitches { add_pitch }
 import ./usual_booking { booked_days }
 import ./vendors { add_vendor }
@@ -155,5 +155,128 @@ test "one confirmation marks both shifts on 200 pitches" with scenarios, test_ta
     tab.click("Mark 400 attended")
     expect tab.is_visible("400 shifts were marked attended.")
     expect tab.texts(css("hgroup p")) == ["400 booked · 400 attended"]
+  })
+}
+
+test "a shift that hasn't started is left out, even if it starts while the list is open"
+    with scenarios, test_tabs {
+  play(() => {
+    people = cast()
+    _ = book_ann_and_bo(people)
+    _ = reserve(people.office, people.station, morning(2), people.ann_id)
+    tab = people.office.open_tab("/office/day?date=2027-03-02")
+    expect tab.texts(css("hgroup p")) == ["1 booked"] and not tab.is_visible(button)
+
+    tab.visit("/office/day")
+    tab.click(button)
+    expect left_out(tab) == ["1 shift was left out, since it's too early to record."]
+    move_clock(4h)
+    expect becomes_true(3m, () => tab.texts(css(".day-strip strong")) == ["2 to record"])
+    expect listed(tab) == ["Station, morning ann"]
+    tab.click("Mark 1 attended")
+    expect attendance_on(people.office, 1) == [:attended, :unrecorded] and tab.is_visible(button)
+  })
+}
+
+test "a vendor who works in the office marks everyone's shifts but their own"
+    with scenarios, test_tabs {
+  play(() => {
+    people = evening_cast()
+    (_, bos) = book_ann_and_bo(people)
+    _ = reserve(people.office, people.market, morning(1), people.bo_id)
+    people.bo.send(Server.excuses.ask(bos, "Flu"))
+    promote("bo", :staff)
+
+    tab = people.bo.open_tab("/office/day")
+    tab.click(button)
+    expect listed(tab) == ["Station, morning ann"]
+    expect left_out(tab) == ["2 shifts were left out, since a colleague has to mark your own."]
+    tab.click("Mark 1 attended")
+    expect attendance_on(people.office, 1) == [:unrecorded, :attended, :unrecorded]
+    expect not tab.is_visible(button)
+  })
+}
+
+test "the office is told if all of the listed shifts are canceled or asked about meanwhile"
+    with scenarios, test_tabs {
+  play(() => {
+    people = evening_cast()
+    (anns, bos) = book_ann_and_bo(people)
+    tab = people.office.open_tab("/office/day")
+    tab.click(button)
+    people.office.send(Server.bookings.cancel(anns))
+    people.bo.send(Server.excuses.ask(bos, "Flu"))
+    expect becomes_true(15s, () => tab.count(css(".mark-rest")) == 0)
+
+    tab.click("Mark 2 attended")
+    expect tab.is_visible(refusal) and tab.is_visible("There's nothing left to mark.")
+    expect left_out(tab) == ["1 shift was left out, since a request to be excused is waiting."]
+    expect tab.texts(css("dialog button")) == ["Close"]
+    tab.click("Close")
+    expect not tab.is_visible(refusal) and attendance_on(people.office, 1) == [:unrecorded]
+  })
+}
+
+test "an open list keeps to its day past midnight, and its replacement has any new booking"
+    with scenarios, test_tabs {
+  play(() => {
+    people = evening_cast()
+    Cast { office, ann_id, station, market, .. } = people
+    (anns, _) = book_ann_and_bo(people)
+    _ = reserve(office, station, morning(2), ann_id)
+    tab = office.open_tab("/office/day")
+    tab.click(button)
+    move_clock(12h)
+    mark(office, anns, :excused)
+    _ = reserve(office, market, afternoon(1), ann_id)
+    expect becomes_true(3m, () => tab.texts(css("h1")) == ["Tuesday 2 March"])
+
+    tab.click("Mark 2 attended")
+    expect tab.is_visible(refusal) and tab.is_visible("Monday 1 March · 2 shifts")
+    expect listed(tab) == ["Market, afternoon ann", "Station, afternoon bo"]
+    tab.click("Mark 2 attended")
+    expect attendance_on(office, 1) == [:attended, :excused, :attended]
+    expect attendance_on(office, 2) == [:unrecorded]
+  })
+}
+
+test "going back to another day closes the list" with scenarios, test_tabs {
+  play(() => {
+    people = evening_cast()
+    _ = book_ann_and_bo(people)
+    tab = people.office.open_tab("/office/day?date=2027-02-28")
+    tab.click(css("header a", text: "Today"))
+    tab.click(button)
+    tab.back()
+    expect tab.texts(css("h1")) == ["Sunday 28 February"] and listed(tab).is_empty()
+  })
+}
+
+test "a confirmation whose reply is lost still says how many it marked" with scenarios, test_tabs {
+  play(() => {
+    people = evening_cast()
+    _ = book_ann_and_bo(people)
+    tab = people.office.open_tab("/office/day")
+    tab.click(button)
+    tab.set_network(:lost_reply(1))
+    tab.click("Mark 2 attended")
+    expect becomes_true(15s, () => tab.is_visible("2 shifts were marked attended."))
+    expect not tab.is_visible(refusal) and attendance_on(people.office, 1) == [:attended, :attended]
+  })
+}
+
+test "a refusal is shown even if the list was closed while it was being sent"
+    with scenarios, test_tabs {
+  play(() => {
+    people = evening_cast()
+    (anns, _) = book_ann_and_bo(people)
+    tab = people.office.open_tab("/office/day")
+    tab.click(button)
+    tab.set_network(:late_request(2s))
+    tab.click("Mark 2 attended")
+    tab.press("escape")
+    mark(people.office, anns, :missed)
+    expect becomes_true(15s, () => tab.is_visible(refusal))
+    expect listed(tab) == ["Station, afternoon bo"]
   })
 }

@@ -49,7 +49,7 @@ test "through a busy week or so, every record and figure is what a plain book sa
     vendor_ids: List<Text> = [people.ann_id, people.bo_id, add_vendor(people.office, "cy")]
     var plain = PlainBook { vendor_ids }, rng = random.new(seed)
     for _ in 0..40 {
-      (step, vendor_id) = (rng.below(12), vendor_ids[rng.below(3)])
+      (step, vendor_id) = (rng.below(13), vendor_ids[rng.below(3)])
       if step < 4 or plain.lines.is_empty() {
         (day, half) = (plain.day + [-6, 0, 1][rng.below(3)], Half.all[rng.below(2)])
         book_in_both(people, edit plain, Line {
@@ -75,6 +75,7 @@ test "through a busy week or so, every record and figure is what a plain book sa
         6 | 7 => free_in_both(people, edit plain, rng.below(plain.lines.size))
         8 => leave_or_return(people, edit plain, vendor_id)
         9 => set_period(people, edit plain, 7 + rng.below(3))
+        10 => mark_rest_in_both(people, edit plain, plain.lines[rng.below(plain.lines.size)].day)
         else => pass_hours(edit plain, [4, 10, 24, 48][rng.below(4)])
       }
 
@@ -115,6 +116,18 @@ fn record_in_both(people: Cast, edit plain: PlainBook, at: Int, attendance: Atte
   }
 
   plain.lines.insert(at, line)
+}
+
+fn mark_rest_in_both(people: Cast, edit plain: PlainBook, day: Int) {
+  var listed = List<Mark>()
+  for at, line in copy plain.lines {
+    if line.day == day and line.attendance is :unrecorded and plain.has_started(line) {
+      listed.push(seen(line).value)
+      plain.lines[at].attendance = :attended
+    }
+  }
+
+  people.office.send(Server.attendance.mark_rest(Seen.of(listed)))
 }
 
 // Cancels a shift that's unrecorded or released, or releases an absence.
