@@ -7,7 +7,6 @@ import ./account { signed_in }
 import ./attendance { Mark, mark, recorded }
 import ./bookings { Cast, cast, reserve }
 import ./excuses
-import ./history
 import ./main { play }
 import ./mark_rest { attendance_on, marks_on }
 import ./people { invited, promote }

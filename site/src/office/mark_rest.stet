@@ -47,6 +47,7 @@ pub view MarkRest(sheet: DaySheet) {
 
   fn confirm(rest: Rest) {
     @was_refused = false
+
     // allow(unchecked-edit): no refresh changes the open list, so it's just what they read.
     await Server.attendance.mark_rest(Seen.of(rest.rows.map(row => row.mark))) catch e {
       if e.code != "changed_elsewhere" { fail e }
