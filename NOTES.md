@@ -4,8 +4,8 @@
 
 1. **Should a mark that's made and cleared again stop "Mark the rest attended"?** Say that the open
    list has Ann, and a colleague marks her missed and then clears that. Her shift is again just as it
-   was listed, so confirming marks it, as her own Attended button would. To refuse, each booking would
-   have to save a revision.
+   was listed, so confirming marks it. The same goes if a declined request is made again in the same
+   words, and declined again. To refuse these, each booking would have to save a revision.
 
 ## Rules that always hold
 
@@ -126,11 +126,11 @@ Marking the rest of a day attended:
 - It leaves out a shift that hasn't started, one that's the staff member's own, and one whose request
   to be excused is waiting. The list says how many, and counts each under the first of those reasons
   that fits. A shift whose request was declined is listed.
-- The list stays as it is while it's open, even past midnight. A shift that's booked or starts
-  meanwhile stays unrecorded, and doesn't stop the others.
+- The list stays as it is while it's open, even past midnight, and going to another day closes it. A
+  shift that's booked or starts meanwhile stays unrecorded, and doesn't stop the others.
 - If a listed shift has been marked, canceled or asked about meanwhile, confirming saves nothing, even
-  if that request has been declined since. The office is told so, and is shown that day's list as it
-  now stands, which includes any new booking and may be empty.
+  if that request has been declined since (but see question 1). The office is told so, and is shown that
+  day's list as it now stands, which includes any new booking and may be empty.
 
 Usual shifts:
 
