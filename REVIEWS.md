@@ -38,3 +38,42 @@ I saw each of these. Most are gaps that README.md or NOTES.md names, so none is 
 7. **Are absences hidden well enough?** Bo's "3 shifts to go" became "More than 3" as Ann's afternoon started, which told him that it was excused. In another scene he had never sold on her pitch. On 16 March he saw three of her Tuesdays taken if she had attended on the 2nd, and one if she had missed it.
 8. **Is a vendor who works in the office trusted too far?** As staff, Bo changed Ann's seven attended shifts to missed, and became the regular. As an admin, he was refused when he canceled his own shift that had started. He then set the time zone to New York's, canceled it, and set the zone back.
 9. **Should a mark that's made and cleared stop the open list?** That's question 1 in NOTES.md. A colleague marked Ann missed and cleared it, and confirming marked her attended.
+
+## 9 January 2027, of cc0c19f
+
+The code is the same as in the review above, so I looked where that didn't, and haven't repeated its findings.
+
+- **Scenes:** a server's clock that's wrong and then corrected, every time zone on the list, new periods, and lists longer than a page. Also a demotion, an unlinking and an ended session under an open screen, and an invited person who tries to join.
+- **The built page, driven in Chromium:** signing out of a borrowed phone and going Back, a double click on a mark, and the office's screens at 360 pixels wide.
+- **The built server** kept the bookings, marks, requests and standings that two earlier versions had saved (d4e2fd6 and ef81cda). Two admins raced to demote each other 100 times, and one was always left.
+- **The longest periods,** with 200 pitches, 400 vendors and over 50,000 bookings. The slowest query that I timed was a vendor's board, at 51 ms. In another run I killed the server partway through a night's 2,800 usual shifts, and it booked the rest within a second of starting.
+
+I found no double booking or lost data, and nothing that shows a vendor someone else's record.
+
+### Bugs, worst first
+
+Each starts at 9:00 on Monday 1 March 2027.
+
+1. **If the server's clock has once been far ahead, usual shifts stop being booked, even after it's corrected.**
+   - Input: Ann is the Station's regular, and has every morning as a usual shift, which books her to 15 March. The server runs for ten seconds with its clock a year ahead, and the clock is then put right. In a scene, that's `move_clock(24h * 365)`, `wait(10s)` and `move_clock(-24h * 365)`. It also happens with 31 days, and if the server starts with the wrong date.
+   - Right answer: by 11 March she's booked to the 25th, as she is if the clock was a day ahead or a year behind. NOTES.md says that dates are tried "within a minute after each midnight".
+   - What it did: on 11 March she was still only booked to the 15th, despite a restart, and Bo could book her morning of the 16th. Her usual week still read "Its next dates will be tried at midnight". With time away to 29 April, she stopped being the regular on 12 April, when she should have had 28 shifts. Booking began again the night after an admin saved the same time zone again.
+2. **A pitch's standings show only 25 vendors, with no sign that there are more.**
+   - Input: 30 vendors each attend one of the Station's 30 shifts from 8 to 22 February. The office opens the Station, under Pitches.
+   - Right answer: all 30 are listed, or the table has a second page, as a vendor's shifts do. Each has a recent shift that counts, and the last five are just one shift from being the regular.
+   - What it did: it listed the first 25, with no count and no way to the next page. Sorted by "Started here" with the latest first, the table left out the regular.
+3. **After a change of time zone, the day sheet can hide a mark.**
+   - Input: the office marks Ann attended and Bo missed for this morning. An admin then changes the time zone from UTC to America/New_York, where it's 4:00.
+   - Right answer: the sheet shows both marks. NOTES.md says that the change "leaves every mark as it is, even on a shift that now hasn't started".
+   - What it did: the heading read "2 booked · 1 attended · 1 missed", but neither shift showed its mark. Ann's had only an "Excuse" button, and Bo's "Release" and "Excuse". Ann's mark buttons were back once the shift had started there.
+
+### For the owner to decide
+
+I saw each of these. The rules allow them, so none is counted as a bug.
+
+1. **Should time away warn about dates that the vendor has already canceled?** Ann, the regular, had every morning as a usual shift. She canceled 2 to 15 March, as someone might on getting a date for hospital, and the office then gave her time away for those days. Its form said that it covered her usual shifts, and her screen said that the shifts it covers are excused. None was, and the only sign was "0 shifts were excused", shown as a success. Bo stood in, and became the regular on 8 March. If she hadn't canceled, she'd have led by 21 shifts to 15.
+2. **Should new periods book usual shifts at once?** An admin changed the days ahead from 7 and 14 to 21 and 28. The regular's usual shifts waited for midnight, and before then Bo booked her mornings from 16 to 22 March.
+3. **Should trying again clear a colleague's mark?** Two clerks both pressed Attended for Ann. The second was told "That wasn't saved… Please check it and try again", and pressing Attended again left the shift unrecorded.
+4. **Should "Make admin" ask first?** Under People, one tap made Bo an admin, who can see every absence and disable the other admins. On a phone that button is beside "Disable".
+5. **Should disabling a vendor's account pause their usual shifts, or say that it doesn't?** Ann couldn't sign in to cancel, but ten more of her mornings were booked over the next ten nights. The office's screen for her still read "Books online".
+6. **Should the lists be searchable by status, and sorted by number?** Searching Vendors for "left", or Pitches for "closed", found nothing, though a row showed that word. The day sheet puts "Pitch 10" before "Pitch 2".
