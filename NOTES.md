@@ -2,10 +2,7 @@
 
 ## Open questions
 
-1. **Should a mark that's made and cleared again stop "Mark the rest attended"?** Say that the open
-   list has Ann, and a colleague marks her missed and then clears that. Her shift is again just as it
-   was listed, so confirming marks it. The same goes if a declined request is made again in the same
-   words, and declined again. To refuse these, each booking would have to save a revision.
+There are none.
 
 ## Rules that always hold
 
@@ -129,8 +126,10 @@ Marking the rest of a day attended:
 - The list stays as it is while it's open, even past midnight, and going to another day closes it. A
   shift that's booked or starts meanwhile stays unrecorded, and doesn't stop the others.
 - If a listed shift has been marked, canceled or asked about meanwhile, confirming saves nothing, even
-  if that request has been declined since (but see question 1). The office is told so, and is shown that
-  day's list as it now stands, which includes any new booking and may be empty.
+  if that request has been declined since. The office is told so, and is shown that day's list as it
+  now stands, which includes any new booking and may be empty.
+- A mark that's made and cleared again doesn't stop it, since the shift is just as it was listed. Nor
+  does a declined request that's made again in the same words, and declined again.
 
 Usual shifts:
 

@@ -92,6 +92,18 @@ test "nothing is saved if a listed shift has changed since" with scenarios {
   })
 }
 
+test "a mark that's made and cleared again doesn't stop the list" with scenarios {
+  play(() => {
+    Cast { office, ann_id, station, .. } = cast()
+    id = reserve(office, station, morning(0), ann_id)
+    listed = Seen.of(marks_on(office, 0))
+    mark(office, id, :missed)
+    mark(office, id, :unrecorded, from: :missed)
+    office.send(Server.attendance.mark_rest(listed))
+    expect attendance_on(office, 0) == [:attended]
+  })
+}
+
 test "of two lists and a mark that race for a shift, exactly one is saved" with scenarios {
   play(() => {
     Cast { office, ann_id, bo_id, station, market, .. } = cast()
