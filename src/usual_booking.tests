@@ -37,7 +37,7 @@ pub fn pass_days(days: Int) {
   }
 }
 
-fn cancel(client: TestClient, vendor_id: Str, shift: Shift) {
+pub fn cancel(client: TestClient, vendor_id: Str, shift: Shift) {
   client.send(Server.bookings.cancel(booking_id_of(client, vendor_id, shift)))
 }
 

@@ -1,0 +1,73 @@
+// What the office is told that time away doesn't cover.
+import test_tabs { BrowserTab, css, wait }
+import server/scenarios { TestClient }
+import ../share/shifts { Weekday, march, morning }
+import ./away { give_time_away }
+import ./bookings { Cast, reserve }
+import ./main { play }
+import ./usual_booking { booked_days, cancel }
+import ./usual_week { add_usual, cast_with_a_regular }
+
+const unbooked_heading = "These usual shifts aren't booked for ann, so they don't count unless they're booked and excused by hand."
+
+// Gives time away by the form, and returns the office's tab.
+fn give_by_form(office: TestClient, vendor_id: Str, first: Int, last: Int) -> BrowserTab {
+  tab = office.open_tab("/office/vendors/{vendor_id}")
+  tab.click("Time away")
+  tab.type("First day", "{march(first)}")
+  tab.type("Last day", "{march(last)}")
+  tab.click("Excuse shifts")
+  tab
+}
+
+fn notice_on(tab: BrowserTab) -> List<Text> { tab.texts(css("dialog[open] p")) }
+
+// Ann usually has every morning, and has canceled all that were booked.
+fn cast_with_a_canceled_fortnight() -> Cast {
+  people = cast_with_a_regular()
+  add_usual(people.ann, people.ann_id, people.station, Weekday.all)
+  for day in 2..=15 { cancel(people.ann, people.ann_id, morning(day)) }
+  people
+}
+
+test "the office is told of usual dates that were canceled, until it dismisses that"
+    with scenarios, test_tabs {
+  set_time_limit(2m)
+  play(() => {
+    Cast { office, ann_id, .. } = cast_with_a_canceled_fortnight()
+    tab = give_by_form(office, ann_id, 2, 15)
+    expect tab.is_visible("0 shifts were excused.") and booked_days(office, ann_id) == []
+
+    wait(10m)
+    expect notice_on(tab) == [
+      unbooked_heading,
+      "Station, morning: Tue 2 Mar, Wed 3 Mar, Thu 4 Mar, Fri 5 Mar, Sat 6 Mar, Sun 7 Mar, Mon 8 Mar, Tue 9 Mar, Wed 10 Mar, Thu 11 Mar, Fri 12 Mar, Sat 13 Mar, Sun 14 Mar, Mon 15 Mar.",
+    ]
+    tab.click("Got it")
+    expect tab.count(css("dialog[open]")) == 0
+  })
+}
+
+test "usual dates that haven't been tried yet need no notice" with scenarios {
+  play(() => {
+    Cast { office, ann_id, .. } = cast_with_a_canceled_fortnight()
+    expect give_time_away(office, ann_id, 16, 31).notice is none
+  })
+}
+
+test "the office is told of a usual date that's taken, but not by whom, or of one that's booked again"
+    with scenarios, test_tabs {
+  set_time_limit(2m)
+  (books_again, excused, dates) = each((false, 2, "Wed 3 Mar, Fri 12 Mar"), (true, 3, "Wed 3 Mar"))
+  play(() => {
+    Cast { office, ann, ann_id, bo, bo_id, station, .. } = cast_with_a_regular()
+    _ = reserve(bo, station, morning(3), bo_id)
+    add_usual(ann, ann_id, station, [:wednesday, :friday])
+    cancel(ann, ann_id, morning(12))
+    if books_again { _ = reserve(ann, station, morning(12), ann_id) }
+
+    tab = give_by_form(office, ann_id, 1, 31)
+    expect tab.is_visible("{excused} shifts were excused.")
+    expect notice_on(tab) == [unbooked_heading, "Station, morning: {dates}."]
+  })
+}
