@@ -3,7 +3,7 @@
 import calls { Seen }
 import random
 import server/scenarios { kill, move_clock, start, wait }
-import ../share/shifts { Half, Weekday, march }
+import ../share/shifts { Half, Weekday, march, short_date }
 import ./attendance { Mark, recorded }
 import ./away { give_time_away }
 import ./bookings { Cast, cast }
@@ -39,6 +39,8 @@ data Away {
   covers: List<Int>,
   excused: List<(Int, Half)> = [],
 }
+
+fn Away.days(self) -> List<Int> { List.filled_by(@last - @first + 1, i => @first + i) }
 
 data PlainWeek {
   book: PlainBook,
@@ -88,6 +90,29 @@ fn PlainWeek.try_date(edit self, at: Int, day: Int) {
   @book.lines.push(line)
   covering = @aways.find_where(away => away.covers.has(serial) and away.first <= day <= away.last)
   if covering is some(away_at) { @excuse(@book.lines.size - 1, away_at) }
+}
+
+// The days of this time away that the vendor usually has on this pitch and half, and that nothing
+// will now book for them.
+fn PlainWeek.days_left_unbooked(self, away: Away, pitch_id: Str, half: Half) -> List<Int> {
+  theirs = @usuals.filter(it => it.vendor_id == away.vendor_id and it.pitch_id == pitch_id)
+  away.days().filter(day => theirs.any(usual => {
+    line = usual.on(day)
+    usual.half == half and usual.tried.has(day) and not @book.has_started(line) and not @has(line)
+  }))
+}
+
+// The notice's lines about usual dates. `pitches` has their names and ids, in order of name.
+fn PlainWeek.unbooked_lines(self, away: Away, pitches: [(Text, Text)]) -> List<Text> {
+  var lines = List<Text>()
+  for (name, pitch_id) in pitches {
+    for half in Half.all {
+      dates = @days_left_unbooked(away, pitch_id, half).map(day => short_date(march(day)))
+      if not dates.is_empty() { lines.push("{name}, {half.name}: {dates.join(", ")}.") }
+    }
+  }
+
+  lines
 }
 
 // ## Each step, taken by both the server and the model
@@ -141,9 +166,15 @@ fn go_away_in_both(
     return
   }
 
-  expect give_time_away(people.office, vendor_id, first, last, releases).excused == to_excuse.size
-  plain.aways.push(Away { vendor_id, first, last, releases, covers })
+  outcome = give_time_away(people.office, vendor_id, first, last, releases)
+  expect outcome.excused == to_excuse.size
+  away = Away { vendor_id, first, last, releases, covers }
+  plain.aways.push(away)
   for at in to_excuse { plain.excuse(at, plain.aways.size - 1) }
+
+  pitches: List<(Text, Text)> = [("Market", people.market), ("Station", people.station)]
+  said = (outcome.notice else "").lines().map(line => Text(line))
+  expect said.filter(line => line.contains(": ")) == plain.unbooked_lines(away, pitches)
 }
 
 fn come_back_in_both(people: Cast, edit plain: PlainWeek, away_at: Int, back: Int) {
