@@ -161,6 +161,9 @@ Time away:
   And if it runs past the day of their last booking within it, the office is told which days come after
   that, and that nothing counts for the vendor on them. That stays on the screen until it's dismissed,
   and is said even if nothing was left to excuse. Gaps before that booking aren't listed.
+- The same notice lists, by pitch, half and day, each date of the vendor's usual shifts within the time
+  away that hasn't started, has been tried, and isn't booked for them there now. It says that these don't
+  count unless they're booked and excused by hand, and never who else has one.
 - The office can end it early, with the vendor back on any day from today to its last. From that day on,
   each shift that it excused is unrecorded and holds its pitch again, unless it has started or been
   marked since. Releasing a shift isn't marking it. If no days remain, the time away goes.

@@ -5,10 +5,11 @@ import ../share/shifts { Weekday, march, morning }
 import ./away { give_time_away }
 import ./bookings { Cast, reserve }
 import ./main { play }
+import ./time_away { Outcome }
 import ./usual_booking { booked_days, cancel }
 import ./usual_week { add_usual, cast_with_a_regular }
 
-const unbooked_heading = "These usual shifts aren't booked for ann, so they don't count unless they're booked and excused by hand."
+const unbooked_heading = "These usual shifts aren't booked for this vendor, and don't count unless they're booked and excused by hand."
 
 // Gives time away by the form, and returns the office's tab.
 fn give_by_form(office: TestClient, vendor_id: Str, first: Int, last: Int) -> BrowserTab {
@@ -51,7 +52,7 @@ test "the office is told of usual dates that were canceled, until it dismisses t
 test "usual dates that haven't been tried yet need no notice" with scenarios {
   play(() => {
     Cast { office, ann_id, .. } = cast_with_a_canceled_fortnight()
-    expect give_time_away(office, ann_id, 16, 31).notice is none
+    expect give_time_away(office, ann_id, 16, 31) == Outcome { excused: 0, notice: none }
   })
 }
 
@@ -69,5 +70,19 @@ test "the office is told of a usual date that's taken, but not by whom, or of on
     tab = give_by_form(office, ann_id, 1, 31)
     expect tab.is_visible("{excused} shifts were excused.")
     expect notice_on(tab) == [unbooked_heading, "Station, morning: {dates}."]
+  })
+}
+
+test "the notice fits a phone" with scenarios, test_tabs {
+  set_time_limit(2m)
+  play(() => {
+    Cast { office, ann_id, .. } = cast_with_a_canceled_fortnight()
+    tab = give_by_form(office, ann_id, 2, 15)
+    tab.resize(360, 640)
+    (dialog, button) = (tab.bounding_box(css("dialog[open]")), tab.bounding_box("Got it"))
+    expect dialog.x >= 0.0 and dialog.x + dialog.width <= 360.0
+    expect dialog.y >= 0.0 and button.y + button.height <= 640.0
+    expect tab.bounding_boxes(css("dialog[open] p")).all(it => it.width >= 240.0)
+    expect not tab.overflows_horizontally(css("dialog[open]"))
   })
 }

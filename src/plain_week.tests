@@ -3,7 +3,7 @@
 import calls { Seen }
 import random
 import server/scenarios { kill, move_clock, start, wait }
-import ../share/shifts { Half, Weekday, march, short_date }
+import ../share/shifts { Half, Weekday, march }
 import ./attendance { Mark, recorded }
 import ./away { give_time_away }
 import ./bookings { Cast, cast }
@@ -102,19 +102,6 @@ fn PlainWeek.days_left_unbooked(self, away: Away, pitch_id: Str, half: Half) -> 
   }))
 }
 
-// The notice's lines about usual dates. `pitches` has their names and ids, in order of name.
-fn PlainWeek.unbooked_lines(self, away: Away, pitches: [(Text, Text)]) -> List<Text> {
-  var lines = List<Text>()
-  for (name, pitch_id) in pitches {
-    for half in Half.all {
-      dates = @days_left_unbooked(away, pitch_id, half).map(day => short_date(march(day)))
-      if not dates.is_empty() { lines.push("{name}, {half.name}: {dates.join(", ")}.") }
-    }
-  }
-
-  lines
-}
-
 // ## Each step, taken by both the server and the model
 
 fn add_in_both(people: Cast, edit plain: PlainWeek, usual: Usual, by_office: Bool) {
@@ -173,8 +160,12 @@ fn go_away_in_both(
   for at in to_excuse { plain.excuse(at, plain.aways.size - 1) }
 
   pitches: List<(Text, Text)> = [("Market", people.market), ("Station", people.station)]
-  said = (outcome.notice else "").lines().map(line => Text(line))
-  expect said.filter(line => line.contains(": ")) == plain.unbooked_lines(away, pitches)
+  unbooked = pitches.flat_map(((name, pitch_id)) => {
+    Half.all.map(half => (name, half, plain.days_left_unbooked(away, pitch_id, half)))
+  })
+
+  expect outcome.unbooked.map(it => (it.pitch_name, it.half, it.dates.map(day_of)))
+    == unbooked.filter(((_, _, days)) => not days.is_empty())
 }
 
 fn come_back_in_both(people: Cast, edit plain: PlainWeek, away_at: Int, back: Int) {

@@ -3,10 +3,12 @@ import calls { Seen }
 import time { Date }
 import server/backend { Staff, Tx }
 import server/private_rows { Private }
-import ../share/shifts { Shift, Today, Weekly, days_after, short_date, short_dates }
+import ../share/shifts { Shift, Today, Weekly, days_after, short_dates }
 import ./access
-import ./access { Entry, Viewer }
+import ./access { Viewer }
 import ./away { TimeAway }
+import ./away_notice
+import ./away_notice { UnbookedDates }
 import ./booking { Booking, Bookings }
 import ./booking_rules
 import ./state { State }
@@ -34,9 +36,8 @@ pub fn rows(db: State, viewer: Viewer, today: Today, vendor_id: Str) -> List<Awa
     .sorted_by(row => row.first_day)
 }
 
-// `notice` says which days aren't covered, if a vendor who has no usual shifts is away past their
-// last booking.
-pub data Outcome { excused: Int, notice: Text? }
+// `notice` says which days aren't covered, and `unbooked` has the usual dates that aren't.
+pub data Outcome { excused: Int, notice: Text?, unbooked: List<UnbookedDates> = [] }
 
 // Excuses the vendor's shifts on these days. It leaves alone any that has been recorded, so it
 // can't undo a colleague's mark. `listed` has the ids of the usual shifts that the office was
@@ -71,40 +72,28 @@ export mutation excuse(
     message: "Their usual shifts have changed. Check the list, and try again.",
   )
 
-  away_id = tx.new_id()
-  db.times_away.insert(away_id, Private(vendor_id, TimeAway {
-    first_day,
-    last_day,
-    releases_pitches,
-  }))
+  (away_id, away) = (tx.new_id(), TimeAway { first_day, last_day, releases_pitches })
+  db.times_away.insert(away_id, Private(vendor_id, away))
 
   from = Shift { date: first_day, half: :morning }.number()
   through = Shift { date: last_day, half: :afternoon }.number()
   booked = access.diary(db, author, vendor_id, from: from, through: through)
-  notice = if usual_ids.is_empty() { uncovered_days(vendor.name, booked, last_day) } else { none }
-
   ids = booked.map(entry => entry.id)
   excused = excuse_each(edit db.bookings, author, vendor_id, ids, away_id, releases_pitches)
+
+  notice = if usual_ids.is_empty() {
+    away_notice.uncovered_days(vendor.name, booked, last_day)
+  } else {
+    none
+  }
+
   if excused == 0 and usual_ids.is_empty() {
     refusal = "They have no unrecorded shifts on those days."
     fail calls.invalid(if notice is some(days) { "{refusal} {days}" } else { refusal })
   }
 
-  Outcome { excused, notice }
-}
-
-fn uncovered_days(name: Str, booked: [Entry], last_day: Date) -> Text? {
-  last_booked = (try booked.last()).booking.shift.date
-  if last_booked == last_day { return none }
-
-  first_day = days_after(last_booked, 1)
-  why = "{name} has no booking then, so nothing counts for them"
-  if first_day == last_day {
-    return "{short_date(last_day)} isn't covered. {why} on that day."
-  }
-
-  year = if last_day.year == first_day.year { "" } else { " {last_day.year}" }
-  "{short_date(first_day)} to {short_date(last_day)}{year} aren't covered. {why} on those days."
+  unbooked = away_notice.unbooked_dates(db, author, db.today(tx.now), vendor_id, away)
+  Outcome { excused, notice, unbooked }
 }
 
 fn excuse_each(

@@ -3,18 +3,19 @@ import calls
 import time { Date }
 import widgets/dialog
 import widgets/toasts
-import /src/time_away
+import /share/shifts { short_dates }
+import /src/time_away { Outcome }
 import /src/usual_week { UsualRow }
 import /src/vendors { ListedVendor }
 import ../layout { Field, SaveOrCancel }
 
-// `on.uncovered` gets a notice that has to outlast this dialog, and that a toast would drop too
-// soon.
+// `on.uncovered` gets an outcome whose notice has to outlast this dialog, and that a toast would
+// drop too soon.
 pub view TimeAwayDialog(
   vendor: ListedVendor,
   usual_week: List<UsualRow>,
   today: Date,
-  on.uncovered: Text,
+  on.uncovered: Outcome,
   on.close,
 ) {
   live listed = calls.deciding_on(usual_week.map(row => row.id))
@@ -24,7 +25,7 @@ pub view TimeAwayDialog(
       await Server.time_away.excuse(vendor.id, first_day, last_day, releases_pitches, @listed.seen)
     toasts.show("{outcome.excused.with_noun("shift was", "shifts were")} excused.", kind: :success)
     await on.close()
-    if outcome.notice is some(notice) { await on.uncovered(notice) }
+    if outcome.notice is not none or not outcome.unbooked.is_empty() { await on.uncovered(outcome) }
   }
 
   <dialog.Dialog aria-label="Time away" on.close={on.close()}>
@@ -65,10 +66,25 @@ view CoveredShifts(usual_week: List<UsualRow>) {
   }
 }
 
-pub view UncoveredDialog(notice: Text, on.close) {
+pub view UncoveredDialog(outcome: Outcome, today: Date, on.close) {
   <dialog.AlertDialog aria-label="Some days aren't covered" on.close={on.close()}>
-    <h2>"Some days aren't covered"</h2>
-    <p class="alert warning" role="alert">{notice}</p>
+    // With the focus on its button, a long notice would open at its end.
+    <h2 tabindex="-1" autofocus>"Some days aren't covered"</h2>
+    <div class="alert warning notice" role="alert">
+      if outcome.notice is some(notice) { <p>{notice}</p> }
+      if not outcome.unbooked.is_empty() {
+        <p>"These usual shifts aren't booked for this vendor, and don't count unless they're booked and excused by hand."</p>
+      }
+      for i, place in outcome.unbooked key i {
+        <p>
+          <strong>"{place.pitch_name}, {place.half.name}: "</strong>
+          for at, date in place.dates key at {
+            end = if at + 1 < place.dates.size { "," } else { "." }
+            <span>"{short_dates(date, date, today)}{end}"</span>" "
+          }
+        </p>
+      }
+    </div>
     <footer><button class="primary" on.click={on.close()}>"Got it"</button></footer>
   </dialog.AlertDialog>
 }

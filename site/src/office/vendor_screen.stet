@@ -2,6 +2,7 @@
 import widgets/dialog
 import /src/history
 import /src/newcomers
+import /src/time_away { Outcome }
 import /src/vendors { ListedVendor }
 import ../history_table { HistoryTable }
 import ../layout { Shell }
@@ -15,7 +16,7 @@ view VendorScreen(id: Text) at "/office/vendors/{id}" in Shell {
   live vendor = await Server.vendors.one(id)
   live record = await Server.history.of_vendor(id)
   var is_excusing = false
-  var uncovered: Text? = none
+  var uncovered: Outcome? = none
 
   <title>{@vendor.details.name}</title>
   <VendorHeader vendor={@vendor} may_manage={@record.may_manage}/>
@@ -54,8 +55,8 @@ view VendorScreen(id: Text) at "/office/vendors/{id}" in Shell {
       on.close={@is_excusing = false}
     />
   }
-  if @uncovered is some(notice) {
-    <UncoveredDialog notice={notice} on.close={@uncovered = none}/>
+  if @uncovered is some(outcome) {
+    <UncoveredDialog outcome={outcome} today={@record.today} on.close={@uncovered = none}/>
   }
 }
 
