@@ -1,7 +1,8 @@
 // What the office is told that time away doesn't cover.
 import test_tabs { BrowserTab, css, wait }
 import server/scenarios { TestClient }
-import ../share/shifts { Weekday, march, morning }
+import ../share/shifts { Weekday, afternoon, march, morning }
+import ./attendance { recorded }
 import ./away { give_time_away }
 import ./bookings { Cast, reserve }
 import ./main { play }
@@ -70,6 +71,52 @@ test "the office is told of a usual date that's taken, but not by whom, or of on
     tab = give_by_form(office, ann_id, 1, 31)
     expect tab.is_visible("{excused} shifts were excused.")
     expect notice_on(tab) == [unbooked_heading, "Station, morning: {dates}."]
+  })
+}
+
+fn nothing_counts_at(pitch: Str, days: Str) -> Text {
+  "ann is the regular at {pitch}, but has no usual shift there. Nothing counts for them there {days}."
+}
+
+// Ann is the regular at both the station and the market.
+fn cast_with_a_regular_of_both() -> Cast {
+  people = cast_with_a_regular()
+  _ = recorded(people.office, people.market, afternoon(-1), people.ann_id)
+  people
+}
+
+test "the office is told of a regular's pitch that has no usual shift" with scenarios, test_tabs {
+  set_time_limit(2m)
+  (first, last, excused, days) = each(
+    (1, 56, 16, "from Mon 15 Mar to Sun 25 Apr"),
+    (1, 15, 16, "on Mon 15 Mar"),
+    (1, 14, 16, ""),
+    (20, 31, 0, "from Sat 20 Mar to Wed 31 Mar"),
+  )
+  play(() => {
+    Cast { office, ann, ann_id, station, market, .. } = cast_with_a_regular_of_both()
+    add_usual(ann, ann_id, market, [:saturday], :afternoon)
+    for day in 1..=14 { _ = reserve(ann, station, morning(day), ann_id) }
+
+    tab = give_by_form(office, ann_id, first, last)
+    expect tab.is_visible("{excused} shifts were excused.")
+    expected: List<Text> = if days == "" { [] } else { [nothing_counts_at("Station", days)] }
+    expect notice_on(tab) == expected
+  })
+}
+
+test "with no usual shifts, a pitch is only named if it has more days that aren't covered"
+    with scenarios, test_tabs {
+  set_time_limit(2m)
+  play(() => {
+    Cast { office, ann, ann_id, station, market, .. } = cast_with_a_regular_of_both()
+    _ = (reserve(ann, station, morning(5), ann_id), reserve(ann, market, morning(10), ann_id))
+    tab = give_by_form(office, ann_id, 1, 14)
+    expect tab.is_visible("2 shifts were excused.")
+    expect notice_on(tab) == [
+      "Thu 11 Mar to Sun 14 Mar aren't covered. ann has no booking then, so nothing counts for them on those days.",
+      nothing_counts_at("Station", "from Sat 6 Mar to Sun 14 Mar"),
+    ]
   })
 }
 
