@@ -3,10 +3,10 @@
 import calls { Seen }
 import random
 import server/scenarios { kill, move_clock, start, wait }
-import ../share/shifts { Half, Weekday, march }
+import ../share/shifts { Half, Weekday, march, short_date }
 import ./attendance { Mark, recorded }
 import ./away { give_time_away }
-import ./bookings { Cast, cast }
+import ./bookings { Cast, cast, reserve }
 import ./history
 import ./main { play }
 import ./pitches
@@ -102,6 +102,38 @@ fn PlainWeek.days_left_unbooked(self, away: Away, pitch_id: Str, half: Half) -> 
   }))
 }
 
+// The days of this time away from which the vendor has no more bookings in it on these pitches.
+fn PlainWeek.days_after_bookings(self, away: Away, pitch_ids: [Text]) -> List<Int> {
+  theirs = @book.lines.filter(it => it.vendor_id == away.vendor_id and pitch_ids.has(it.pitch_id))
+  away.days().filter(day => not theirs.any(line => day <= line.day <= away.last))
+}
+
+// For each of the notice's lines, some words that it has to have. `pitches` has their names and
+// ids, in order of name.
+fn PlainWeek.notice(self, away: Away, pitches: [(Text, Text)]) -> List<List<Text>> {
+  usuals = @usuals.filter(it => it.vendor_id == away.vendor_id)
+  var lines = List<List<Text>>(), told = List<Int>()
+  if usuals.is_empty() { told = @days_after_bookings(away, pitches.map(it => it.1)) }
+  if not told.is_empty() { lines.push([in_words(told), "n't covered"]) }
+  for (name, id) in pitches {
+    days = @days_after_bookings(away, [id])
+    is_theirs = @book.regular(id) == away.vendor_id and not @closed.has(id)
+    if is_theirs
+        and not usuals.any(it => it.pitch_id == id)
+        and not days.is_empty()
+        and days != told {
+      lines.push([" {in_words(days)}.", "the regular at {name},"])
+    }
+  }
+
+  lines
+}
+
+fn in_words(days: [Int]) -> Text {
+  (first, last) = (short_date(march(days[0])), short_date(march(days[days.size - 1])))
+  if days.size == 1 { first } else { "{first} to {last}" }
+}
+
 // ## Each step, taken by both the server and the model
 
 fn add_in_both(people: Cast, edit plain: PlainWeek, usual: Usual, by_office: Bool) {
@@ -120,6 +152,13 @@ fn add_in_both(people: Cast, edit plain: PlainWeek, usual: Usual, by_office: Boo
 
   plain.usuals.push(usual)
   plain.try_dates(first_usual: plain.usuals.size - 1)
+}
+
+// Books a shift in the coming week by hand, if it can be booked.
+fn book_in_both(people: Cast, edit plain: PlainWeek, line: Line) {
+  if plain.book.clashes(line) or plain.closed.has(line.pitch_id) { return }
+  _ = reserve(people.office, line.pitch_id, line.shift(), line.vendor_id)
+  plain.book.lines.push(line)
 }
 
 fn remove_in_both(people: Cast, edit plain: PlainWeek, at: Int) {
@@ -166,6 +205,10 @@ fn go_away_in_both(
 
   expect outcome.unbooked.map(it => (it.pitch_name, it.half, it.dates.map(day_of)))
     == unbooked.filter(((_, _, days)) => not days.is_empty())
+
+  (said, to_say) = ((outcome.notice else "").lines(), plain.notice(away, pitches))
+  expect said.size == to_say.size
+  for i, words in to_say { expect words.all(it => said[i].contains(it)) }
 }
 
 fn come_back_in_both(people: Cast, edit plain: PlainWeek, away_at: Int, back: Int) {
@@ -281,7 +324,7 @@ test "through weeks of usual shifts and time away, every record is what a plain 
     }
 
     close_in_both(people, edit plain, people.station, false)
-    for serial in 2..32 {
+    for serial in 2..36 {
       take_a_step(people, edit plain, edit rng, serial)
       for id in vendor_ids { expect_same_record(people, plain, id) }
     }
@@ -293,7 +336,7 @@ fn take_a_step(people: Cast, edit plain: PlainWeek, edit rng: random.Rng, serial
   vendor_id = copy plain.book.vendor_ids[rng.below(2)]
   pitch_id = if rng.below(4) == 0 { people.market } else { people.station }
   (soon, coin) = (plain.book.day + rng.below(8), rng.below(2) == 0)
-  match rng.below(16) {
+  match rng.below(18) {
     0..=4 => {
       usual = Usual {
         serial,
@@ -312,6 +355,13 @@ fn take_a_step(people: Cast, edit plain: PlainWeek, edit rng: random.Rng, serial
       come_back_in_both(people, edit plain, rng.below(plain.aways.size), soon)
     10 | 11 => undo_in_both(people, edit plain, rng.below(plain.book.lines.size))
     12 => close_in_both(people, edit plain, pitch_id, coin and not plain.closed.has(pitch_id))
+    13 | 14 => book_in_both(people, edit plain, Line {
+      id: "",
+      vendor_id,
+      pitch_id,
+      day: soon,
+      half: Half.all[rng.below(2)],
+    })
     else => pass_hours(edit plain, [5, 24, 24, 100][rng.below(4)])
   }
 }
