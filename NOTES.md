@@ -164,6 +164,11 @@ Time away:
 - The same notice lists, by pitch, half and day, each date of the vendor's usual shifts within the time
   away that hasn't started, has been tried, and isn't booked for them there now. It says that these don't
   count unless they're booked and excused by hand, and never who else has one.
+- It also names each open pitch where the vendor is the regular, once the shifts are excused, and has no
+  usual shift. It gives the days after their last booking there within the time away, or all of its days
+  if there's none. A pitch is left out if no days remain, or if the notice for a vendor with no usual
+  shifts gives just those days. A refusal for having nothing to excuse names them too, unless the vendor
+  has no booking at all on those days.
 - The office can end it early, with the vendor back on any day from today to its last. From that day on,
   each shift that it excused is unrecorded and holds its pitch again, unless it has started or been
   marked since. Releasing a shift isn't marking it. If no days remain, the time away goes.

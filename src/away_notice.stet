@@ -1,9 +1,10 @@
 // What the office is told that time away doesn't cover.
 import time { Date }
-import ../share/shifts { Half, Shift, Today, days_after, short_date }
+import ../share/shifts { Half, Shift, Today, days_after, short_date, short_dates }
 import ./access
 import ./access { Entry, Viewer }
 import ./away { TimeAway }
+import ./ledger
 import ./pitches
 import ./state { State }
 
@@ -35,11 +36,52 @@ pub fn unbooked_dates(
   }))
 }
 
-pub fn uncovered_days(name: Str, booked: [Entry], last_day: Date) -> Text? {
-  last_booked = (try booked.last()).booking.shift.date
-  if last_booked == last_day { return none }
+// Says on which days nothing will be booked for the vendor, anywhere or else on a pitch where
+// they're the regular, with a line for each. `booked` is their bookings within the time away, in
+// order.
+pub fn uncovered_days(
+  db: State,
+  office: Viewer,
+  today: Today,
+  vendor_id: Str,
+  away: TimeAway,
+  booked: [Entry],
+) -> Text? {
+  name = access.vendor(db, office, vendor_id).name
+  usual_pitches = access.usual_week(db, office, vendor_id).map(((_, usual)) => usual.pitch_id)
+  nowhere_from = if usual_pitches.is_empty() { first_day_after(booked, away) } else { none }
 
-  first_day = days_after(last_booked, 1)
+  // With no booking at all, the time away is refused, and that says enough.
+  var lines = List<Text>()
+  if nowhere_from is some(first_day) and not booked.is_empty() {
+    lines.push(nothing_counts(name, first_day, away.last_day))
+  }
+
+  for (pitch_id, pitch) in pitches.by_name(db) {
+    if pitch.is_closed or usual_pitches.has(pitch_id) { continue }
+    booked_there = booked.filter(entry => entry.booking.pitch_id == pitch_id)
+    first_day = first_day_after(booked_there, away) else continue
+    if first_day == nowhere_from or not ledger.is_regular(db, pitch_id, vendor_id, today) {
+      continue
+    }
+
+    days = short_dates(first_day, away.last_day, today.date)
+    when = if first_day == away.last_day { "on" } else { "from" }
+    lines.push(
+      "{name} is the regular at {pitch.name}, but has no usual shift there. Nothing counts for them there {when} {days}."
+    )
+  }
+
+  if lines.is_empty() { none } else { lines.join("\n") }
+}
+
+// The first day of the time away that's after all of these bookings, or none if no days remain.
+fn first_day_after(booked: [Entry], away: TimeAway) -> Date? {
+  last_booked = booked.last()?.booking.shift.date else return away.first_day
+  if last_booked < away.last_day { days_after(last_booked, 1) } else { none }
+}
+
+fn nothing_counts(name: Str, first_day: Date, last_day: Date) -> Text {
   why = "{name} has no booking then, so nothing counts for them"
   if first_day == last_day {
     return "{short_date(last_day)} isn't covered. {why} on that day."

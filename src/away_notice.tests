@@ -6,18 +6,24 @@ import ./attendance { recorded }
 import ./away { give_time_away }
 import ./bookings { Cast, reserve }
 import ./main { play }
+import ./pitches { add_pitch }
 import ./time_away { Outcome }
 import ./usual_booking { booked_days, cancel }
 import ./usual_week { add_usual, cast_with_a_regular }
 
 const unbooked_heading = "These usual shifts aren't booked for this vendor, and don't count unless they're booked and excused by hand."
 
-// Gives time away by the form, and returns the office's tab.
-fn give_by_form(office: TestClient, vendor_id: Str, first: Int, last: Int) -> BrowserTab {
+// Returns the office's tab, with the form ready to send.
+fn open_form(office: TestClient, vendor_id: Str, first: Int, last: Int) -> BrowserTab {
   tab = office.open_tab("/office/vendors/{vendor_id}")
   tab.click("Time away")
   tab.type("First day", "{march(first)}")
   tab.type("Last day", "{march(last)}")
+  tab
+}
+
+fn give_by_form(office: TestClient, vendor_id: Str, first: Int, last: Int) -> BrowserTab {
+  tab = open_form(office, vendor_id, first, last)
   tab.click("Excuse shifts")
   tab
 }
@@ -120,6 +126,30 @@ test "with no usual shifts, a pitch is only named if it has more days that aren'
   })
 }
 
+test "a pitch isn't named if it's closed, or is someone else's" with scenarios {
+  play(() => {
+    Cast { office, ann_id, bo_id, station, market, .. } = cast_with_a_regular_of_both()
+    add_usual(office, ann_id, station, [:monday])
+    add_usual(office, bo_id, market, [:monday])
+    expect give_time_away(office, ann_id, 2, 2).notice
+      == nothing_counts_at("Market", "on Tue 2 Mar")
+    office.send(Server.pitches.set_closed(market, true))
+    for id in [ann_id, bo_id] { expect give_time_away(office, id, 3, 3).notice is none }
+  })
+}
+
+test "a refusal names the pitch too, unless the vendor has no booking on those days"
+    with scenarios {
+  play(() => {
+    Cast { office, ann_id, market, .. } = cast_with_a_regular()
+    refusal = "They have no unrecorded shifts on those days."
+    expect give_time_away(office, ann_id, 2, 3) fails e and e.message == refusal
+    _ = recorded(office, market, morning(3), ann_id, :excused)
+    expect give_time_away(office, ann_id, 2, 3) fails e
+      and e.message == "{refusal} {nothing_counts_at("Station", "from Tue 2 Mar to Wed 3 Mar")}"
+  })
+}
+
 test "the notice fits a phone" with scenarios, test_tabs {
   set_time_limit(2m)
   play(() => {
@@ -131,5 +161,24 @@ test "the notice fits a phone" with scenarios, test_tabs {
     expect dialog.y >= 0.0 and button.y + button.height <= 640.0
     expect tab.bounding_boxes(css("dialog[open] p")).all(it => it.width >= 240.0)
     expect not tab.overflows_horizontally(css("dialog[open]"))
+  })
+}
+
+test "a notice that's longer than a phone opens at its start, and can be dismissed"
+    with scenarios, test_tabs {
+  set_time_limit(2m)
+  play(() => {
+    Cast { office, ann_id, .. } = cast_with_a_canceled_fortnight()
+    for day in -16..=-7 {
+      _ = recorded(office, add_pitch(office, "{"W".repeat(57)}{day}"), morning(day), ann_id)
+    }
+
+    tab = open_form(office, ann_id, 2, 15)
+    tab.resize(360, 640)
+    tab.click("Excuse shifts")
+    expect notice_on(tab).size == 12 and tab.bounding_box(css("dialog[open] h2")).y >= 0.0
+    expect not tab.overflows_horizontally(css("dialog[open]"))
+    tab.click("Got it")
+    expect tab.count(css("dialog[open]")) == 0
   })
 }

@@ -4,6 +4,7 @@ import calls { Seen }
 import random
 import server/scenarios { kill, move_clock, start, wait }
 import ../share/shifts { Half, Weekday, march, short_date }
+import ./account { signed_in }
 import ./attendance { Mark, recorded }
 import ./away { give_time_away }
 import ./bookings { Cast, cast, reserve }
@@ -261,12 +262,18 @@ fn close_in_both(people: Cast, edit plain: PlainWeek, pitch_id: Str, is_closed: 
   if is_closed { plain.closed.push(pitch_id) } else { plain.closed.retain(id => id != pitch_id) }
 }
 
+// A session doesn't last as long as some of these runs.
+fn sign_in_again(edit people: Cast) {
+  (people.office, people.ann, people.bo) = (signed_in("admin"), signed_in("ann"), signed_in("bo"))
+}
+
 // The server is off meanwhile, so however many nights that is, it has one round.
-fn pass_hours(edit plain: PlainWeek, hours: Int) {
+fn pass_hours(edit people: Cast, edit plain: PlainWeek, hours: Int) {
   kill()
   move_clock(1h * hours)
   start([])
   wait(3s)
+  sign_in_again(edit people)
   nights = (plain.book.hour + hours) / 24
   plain.book.day += nights
   plain.book.hour = (plain.book.hour + hours) % 24
@@ -300,7 +307,7 @@ test "through weeks of usual shifts and time away, every record is what a plain 
 ) with scenarios {
   set_time_limit(5m)
   play(() => {
-    people = cast()
+    var people = cast()
     vendor_ids: List<Text> = [people.ann_id, people.bo_id]
     var plain = PlainWeek { book: PlainBook { vendor_ids } }, rng = random.new(seed)
     for i, pitch_id in [people.station, people.station, people.market] {
@@ -325,14 +332,14 @@ test "through weeks of usual shifts and time away, every record is what a plain 
 
     close_in_both(people, edit plain, people.station, false)
     for serial in 2..36 {
-      take_a_step(people, edit plain, edit rng, serial)
+      take_a_step(edit people, edit plain, edit rng, serial)
       for id in vendor_ids { expect_same_record(people, plain, id) }
     }
   })
 }
 
 // The draws crowd onto a few shifts of the week, so that vendors often want the same one.
-fn take_a_step(people: Cast, edit plain: PlainWeek, edit rng: random.Rng, serial: Int) {
+fn take_a_step(edit people: Cast, edit plain: PlainWeek, edit rng: random.Rng, serial: Int) {
   vendor_id = copy plain.book.vendor_ids[rng.below(2)]
   pitch_id = if rng.below(4) == 0 { people.market } else { people.station }
   (soon, coin) = (plain.book.day + rng.below(8), rng.below(2) == 0)
@@ -362,6 +369,6 @@ fn take_a_step(people: Cast, edit plain: PlainWeek, edit rng: random.Rng, serial
       day: soon,
       half: Half.all[rng.below(2)],
     })
-    else => pass_hours(edit plain, [5, 24, 24, 100][rng.below(4)])
+    else => pass_hours(edit people, edit plain, [5, 24, 24, 100][rng.below(4)])
   }
 }

@@ -36,7 +36,8 @@ pub fn rows(db: State, viewer: Viewer, today: Today, vendor_id: Str) -> List<Awa
     .sorted_by(row => row.first_day)
 }
 
-// `notice` says which days aren't covered, and `unbooked` has the usual dates that aren't.
+// `notice` has lines that say which days aren't covered, and `unbooked` the usual dates that
+// aren't.
 pub data Outcome { excused: Int, notice: Text?, unbooked: List<UnbookedDates> = [] }
 
 // Excuses the vendor's shifts on these days. It leaves alone any that has been recorded, so it
@@ -53,7 +54,7 @@ export mutation excuse(
   // allow(unchecked-edit): a page that sends no list has shown none, and that is still checked.
   listed: Seen<List<Text>> = Seen.of(List<Text>()),
 ) -> Outcome {
-  author = access.author(db, tx)
+  (author, today) = (access.author(db, tx), db.today(tx.now))
   vendor = access.vendor_to_manage(db, author, vendor_id)
   if last_day < first_day {
     fail calls.invalid("The last day can't be before the first.", field: "last_day")
@@ -61,7 +62,7 @@ export mutation excuse(
 
   for (_, other) in access.times_away(db, author, vendor_id) {
     if other.first_day <= last_day and first_day <= other.last_day {
-      days = short_dates(other.first_day, other.last_day, db.today(tx.now).date)
+      days = short_dates(other.first_day, other.last_day, today.date)
       fail calls.invalid("That overlaps the time away that {vendor.name} was given for {days}.")
     }
   }
@@ -81,18 +82,14 @@ export mutation excuse(
   ids = booked.map(entry => entry.id)
   excused = excuse_each(edit db.bookings, author, vendor_id, ids, away_id, releases_pitches)
 
-  notice = if usual_ids.is_empty() {
-    away_notice.uncovered_days(vendor.name, booked, last_day)
-  } else {
-    none
-  }
-
+  // This comes after the excusing, which can make them a pitch's regular.
+  notice = away_notice.uncovered_days(db, author, today, vendor_id, away, booked)
   if excused == 0 and usual_ids.is_empty() {
     refusal = "They have no unrecorded shifts on those days."
     fail calls.invalid(if notice is some(days) { "{refusal} {days}" } else { refusal })
   }
 
-  unbooked = away_notice.unbooked_dates(db, author, db.today(tx.now), vendor_id, away)
+  unbooked = away_notice.unbooked_dates(db, author, today, vendor_id, away)
   Outcome { excused, notice, unbooked }
 }
 

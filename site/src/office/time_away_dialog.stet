@@ -71,7 +71,7 @@ pub view UncoveredDialog(outcome: Outcome, today: Date, on.close) {
     // With the focus on its button, a long notice would open at its end.
     <h2 tabindex="-1" autofocus>"Some days aren't covered"</h2>
     <div class="alert warning notice" role="alert">
-      if outcome.notice is some(notice) { <p>{notice}</p> }
+      for i, line in (outcome.notice else "").lines() key i { <p>{line}</p> }
       if not outcome.unbooked.is_empty() {
         <p>"These usual shifts aren't booked for this vendor, and don't count unless they're booked and excused by hand."</p>
       }
