@@ -3,7 +3,7 @@ import server/private_rows { Private }
 import ../share/shifts { march, morning }
 import ./away { TimeAway }
 import ./booking_rules { broken_rule_in }
-import ./usual_rules { anns, usual_state }
+import ./usual_rules { anns, book_as_usual, usual_state }
 
 fn away_from(
   first: Int,
@@ -84,7 +84,7 @@ test "a new booking is unrecorded, unless time away covers it" {
     (excused(4, by: "bo's"), rule),
     (excused(4, by: "nothing"), rule),
   )
-  expect broken_rule_in(before, each("app", "clerk"), db => db.bookings.put("new", made))
+  expect broken_rule_in(before, each("app", "clerk"), db => book_as_usual(edit db, made))
     == expected
 }
 

@@ -280,6 +280,18 @@ fn pass_hours(edit people: Cast, edit plain: PlainWeek, hours: Int) {
   if nights > 0 { plain.try_dates() }
 }
 
+// The server can't tell that its clock is ahead, so that's a night like any other.
+fn run_ahead_briefly(edit people: Cast, edit plain: PlainWeek, days: Int) {
+  move_clock(24h * days)
+  wait(3s)
+  move_clock(-24h * days)
+  start([])
+  sign_in_again(edit people)
+  plain.book.day += days
+  plain.try_dates()
+  plain.book.day -= days
+}
+
 fn expect_same_record(people: Cast, plain: PlainWeek, vendor_id: Str) {
   record = people.office.send(Server.history.of_vendor(vendor_id))
   lines = plain.book.lines
@@ -343,7 +355,7 @@ fn take_a_step(edit people: Cast, edit plain: PlainWeek, edit rng: random.Rng, s
   vendor_id = copy plain.book.vendor_ids[rng.below(2)]
   pitch_id = if rng.below(4) == 0 { people.market } else { people.station }
   (soon, coin) = (plain.book.day + rng.below(8), rng.below(2) == 0)
-  match rng.below(18) {
+  match rng.below(19) {
     0..=4 => {
       usual = Usual {
         serial,
@@ -369,6 +381,7 @@ fn take_a_step(edit people: Cast, edit plain: PlainWeek, edit rng: random.Rng, s
       day: soon,
       half: Half.all[rng.below(2)],
     })
+    15 => run_ahead_briefly(edit people, edit plain, [1, 10, 31, 365][rng.below(4)])
     else => pass_hours(edit people, edit plain, [5, 24, 24, 100][rng.below(4)])
   }
 }

@@ -286,6 +286,17 @@ pub State is saved_state.Stored {
     )
     proved require own_usual_shifts
 
+    tries_stay = tx.keeps_rule(
+      "a usual shift never changes or forgets a try, until it's removed",
+      usual_rules.tries_are_remembered(before, after),
+    )
+    proved require tries_stay
+
+    tx.guard_rule(
+      "by itself, the app only books a date as it's first tried",
+      not is_app or usual_rules.only_first_tries_are_booked(before, after),
+    )
+
     office_gives_time = tx.keeps_rule(
       "only the office gives or ends time away, and never their own",
       away_rules.are_kept_by_the_office(before, after, author),

@@ -37,3 +37,20 @@ pub fn only_usual_ones_are_booked(before: State, after: State, today: Today) -> 
     usual_shift_of(before, made) is not none and not today.has_started(inside(made).shift)
   })
 }
+
+// No date is safely in the past, since the clock that says so may be wrong.
+pub fn tries_are_remembered(before: State, after: State) -> Bool {
+  after.usual_tries.all_changes(before.usual_tries, (key, was, now) => {
+    was is none or (now is none and not after.usual_shifts.has(key.0))
+  })
+}
+
+pub fn only_first_tries_are_booked(before: State, after: State) -> Bool {
+  after.bookings.all_changes(before.bookings, (_, was, now) => {
+    (none, some(made)) = (was, now) else return true
+    shift = inside(made).shift
+    (id, _) = before.usual_shifts.find(it => it.week, (made.owner, shift.weekly().number()))
+      else return false
+    not before.usual_tries.has((id, shift.date)) and after.usual_tries.has((id, shift.date))
+  })
+}

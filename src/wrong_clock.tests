@@ -1,4 +1,5 @@
 // Usual shifts, after the server's clock has been wrong.
+import random
 import server/scenarios { kill, move_clock, start, wait }
 import ../share/shifts { Weekday, afternoon, morning }
 import ./account { signed_in }
@@ -109,5 +110,42 @@ test "a clock that's briefly behind books nothing" with scenarios {
     expect has_every_day_but_the_10th(ann_id, 15)
     pass_days(1)
     expect has_every_day_but_the_10th(ann_id, 16)
+  })
+}
+
+test "whatever the clock has done, no canceled date comes back, and no other is left out" (
+  seed: u64,
+) with scenarios {
+  set_time_limit(3m)
+  play(() => {
+    Cast { ann_id, .. } = cast_with_a_canceled_date()
+    var rng = random.new(seed), canceled: List<Int> = [10], today = 1, days_ahead = 0
+    for _ in 0..6 {
+      wrong_by = [0, 0, 1, 3, 10, 20, 31, 365, -1, -3, -10, -365][rng.below(12)]
+      is_off = rng.below(3) == 0
+      if is_off { kill() }
+      move_clock(24h * (wrong_by - days_ahead))
+      days_ahead = wrong_by
+      if is_off { start([]) }
+      wait(1s * rng.below(5))
+
+      nights = rng.below(3)
+      pass_days(nights)
+      today += nights
+
+      office = signed_in("admin")
+      booked = booked_days(office, ann_id)
+      expect not booked.any(day => canceled.has(day))
+      if booked.is_empty() { continue }
+      day = booked[rng.below(booked.size)]
+      cancel(office, ann_id, morning(day))
+      canceled.push(day)
+    }
+
+    move_clock(-24h * days_ahead)
+    pass_days(1)
+    wait(1m)
+    booked = booked_days(signed_in("admin"), ann_id)
+    for day in today + 2..=today + 15 { expect booked.has(day) != canceled.has(day) }
   })
 }
