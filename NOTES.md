@@ -29,6 +29,7 @@ Booking:
   started.
 - A booking never moves to another vendor, pitch or shift.
 - A usual shift never makes a booking that its vendor couldn't have made by hand at that moment.
+- A usual shift never tries a date twice, whatever the clock has done.
 - A vendor has at most one usual shift for a weekday and half. Removing one cancels no booking.
 
 Standing:
@@ -145,7 +146,10 @@ Usual shifts:
   paused, though the form only offers open pitches.
 - A date that couldn't be booked is shown until it starts, except while the vendor has that booking
   after all. One that they already had when it was tried isn't shown.
-- A change of time zone that moves the date forward counts as a midnight.
+- A change of time zone that moves the date forward counts as a midnight. So does a jump of the server's
+  clock to a later day.
+- Once a clock that was ahead is put right, dates are tried from the next midnight on, or at once if the
+  app can tell that it has missed one. What was tried or booked under the wrong clock stays so.
 
 Time away:
 

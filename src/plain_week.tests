@@ -306,7 +306,7 @@ fn expect_same_record(people: Cast, plain: PlainWeek, vendor_id: Str) {
     .sorted_by(it => (it.weekday, it.half is :afternoon))
   expect record.usual_week.map(row => (row.pause is not none, row.unbooked.map(day_of)))
     == usuals.map(usual => {
-      coming = usual.refused.filter(day => not plain.book.has_started(usual.on(day)))
+      coming = usual.refused.sorted().filter(day => not plain.book.has_started(usual.on(day)))
       (plain.is_paused(usual), coming.filter(day => not plain.has(usual.on(day))))
     })
 

@@ -52,6 +52,7 @@ pub fn add(edit router: backend.Router) {
   router.background(() => account_mail.send_codes(database))
   router.background(() => account_mail.send_links(database))
   router.background(() => usual_booking.run_rounds())
+  router.background(() => usual_booking.watch_the_clock())
 }
 
 // Says who sent each request.

@@ -15,7 +15,7 @@ import ./booking { Bookings }
 import ./booking_rules
 import ./roles { Role }
 import ./usual_rules
-import ./usual_shift { Rounds, UsualShifts, UsualTries }
+import ./usual_shift { RoundDays, Rounds, UsualShifts, UsualTries }
 
 // A form shows the message that follows each `where`.
 pub type UserName = Text
@@ -83,6 +83,7 @@ pub type State {
   pub usual_shifts: UsualShifts = store.Table(),
   pub usual_tries: UsualTries = store.Table(),
   pub rounds: Rounds = store.Table(),
+  pub round_days: RoundDays = store.Table(),
   pub times_away: TimesAway = store.Table(),
 }
 
@@ -138,6 +139,7 @@ pub State is saved_state.Stored {
       usual_shifts: _,
       usual_tries: _,
       rounds: _,
+      round_days: _,
       times_away: _,
     } = after
 

@@ -1,8 +1,10 @@
 // Booking the dates of usual shifts.
+import tasks
 import time { Date }
 import server/backend { Tx }
 import server/jobs
 import server/private_rows { Private }
+import server/rules
 import ../share/shifts { Shift, Today, days_after, weekday_of }
 import ./access
 import ./access { Viewer }
@@ -13,7 +15,7 @@ import ./bookings
 import ./usual_rules
 import ./ledger
 import ./state { State, database }
-import ./usual_shift { UsualShift }
+import ./usual_shift { UsualShift, UsualTries }
 
 pub type Pause = vendor_left | pitch_closed | nothing_counts
 
@@ -30,6 +32,7 @@ pub fn untried(db: State, today: Today, id: Str, usual: UsualShift, reach: Int) 
   require reach >= 0
   claim every shift in result {
     shift.weekly() == usual.weekly
+      and db.usual_tries.row((id, shift.date)) is none
       and not today.has_started(shift)
       and today.days_until(shift) <= reach
   }
@@ -53,15 +56,38 @@ fn run_round(edit db: State, edit tx: Tx, pitch_id: Str) {
   if ids.is_empty() { return db.rounds.remove(pitch_id) }
 
   book_dates(edit db, edit tx, pitch_id, ids)
-  db.rounds.put(pitch_id, db.next_midnight(tx.now))
+  set_next_round(edit db, tx.now, pitch_id)
+}
 
-  // A try is kept for a while after its date, since a change of time zone can bring that back.
-  last_week = days_after(db.today(tx.now).date, -7)
-  for id in ids {
-    for key in db.usual_tries.all().under(id).before((id, last_week)).keys() {
-      db.usual_tries.remove(key)
+pub fn set_next_round(edit db: State, now: Moment, pitch_id: Str) {
+  db.rounds.put(pitch_id, db.next_midnight(now))
+  db.round_days.put(db.today(now).date, ())
+}
+
+// A round that was set by a clock that was ahead wouldn't be due until that date came. A job can't
+// look out for those, since its own next time would be set by the same clock.
+pub fn watch_the_clock() {
+  loop {
+    if not stranded_rounds(database.state(), Clock.now()).is_empty() {
+      database.change(rules.no_caller(), (db, tx) => bring_rounds_back(edit db, tx.now))
     }
+
+    if tasks.sleep(1s) is not :woke { return }
   }
+}
+
+// The pitches whose rounds are set for later than the next midnight.
+fn stranded_rounds(db: State, now: Moment) -> List<Text> {
+  db.rounds.all_by(it => it.due.index).after(db.next_midnight(now)).keys()
+}
+
+// They're due at the next midnight, or at once if one has gone by with no round.
+fn bring_rounds_back(edit db: State, now: Moment) {
+  today = db.today(now).date
+  for day in db.round_days.all().after(today).keys() { db.round_days.remove(day) }
+  latest = db.round_days.all().reversed().limit(1).keys().first() else today
+  due = if latest < today { now } else { db.next_midnight(now) }
+  for pitch_id in stranded_rounds(db, now) { db.rounds.put(pitch_id, due) }
 }
 
 // Moves the rounds to midnight in a new time zone. If that has opened a new day, they're due now.
@@ -79,6 +105,7 @@ pub fn book_dates(edit db: State, edit tx: Tx, pitch_id: Str, ids: [Text]) {
   spec local = (old db).today(old tx.now)
   spec regular = ledger.regular_of(old db, pitch_id, local)
   claim only_adds_usual_bookings(old db, db, local, pitch_id, regular, ids)
+  claim keeps_tries(old db.usual_tries, db.usual_tries)
   claim tx.now == old tx.now and tx.role == old tx.role and tx.user_id == old tx.user_id
 
   spec before = db
@@ -97,6 +124,7 @@ pub fn book_dates(edit db: State, edit tx: Tx, pitch_id: Str, ids: [Text]) {
     due = untried(db, today, id, usual, db.periods.reach(regular_id == vendor_id))
     for shift in due {
       invariant only_adds_usual_bookings(before, db, today, pitch_id, regular_id, ids)
+      invariant keeps_tries(before.usual_tries, db.usual_tries)
 
       if bookings.can_book(db, vendor, tx.now, pitch_id, shift, vendor_id) {
         made = new_booking(db, vendor, vendor_id, usual, shift)
@@ -180,6 +208,12 @@ spec fn only_adds_usual_bookings(
           and booking_rules.has_one_holder(after.bookings, booking_rules.inside(made))
           and booking_rules.is_in_diary_once(after.bookings, made))
     }
+}
+
+spec fn keeps_tries(before: UsualTries, after: UsualTries) -> Bool {
+  after.has_same_origin(before) and every key: (Text, Date) {
+    before.row(key) is none or identical(after.row(key), before.row(key))
+  }
 }
 
 spec fn is_date_of_any(db: State, made: Private<Booking>, ids: [Text]) -> Bool {

@@ -27,7 +27,7 @@ pub UsualIndexes is store.Indexes<Text, Private<UsualShift>> {
 // What came of trying a date. One that the vendor already had is `:booked`.
 pub type Try = booked | refused
 
-// By usual shift and date.
+// By usual shift and date. A try is kept for as long as its usual shift is.
 pub type UsualTries = store.Table<(Text, Date), Try>
 
 // When a pitch's usual shifts are next tried, by the pitch's id.
@@ -38,3 +38,6 @@ pub data RoundIndexes { due: store.Due }
 pub RoundIndexes is store.Indexes<Text, Moment> {
   fn add_keys(edit self, _pitch_id: Text, due: Moment) { @due.add(due) }
 }
+
+// The days on which a round was run or first set. If the clock goes back, the later ones go.
+pub type RoundDays = store.Table<Date, ()>

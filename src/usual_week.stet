@@ -30,7 +30,7 @@ pub fn rows(db: State, viewer: Viewer, today: Today, vendor_id: Str) -> List<Usu
     UsualShift { pitch_id, weekly, .. } = usual
     pause = usual_booking.pause(db, today, vendor_id, pitch_id)
     reach = db.periods.reach(ledger.regular_of(db, pitch_id, today) == vendor_id)
-    unbooked = refused_dates(db, id).filter(date => {
+    unbooked = refused_dates(db, id, today.date).filter(date => {
       shift = Shift { date, half: weekly.half }
       not today.has_started(shift) and not access.has_booked(db, viewer, vendor_id, pitch_id, shift)
     })
@@ -47,8 +47,8 @@ pub fn rows(db: State, viewer: Viewer, today: Today, vendor_id: Str) -> List<Usu
   })
 }
 
-fn refused_dates(db: State, usual_id: Str) -> List<Date> {
-  tries = db.usual_tries.all().under(usual_id).to_list()
+fn refused_dates(db: State, usual_id: Str, from: Date) -> List<Date> {
+  tries = db.usual_tries.all().under(usual_id).from((usual_id, from)).to_list()
   tries.filter(((_, outcome)) => outcome is :refused).map(((key, _)) => key.1)
 }
 
@@ -105,7 +105,7 @@ export mutation add(
   }
 
   usual_booking.book_dates(edit db, edit tx, pitch_id, ids)
-  if not db.rounds.has(pitch_id) { db.rounds.put(pitch_id, db.next_midnight(tx.now)) }
+  if not db.rounds.has(pitch_id) { usual_booking.set_next_round(edit db, tx.now, pitch_id) }
 }
 
 // A usual shift is never edited, so its id says exactly what the person chose to remove.

@@ -88,6 +88,24 @@ test "if the clock is put right while the server is off over midnight, it catche
   })
 }
 
+test "a day that a wrong clock has been through still gets its own round" with scenarios {
+  play(() => {
+    Cast { office, bo_id, market, .. } = cast_with_a_regular()
+    add_usual(office, bo_id, market, [:friday])
+    be_wrong_briefly(1)
+    wait(10s)
+    _ = recorded(signed_in("admin"), market, afternoon(-1), bo_id)
+
+    move_clock(24h * 365)
+    wait(10s)
+    kill()
+    move_clock(-24h * 364)
+    start([])
+    wait(59s)
+    expect booked_days(signed_in("admin"), bo_id) == [5, 12]
+  })
+}
+
 test "putting the clock right doesn't end a pause before midnight" with scenarios {
   play(() => {
     Cast { office, bo_id, market, .. } = cast_with_a_regular()
@@ -143,8 +161,8 @@ test "whatever the clock has done, no canceled date comes back, and no other is 
     }
 
     move_clock(-24h * days_ahead)
+    wait(3s)
     pass_days(1)
-    wait(1m)
     booked = booked_days(signed_in("admin"), ann_id)
     for day in today + 2..=today + 15 { expect booked.has(day) != canceled.has(day) }
   })
