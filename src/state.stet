@@ -294,10 +294,11 @@ pub State is saved_state.Stored {
     )
     proved require tries_stay
 
-    tx.guard_rule(
+    tried_once = tx.keeps_rule(
       "by itself, the app only books a date as it's first tried",
       not is_app or usual_rules.only_first_tries_are_booked(before, after),
     )
+    proved require tried_once
 
     office_gives_time = tx.keeps_rule(
       "only the office gives or ends time away, and never their own",

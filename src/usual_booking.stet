@@ -106,6 +106,7 @@ pub fn book_dates(edit db: State, edit tx: Tx, pitch_id: Str, ids: [Text]) {
   spec regular = ledger.regular_of(old db, pitch_id, local)
   claim only_adds_usual_bookings(old db, db, local, pitch_id, regular, ids)
   claim keeps_tries(old db.usual_tries, db.usual_tries)
+  claim only_books_first_tries(old db, db)
   claim tx.now == old tx.now and tx.role == old tx.role and tx.user_id == old tx.user_id
 
   spec before = db
@@ -125,6 +126,7 @@ pub fn book_dates(edit db: State, edit tx: Tx, pitch_id: Str, ids: [Text]) {
     for shift in due {
       invariant only_adds_usual_bookings(before, db, today, pitch_id, regular_id, ids)
       invariant keeps_tries(before.usual_tries, db.usual_tries)
+      invariant only_books_first_tries(before, db)
 
       if bookings.can_book(db, vendor, tx.now, pitch_id, shift, vendor_id) {
         made = new_booking(db, vendor, vendor_id, usual, shift)
@@ -213,6 +215,19 @@ spec fn only_adds_usual_bookings(
 spec fn keeps_tries(before: UsualTries, after: UsualTries) -> Bool {
   after.has_same_origin(before) and every key: (Text, Date) {
     before.row(key) is none or identical(after.row(key), before.row(key))
+  }
+}
+
+spec fn only_books_first_tries(before: State, after: State) -> Bool {
+  every key: Text {
+    if before.bookings.row(key) is none and after.bookings.row(key) is some(made) {
+      any id: Text {
+        before.usual_shifts.row(id) is some(usual)
+          and is_date_of(before, made, usual)
+          and before.usual_tries.row((id, booking_rules.inside(made).shift.date)) is none
+          and after.usual_tries.row((id, booking_rules.inside(made).shift.date)) is not none
+      }
+    }
   }
 }
 

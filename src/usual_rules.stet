@@ -48,9 +48,22 @@ pub fn tries_are_remembered(before: State, after: State) -> Bool {
 pub fn only_first_tries_are_booked(before: State, after: State) -> Bool {
   after.bookings.all_changes(before.bookings, (_, was, now) => {
     (none, some(made)) = (was, now) else return true
-    shift = inside(made).shift
-    (id, _) = before.usual_shifts.find(it => it.week, (made.owner, shift.weekly().number()))
-      else return false
-    not before.usual_tries.has((id, shift.date)) and after.usual_tries.has((id, shift.date))
+    id = usual_id_for(before, made) else return false
+    key = (id, inside(made).shift.date)
+    not before.usual_tries.has(key) and after.usual_tries.has(key)
   })
+}
+
+// The id of the usual shift that the booking's vendor has for its weekday and half.
+fn usual_id_for(db: State, made: Private<Booking>) -> Text? {
+  claim every id: Text {
+    if db.usual_shifts.row(id) is some(row)
+        and row.owner == made.owner
+        and inside(row).weekly == inside(made).shift.weekly() {
+      result == id
+    }
+  }
+
+  place = (made.owner, inside(made).shift.weekly().number())
+  db.usual_shifts.find(it => it.week, place).map(((id, _)) => id)
 }
