@@ -3,11 +3,12 @@ import calls { Seen }
 import test_tabs { BrowserTab, css }
 import server/scenarios
 import ../share/shifts { morning }
-import ./attendance
+import ./attendance { recorded }
 import ./bookings { Cast, cast, reserve }
 import ./excuses
 import ./history
 import ./main { play }
+import ./pitches { add_pitch }
 
 const hospital = "I have a hospital appointment"
 
@@ -37,6 +38,35 @@ test "a reason can be read on a phone or a tablet, before and after it's answere
       for width in [360, 390, 820] {
         tab.resize(width, 800)
         expect reads_normally(tab)
+      }
+    }
+  })
+}
+
+test "on every screen and at every width, a reason has room for its words and stays on the page"
+    with scenarios, test_tabs {
+  set_time_limit(3m)
+  pitch_name = each("Square", "The steps outside the central library, by the long bus stop")
+  other_reason = each("Flu", "hospital, ".repeat(30), "W".repeat(300))
+  play(() => {
+    Cast { office, ann, ann_id, .. } = cast()
+    pitch_id = add_pitch(office, pitch_name)
+
+    // A shift that's missed and released has the most badges and buttons beside its reason.
+    ann.send(Server.excuses.ask(recorded(office, pitch_id, morning(0), ann_id, :missed), hospital))
+    office.send(Server.attendance.release(Seen.of(ann.send(Server.history.mine()).shifts[0].mark)))
+    ann.send(Server.excuses.ask(reserve(ann, pitch_id, morning(2), ann_id), other_reason))
+
+    for (client, address) in [
+      (copy ann, "/record"),
+      (copy office, "/office/vendors/{ann_id}"),
+      (copy office, "/office/day"),
+    ] {
+      tab = client.open_tab(address)
+      for width in [360, 390, 480, 600, 639, 641, 700, 767, 769, 820, 1024, 1280] {
+        tab.resize(width, 800)
+        expect reads_normally(tab) and not tab.overflows_horizontally(css("html"))
+        expect tab.bounding_boxes(css("q")).all(box => box.x + box.width <= F64(width))
       }
     }
   })
