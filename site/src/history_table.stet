@@ -29,7 +29,7 @@ pub view HistoryTable(rows: List<BookingRow>) {
       match field {
         "shift.date" => "{row.shift.text()}"
         "pitch_name" => "{row.pitch_name}"
-        "mark.attendance" => <span class="row tight">
+        "mark.attendance" => <span class="row tight mark">
           <MarkBadge row={row}/>
           if row.mark.reason is some(reason) { <q class="muted">{reason}</q> }
         </span>
