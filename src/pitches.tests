@@ -40,3 +40,13 @@ test "two pitches can't have names that look alike" with scenarios {
       and e.message.contains("already a pitch")
   })
 }
+
+test "a pitch's name is taken however it's spaced, and whatever is pasted with it" with scenarios {
+  play(() => {
+    office = signed_in("admin")
+    _ = add_pitch(office, "Market Place")
+    for name in ["Marketplace", "Market Place\u{200b}", "Mar\u{ad}ket Place"] {
+      expect add_pitch(office, name) fails e and e.message.contains("already a pitch")
+    }
+  })
+}

@@ -96,3 +96,44 @@ test "a vendor is refused exactly when they'd look like one who is listed, or sh
     }
   })
 }
+
+test "a badge is taken however it's spaced, and whatever is pasted with it" with scenarios {
+  play(() => {
+    office = signed_in("admin")
+    _ = office.send(Server.vendors.add(VendorDetails { name: "John Smith", badge: "A 12" }))
+    _ = office.send(Server.vendors.add(VendorDetails { name: "Cy", badge: "12" }))
+    (bo_id, bo) = (add_vendor(office, "Bo"), VendorDetails { name: "Bo" })
+    taken: List<(Badge, Text)> = [
+      ("A12", "John Smith"),
+      ("a 1 2", "John Smith"),
+      ("12\u{200b}", "Cy"),
+      ("\u{202a}12\u{202c}", "Cy"),
+    ]
+    for (badge, holder) in taken {
+      refusal = "{holder} already has that badge."
+      expect office.send(Server.vendors.add(VendorDetails { name: "John Smith", badge })) fails e
+        and e.message == refusal
+      expect office.send(Server.vendors.update(bo_id, Edit.of(bo, VendorDetails {
+        ..bo,
+        badge,
+      }))) fails e and e.message == refusal
+    }
+
+    _ = office.send(Server.vendors.add(VendorDetails { name: "Di", badge: "A 21" }))
+  })
+}
+
+test "vendors' names can differ by a space, but not by an invisible character" with scenarios {
+  play(() => {
+    office = signed_in("admin")
+    _ = (add_vendor(office, "Li Na"), add_vendor(office, "Lina"))
+    expect add_vendor(office, "Lina\u{200b}") fails e
+      and e.message.starts_with("Lina is already listed.")
+
+    // A badge that can't be seen tells nobody apart.
+    expect office.send(Server.vendors.add(VendorDetails {
+      name: "Lina",
+      badge: "\u{200b}",
+    })) fails e and e.message.starts_with("Lina is already listed.")
+  })
+}
