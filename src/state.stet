@@ -13,6 +13,7 @@ import ./away { TimesAway }
 import ./away_rules
 import ./booking { Bookings }
 import ./booking_rules
+import ./name_rules
 import ./roles { Role }
 import ./usual_rules
 import ./usual_shift { RoundDays, Rounds, UsualShifts, UsualTries }
@@ -172,6 +173,18 @@ pub State is saved_state.Stored {
       vendors.all_changes(before.vendors, (_, was, _) => was?.account_id != tx.user_id),
     )
     proved require not_themselves
+
+    names_differ = tx.keeps_rule(
+      "a pitch's new name differs from the others by more than spacing",
+      name_rules.new_pitch_names_differ(before, after),
+    )
+    proved require names_differ
+
+    badges_differ = tx.keeps_rule(
+      "a new badge differs from the others by more than spacing",
+      name_rules.new_badges_differ(before, after),
+    )
+    proved require badges_differ
 
     today = before.today(tx.now)
     vendor_id = before.vendor_id_of(tx.user_id)

@@ -30,7 +30,7 @@ test "only staff can set someone else's name" {
 }
 
 test "only the office changes a pitch, and none is removed" {
-  closed = Pitch { ..station, is_closed: true }
+  closed = Pitch { ..station, name: "Old station", is_closed: true }
   expect is_allowed("clerk", office, db => db.pitches.put(each("station", "new"), closed))
   expect not is_allowed("ann", db => db.pitches.put(each("station", "new"), closed))
   expect not is_allowed("clerk", office, db => db.pitches.remove("station"))
