@@ -32,6 +32,10 @@ Booking:
 - A usual shift never tries a date twice, whatever the clock has done.
 - A vendor has at most one usual shift for a weekday and half. Removing one cancels no booking.
 
+Names:
+
+- No new badge or pitch name differs from another only by spaces or invisible characters.
+
 Standing:
 
 - A pitch's regular is the vendor with the most recent shifts there that count. In a tie it's
@@ -69,9 +73,13 @@ Privacy:
 
 ## Other rules
 
-- No two pitches have the same name, and no two vendors the same badge number, whatever the capitals
-  or spacing. Two vendors with the same name need a badge number to tell them apart, and the office's
-  lists show it beside the name.
+- Badges and pitch names are compared without capitals, spaces or invisible characters. A badge that
+  has nothing else is no badge.
+- Two vendors with the same name need a badge number to tell them apart, and the office's lists show it
+  beside the name. Names are compared without capitals or invisible characters, but a space between
+  words counts, so `Li Na` and `Lina` differ.
+- Look-alikes that are already saved stay usable. An edit is only refused for a name or a badge that it
+  changes.
 - Pitches and vendors are never deleted. A pitch can be closed, and a vendor marked as having left.
 - A vendor needs no account. The office can link one to them later, which then sees their whole
   record, and can unlink it again. It can't be a staff account or a disabled one, though a linked

@@ -8,9 +8,10 @@ pub fn new_pitch_names_differ(before: State, after: State) -> Bool {
     name = now?.name else return true
     if was?.name == name { return true }
     wanted = names.unspaced_key(name)
-    after.pitches.all()
-      .to_list()
-      .all(((other_id, other)) => { other_id == id or names.unspaced_key(other.name) != wanted })
+    after.pitches.all().keys().all(other_id => {
+      other = after.pitches.get(other_id) else return true
+      other_id == id or names.unspaced_key(other.name) != wanted
+    })
   })
 }
 
@@ -19,8 +20,9 @@ pub fn new_badges_differ(before: State, after: State) -> Bool {
     badge = now?.badge else return true
     if was?.badge == badge { return true }
     wanted = names.unspaced_key(badge)
-    wanted.is_empty() or after.vendors.all()
-      .to_list()
-      .all(((other_id, other)) => { other_id == id or names.unspaced_key(other.badge) != wanted })
+    wanted.is_empty() or after.vendors.all().keys().all(other_id => {
+      other = after.vendors.get(other_id) else return true
+      other_id == id or names.unspaced_key(other.badge) != wanted
+    })
   })
 }

@@ -2,15 +2,13 @@
 import ./booking_rules { broken_rule_in }
 import ./state { Pitch, Vendor }
 
-// A book from before these rules, with two pitches, two badges and two vendors that look alike.
-pub fn book_with_look_alikes() -> State {
+// A book from before these rules, with two pitches and two badges that look alike.
+fn book_with_look_alikes() -> State {
   var db = State {}
   db.pitches.insert("spaced", Pitch { name: "Market Place", area: "", note: "" })
   db.pitches.insert("joined", Pitch { name: "Marketplace", area: "", note: "" })
   db.vendors.insert("spaced", Vendor { name: "John Smith", badge: "A 12" })
   db.vendors.insert("joined", Vendor { name: "John Smith", badge: "A12" })
-  db.vendors.insert("typed", Vendor { name: "Lina", badge: "" })
-  db.vendors.insert("pasted", Vendor { name: "Lina\u{200b}", badge: "" })
   db
 }
 

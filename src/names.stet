@@ -2,10 +2,12 @@
 import unicode
 
 // Names with the same key look alike, since a page draws a run of spaces as one.
-pub fn key(name: Str) -> Text { unicode.name_key(unicode.words(name).join(" ")) }
+pub fn key(name: Str) -> Text { unicode.name_key(unicode.words(visible(name)).join(" ")) }
 
 // For badges and pitches' names, which are the same however they're spaced.
 pub fn unspaced_key(name: Str) -> Text { unicode.name_key(unicode.words(visible(name)).join("")) }
+
+pub fn looks_blank(name: Str) -> Bool { name.chars.all(c => c.is_space() or is_invisible(c)) }
 
 fn visible(name: Str) -> Text {
   var kept = ""

@@ -69,10 +69,20 @@ export mutation set_closed(_: Staff, edit db: State, pitch_id: Text, is_closed: 
 }
 
 // Vendors know a pitch by its name, so two that look alike would send someone to the wrong corner.
+// One that was saved before this check keeps its name.
 fn check_name_is_free(db: State, id: Str, name: Str) {
-  wanted = names.key(name)
-  for row in db.pitches.all() {
-    if row.key() != id and names.key(row.value().name) == wanted {
+  claim if succeeds and db.pitches.row(id)?.name != name {
+    every other_id: Text {
+      if other_id != id and db.pitches.row(other_id) is some(other) {
+        names.unspaced_key(other.name) != names.unspaced_key(name)
+      }
+    }
+  }
+
+  if db.pitches.get(id)?.name == name { return }
+  wanted = names.unspaced_key(name)
+  for (other_id, other) in db.pitches.all().to_list() {
+    if other_id != id and names.unspaced_key(other.name) == wanted {
       fail calls.invalid("There's already a pitch with that name.", field: "name")
     }
   }

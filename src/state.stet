@@ -14,6 +14,7 @@ import ./away_rules
 import ./booking { Bookings }
 import ./booking_rules
 import ./name_rules
+import ./names
 import ./roles { Role }
 import ./usual_rules
 import ./usual_shift { RoundDays, Rounds, UsualShifts, UsualTries }
@@ -38,7 +39,7 @@ pub data Vendor { name: UserName, badge: Badge, account_id: Text? = none, has_le
 
 // What to call a vendor among others, since two may share a name.
 pub fn Vendor.label(self) -> Text {
-  if @badge.is_blank() { @name } else { "{@name} ({unicode.trim(@badge)})" }
+  if names.looks_blank(@badge) { @name } else { "{@name} ({unicode.trim(@badge)})" }
 }
 
 pub data VendorIndexes { account: store.Index<Text> }

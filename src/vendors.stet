@@ -71,17 +71,37 @@ export mutation set_left(_: Staff, edit db: State, edit tx: Tx, vendor_id: Text,
   db.vendors.put(vendor_id, Vendor { ..saved, has_left })
 }
 
-// The office knows a vendor by their label, so no two may look the same.
+// A look-alike that was saved before these checks keeps whatever an edit leaves alone.
 pub fn check_is_distinct(db: State, id: Str, vendor: Vendor) {
-  (label, badge) = (names.key(vendor.label()), names.key(vendor.badge))
-  for row in db.vendors.all() {
-    other = row.value()
-    if row.key() == id { continue }
-    if not badge.is_empty() and names.key(other.badge) == badge {
+  saved = db.vendors.get(id)
+  if saved?.badge != vendor.badge { check_badge_is_free(db, id, vendor.badge) }
+  if saved?.label() != vendor.label() { check_label_is_free(db, id, vendor.label()) }
+}
+
+fn check_badge_is_free(db: State, id: Str, badge: Str) {
+  claim if succeeds and not names.unspaced_key(badge).is_empty() {
+    every other_id: Text {
+      if other_id != id and db.vendors.row(other_id) is some(other) {
+        names.unspaced_key(other.badge) != names.unspaced_key(badge)
+      }
+    }
+  }
+
+  wanted = names.unspaced_key(badge)
+  if wanted.is_empty() { return }
+  for (other_id, other) in db.vendors.all().to_list() {
+    if other_id != id and names.unspaced_key(other.badge) == wanted {
       fail calls.invalid("{other.name} already has that badge.", field: "badge")
     }
+  }
+}
 
-    if names.key(other.label()) == label {
+// The office knows a vendor by their label, so no two may look the same.
+fn check_label_is_free(db: State, id: Str, label: Str) {
+  wanted = names.key(label)
+  for row in db.vendors.all() {
+    other = row.value()
+    if row.key() != id and names.key(other.label()) == wanted {
       fail calls.invalid(
         "{other.label()} is already listed. If this is someone else, give one of them a badge number."
       )
