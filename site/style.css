@@ -41,7 +41,7 @@ h2 { font-family: var(--font-heading); font-size: 1.4rem }
 .picker { display: grid; gap: .375rem }
 .picker input { width: 100% }
 q { overflow-wrap: anywhere }
-/* On a phone each row of a table is a card, and a reason and the buttons each get its whole width. */
+/* On a phone each row of a table is a card. A reason and the buttons each get its full width. */
 td.row-buttons, td:has(q) { flex-basis: 100% }
 td.row-buttons::before { display: none }
 .table-search { max-width: 20rem }

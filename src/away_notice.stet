@@ -36,9 +36,9 @@ pub fn unbooked_dates(
   }))
 }
 
-// Says on which days nothing will be booked for the vendor, anywhere or else on a pitch where
-// they're the regular, with a line for each. `booked` is their bookings within the time away, in
-// order.
+// Says on which days nothing will be booked for the vendor. It has a line for the days with nothing
+// anywhere, and one for each pitch where they're the regular. `booked` is their bookings within the
+// time away, in order.
 pub fn uncovered_days(
   db: State,
   office: Viewer,
@@ -61,9 +61,7 @@ pub fn uncovered_days(
     if pitch.is_closed or usual_pitches.has(pitch_id) { continue }
     booked_there = booked.filter(entry => entry.booking.pitch_id == pitch_id)
     first_day = first_day_after(booked_there, away) else continue
-    if first_day == nowhere_from or not ledger.is_regular(db, pitch_id, vendor_id, today) {
-      continue
-    }
+    if first_day == nowhere_from or not is_regular(db, pitch_id, vendor_id, today) { continue }
 
     days = short_dates(first_day, away.last_day, today.date)
     when = if first_day == away.last_day { "on" } else { "from" }
@@ -73,6 +71,12 @@ pub fn uncovered_days(
   }
 
   if lines.is_empty() { none } else { lines.join("\n") }
+}
+
+// Looking at their own shifts first saves counting everyone's on a pitch that they don't use.
+fn is_regular(db: State, pitch_id: Str, vendor_id: Str, today: Today) -> Bool {
+  ledger.tally(db, pitch_id, vendor_id, today) is not none
+    and ledger.regular_of(db, pitch_id, today) == vendor_id
 }
 
 // The first day of the time away that's after all of these bookings, or none if no days remain.

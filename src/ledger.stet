@@ -50,11 +50,6 @@ pub fn regular_of(db: State, pitch_id: Str, today: Today) -> Text? {
   standing.regular(tallies(db, pitch_id, today))?.vendor_id
 }
 
-// Looking at the vendor's own shifts first saves counting everyone's on a pitch that they don't use.
-pub fn is_regular(db: State, pitch_id: Str, vendor_id: Str, today: Today) -> Bool {
-  tally(db, pitch_id, vendor_id, today) is not none and regular_of(db, pitch_id, today) == vendor_id
-}
-
 const nights_of_warning = 7
 
 // Whether this vendor is the regular, but with no more shifts worked wouldn't be after one of the
