@@ -1,3 +1,4 @@
+import tasks
 import test_tabs { css }
 import server/scenarios { TestClient }
 import ../share/shifts { morning }
@@ -135,5 +136,20 @@ test "vendors' names can differ by a space, but not by an invisible character" w
       name: "Lina",
       badge: "\u{200b}",
     })) fails e and e.message.starts_with("Lina is already listed.")
+  })
+}
+
+test "of three spellings of a badge that are sent at once, one is saved" with scenarios {
+  play(() => {
+    office = signed_in("admin")
+    badges: List<Badge> = ["A 12", "A12", "a12\u{200b}"]
+    simulate(only: [], () => {
+      replies = tasks.map_index(badges.size, i => {
+        office.post_call(Server.vendors.add(VendorDetails { name: "Vendor {i}", badge: badges[i] }))
+      })
+
+      expect replies.count(reply => reply.status() == 200) == 1
+      expect replies.count(reply => reply.contains("already has that badge")) == 2
+    })
   })
 }

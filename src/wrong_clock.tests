@@ -131,6 +131,19 @@ test "a clock that's briefly behind books nothing" with scenarios {
   })
 }
 
+test "the rounds come back even if the server crashes or its disk fails as the clock is put right"
+    with scenarios {
+  set_time_limit(2m)
+  play(() => {
+    Cast { ann_id, .. } = cast_with_a_canceled_date()
+    be_wrong_briefly(365)
+    simulate(() => wait(3s))
+    wait(2m)
+    pass_days(1)
+    expect has_every_day_but_the_10th(ann_id, 16)
+  })
+}
+
 test "whatever the clock has done, no canceled date comes back, and no other is left out" (
   seed: u64,
 ) with scenarios {
