@@ -73,7 +73,9 @@ pub view UncoveredDialog(outcome: Outcome, today: Date, on.close) {
     <div class="alert warning notice" role="alert">
       for i, line in (outcome.notice else "").lines() key i { <p>{line}</p> }
       if not outcome.unbooked.is_empty() {
-        <p>"These usual shifts aren't booked for this vendor, and don't count unless they're booked and excused by hand."</p>
+        <p>
+          "These usual shifts aren't booked for this vendor, and don't count unless they're booked and excused by hand."
+        </p>
       }
       for i, place in outcome.unbooked key i {
         <p>
