@@ -31,7 +31,7 @@ pub fn give_time_away(
 }
 
 // The vendor's bookings from `first` on, as in "3 excused" or "8 excused, released".
-fn marks(client: TestClient, vendor_id: Str, first: Int = 1) -> List<Text> {
+pub fn marks(client: TestClient, vendor_id: Str, first: Int = 1) -> List<Text> {
   rows = client.send(Server.history.of_vendor(vendor_id)).shifts.reversed()
   rows.filter(row => day_of(row.shift.date) >= first).map(row => {
     released = if row.mark.is_released { ", released" } else { "" }

@@ -1,10 +1,10 @@
 // What the office is told that time away doesn't cover.
 import test_tabs { BrowserTab, css, wait }
-import server/scenarios { TestClient }
+import server/scenarios { TestClient, move_clock }
 import ../share/shifts { Weekday, afternoon, march, morning }
 import ./attendance { recorded }
-import ./away { give_time_away }
-import ./bookings { Cast, reserve }
+import ./away { give_time_away, marks }
+import ./bookings { Cast, cast, reserve }
 import ./main { play }
 import ./pitches { add_pitch }
 import ./time_away { Outcome }
@@ -135,6 +135,43 @@ test "a pitch isn't named if it's closed, or is someone else's" with scenarios {
       == nothing_counts_at("Market", "on Tue 2 Mar")
     office.send(Server.pitches.set_closed(market, true))
     for id in [ann_id, bo_id] { expect give_time_away(office, id, 3, 3).notice is none }
+  })
+}
+
+test "the notice names a regular's pitches first, and then usual dates, with mornings first"
+    with scenarios, test_tabs {
+  set_time_limit(2m)
+  play(() => {
+    Cast { office, ann, ann_id, station, .. } = cast_with_a_regular_of_both()
+    add_usual(ann, ann_id, station, [:wednesday])
+    add_usual(ann, ann_id, station, [:tuesday], :afternoon)
+    for shift in [afternoon(2), morning(10)] { cancel(ann, ann_id, shift) }
+
+    tab = give_by_form(office, ann_id, 2, 12)
+    expect marks(ann, ann_id) == ["3 excused", "9 excused"]
+    expect notice_on(tab) == [
+      nothing_counts_at("Market", "from Tue 2 Mar to Fri 12 Mar"),
+      unbooked_heading,
+      "Station, morning: Wed 10 Mar.",
+      "Station, afternoon: Tue 2 Mar.",
+    ]
+  })
+}
+
+test "days with no booking that are all next year's have no year, though a pitch's days do"
+    with scenarios, test_tabs {
+  set_time_limit(2m)
+  today = 302  // 27 December
+  play(() => {
+    move_clock(24h * (today - 1))
+    Cast { office, ann, ann_id, station, market, .. } = cast()
+    _ = recorded(office, station, morning(today - 1), ann_id)
+    _ = reserve(ann, station, morning(today + 2), ann_id)
+    _ = reserve(ann, market, morning(today + 4), ann_id)
+    expect notice_on(give_by_form(office, ann_id, today, today + 14)) == [
+      "Sat 1 Jan to Mon 10 Jan aren't covered. ann has no booking then, so nothing counts for them on those days.",
+      nothing_counts_at("Station", "from Thu 30 Dec to Mon 10 Jan 2028"),
+    ]
   })
 }
 

@@ -1,10 +1,12 @@
 import test_tabs { css }
-import server/scenarios { kill, start }
-import ../share/shifts { afternoon, morning }
-import ./account { joined }
+import server/scenarios { kill, move_clock, start }
+import ../share/shifts { afternoon, march, morning }
+import ./account { joined, signed_in }
 import ./attendance { recorded }
 import ./bookings { Cast, cast, reserve }
 import ./main { play }
+import ./standings
+import ./usual_booking { booked_days }
 
 test "a vendor's record lists their own shifts, newest first, and outlasts a restart"
     with scenarios, test_tabs {
@@ -37,6 +39,25 @@ test "the office sees a vendor's standing and record, and corrects it there"
     tab.click("Excused: ann, Sun 28 Feb, morning")
     expect tab.texts(css(".verdict b")) == ["The regular"]
     expect tab.texts(css("tbody .badge")) == ["Excused"]
+  })
+}
+
+test "a shift leaves the record after 365 days, but still decides who started first"
+    with scenarios {
+  play(() => {
+    Cast { office, ann_id, bo_id, station, .. } = cast()
+    _ = recorded(office, station, morning(1), ann_id)
+    move_clock(24h * 364)  // to 28 February 2028
+    expect booked_days(signed_in("ann"), ann_id) == [1]
+    move_clock(24h)
+    expect booked_days(signed_in("ann"), ann_id) == []
+
+    clerk = signed_in("admin")
+    _ = recorded(clerk, station, morning(364), bo_id)
+    _ = recorded(clerk, station, morning(365), ann_id)
+    standings = clerk.send(Server.standings.of_pitch(station))
+    expect standings.map(it => (it.name, it.shifts, it.started, it.needed))
+      == [("ann", 1, march(1), 0), ("bo", 1, march(364), 1)]
   })
 }
 

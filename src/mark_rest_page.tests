@@ -121,6 +121,25 @@ test "a colleague's mark stops the open list, and a colleague's booking doesn't"
   })
 }
 
+test "a request that's made and declined again stops the open list only if its words differ"
+    with scenarios, test_tabs {
+  (second_reason, is_marked) = each(("Flu", true), ("A cold", false))
+  play(() => {
+    Cast { office, ann, ann_id, station, .. } = cast()
+    id = reserve(ann, station, morning(1), ann_id)
+    ann.send(Server.excuses.ask(id, "Flu"))
+    office.send(Server.excuses.decline(Seen.of(marks_on(office, 1)[0])))
+    tab = office.open_tab("/office/day")
+    tab.click(button)
+    ann.send(Server.excuses.ask(id, second_reason))
+    office.send(Server.excuses.decline(Seen.of(marks_on(office, 1)[0])))
+
+    tab.click("Mark 1 attended")
+    expect tab.is_visible(refusal) != is_marked
+    expect attendance_on(office, 1) == [if is_marked { :attended } else { :unrecorded }]
+  })
+}
+
 test "the marks can change the regular, and can be corrected" with scenarios, test_tabs {
   play(() => {
     Cast { office, ann, ann_id, bo_id, station, .. } = evening_cast()

@@ -50,3 +50,13 @@ test "a pitch's name is taken however it's spaced, and whatever is pasted with i
     }
   })
 }
+
+test "a pitch's name is no look-alike of itself" with scenarios {
+  play(() => {
+    office = signed_in("admin")
+    id = add_pitch(office, "Market Place")
+    joining = Edit.of(PitchDetails { name: "Market Place" }, PitchDetails { name: "Marketplace" })
+    _ = office.send(Server.pitches.update(id, joining))
+    expect office.send(Server.pitches.one(id)).details.name == "Marketplace"
+  })
+}

@@ -1,3 +1,4 @@
+import calls { Edit }
 import tasks
 import server/scenarios { TestClient, kill, move_clock, start, wait }
 import ../share/shifts { Weekday, afternoon, march, morning }
@@ -8,6 +9,7 @@ import ./house_rules
 import ./main { play }
 import ./newcomers { let_in }
 import ./pitches
+import ./state { Periods }
 import ./usual_week { add_usual, cast_with_a_regular, week_of }
 import ./vendors { add_vendor }
 
@@ -179,6 +181,36 @@ test "a usual shift pauses on the night that its vendor's last shift there stops
     pass_days(3)
     expect booked_days(ann, ann_id).last() == 16
     expect week_of(ann, ann_id).all(row => row.pause == :nothing_counts)
+  })
+}
+
+test "a pitch's rounds start again when its only usual shift is removed and later added again"
+    with scenarios {
+  play(() => {
+    Cast { ann, ann_id, station, .. } = cast_with_a_regular()
+    add_usual(ann, ann_id, station, [:wednesday])
+    cancel(ann, ann_id, morning(10))
+    ann.send(Server.usual_week.remove(week_of(ann, ann_id)[0].id))
+    pass_days(1)
+    expect booked_days(ann, ann_id) == [3]
+    add_usual(ann, ann_id, station, [:wednesday])
+    expect booked_days(ann, ann_id) == [3, 10]
+    pass_days(1)
+    expect booked_days(ann, ann_id) == [3, 10, 17]
+  })
+}
+
+test "dates that a longer reach opens are booked at the next midnight" with scenarios {
+  play(() => {
+    Cast { office, ann, ann_id, station, .. } = cast_with_a_regular()
+    add_usual(ann, ann_id, station, [:wednesday])
+    expect booked_days(ann, ann_id) == [3, 10]
+    longer = Edit.of(Periods {}, Periods { regular_days: 28 })
+    _ = office.send(Server.house_rules.set_periods(longer))
+    wait(2m)
+    expect booked_days(ann, ann_id) == [3, 10]
+    pass_days(1)
+    expect booked_days(ann, ann_id) == [3, 10, 17, 24]
   })
 }
 

@@ -98,6 +98,19 @@ test "a vendor is refused exactly when they'd look like one who is listed, or sh
   })
 }
 
+test "a badge is no look-alike of itself" with scenarios {
+  play(() => {
+    (office, john) = (signed_in("admin"), VendorDetails { name: "John Smith", badge: "A 12" })
+    id = office.send(Server.vendors.add(john))
+    _ = office.send(Server.vendors.update(id, Edit.of(john, VendorDetails {
+      ..john,
+      badge: "A12",
+    })))
+
+    expect office.send(Server.vendors.one(id)).label == "John Smith (A12)"
+  })
+}
+
 test "a badge is taken however it's spaced, and whatever is pasted with it" with scenarios {
   play(() => {
     office = signed_in("admin")
