@@ -1,6 +1,9 @@
 // The day of March 2027, whose 1st is a Monday. Day 0 is the last of February, and so on back.
 pub fn march(day: Int) -> Date { days_after(Date { year: 2027, month: 3, day: 1 }, day - 1) }
 
+// The number that `march` gives this date.
+pub fn day_of(date: Date) -> Int { date.day_number() - march(0).day_number() }
+
 pub fn morning(day: Int) -> Shift { Shift { date: march(day), half: :morning } }
 pub fn afternoon(day: Int) -> Shift { Shift { date: march(day), half: :afternoon } }
 

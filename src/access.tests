@@ -4,24 +4,24 @@ import server/scenarios { Reply, TestClient, anonymous, move_clock }
 import server/two_worlds
 import ../share/shifts { Shift, afternoon, march, morning }
 import ./account { joined, signed_in }
-import ./attendance { Mark, mark, recorded }
-import ./booking { Attendance }
-import ./bookings { Cast, cast, reserve }
-import ./excuses
-import ./main { play }
-import ./newcomers { let_in }
-import ./people { invited }
-import ./pitches { add_pitch }
-import ./progress { give_ann_a_fading_lead }
-import ./state { Periods }
-import ./time_away
-import ./usual_booking { pass_days }
-import ./usual_week { add_usual, week_of }
-import ./vendors { add_vendor }
-import ./house_rules
+import ./attendance { Mark }
 import ./board
+import ./booking { Attendance }
+import ./bookings
+import ./excuses
 import ./history
 import ./home
+import ./house_rules
+import ./main { play }
+import ./people { invited }
+import ./pitches
+import ./scene_helpers {
+  Cast, add_pitch, add_usual, add_vendor, cast, give_ann_a_fading_lead, let_in, mark, pass_days,
+  recorded, reserve, week_of,
+}
+import ./state { Periods }
+import ./time_away
+import ./usual_week
 
 // This fails if a user can see or change what's another's, or use what's only for staff. It finds
 // each export by itself. Whatever is meant to be shared is listed here.

@@ -2,28 +2,12 @@ import tasks
 import test_tabs { css }
 import server/scenarios { TestClient }
 import ../share/shifts { Shift, afternoon, morning }
-import ./bookings { Cast, cast, reserve }
+import ./bookings
+import ./history
 import ./main { play }
 import ./people { invited }
+import ./scene_helpers { Cast, cast, mark, recorded, reserve }
 import ./standings
-import ./history
-
-pub fn mark(office: TestClient, booking_id: Str, to: Attendance, from: Attendance = :unrecorded) {
-  office.send(Server.attendance.record(Seen.of(Mark { booking_id, attendance: from }), to))
-}
-
-// Has the office book a shift and record it. Returns the booking's id.
-pub fn recorded(
-  office: TestClient,
-  pitch_id: Str,
-  shift: Shift,
-  vendor_id: Str,
-  attendance: Attendance = :attended,
-) -> Text {
-  id = reserve(office, pitch_id, shift, vendor_id)
-  mark(office, id, attendance)
-  id
-}
 
 test "a shift that hasn't started can be excused, but not attended or missed" with scenarios {
   play(() => {

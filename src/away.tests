@@ -4,40 +4,22 @@ import codec
 import tasks
 import test_tabs { css, wait }
 import server/scenarios { TestClient, move_clock }
-import ../share/shifts { Weekday, march, morning }
+import ../share/shifts { Weekday, day_of, march, morning }
 import ./account { signed_in }
-import ./attendance { Mark, mark, recorded }
+import ./attendance { Mark }
 import ./board
-import ./bookings { Cast, reserve }
+import ./bookings
 import ./history
 import ./home
 import ./main { play }
 import ./people { promote }
-import ./standings
-import ./time_away { Outcome, days_away }
-import ./usual_booking { booking_id_of, day_of, pass_days, unbooked_days }
-import ./usual_week { add_usual, cast_with_a_regular, week_of }
 import ./pitches
-
-pub fn give_time_away(
-  office: TestClient,
-  vendor_id: Str,
-  first: Int,
-  last: Int,
-  releases: Bool = false,
-) -> Outcome {
-  listed = Seen.of(week_of(office, vendor_id).map(row => row.id))
-  office.send(Server.time_away.excuse(vendor_id, march(first), march(last), releases, listed))
+import ./scene_helpers {
+  Cast, add_usual, booking_id_of, cast_with_a_regular, days_away, give_time_away, mark, marks,
+  pass_days, recorded, reserve, unbooked_days, week_of,
 }
-
-// The vendor's bookings from `first` on, as in "3 excused" or "8 excused, released".
-pub fn marks(client: TestClient, vendor_id: Str, first: Int = 1) -> List<Text> {
-  rows = client.send(Server.history.of_vendor(vendor_id)).shifts.reversed()
-  rows.filter(row => day_of(row.shift.date) >= first).map(row => {
-    released = if row.mark.is_released { ", released" } else { "" }
-    "{day_of(row.shift.date)} {row.mark.attendance.name}{released}"
-  })
-}
+import ./standings
+import ./time_away { Outcome }
 
 // Ann has attended every morning that still counts, has this one, and usually has them all.
 pub fn cast_with_a_daily_regular() -> Cast {

@@ -2,14 +2,12 @@
 import test_tabs { BrowserTab, css, wait }
 import server/scenarios { TestClient, move_clock }
 import ../share/shifts { Weekday, afternoon, march, morning }
-import ./attendance { recorded }
-import ./away { give_time_away, marks }
-import ./bookings { Cast, cast, reserve }
 import ./main { play }
-import ./pitches { add_pitch }
+import ./scene_helpers {
+  Cast, add_pitch, add_usual, booked_days, cancel, cast, cast_with_a_regular, give_time_away, marks,
+  recorded, reserve,
+}
 import ./time_away { Outcome }
-import ./usual_booking { booked_days, cancel }
-import ./usual_week { add_usual, cast_with_a_regular }
 
 const unbooked_heading = "These usual shifts aren't booked for this vendor, and don't count unless they're booked and excused by hand."
 

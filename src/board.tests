@@ -2,9 +2,9 @@ import test_tabs { BrowserTab, css }
 import server/scenarios { becomes_true, wait }
 import ../share/shifts { afternoon, march, morning }
 import ./account { joined }
-import ./attendance { recorded }
-import ./bookings { Cast, cast, reserve }
+import ./bookings
 import ./main { play }
+import ./scene_helpers { Cast, cast, recorded, reserve }
 import ./vendors
 
 fn slots(tab: BrowserTab) -> List<Text> { tab.texts(css(".slot b")) }

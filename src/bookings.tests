@@ -1,35 +1,11 @@
-// Scenes start on Monday 1 March 2027, just after 9:00, so that day's morning shift is under way.
 import tasks
 import server/scenarios { TestClient, anonymous, kill, start }
 import ../share/shifts { afternoon, morning }
 import ./account { joined, signed_in }
 import ./main { play }
-import ./newcomers { let_in }
-import ./pitches { add_pitch }
-import ./vendors { add_vendor }
-
-// What most scenes begin with: the office, two vendors who sign in, and two pitches.
-pub data Cast {
-  office: TestClient,
-  ann: TestClient,
-  ann_id: Text,
-  bo: TestClient,
-  bo_id: Text,
-  station: Text,
-  market: Text,
-}
-
-pub fn cast() -> Cast {
-  office = signed_in("admin")
-  ((ann, ann_id), (bo, bo_id)) = (let_in(office, "ann"), let_in(office, "bo"))
-  (station, market) = (add_pitch(office, "Station"), add_pitch(office, "Market"))
-  Cast { office, ann, ann_id, bo, bo_id, station, market }
-}
-
-// Returns the booking's id.
-pub fn reserve(client: TestClient, pitch_id: Str, shift: Shift, vendor_id: Str) -> Text {
-  client.send(Server.bookings.book(pitch_id, shift, vendor_id))
-}
+import ./pitches
+import ./scene_helpers { Cast, add_pitch, add_vendor, cast, let_in, reserve }
+import ./vendors
 
 test "a pitch has one vendor for each shift, and a vendor has one pitch" with scenarios {
   play(() => {

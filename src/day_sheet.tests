@@ -2,11 +2,9 @@ import test_tabs { css }
 import server/scenarios
 import ../share/shifts { afternoon, march, morning }
 import ./account { joined }
-import ./attendance { mark, recorded }
-import ./bookings { Cast, cast, reserve }
-import ./main { play }
-import ./vendors { add_vendor }
 import ./house_rules
+import ./main { play }
+import ./scene_helpers { Cast, add_vendor, cast, mark, recorded, reserve }
 
 test "the office books for a vendor, marks them, and corrects the mark" with scenarios, test_tabs {
   play(() => {

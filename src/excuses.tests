@@ -1,9 +1,9 @@
 import test_tabs { css }
 import server/scenarios { becomes_true, move_clock }
 import ../share/shifts { morning }
-import ./attendance { recorded }
-import ./bookings { Cast, cast, reserve }
+import ./bookings
 import ./main { play }
+import ./scene_helpers { Cast, cast, recorded, reserve }
 
 test "a vendor asks to be excused from a shift that they missed, and keeps their pitch"
     with scenarios, test_tabs {

@@ -2,11 +2,9 @@ import test_tabs { css }
 import server/scenarios { kill, move_clock, start }
 import ../share/shifts { afternoon, march, morning }
 import ./account { joined, signed_in }
-import ./attendance { recorded }
-import ./bookings { Cast, cast, reserve }
 import ./main { play }
+import ./scene_helpers { Cast, booked_days, cast, recorded, reserve }
 import ./standings
-import ./usual_booking { booked_days }
 
 test "a vendor's record lists their own shifts, newest first, and outlasts a restart"
     with scenarios, test_tabs {

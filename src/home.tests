@@ -1,12 +1,9 @@
 import test_tabs { BrowserTab, css }
 import server/scenarios { becomes_true, move_clock }
 import ../share/shifts { afternoon, morning }
-import ./attendance { mark, recorded }
-import ./bookings { Cast, cast, reserve }
 import ./main { play }
 import ./pitches
-
-pub fn verdicts(tab: BrowserTab) -> List<Text> { tab.texts(css(".verdict > *")) }
+import ./scene_helpers { Cast, cast, mark, recorded, reserve, verdicts }
 
 test "each vendor sees how close they are, and a tie goes to whoever started first"
     with scenarios, test_tabs {

@@ -2,9 +2,9 @@ import test_tabs { css }
 import server/scenarios { checkpoint, move_clock }
 import ../share/shifts { march, morning }
 import ./account { joined, signed_in }
-import ./attendance { mark, recorded }
-import ./bookings { Cast, cast, reserve }
+import ./bookings
 import ./main { play }
+import ./scene_helpers { Cast, cast, mark, recorded, reserve }
 import ./standings
 
 test "an admin changes the periods, and vendors read them" with scenarios, test_tabs {

@@ -3,27 +3,17 @@ import calls { Seen }
 import tasks
 import server/scenarios { TestClient, kill, start }
 import ../share/shifts { afternoon, march, morning }
-import ./attendance { Mark, mark, recorded }
+import ./attendance { Mark }
 import ./booking { Attendance }
-import ./bookings { Cast, cast, reserve }
-import ./day_sheet
+import ./bookings
 import ./excuses
 import ./house_rules
 import ./main { play }
 import ./people { invited }
+import ./scene_helpers { Cast, attendance_on, cast, mark, marks_on, recorded, reserve }
 
 fn unrecorded(booking_ids: [Text]) -> Seen<List<Mark>> {
   Seen.of(booking_ids.map(booking_id => Mark { booking_id, attendance: :unrecorded }))
-}
-
-// A day's marks, in the sheet's order.
-pub fn marks_on(office: TestClient, day: Int) -> List<Mark> {
-  office.send(Server.day_sheet.of_day(march(day))).pitches
-    .flat_map(pitch => pitch.shifts.flat_map(slot => slot.bookings.map(row => row.mark)))
-}
-
-pub fn attendance_on(office: TestClient, day: Int) -> List<Attendance> {
-  marks_on(office, day).map(it => it.attendance)
 }
 
 test "the listed shifts are marked attended, and no other" with scenarios {

@@ -4,15 +4,15 @@ import test_tabs { BrowserTab, css }
 import server/scenarios { becomes_true, move_clock }
 import ../share/shifts { afternoon, morning }
 import ./account { signed_in }
-import ./attendance { Mark, mark, recorded }
-import ./bookings { Cast, cast, reserve }
+import ./attendance { Mark }
+import ./bookings
 import ./excuses
 import ./main { play }
-import ./mark_rest { attendance_on, marks_on }
 import ./people { invited, promote }
-import ./pitches { add_pitch }
-import ./usual_booking { booked_days }
-import ./vendors { add_vendor }
+import ./pitches
+import ./scene_helpers {
+  Cast, add_pitch, add_vendor, attendance_on, booked_days, cast, mark, marks_on, recorded, reserve,
+}
 
 const button = "Mark the rest attended"
 const refusal = "Nothing was saved, since a listed shift has changed. The new list is above."

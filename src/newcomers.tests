@@ -1,21 +1,10 @@
 import test_tabs { css, open_tab }
 import server/scenarios { TestClient, becomes_true }
 import ./account { join_by_form, joined, signed_in }
-import ./main { play }
 import ./history
+import ./main { play }
 import ./people { invited }
-import ./vendors { add_vendor }
-
-// Has someone join, and lets them in. Returns their client and their vendor id.
-pub fn let_in(office: TestClient, name: Str) -> (TestClient, Text) {
-  vendor = joined(name)
-  (vendor, office.send(Server.newcomers.add_as_vendor(waiting_id(office, name))))
-}
-
-fn waiting_id(office: TestClient, name: Str) -> Text {
-  waiting = office.send(Server.newcomers.list())
-  copy (waiting.first_where(it => it.name == name) else panic("not waiting")).account_id
-}
+import ./scene_helpers { add_vendor, let_in, waiting_id }
 
 test "someone who joins waits until the office lets them in" with scenarios, test_tabs {
   play(() => {

@@ -6,9 +6,9 @@ import server/scenarios { kill, main_host, remove_file, start }
 import server/store
 import ../share/shifts { morning }
 import ./account { signed_in }
-import ./bookings { reserve }
 import ./main { play }
 import ./pitches { PitchDetails }
+import ./scene_helpers { reserve }
 import ./state { Pitch, PitchName, Vendor }
 import ./vendors { VendorDetails }
 

@@ -3,14 +3,15 @@ import calls { Edit, Seen }
 import test_tabs { css }
 import server/scenarios { Reply, TestClient }
 import ../share/shifts { afternoon, march, morning }
-import ./attendance { Mark, mark, recorded }
-import ./bookings { Cast, cast, reserve }
+import ./attendance { Mark }
+import ./bookings
 import ./excuses
 import ./history
 import ./main { play }
 import ./newcomers
 import ./people { invited, promote }
 import ./roles { Role }
+import ./scene_helpers { Cast, cast, mark, recorded, reserve }
 import ./standings
 import ./time_away
 import ./vendors { VendorDetails }

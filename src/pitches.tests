@@ -2,11 +2,7 @@ import test_tabs { css }
 import server/scenarios { TestClient }
 import ./account { signed_in }
 import ./main { play }
-
-// Returns the new pitch's id.
-pub fn add_pitch(office: TestClient, name: Str) -> Text {
-  office.send(Server.pitches.add(PitchDetails { name }))
-}
+import ./scene_helpers { add_pitch }
 
 test "the office adds a pitch, renames it and closes it" with scenarios, test_tabs {
   play(() => {

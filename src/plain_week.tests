@@ -3,18 +3,19 @@
 import calls { Seen }
 import random
 import server/scenarios { kill, move_clock, start, wait }
-import ../share/shifts { Half, Weekday, march, short_date }
+import ../share/shifts { Half, Weekday, day_of, march, short_date }
 import ./account { signed_in }
-import ./attendance { Mark, recorded }
-import ./away { give_time_away }
-import ./bookings { Cast, cast, reserve }
+import ./attendance { Mark }
+import ./bookings
 import ./history
 import ./main { play }
 import ./pitches
 import ./plain_book { Line, PlainBook }
-import ./time_away { days_away }
-import ./usual_booking { booking_id_of, day_of }
-import ./usual_week { week_of }
+import ./scene_helpers {
+  Cast, booking_id_of, cast, days_away, give_time_away, recorded, reserve, week_of,
+}
+import ./time_away
+import ./usual_week
 
 // `weekday` is 0 for Monday. `serial` tells apart everything that the model has made.
 data Usual {

@@ -2,12 +2,11 @@
 import test_tabs
 import server/scenarios { TestClient, move_clock }
 import ../share/shifts { afternoon, morning }
-import ./attendance { mark, recorded }
-import ./bookings { Cast, cast }
 import ./history
-import ./home { verdicts }
+import ./home
 import ./main { play }
 import ./people { promote }
+import ./scene_helpers { Cast, cast, give_ann_a_fading_lead, mark, recorded, verdicts }
 import ./standings
 
 test "far from the regular, a vendor is told more than 3, and the office the exact figure"
@@ -75,19 +74,6 @@ test "a shift that's excused ahead sets the last day, even if none counts for a 
 const warning = "Without more shifts here, this standing will end soon."
 
 fn is_warned(vendor: TestClient) -> Bool { vendor.open_tab("/").is_visible(warning) }
-
-// Ann leads by six shifts to three, but four of hers are about to drop out.
-pub fn give_ann_a_fading_lead(people: Cast) {
-  for shift in [
-    morning(-26), afternoon(-26), morning(-25), afternoon(-25), morning(-8), morning(-7),
-  ] {
-    _ = recorded(people.office, people.station, shift, people.ann_id)
-  }
-
-  for day in -4..=-2 {
-    _ = recorded(people.office, people.station, afternoon(day), people.bo_id)
-  }
-}
 
 test "a regular whose lead is about to drop out is warned" with scenarios, test_tabs {
   play(() => {

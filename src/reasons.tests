@@ -3,12 +3,11 @@ import calls { Seen }
 import test_tabs { BrowserTab, css }
 import server/scenarios
 import ../share/shifts { morning }
-import ./attendance { recorded }
-import ./bookings { Cast, cast, reserve }
+import ./attendance
 import ./excuses
 import ./history
 import ./main { play }
-import ./pitches { add_pitch }
+import ./scene_helpers { Cast, add_pitch, cast, recorded, reserve }
 
 const hospital = "I have a hospital appointment"
 

@@ -3,16 +3,17 @@ import random
 import test_tabs { css }
 import server/scenarios { kill, move_clock, start }
 import ../share/shifts { Half, afternoon, march, morning }
-import ./attendance { Mark, recorded }
+import ./attendance { Mark }
 import ./booking { Attendance }
-import ./bookings { Cast, cast, reserve }
+import ./bookings
 import ./history
 import ./home
 import ./house_rules
 import ./main { play }
 import ./plain_book { Line, PlainBook }
+import ./scene_helpers { Cast, add_vendor, cast, recorded, reserve }
 import ./state { Periods }
-import ./vendors { add_vendor }
+import ./vendors
 
 test "the office sees who is in the running for a pitch, in order" with scenarios, test_tabs {
   play(() => {

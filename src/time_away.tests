@@ -1,15 +1,13 @@
 import random
 import test_tabs { BrowserTab, css, wait }
 import server/scenarios { TestClient, becomes_true, move_clock }
-import ../share/shifts { Half, afternoon, march, morning, short_date }
-import ./attendance { recorded }
+import ../share/shifts { Half, afternoon, day_of, march, morning, short_date }
 import ./booking { Attendance }
-import ./bookings { Cast, cast, reserve }
-import ./main { play }
 import ./history
-import ./standings
-import ./usual_booking { day_of }
 import ./home
+import ./main { play }
+import ./scene_helpers { Cast, cast, days_away, recorded, reserve }
+import ./standings
 
 test "time away excuses just that vendor's unrecorded shifts on those days"
     with scenarios, test_tabs {
@@ -39,12 +37,6 @@ test "time away excuses just that vendor's unrecorded shifts on those days"
       and e.message == "They have no unrecorded shifts on those days."
     expect days_away(office, ann_id) == [(1, 3)]
   })
-}
-
-// The first and last day of each time away that's shown.
-pub fn days_away(client: TestClient, vendor_id: Str) -> List<(Int, Int)> {
-  shown = client.send(Server.history.of_vendor(vendor_id)).times_away
-  shown.map(row => (day_of(row.first_day), day_of(row.last_day)))
 }
 
 test "time away is kept, and its vendor and the office see it through its last day" with scenarios {

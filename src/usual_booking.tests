@@ -2,46 +2,17 @@ import calls { Edit }
 import tasks
 import server/scenarios { TestClient, kill, move_clock, start, wait }
 import ../share/shifts { Weekday, afternoon, march, morning }
-import ./attendance { mark, recorded }
-import ./bookings { Cast, cast, reserve }
 import ./history
 import ./house_rules
 import ./main { play }
-import ./newcomers { let_in }
 import ./pitches
+import ./scene_helpers {
+  Cast, add_usual, add_vendor, booked_days, booking_id_of, cancel, cast, cast_with_a_regular,
+  let_in, mark, pass_days, recorded, reserve, unbooked_days, week_of,
+}
 import ./state { Periods }
-import ./usual_week { add_usual, cast_with_a_regular, week_of }
-import ./vendors { add_vendor }
-
-// Days are counted as `march` counts them.
-pub fn day_of(date: Date) -> Int { date.day_number() - march(0).day_number() }
-
-// The days in March or later on which the vendor has a booking.
-pub fn booked_days(client: TestClient, vendor_id: Str) -> List<Int> {
-  rows = client.send(Server.history.of_vendor(vendor_id)).shifts
-  rows.reversed().map(row => day_of(row.shift.date)).filter(day => day >= 1)
-}
-
-pub fn unbooked_days(client: TestClient, vendor_id: Str) -> List<Int> {
-  week_of(client, vendor_id).flat_map(row => row.unbooked.map(day_of)).sorted()
-}
-
-pub fn booking_id_of(client: TestClient, vendor_id: Str, shift: Shift) -> Text {
-  rows = client.send(Server.history.of_vendor(vendor_id)).shifts
-  rows.first_where(row => row.shift == shift)?.id else panic("that shift isn't booked")
-}
-
-// Goes on to the same time on a later day, letting each night's round run.
-pub fn pass_days(days: Int) {
-  for _ in 0..days {
-    move_clock(24h)
-    wait(3s)
-  }
-}
-
-pub fn cancel(client: TestClient, vendor_id: Str, shift: Shift) {
-  client.send(Server.bookings.cancel(booking_id_of(client, vendor_id, shift)))
-}
+import ./usual_week
+import ./vendors
 
 test "a new usual shift books the dates that haven't started, as far as its vendor can book"
     with scenarios {

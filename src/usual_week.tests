@@ -2,40 +2,14 @@ import test_tabs { BrowserTab, css }
 import server/scenarios { TestClient }
 import ../share/shifts { afternoon, morning }
 import ./account { joined }
-import ./attendance { recorded }
-import ./bookings { Cast, cast, reserve }
-import ./history
+import ./board
 import ./home
 import ./main { play }
-import ./usual_booking { booked_days, pass_days }
 import ./pitches
-import ./board
+import ./scene_helpers {
+  Cast, add_usual, booked_days, cast, cast_with_a_regular, pass_days, recorded, reserve, week_of,
+}
 import ./vendors
-
-// Ann has attended the station's last seven mornings, so she's its regular. Bo has one afternoon.
-pub fn cast_with_a_regular() -> Cast {
-  people = cast()
-  for day in -6..=0 {
-    _ = recorded(people.office, people.station, morning(day), people.ann_id)
-  }
-
-  _ = recorded(people.office, people.station, afternoon(0), people.bo_id)
-  people
-}
-
-pub fn add_usual(
-  client: TestClient,
-  vendor_id: Str,
-  pitch_id: Str,
-  weekdays: [Weekday],
-  half: Half = :morning,
-) {
-  client.send(Server.usual_week.add(vendor_id, pitch_id, weekdays, half))
-}
-
-pub fn week_of(client: TestClient, vendor_id: Str) -> List<UsualRow> {
-  client.send(Server.history.of_vendor(vendor_id)).usual_week
-}
 
 test "a vendor has one usual shift for a weekday and half, which another vendor may share"
     with scenarios {

@@ -3,15 +3,9 @@ import test_tabs { css }
 import server/scenarios { TestClient }
 import ../share/shifts { morning }
 import ./account { signed_in }
-import ./attendance { recorded }
-import ./bookings { Cast, cast, reserve }
 import ./excuses
 import ./main { play }
-
-// Adds a vendor who has no account, and returns their id.
-pub fn add_vendor(office: TestClient, name: Str) -> Text {
-  office.send(Server.vendors.add(VendorDetails { name }))
-}
+import ./scene_helpers { Cast, add_vendor, cast, recorded, reserve }
 
 test "the office adds a vendor who has no email, edits them and notes that they've left"
     with scenarios, test_tabs {

@@ -3,12 +3,11 @@ import random
 import server/scenarios { kill, move_clock, start, wait }
 import ../share/shifts { Weekday, afternoon, morning }
 import ./account { signed_in }
-import ./attendance { recorded }
-import ./bookings { Cast }
 import ./house_rules
 import ./main { play }
-import ./usual_booking { booked_days, cancel, pass_days }
-import ./usual_week { add_usual, cast_with_a_regular }
+import ./scene_helpers {
+  Cast, add_usual, booked_days, cancel, cast_with_a_regular, pass_days, recorded,
+}
 
 // Ann usually has every morning, but has canceled 10 March.
 fn cast_with_a_canceled_date() -> Cast {
