@@ -1,7 +1,9 @@
 // What the office is told that time away doesn't cover.
+import random
 import test_tabs { BrowserTab, css, wait }
-import server/scenarios { TestClient, move_clock }
-import ../share/shifts { Weekday, afternoon, march, morning }
+import server/scenarios { TestClient, becomes_true, move_clock }
+import ../share/shifts { Half, Weekday, afternoon, march, morning, short_date }
+import ./booking { Attendance }
 import ./main { play }
 import ./scene_helpers {
   Cast, add_pitch, add_usual, booked_days, cancel, cast, cast_with_a_regular, give_time_away, marks,
@@ -28,55 +30,89 @@ fn give_by_form(office: TestClient, vendor_id: Str, first: Int, last: Int) -> Br
 
 fn notice_on(tab: BrowserTab) -> List<Text> { tab.texts(css("dialog[open] p")) }
 
-// Ann usually has every morning, and has canceled all that were booked.
-fn cast_with_a_canceled_fortnight() -> Cast {
-  people = cast_with_a_regular()
-  add_usual(people.ann, people.ann_id, people.station, Weekday.all)
-  for day in 2..=15 { cancel(people.ann, people.ann_id, morning(day)) }
-  people
-}
+// ## Days with no booking
 
-test "the office is told of usual dates that were canceled, until it dismisses that"
+test "the office is told which days of time away aren't covered, until it dismisses that"
     with scenarios, test_tabs {
   set_time_limit(2m)
+  runs_on = each(true, false)
   play(() => {
-    Cast { office, ann_id, .. } = cast_with_a_canceled_fortnight()
-    tab = give_by_form(office, ann_id, 2, 15)
-    expect tab.is_visible("0 shifts were excused.") and booked_days(office, ann_id) == []
+    Cast { office, ann, ann_id, station, .. } = cast()
+    for day in 1..=7 { _ = reserve(ann, station, morning(day), ann_id) }
+    tab = give_by_form(office, ann_id, 1, if runs_on { 35 } else { 7 })
+    expect tab.is_visible("7 shifts were excused.")
 
+    notice = "Mon 8 Mar to Sun 4 Apr aren't covered. ann has no booking then, so nothing counts for them on those days."
     wait(10m)
-    expect notice_on(tab) == [
-      unbooked_heading,
-      "Station, morning: Tue 2 Mar, Wed 3 Mar, Thu 4 Mar, Fri 5 Mar, Sat 6 Mar, Sun 7 Mar, Mon 8 Mar, Tue 9 Mar, Wed 10 Mar, Thu 11 Mar, Fri 12 Mar, Sat 13 Mar, Sun 14 Mar, Mon 15 Mar.",
-    ]
-    tab.click("Got it")
-    expect tab.count(css("dialog[open]")) == 0
+    expect tab.is_visible(notice) == runs_on
+    if runs_on { tab.click("Got it") }
+    expect tab.count(css("dialog[open]")) == 0 and not tab.screen().contains("covered")
   })
 }
 
-test "usual dates that haven't been tried yet need no notice" with scenarios {
-  play(() => {
-    Cast { office, ann_id, .. } = cast_with_a_canceled_fortnight()
-    expect give_time_away(office, ann_id, 16, 31) == Outcome { excused: 0, notice: none }
-  })
-}
-
-test "the office is told of a usual date that's taken, but not by whom, or of one that's booked again"
+test "the days that aren't covered are shown even if the first reply is lost"
     with scenarios, test_tabs {
-  set_time_limit(2m)
-  (books_again, excused, dates) = each((false, 2, "Wed 3 Mar, Fri 12 Mar"), (true, 3, "Wed 3 Mar"))
   play(() => {
-    Cast { office, ann, ann_id, bo, bo_id, station, .. } = cast_with_a_regular()
-    _ = reserve(bo, station, morning(3), bo_id)
-    add_usual(ann, ann_id, station, [:wednesday, :friday])
-    cancel(ann, ann_id, morning(12))
-    if books_again { _ = reserve(ann, station, morning(12), ann_id) }
-
-    tab = give_by_form(office, ann_id, 1, 31)
-    expect tab.is_visible("{excused} shifts were excused.")
-    expect notice_on(tab) == [unbooked_heading, "Station, morning: {dates}."]
+    Cast { office, ann, ann_id, station, .. } = cast()
+    _ = reserve(ann, station, morning(2), ann_id)
+    tab = open_form(office, ann_id, 1, 3)
+    tab.set_network(:lost_reply(1))
+    tab.click("Excuse shifts")
+    expect becomes_true(15s, () => tab.screen().contains("Wed 3 Mar isn't covered."))
   })
 }
+
+test "time away that runs to the end of the calendar says which year that is" with scenarios {
+  play(() => {
+    Cast { office, ann, ann_id, station, .. } = cast()
+    _ = reserve(ann, station, morning(2), ann_id)
+    (first, last) = (Date { year: 1, month: 1, day: 1 }, Date { year: 9999, month: 12, day: 31 })
+    notice = office.send(Server.time_away.excuse(ann_id, first, last, false)).notice else ""
+    expect notice.starts_with("Wed 3 Mar to Fri 31 Dec 9999 aren't covered.")
+  })
+}
+
+test "whatever is booked, the office is told just the days after the last booking in the time away" (
+  seed: u64,
+) with scenarios {
+  play(() => {
+    Cast { office, ann_id, bo_id, station, market, .. } = cast()
+    var rng = random.new(seed), booked = List<Int>()
+    _ = reserve(office, market, morning(8), bo_id)
+    for day in -3..=8 {
+      if rng.below(2) == 0 { continue }
+      attendance = Attendance.all[if day < 1 { rng.below(4) } else { 0 }]
+      shift = Shift { date: march(day), half: Half.all[rng.below(2)] }
+      _ = recorded(
+        office,
+        [station, market][if day < 8 { rng.below(2) } else { 0 }],
+        shift,
+        ann_id,
+        attendance,
+      )
+      booked.push(day)
+    }
+
+    var kept = List<(Int, Int)>()
+    for _ in 0..4 {
+      first = rng.below(12) - 3
+      last = first + rng.below(8)
+      reply = office.post_call(Server.time_away.excuse(ann_id, march(first), march(last), false))
+      overlaps = kept.any(((from, to)) => max(from, first) <= min(to, last))
+      expect reply.contains("That overlaps") == overlaps
+      if overlaps { continue }
+      if reply.status() == 200 { kept.push((first, last)) }
+
+      latest = booked.filter(day => first <= day <= last).max() else last
+      expect reply.contains("n't covered") == (latest < last)
+      (from, to) = (short_date(march(latest + 1)), short_date(march(last)))
+      if latest + 1 == last { expect reply.contains("{to} isn't covered.") }
+      if latest + 1 < last { expect reply.contains("{from} to {to} aren't covered.") }
+    }
+  })
+}
+
+// ## A regular's pitch with no usual shift
 
 fn nothing_counts_at(pitch: Str, days: Str) -> Text {
   "ann is the regular at {pitch}, but has no usual shift there. Nothing counts for them there {days}."
@@ -136,6 +172,72 @@ test "a pitch isn't named if it's closed, or is someone else's" with scenarios {
   })
 }
 
+test "a refusal names the pitch too, unless the vendor has no booking on those days"
+    with scenarios {
+  play(() => {
+    Cast { office, ann_id, market, .. } = cast_with_a_regular()
+    refusal = "They have no unrecorded shifts on those days."
+    expect give_time_away(office, ann_id, 2, 3) fails e and e.message == refusal
+    _ = recorded(office, market, morning(3), ann_id, :excused)
+    expect give_time_away(office, ann_id, 2, 3) fails e
+      and e.message == "{refusal} {nothing_counts_at("Station", "from Tue 2 Mar to Wed 3 Mar")}"
+  })
+}
+
+// ## Usual dates that nothing will book
+
+// Ann usually has every morning, and has canceled all that were booked.
+fn cast_with_a_canceled_fortnight() -> Cast {
+  people = cast_with_a_regular()
+  add_usual(people.ann, people.ann_id, people.station, Weekday.all)
+  for day in 2..=15 { cancel(people.ann, people.ann_id, morning(day)) }
+  people
+}
+
+test "the office is told of usual dates that were canceled, until it dismisses that"
+    with scenarios, test_tabs {
+  set_time_limit(2m)
+  play(() => {
+    Cast { office, ann_id, .. } = cast_with_a_canceled_fortnight()
+    tab = give_by_form(office, ann_id, 2, 15)
+    expect tab.is_visible("0 shifts were excused.") and booked_days(office, ann_id) == []
+
+    wait(10m)
+    expect notice_on(tab) == [
+      unbooked_heading,
+      "Station, morning: Tue 2 Mar, Wed 3 Mar, Thu 4 Mar, Fri 5 Mar, Sat 6 Mar, Sun 7 Mar, Mon 8 Mar, Tue 9 Mar, Wed 10 Mar, Thu 11 Mar, Fri 12 Mar, Sat 13 Mar, Sun 14 Mar, Mon 15 Mar.",
+    ]
+    tab.click("Got it")
+    expect tab.count(css("dialog[open]")) == 0
+  })
+}
+
+test "usual dates that haven't been tried yet need no notice" with scenarios {
+  play(() => {
+    Cast { office, ann_id, .. } = cast_with_a_canceled_fortnight()
+    expect give_time_away(office, ann_id, 16, 31) == Outcome { excused: 0, notice: none }
+  })
+}
+
+test "the office is told of a usual date that's taken, but not by whom, or of one that's booked again"
+    with scenarios, test_tabs {
+  set_time_limit(2m)
+  (books_again, excused, dates) = each((false, 2, "Wed 3 Mar, Fri 12 Mar"), (true, 3, "Wed 3 Mar"))
+  play(() => {
+    Cast { office, ann, ann_id, bo, bo_id, station, .. } = cast_with_a_regular()
+    _ = reserve(bo, station, morning(3), bo_id)
+    add_usual(ann, ann_id, station, [:wednesday, :friday])
+    cancel(ann, ann_id, morning(12))
+    if books_again { _ = reserve(ann, station, morning(12), ann_id) }
+
+    tab = give_by_form(office, ann_id, 1, 31)
+    expect tab.is_visible("{excused} shifts were excused.")
+    expect notice_on(tab) == [unbooked_heading, "Station, morning: {dates}."]
+  })
+}
+
+// ## The whole notice
+
 test "the notice names a regular's pitches first, and then usual dates, with mornings first"
     with scenarios, test_tabs {
   set_time_limit(2m)
@@ -170,18 +272,6 @@ test "days with no booking that are all next year's have no year, though a pitch
       "Sat 1 Jan to Mon 10 Jan aren't covered. ann has no booking then, so nothing counts for them on those days.",
       nothing_counts_at("Station", "from Thu 30 Dec to Mon 10 Jan 2028"),
     ]
-  })
-}
-
-test "a refusal names the pitch too, unless the vendor has no booking on those days"
-    with scenarios {
-  play(() => {
-    Cast { office, ann_id, market, .. } = cast_with_a_regular()
-    refusal = "They have no unrecorded shifts on those days."
-    expect give_time_away(office, ann_id, 2, 3) fails e and e.message == refusal
-    _ = recorded(office, market, morning(3), ann_id, :excused)
-    expect give_time_away(office, ann_id, 2, 3) fails e
-      and e.message == "{refusal} {nothing_counts_at("Station", "from Tue 2 Mar to Wed 3 Mar")}"
   })
 }
 
