@@ -1,9 +1,8 @@
-// These tests break each rule on purpose, as booking_rules.tests does.
+// These tests break each rule on purpose.
 import server/private_rows { Private }
 import ../share/shifts { march, morning }
 import ./away { TimeAway }
-import ./booking_rules { broken_rule_in }
-import ./usual_rules { anns, book_as_usual, usual_state }
+import ./rule_helpers { anns, book_as_usual, broken_rule_in, link_to_ann, usual_state }
 
 fn away_from(
   first: Int,
@@ -21,15 +20,11 @@ fn away_state() -> State {
   db
 }
 
-fn make_ann_the_clerk(edit db: State) {
-  _ = db.vendors.update("ann", vendor => { vendor.account_id = "clerk's account" })
-}
-
 test "only the office gives or ends time away, and never their own" {
   rule = "only the office gives or ends time away, and never their own"
   (who, is_own) = (each("clerk", "ann", "bo", "app"), each(false, true))
   var before = away_state()
-  if is_own { make_ann_the_clerk(edit before) }
+  if is_own { link_to_ann(edit before, "clerk") }
   expected = if who == "clerk" and not is_own { "" } else { rule }
   expect broken_rule_in(before, who, db => db.times_away.put("new", away_from(20, 21))) == expected
   expect broken_rule_in(before, who, db => db.times_away.put("hospital", away_from(4, 20)))
@@ -105,7 +100,7 @@ test "time away doesn't cover a usual shift that its vendor adds later" {
   rule = "time away doesn't cover a usual shift that its vendor adds later"
   (who, is_own) = each(("clerk", false), ("clerk", true), ("ann", true))
   var before = away_state()
-  if who == "clerk" and is_own { make_ann_the_clerk(edit before) }
+  if who == "clerk" and is_own { link_to_ann(edit before, "clerk") }
   expect broken_rule_in(before, who, db => db.usual_shifts.put("new", anns(:friday, ["hospital"])))
     == ""
   expect broken_rule_in(before, who, db => db.usual_shifts.put("new", anns(:friday)))

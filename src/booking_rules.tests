@@ -1,55 +1,7 @@
-// These tests break each rule on purpose. The mutations never do, so nothing else would notice if a
-// rule were weakened.
-import server/saved_state
+// These tests break each rule on purpose.
 import ../share/shifts { Shift, afternoon, march, morning }
-import ./roles { Role }
+import ./rule_helpers { booked, broken_rule, broken_rule_in, link_to_ann, marked, sample_state }
 import ./state { Pitch, Vendor }
-
-pub fn booked(vendor_id: Str, shift: Shift, pitch_id: Str = "station") -> Private<Booking> {
-  Private(vendor_id, Booking { pitch_id, shift })
-}
-
-fn marked(day: Int, attendance: Attendance) -> Private<Booking> {
-  Private("ann", Booking { pitch_id: "station", shift: morning(day), attendance })
-}
-
-// It's 9:00 on 1 March. Ann attended at the station last week, so she is its regular. She has it
-// now, and tomorrow morning too.
-pub fn sample_state() -> State {
-  var sample = State {}
-  for id in ["ann", "bo"] {
-    sample.vendors.insert(id, Vendor { name: "Someone", badge: "", account_id: "{id}'s account" })
-  }
-
-  for id in ["station", "market"] {
-    sample.pitches.insert(id, Pitch { name: "Somewhere", area: "", note: "" })
-  }
-
-  sample.bookings.insert("last week", marked(-6, :attended))
-  sample.bookings.insert("now", booked("ann", morning(1)))
-  sample.bookings.insert("tomorrow", booked("ann", morning(2)))
-  sample
-}
-
-// Returns the name of the rule that stops `who` from making this edit to the sample, or else "".
-fn broken_rule(who: Str, make_edit: fn(edit State)) -> Text {
-  broken_rule_in(sample_state(), who, make_edit)
-}
-
-pub fn broken_rule_in(before: State, who: Str, make_edit: fn(edit State)) -> Text {
-  role = match who {
-    "office" => Role.admin
-    "clerk" => Role.staff
-    else => Role.member
-  }
-
-  var after = copy before
-  account_id: Text = if who == "app" { "" } else { "{who}'s account" }
-  var tx = saved_state.fake_tx(account_id, march(1).start_of_day() + 9h, role.rank())
-  make_edit(edit after)
-  saved_state.run_rules(before, after, edit tx)
-  if tx.broken_rule is some(rule) { "{rule.text()}" } else { "" }
-}
 
 fn adding(who: Str, stored: Private<Booking>) -> Text {
   broken_rule(who, db => db.bookings.put("new", stored))
@@ -120,16 +72,17 @@ test "nobody has attended or missed a shift before it starts" {
 }
 
 test "a recorded shift isn't canceled unless its pitch was released, and then only by the office" {
-  expect broken_rule("office", db => db.bookings.remove("last week"))
-    == "a recorded shift isn't canceled unless its pitch was released"
+  rule = "a recorded shift isn't canceled unless its pitch was released"
+  expect broken_rule("office", db => db.bookings.remove("last week")) == rule
 
   is_released = each(false, true)
   var before = sample_state()
   excused = Booking { pitch_id: "station", shift: morning(2), attendance: :excused, is_released }
   before.bookings.put("tomorrow", Private("ann", excused))
-  for (who, may) in [("clerk", is_released), ("ann", false)] {
-    expect (broken_rule_in(before, who, db => db.bookings.remove("tomorrow")) == "") == may
-  }
+  expect broken_rule_in(before, "clerk", db => db.bookings.remove("tomorrow"))
+    == (if is_released { "" } else { rule })
+  expect broken_rule_in(before, "ann", db => db.bookings.remove("tomorrow"))
+    == "only the office records attendance, and never their own"
 }
 
 test "a change that cancels a booking leaves the vendors and the house rules alone" {
@@ -282,7 +235,7 @@ test "to their own bookings, staff and admins can do just what a vendor can" {
     for id in ["now", "tomorrow"] { as_vendor.bookings.remove(id) }
     set_row(edit as_vendor, was)
     var promoted = copy as_vendor
-    _ = promoted.vendors.update("ann", vendor => { vendor.account_id = "{who}'s account" })
+    link_to_ann(edit promoted, who)
     for now in versions {
       expect broken_rule_in(promoted, who, db => set_row(edit db, now))
         == broken_rule_in(as_vendor, "ann", db => set_row(edit db, now))

@@ -1,5 +1,5 @@
-// These tests break each rule on purpose, as booking_rules.tests does.
-import ./booking_rules { broken_rule_in }
+// These tests break each rule on purpose.
+import ./rule_helpers { broken_rule_in }
 import ./state { Pitch, Vendor }
 
 // A book from before these rules, with two pitches and two badges that look alike.

@@ -1,64 +1,50 @@
-// These tests break each rule in `State.rules` on purpose. The mutations never do, so nothing else
-// would notice if a rule were weakened or removed.
-
 import ../share/shifts { march }
-
-const admin = Role.admin.rank()
-const office = Role.staff.rank()
-const station = Pitch { name: "Station", area: "", note: "" }
-
-fn sample_state() -> State {
-  var sample = State {}
-  sample.pitches.insert("station", station)
-  sample.vendors.insert("ann", Vendor { name: "Ann", badge: "", account_id: "ann" })
-  sample
-}
-
-// Returns whether the rules let `user_id` make this edit to the sample.
-fn is_allowed(user_id: Str, role: Int = 0, make_edit: fn(edit State)) -> Bool {
-  before = sample_state()
-  var after = copy before, tx = saved_state.fake_tx(user_id, Moment.epoch(), role)
-  make_edit(edit after)
-  saved_state.run_rules(before, after, edit tx)
-  tx.broken_rule is none
-}
+import ./rule_helpers { broken_rule, broken_rule_in, link_to_ann, sample_state }
 
 test "only staff can set someone else's name" {
-  expect is_allowed("ann", db => db.names.put("ann", "Ann"))
-  expect not is_allowed("bo", db => db.names.put("ann", "Ann"))
-  expect is_allowed("bo", office, db => db.names.put("ann", "Ann"))
+  rule = "only staff can set someone else's name"
+  (who, expected) = each(("ann", ""), ("bo", rule), ("clerk", ""))
+  expect broken_rule(who, db => db.names.put("ann's account", "Ann")) == expected
 }
 
 test "only the office changes a pitch, and none is removed" {
-  closed = Pitch { ..station, name: "Old station", is_closed: true }
-  expect is_allowed("clerk", office, db => db.pitches.put(each("station", "new"), closed))
-  expect not is_allowed("ann", db => db.pitches.put(each("station", "new"), closed))
-  expect not is_allowed("clerk", office, db => db.pitches.remove("station"))
+  rule = "only the office changes a pitch, and none is removed"
+  closed = Pitch { name: "Old station", area: "", note: "", is_closed: true }
+  id = each("station", "new")
+  expect broken_rule("clerk", db => db.pitches.put(id, closed)) == ""
+  expect broken_rule("ann", db => db.pitches.put(id, closed)) == rule
+  expect broken_rule("clerk", db => db.pitches.remove("station")) == rule
 }
 
 test "only the office changes a vendor, and none is removed" {
+  rule = "only the office changes a vendor, and none is removed"
   renamed = Vendor { name: "Annie", badge: "" }
-  expect is_allowed("clerk", office, db => db.vendors.put(each("ann", "new"), renamed))
-  expect not is_allowed("ann", db => db.vendors.put(each("ann", "new"), renamed))
-  expect not is_allowed("clerk", office, db => db.vendors.remove("ann"))
+  id = each("ann", "new")
+  expect broken_rule("clerk", db => db.vendors.put(id, renamed)) == ""
+  expect broken_rule("ann", db => db.vendors.put(id, renamed)) == rule
+  expect broken_rule("clerk", db => db.vendors.remove("ann")) == rule
 }
 
 test "nobody changes the vendor that their account is linked to" {
-  ann = Vendor { name: "Ann", badge: "", account_id: "ann" }
+  who = each("clerk", "office")
+  var promoted = sample_state()
+  link_to_ann(edit promoted, who)
+  ann = promoted.vendors.get("ann") else panic("she's in the sample")
   changed = each(
     Vendor { ..ann, badge: "7" },
     Vendor { ..ann, has_left: true },
     Vendor { ..ann, account_id: none },
   )
-  role = each(office, admin)
-  expect not is_allowed("ann", role, db => db.vendors.put("ann", changed))
-  expect is_allowed("colleague", role, db => db.vendors.put("ann", changed))
+  expect broken_rule_in(promoted, who, db => db.vendors.put("ann", changed))
+    == "nobody changes the vendor that their account is linked to"
+  expect broken_rule(who, db => db.vendors.put("ann", changed)) == ""
 }
 
 test "only an admin changes the house rules" {
-  expect is_allowed("boss", admin, db => { db.zone = "Europe/Dublin" })
-  expect not is_allowed("clerk", office, db => { db.zone = "Europe/Dublin" })
-  expect not is_allowed("clerk", office, db => { db.periods.recent_days = 7 })
+  rule = "only an admin changes the house rules"
+  expect broken_rule("office", db => { db.zone = "Europe/Dublin" }) == ""
+  expect broken_rule("clerk", db => { db.zone = "Europe/Dublin" }) == rule
+  expect broken_rule("clerk", db => { db.periods.recent_days = 7 }) == rule
 }
 
 test "today is the date in the book's time zone" {

@@ -1,31 +1,6 @@
-// These tests break each rule on purpose, as booking_rules.tests does.
-import server/private_rows { Private }
+// These tests break each rule on purpose.
 import ../share/shifts { Weekday, Weekly, afternoon, march, morning }
-import ./booking_rules { booked, broken_rule_in, sample_state }
-import ./usual_shift { UsualShift }
-
-pub fn anns(weekday: Weekday, not_covered_by: List<Text> = []) -> Private<UsualShift> {
-  Private("ann", UsualShift {
-    pitch_id: "station",
-    weekly: Weekly { weekday, half: :morning },
-    not_covered_by,
-  })
-}
-
-// Ann usually has the station on Wednesday mornings, of which the next is the 3rd.
-pub fn usual_state() -> State {
-  var db = sample_state()
-  db.usual_shifts.insert("wednesdays", anns(:wednesday))
-  db
-}
-
-// Saves a booking as a round does, with a try for each usual shift that it may be a date of.
-pub fn book_as_usual(edit db: State, made: Private<Booking>) {
-  db.bookings.put("new", made)
-  for id in db.usual_shifts.all().keys() {
-    db.usual_tries.put((id, inside(made).shift.date), :booked)
-  }
-}
+import ./rule_helpers { anns, book_as_usual, booked, broken_rule_in, sample_state, usual_state }
 
 test "only its vendor or the office adds or removes a usual shift, and none is edited" {
   rule = "only its vendor or the office adds or removes a usual shift, and none is edited"
