@@ -1,96 +1,129 @@
-// What the office is told that time away doesn't cover.
+// What the office is told that time away doesn't cover. It's worded here, and the page lays it out.
 import time { Date }
-import ../share/shifts { Half, Shift, Today, days_after, short_date, short_dates }
+import ../share/shifts { Half, Shift, Today, days_after, short_dates }
 import ./access
 import ./access { Entry, Viewer }
 import ./away { TimeAway }
 import ./ledger
 import ./pitches
-import ./state { State }
+import ./state { Pitch, State }
+import ./usual_shift { UsualShift }
 
-pub data UnbookedDates { pitch_name: Text, half: Half, dates: List<Date> }
+// If there are `dates`, they're listed after the text, which is then their label.
+pub data Paragraph { text: Text, dates: List<Text> = [] }
 
-// The coming dates of the vendor's usual shifts that were tried, and aren't theirs now. Each date
-// is tried once, so nothing will book these, and time away only excuses what's booked.
-pub fn unbooked_dates(
-  db: State,
-  office: Viewer,
-  today: Today,
-  vendor_id: Str,
-  away: TimeAway,
-) -> List<UnbookedDates> {
-  var by_place = Map<(Text, Half), List<Date>>()
-  for (id, usual) in access.usual_week(db, office, vendor_id) {
-    tries = db.usual_tries.all().from((id, away.first_day)).through((id, away.last_day))
-    for (_, date) in tries.keys() {
-      shift = Shift { date, half: usual.weekly.half }
-      is_theirs = access.has_booked(db, office, vendor_id, usual.pitch_id, shift)
-      if today.has_started(shift) or is_theirs { continue }
-      by_place.get_or_insert((usual.pitch_id, shift.half), []).push(date)
-    }
-  }
-
-  pitches.by_name(db).flat_map(((pitch_id, pitch)) => Half.all.filter_map(half => {
-    dates = try by_place.get((pitch_id, half))
-    some(UnbookedDates { pitch_name: pitch.name, half, dates: dates.sorted() })
-  }))
-}
-
-// Says on which days nothing will be booked for the vendor. It has a line for the days with nothing
-// anywhere, and one for each pitch where they're the regular. `booked` is their bookings within the
-// time away, in order.
-pub fn uncovered_days(
+// The notice, which is empty if all is covered. `booked` is the vendor's bookings within the time
+// away, in order.
+pub fn paragraphs(
   db: State,
   office: Viewer,
   today: Today,
   vendor_id: Str,
   away: TimeAway,
   booked: [Entry],
-) -> Text? {
+) -> List<Paragraph> {
   name = access.vendor(db, office, vendor_id).name
-  usual_pitches = access.usual_week(db, office, vendor_id).map(((_, usual)) => usual.pitch_id)
-  nowhere_from = if usual_pitches.is_empty() { first_day_after(booked, away) } else { none }
-
-  // With no booking at all, the time away is refused, and that says enough.
-  var lines = List<Text>()
-  if nowhere_from is some(first_day) and not booked.is_empty() {
-    lines.push(nothing_counts(name, first_day, away.last_day))
-  }
-
-  for (pitch_id, pitch) in pitches.by_name(db) {
-    if pitch.is_closed or usual_pitches.has(pitch_id) { continue }
-    booked_there = booked.filter(entry => entry.booking.pitch_id == pitch_id)
-    first_day = first_day_after(booked_there, away) else continue
-    if first_day == nowhere_from or not is_regular(db, pitch_id, vendor_id, today) { continue }
-
-    days = short_dates(first_day, away.last_day, today.date)
-    when = if first_day == away.last_day { "on" } else { "from" }
-    lines.push(
-      "{name} is the regular at {pitch.name}, but has no usual shift there. Nothing counts for them there {when} {days}."
-    )
-  }
-
-  if lines.is_empty() { none } else { lines.join("\n") }
+  week = access.usual_week(db, office, vendor_id)
+  absence = Absence { today, vendor_id, name, week, away, booked }
+  in_order = pitches.by_name(db)
+  absence.days_with_no_booking()
+    + absence.pitches_with_no_usual_shift(db, in_order)
+    + absence.usual_dates_left_out(db, office, in_order)
 }
 
-// Looking at their own shifts first saves counting everyone's on a pitch that they don't use.
-fn is_regular(db: State, pitch_id: Str, vendor_id: Str, today: Today) -> Bool {
-  ledger.tally(db, pitch_id, vendor_id, today) is not none
-    and ledger.regular_of(db, pitch_id, today) == vendor_id
+// What each part of the notice is worked out from.
+type Absence {
+  today: Today,
+  vendor_id: Str,
+  name: Text,
+  week: List<(Text, UsualShift)>,
+  away: TimeAway,
+  booked: [Entry],
+}
+
+fn Absence.days_with_no_booking(self) -> List<Paragraph> {
+  first_day = @nothing_anywhere_from() else return []
+
+  // By NOTES.md, these days only have a year if they run on into another. So they're dated as seen
+  // from the first of them, and not from today as the rest are.
+  days = short_dates(first_day, @away.last_day, first_day)
+  why = "{@name} has no booking then, so nothing counts for them"
+  text: Text = if first_day == @away.last_day {
+    "{days} isn't covered. {why} on that day."
+  } else {
+    "{days} aren't covered. {why} on those days."
+  }
+
+  [Paragraph { text }]
+}
+
+fn Absence.pitches_with_no_usual_shift(
+  self,
+  db: State,
+  in_order: [(Text, Pitch)],
+) -> List<Paragraph> {
+  already_told = @nothing_anywhere_from()
+  in_order.filter_map(((pitch_id, pitch)) => {
+    if pitch.is_closed or @week.any(((_, usual)) => usual.pitch_id == pitch_id) { return none }
+    first_day = try @first_day_after(@booked.filter(entry => entry.booking.pitch_id == pitch_id))
+    if first_day == already_told or not @is_regular(db, pitch_id) { return none }
+
+    days = short_dates(first_day, @away.last_day, @today.date)
+    when = if first_day == @away.last_day { "on" } else { "from" }
+    some(Paragraph {
+      text: "{@name} is the regular at {pitch.name}, but has no usual shift there. Nothing counts for them there {when} {days}.",
+    })
+  })
+}
+
+// The coming dates of the vendor's usual shifts that were tried, and aren't theirs now. Each date
+// is tried once, so nothing will book these, and time away only excuses what's booked.
+fn Absence.usual_dates_left_out(
+  self,
+  db: State,
+  office: Viewer,
+  in_order: [(Text, Pitch)],
+) -> List<Paragraph> {
+  var by_place = Map<(Text, Half), List<Date>>()
+  for (id, usual) in @week {
+    tries = db.usual_tries.all().from((id, @away.first_day)).through((id, @away.last_day))
+    for (_, date) in tries.keys() {
+      shift = Shift { date, half: usual.weekly.half }
+      is_theirs = access.has_booked(db, office, @vendor_id, usual.pitch_id, shift)
+      if @today.has_started(shift) or is_theirs { continue }
+      by_place.get_or_insert((usual.pitch_id, shift.half), []).push(date)
+    }
+  }
+
+  if by_place.is_empty() { return [] }
+  heading = Paragraph {
+    text: "These usual shifts aren't booked for this vendor, and don't count unless they're booked and excused by hand.",
+  }
+
+  places = in_order.flat_map(((pitch_id, pitch)) => Half.all.filter_map(half => {
+    dates = try by_place.get((pitch_id, half))
+    some(Paragraph {
+      text: "{pitch.name}, {half.name}:",
+      dates: dates.sorted().map(date => short_dates(date, date, @today.date)),
+    })
+  }))
+
+  [heading] + places
+}
+
+// With a usual shift, more may yet be booked, so there's no such day.
+fn Absence.nothing_anywhere_from(self) -> Date? {
+  if @week.is_empty() { @first_day_after(@booked) } else { none }
 }
 
 // The first day of the time away that's after all of these bookings, or none if no days remain.
-fn first_day_after(booked: [Entry], away: TimeAway) -> Date? {
-  last_booked = booked.last()?.booking.shift.date else return away.first_day
-  if last_booked < away.last_day { days_after(last_booked, 1) } else { none }
+fn Absence.first_day_after(self, entries: [Entry]) -> Date? {
+  last_booked = entries.last()?.booking.shift.date else return @away.first_day
+  if last_booked < @away.last_day { days_after(last_booked, 1) } else { none }
 }
 
-fn nothing_counts(name: Str, first_day: Date, last_day: Date) -> Text {
-  why = "{name} has no booking then, so nothing counts for them"
-  if first_day == last_day {
-    return "{short_date(last_day)} isn't covered. {why} on that day."
-  }
-
-  year = if last_day.year == first_day.year { "" } else { " {last_day.year}" }
-  "{short_date(first_day)} to {short_date(last_day)}{year} aren't covered. {why} on those days."
+// Looking at their own shifts first saves counting everyone's on a pitch that they don't use.
+fn Absence.is_regular(self, db: State, pitch_id: Str) -> Bool {
+  ledger.tally(db, pitch_id, @vendor_id, @today) is not none
+    and ledger.regular_of(db, pitch_id, @today) == @vendor_id
 }

@@ -11,7 +11,7 @@ import ./scene_helpers {
 }
 import ./time_away { Outcome }
 
-const unbooked_heading = "These usual shifts aren't booked for this vendor, and don't count unless they're booked and excused by hand."
+const usual_dates_heading = "These usual shifts aren't booked for this vendor, and don't count unless they're booked and excused by hand."
 
 // Returns the office's tab, with the form ready to send.
 fn open_form(office: TestClient, vendor_id: Str, first: Int, last: Int) -> BrowserTab {
@@ -67,8 +67,8 @@ test "time away that runs to the end of the calendar says which year that is" wi
     Cast { office, ann, ann_id, station, .. } = cast()
     _ = reserve(ann, station, morning(2), ann_id)
     (first, last) = (Date { year: 1, month: 1, day: 1 }, Date { year: 9999, month: 12, day: 31 })
-    notice = office.send(Server.time_away.excuse(ann_id, first, last, false)).notice else ""
-    expect notice.starts_with("Wed 3 Mar to Fri 31 Dec 9999 aren't covered.")
+    notice = office.send(Server.time_away.excuse(ann_id, first, last, false)).notice
+    expect notice[0].text.starts_with("Wed 3 Mar to Fri 31 Dec 9999 aren't covered.")
   })
 }
 
@@ -166,9 +166,9 @@ test "a pitch isn't named if it's closed, or is someone else's" with scenarios {
     add_usual(office, ann_id, station, [:monday])
     add_usual(office, bo_id, market, [:monday])
     expect give_time_away(office, ann_id, 2, 2).notice
-      == nothing_counts_at("Market", "on Tue 2 Mar")
+      == [Paragraph { text: nothing_counts_at("Market", "on Tue 2 Mar") }]
     office.send(Server.pitches.set_closed(market, true))
-    for id in [ann_id, bo_id] { expect give_time_away(office, id, 3, 3).notice is none }
+    for id in [ann_id, bo_id] { expect give_time_away(office, id, 3, 3).notice == [] }
   })
 }
 
@@ -204,7 +204,7 @@ test "the office is told of usual dates that were canceled, until it dismisses t
 
     wait(10m)
     expect notice_on(tab) == [
-      unbooked_heading,
+      usual_dates_heading,
       "Station, morning: Tue 2 Mar, Wed 3 Mar, Thu 4 Mar, Fri 5 Mar, Sat 6 Mar, Sun 7 Mar, Mon 8 Mar, Tue 9 Mar, Wed 10 Mar, Thu 11 Mar, Fri 12 Mar, Sat 13 Mar, Sun 14 Mar, Mon 15 Mar.",
     ]
     tab.click("Got it")
@@ -215,7 +215,7 @@ test "the office is told of usual dates that were canceled, until it dismisses t
 test "usual dates that haven't been tried yet need no notice" with scenarios {
   play(() => {
     Cast { office, ann_id, .. } = cast_with_a_canceled_fortnight()
-    expect give_time_away(office, ann_id, 16, 31) == Outcome { excused: 0, notice: none }
+    expect give_time_away(office, ann_id, 16, 31) == Outcome { excused: 0, notice: [] }
   })
 }
 
@@ -232,7 +232,7 @@ test "the office is told of a usual date that's taken, but not by whom, or of on
 
     tab = give_by_form(office, ann_id, 1, 31)
     expect tab.is_visible("{excused} shifts were excused.")
-    expect notice_on(tab) == [unbooked_heading, "Station, morning: {dates}."]
+    expect notice_on(tab) == [usual_dates_heading, "Station, morning: {dates}."]
   })
 }
 
@@ -251,7 +251,7 @@ test "the notice names a regular's pitches first, and then usual dates, with mor
     expect marks(ann, ann_id) == ["3 excused", "9 excused"]
     expect notice_on(tab) == [
       nothing_counts_at("Market", "from Tue 2 Mar to Fri 12 Mar"),
-      unbooked_heading,
+      usual_dates_heading,
       "Station, morning: Wed 10 Mar.",
       "Station, afternoon: Tue 2 Mar.",
     ]

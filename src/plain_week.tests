@@ -110,13 +110,18 @@ fn PlainWeek.days_after_bookings(self, away: Away, pitch_ids: [Text]) -> List<In
   away.days().filter(day => not theirs.any(line => day <= line.day <= away.last))
 }
 
-// For each of the notice's lines, some words that it has to have. `pitches` has their names and
-// ids, in order of name.
-fn PlainWeek.notice(self, away: Away, pitches: [(Text, Text)]) -> List<List<Text>> {
+// Some words that a paragraph of the notice has to have, and exactly the dates that it lists.
+data ToSay { words: List<Text>, dates: List<Text> = [] }
+
+// `pitches` has their names and ids, in order of name.
+fn PlainWeek.notice(self, away: Away, pitches: [(Text, Text)]) -> List<ToSay> {
   usuals = @usuals.filter(it => it.vendor_id == away.vendor_id)
-  var lines = List<List<Text>>(), told = List<Int>()
+  var to_say = List<ToSay>(), told = List<Int>()
   if usuals.is_empty() { told = @days_after_bookings(away, pitches.map(it => it.1)) }
-  if not told.is_empty() { lines.push([in_words(told), "n't covered"]) }
+  if not told.is_empty() {
+    to_say.push(ToSay { words: [in_words(told), "n't covered"] })
+  }
+
   for (name, id) in pitches {
     days = @days_after_bookings(away, [id])
     is_theirs = @book.regular(id) == away.vendor_id and not @closed.has(id)
@@ -124,11 +129,18 @@ fn PlainWeek.notice(self, away: Away, pitches: [(Text, Text)]) -> List<List<Text
         and not usuals.any(it => it.pitch_id == id)
         and not days.is_empty()
         and days != told {
-      lines.push([" {in_words(days)}.", "the regular at {name},"])
+      to_say.push(ToSay { words: [" {in_words(days)}.", "the regular at {name},"] })
     }
   }
 
-  lines
+  places = pitches
+    .flat_map(((name, id)) => Half.all.map(half => ToSay {
+      words: ["{name}, {half.name}:"],
+      dates: @days_left_unbooked(away, id, half).map(day => in_words([day])),
+    }))
+    .filter(place => not place.dates.is_empty())
+  if not places.is_empty() { to_say.push(ToSay { words: ["booked and excused by hand"] }) }
+  to_say + places
 }
 
 fn in_words(days: [Int]) -> Text {
@@ -201,16 +213,11 @@ fn go_away_in_both(
   for at in to_excuse { plain.excuse(at, plain.aways.size - 1) }
 
   pitches: List<(Text, Text)> = [("Market", people.market), ("Station", people.station)]
-  unbooked = pitches.flat_map(((name, pitch_id)) => {
-    Half.all.map(half => (name, half, plain.days_left_unbooked(away, pitch_id, half)))
-  })
-
-  expect outcome.unbooked.map(it => (it.pitch_name, it.half, it.dates.map(day_of)))
-    == unbooked.filter(((_, _, days)) => not days.is_empty())
-
-  (said, to_say) = ((outcome.notice else "").lines(), plain.notice(away, pitches))
-  expect said.size == to_say.size
-  for i, words in to_say { expect words.all(it => said[i].contains(it)) }
+  to_say = plain.notice(away, pitches)
+  expect outcome.notice.size == to_say.size
+  for i, said in outcome.notice {
+    expect to_say[i].words.all(it => said.text.contains(it)) and said.dates == to_say[i].dates
+  }
 }
 
 fn come_back_in_both(people: Cast, edit plain: PlainWeek, away_at: Int, back: Int) {

@@ -1,5 +1,5 @@
 // Time away excuses many shifts at once, as for a stay in hospital.
-import calls { Seen }
+import calls { CallError, Seen }
 import time { Date }
 import server/backend { Staff, Tx }
 import server/private_rows { Private }
@@ -8,7 +8,7 @@ import ./access
 import ./access { Viewer }
 import ./away { TimeAway }
 import ./away_notice
-import ./away_notice { UnbookedDates }
+import ./away_notice { Paragraph }
 import ./booking { Booking, Bookings }
 import ./booking_rules
 import ./state { State }
@@ -36,9 +36,7 @@ pub fn rows(db: State, viewer: Viewer, today: Today, vendor_id: Str) -> List<Awa
     .sorted_by(row => row.first_day)
 }
 
-// `notice` has lines that say which days aren't covered, and `unbooked` the usual dates that
-// aren't.
-pub data Outcome { excused: Int, notice: Text?, unbooked: List<UnbookedDates> = [] }
+pub data Outcome { excused: Int, notice: List<Paragraph> }
 
 // Excuses the vendor's shifts on these days. It leaves alone any that has been recorded, so it
 // can't undo a colleague's mark. `listed` has the ids of the usual shifts that the office was
@@ -83,14 +81,17 @@ export mutation excuse(
   excused = excuse_each(edit db.bookings, author, vendor_id, ids, away_id, releases_pitches)
 
   // This comes after the excusing, which can make them a pitch's regular.
-  notice = away_notice.uncovered_days(db, author, today, vendor_id, away, booked)
-  if excused == 0 and usual_ids.is_empty() {
-    refusal = "They have no unrecorded shifts on those days."
-    fail calls.invalid(if notice is some(days) { "{refusal} {days}" } else { refusal })
-  }
+  notice = away_notice.paragraphs(db, author, today, vendor_id, away, booked)
+  if excused == 0 and usual_ids.is_empty() { fail nothing_to_excuse(notice, not booked.is_empty()) }
+  Outcome { excused, notice }
+}
 
-  unbooked = away_notice.unbooked_dates(db, author, today, vendor_id, away)
-  Outcome { excused, notice, unbooked }
+// This is for a vendor with no usual shifts, whose notice lists no dates. If they have no booking
+// on those days either, the refusal says enough.
+fn nothing_to_excuse(notice: [Paragraph], has_bookings: Bool) -> CallError {
+  refusal = "They have no unrecorded shifts on those days."
+  if notice.is_empty() or not has_bookings { return calls.invalid(refusal) }
+  calls.invalid("{refusal} {notice.map(paragraph => paragraph.text).join("\n")}")
 }
 
 fn excuse_each(

@@ -120,7 +120,7 @@ test "a usual shift that one time away leaves out is covered by the next" with s
     _ = give_time_away(office, ann_id, 2, 16)
     add_usual(ann, ann_id, station, [:tuesday])
     expect give_time_away(office, ann_id, 23, 23, releases: true)
-      == Outcome { excused: 0, notice: none }
+      == Outcome { excused: 0, notice: [] }
     pass_days(15)
     expect marks(ann, ann_id)
       == ["2 excused", "9 unrecorded", "16 unrecorded", "23 excused, released", "30 unrecorded"]
@@ -131,8 +131,9 @@ test "the office can add usual shifts for a vendor who went away with none" with
   play(() => {
     Cast { office, ann, ann_id, station, .. } = cast_with_a_regular()
     for day in 1..=7 { _ = reserve(ann, station, morning(day), ann_id) }
-    notice = "Mon 8 Mar to Sun 4 Apr aren't covered. ann has no booking then, so nothing counts for them on those days."
-    expect give_time_away(office, ann_id, 1, 35) == Outcome { excused: 7, notice }
+    text = "Mon 8 Mar to Sun 4 Apr aren't covered. ann has no booking then, so nothing counts for them on those days."
+    expect give_time_away(office, ann_id, 1, 35)
+      == Outcome { excused: 7, notice: [Paragraph { text }] }
 
     add_usual(office, ann_id, station, Weekday.all)
     expect marks(ann, ann_id) == List.filled_by(15, i => "{i + 1} excused")
@@ -241,7 +242,7 @@ test "a regular keeps their pitch through five weeks away, though a stand-in wor
   play(() => {
     Cast { office, ann_id, bo_id, station, .. } = cast_with_a_daily_regular()
     expect give_time_away(office, ann_id, 1, 35, releases: true)
-      == Outcome { excused: 15, notice: none }
+      == Outcome { excused: 15, notice: [] }
     for day in 1..=35 {
       // A session doesn't last five weeks.
       (clerk, bo) = (signed_in("admin"), signed_in("bo"))

@@ -3,19 +3,19 @@ import calls
 import time { Date }
 import widgets/dialog
 import widgets/toasts
-import /share/shifts { short_dates }
-import /src/time_away { Outcome }
+import /src/away_notice { Paragraph }
+import /src/time_away
 import /src/usual_week { UsualRow }
 import /src/vendors { ListedVendor }
 import ../layout { Field, SaveOrCancel }
 
-// `on.uncovered` gets an outcome whose notice has to outlast this dialog, and that a toast would
+// `on.uncovered` gets a notice that has to outlast this dialog, and that a toast would
 // drop too soon.
 pub view TimeAwayDialog(
   vendor: ListedVendor,
   usual_week: List<UsualRow>,
   today: Date,
-  on.uncovered: Outcome,
+  on.uncovered: List<Paragraph>,
   on.close,
 ) {
   live listed = calls.deciding_on(usual_week.map(row => row.id))
@@ -25,7 +25,7 @@ pub view TimeAwayDialog(
       await Server.time_away.excuse(vendor.id, first_day, last_day, releases_pitches, @listed.seen)
     toasts.show("{outcome.excused.with_noun("shift was", "shifts were")} excused.", kind: :success)
     await on.close()
-    if outcome.notice is not none or not outcome.unbooked.is_empty() { await on.uncovered(outcome) }
+    if not outcome.notice.is_empty() { await on.uncovered(outcome.notice) }
   }
 
   <dialog.Dialog aria-label="Time away" on.close={on.close()}>
@@ -66,27 +66,27 @@ view CoveredShifts(usual_week: List<UsualRow>) {
   }
 }
 
-pub view UncoveredDialog(outcome: Outcome, today: Date, on.close) {
+pub view UncoveredDialog(notice: List<Paragraph>, on.close) {
   <dialog.AlertDialog aria-label="Some days aren't covered" on.close={on.close()}>
     // With the focus on its button, a long notice would open at its end.
     <h2 tabindex="-1" autofocus>"Some days aren't covered"</h2>
     <div class="alert warning notice" role="alert">
-      for i, line in (outcome.notice else "").lines() key i { <p>{line}</p> }
-      if not outcome.unbooked.is_empty() {
-        <p>
-          "These usual shifts aren't booked for this vendor, and don't count unless they're booked and excused by hand."
-        </p>
-      }
-      for i, place in outcome.unbooked key i {
-        <p>
-          <strong>"{place.pitch_name}, {place.half.name}: "</strong>
-          for at, date in place.dates key at {
-            end = if at + 1 < place.dates.size { "," } else { "." }
-            <span>"{short_dates(date, date, today)}{end}"</span>" "
-          }
-        </p>
-      }
+      for i, paragraph in notice key i { <NoticeParagraph paragraph={paragraph}/> }
     </div>
     <footer><button class="primary" on.click={on.close()}>"Got it"</button></footer>
   </dialog.AlertDialog>
+}
+
+view NoticeParagraph(paragraph: Paragraph) {
+  if paragraph.dates.is_empty() {
+    <p>{paragraph.text}</p>
+  } else {
+    <p>
+      <strong>"{paragraph.text} "</strong>
+      for at, date in paragraph.dates key at {
+        end = if at + 1 < paragraph.dates.size { "," } else { "." }
+        <span>"{date}{end}"</span>" "
+      }
+    </p>
+  }
 }

@@ -1,8 +1,8 @@
 // One vendor, as the office sees them.
 import widgets/dialog
+import /src/away_notice { Paragraph }
 import /src/history
 import /src/newcomers
-import /src/time_away { Outcome }
 import /src/vendors { ListedVendor }
 import ../history_table { HistoryTable }
 import ../layout { Shell }
@@ -16,7 +16,7 @@ view VendorScreen(id: Text) at "/office/vendors/{id}" in Shell {
   live vendor = await Server.vendors.one(id)
   live record = await Server.history.of_vendor(id)
   var is_excusing = false
-  var uncovered: Outcome? = none
+  var notice: List<Paragraph> = []
 
   <title>{@vendor.details.name}</title>
   <VendorHeader vendor={@vendor} may_manage={@record.may_manage}/>
@@ -51,12 +51,12 @@ view VendorScreen(id: Text) at "/office/vendors/{id}" in Shell {
       vendor={@vendor}
       usual_week={@record.usual_week}
       today={@record.today}
-      on.uncovered={@uncovered = value}
+      on.uncovered={@notice = value}
       on.close={@is_excusing = false}
     />
   }
-  if @uncovered is some(outcome) {
-    <UncoveredDialog outcome={outcome} today={@record.today} on.close={@uncovered = none}/>
+  if not @notice.is_empty() {
+    <UncoveredDialog notice={@notice} on.close={@notice = []}/>
   }
 }
 
