@@ -1,6 +1,6 @@
 // What the office is told that time away doesn't cover. It's worded here, and the page lays it out.
 import time { Date }
-import ../share/shifts { Half, Shift, Today, days_after, short_dates }
+import ../share/shifts { Half, Today, days_after, short_dates }
 import ./access
 import ./access { Entry, Viewer }
 import ./away { TimeAway }
@@ -8,6 +8,7 @@ import ./ledger
 import ./pitches
 import ./state { Pitch, State }
 import ./usual_shift { UsualShift }
+import ./usual_week
 
 // If there are `dates`, they're listed after the text, which is then their label.
 pub data Paragraph { text: Text, dates: List<Text> = [] }
@@ -28,7 +29,7 @@ pub fn paragraphs(
   in_order = pitches.by_name(db)
   absence.days_with_no_booking()
     + absence.pitches_with_no_usual_shift(db, in_order)
-    + absence.usual_dates_left_out(db, office, in_order)
+    + absence.missing_usual_dates(db, office, in_order)
 }
 
 // What each part of the notice is worked out from.
@@ -76,9 +77,9 @@ fn Absence.pitches_with_no_usual_shift(
   })
 }
 
-// The coming dates of the vendor's usual shifts that were tried, and aren't theirs now. Each date
-// is tried once, so nothing will book these, and time away only excuses what's booked.
-fn Absence.usual_dates_left_out(
+// Time away only excuses what's booked. So this lists a date that was canceled as well as one that
+// was refused, though the usual week only shows the second kind.
+fn Absence.missing_usual_dates(
   self,
   db: State,
   office: Viewer,
@@ -86,12 +87,12 @@ fn Absence.usual_dates_left_out(
 ) -> List<Paragraph> {
   var by_place = Map<(Text, Half), List<Date>>()
   for (id, usual) in @week {
-    tries = db.usual_tries.all().from((id, @away.first_day)).through((id, @away.last_day))
-    for (_, date) in tries.keys() {
-      shift = Shift { date, half: usual.weekly.half }
-      is_theirs = access.has_booked(db, office, @vendor_id, usual.pitch_id, shift)
-      if @today.has_started(shift) or is_theirs { continue }
-      by_place.get_or_insert((usual.pitch_id, shift.half), []).push(date)
+    dates = usual_week.missing_dates(db, office, @today, @vendor_id, id, usual, (date, _) => {
+      @away.first_day <= date <= @away.last_day
+    })
+
+    for date in dates {
+      by_place.get_or_insert((usual.pitch_id, usual.weekly.half), []).push(date)
     }
   }
 

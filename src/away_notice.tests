@@ -2,12 +2,12 @@
 import random
 import test_tabs { BrowserTab, css, wait }
 import server/scenarios { TestClient, becomes_true, move_clock }
-import ../share/shifts { Half, Weekday, afternoon, march, morning, short_date }
+import ../share/shifts { Half, Shift, Weekday, afternoon, march, morning, short_date }
 import ./booking { Attendance }
 import ./main { play }
 import ./scene_helpers {
   Cast, add_pitch, add_usual, booked_days, cancel, cast, cast_with_a_regular, give_time_away, marks,
-  recorded, reserve,
+  recorded, reserve, unbooked_days,
 }
 import ./time_away { Outcome }
 
@@ -229,6 +229,7 @@ test "the office is told of a usual date that's taken, but not by whom, or of on
     add_usual(ann, ann_id, station, [:wednesday, :friday])
     cancel(ann, ann_id, morning(12))
     if books_again { _ = reserve(ann, station, morning(12), ann_id) }
+    expect unbooked_days(ann, ann_id) == [3]  // The usual week leaves out what she canceled.
 
     tab = give_by_form(office, ann_id, 1, 31)
     expect tab.is_visible("{excused} shifts were excused.")

@@ -10,7 +10,7 @@ import ./access { Viewer }
 import ./state { State }
 import ./usual_booking
 import ./usual_booking { Pause }
-import ./usual_shift { UsualShift }
+import ./usual_shift { Try, UsualShift }
 import ./ledger
 import ./booking_rules
 
@@ -30,10 +30,10 @@ pub fn rows(db: State, viewer: Viewer, today: Today, vendor_id: Str) -> List<Usu
     UsualShift { pitch_id, weekly, .. } = usual
     pause = usual_booking.pause(db, today, vendor_id, pitch_id)
     reach = db.periods.reach(ledger.regular_of(db, pitch_id, today) == vendor_id)
-    unbooked = refused_dates(db, id, today.date).filter(date => {
-      shift = Shift { date, half: weekly.half }
-      not today.has_started(shift) and not access.has_booked(db, viewer, vendor_id, pitch_id, shift)
-    })
+
+    // Unlike time away's notice, this leaves out the dates that someone chose to cancel.
+    unbooked =
+      missing_dates(db, viewer, today, vendor_id, id, usual, (_, outcome) => outcome is :refused)
 
     UsualRow {
       id,
@@ -47,9 +47,24 @@ pub fn rows(db: State, viewer: Viewer, today: Today, vendor_id: Str) -> List<Usu
   })
 }
 
-fn refused_dates(db: State, usual_id: Str, from: Date) -> List<Date> {
-  tries = db.usual_tries.all().under(usual_id).from((usual_id, from)).to_list()
-  tries.filter(((_, outcome)) => outcome is :refused).map(((key, _)) => key.1)
+// The coming dates of a usual shift that were tried, but that its vendor doesn't have. Each was
+// either refused, or booked and then canceled, and nothing will try it again.
+pub fn missing_dates(
+  db: State,
+  viewer: Viewer,
+  today: Today,
+  vendor_id: Str,
+  usual_id: Str,
+  usual: UsualShift,
+  is_wanted: fn(Date, Try) -> Bool,
+) -> List<Date> {
+  tries = db.usual_tries.all().under(usual_id).from((usual_id, today.date)).to_list()
+  wanted = tries.filter(((key, outcome)) => is_wanted(key.1, outcome)).map(((key, _)) => key.1)
+  wanted.filter(date => {
+    shift = Shift { date, half: usual.weekly.half }
+    not today.has_started(shift)
+      and not access.has_booked(db, viewer, vendor_id, usual.pitch_id, shift)
+  })
 }
 
 export mutation add(
