@@ -1,7 +1,7 @@
 import tasks
 import test_tabs { css }
-import server/scenarios { TestClient }
-import ../share/shifts { Shift, afternoon, morning }
+import server/scenarios
+import ../share/shifts { afternoon, morning }
 import ./bookings
 import ./history
 import ./main { play }

@@ -1,7 +1,7 @@
 // These tests break each rule on purpose.
-import ../share/shifts { Shift, afternoon, march, morning }
+import ../share/shifts { afternoon, march, morning }
 import ./rule_helpers { booked, broken_rule, broken_rule_in, link_to_ann, marked, sample_state }
-import ./state { Pitch, Vendor }
+import ./state { Vendor }
 
 fn adding(who: Str, stored: Private<Booking>) -> Text {
   broken_rule(who, db => db.bookings.put("new", stored))

@@ -1,5 +1,5 @@
 import tasks
-import server/scenarios { TestClient, anonymous, kill, start }
+import server/scenarios { anonymous, kill, start }
 import ../share/shifts { afternoon, morning }
 import ./account { joined, signed_in }
 import ./main { play }

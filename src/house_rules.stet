@@ -3,8 +3,8 @@ import calls { Edit }
 import tzdata
 import server/backend { Staff, Tx, User }
 import ./roles
+import ./rounds
 import ./state { Periods, State }
-import ./usual_booking
 
 pub data HouseRules { periods: Periods, zone: Text }
 
@@ -34,5 +34,5 @@ export mutation set_zone(_: Staff, edit db: State, edit tx: Tx, zone: Text) {
 
   old_date = db.today(tx.now).date
   db.zone = zone
-  usual_booking.move_rounds(edit db, tx.now, old_date)
+  rounds.move_rounds(edit db, tx.now, old_date)
 }

@@ -1,8 +1,8 @@
 // "Mark the rest attended", as the server sees it.
 import calls { Seen }
 import tasks
-import server/scenarios { TestClient, kill, start }
-import ../share/shifts { afternoon, march, morning }
+import server/scenarios { kill, start }
+import ../share/shifts { afternoon, morning }
 import ./attendance { Mark }
 import ./booking { Attendance }
 import ./bookings

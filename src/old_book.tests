@@ -2,11 +2,11 @@
 import calls { Edit }
 import server/rules
 import server/saved_state
-import server/scenarios { kill, main_host, remove_file, start }
+import server/scenarios { main_host, start }
 import server/store
 import ../share/shifts { morning }
 import ./account { signed_in }
-import ./main { play }
+import ./main
 import ./pitches { PitchDetails }
 import ./scene_helpers { reserve }
 import ./state { Pitch, PitchName, Vendor }

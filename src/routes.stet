@@ -15,10 +15,10 @@ import ./newcomers
 import ./people
 import ./pitches
 import ./reset
+import ./rounds
 import ./standings
 import ./state { database }
 import ./time_away
-import ./usual_booking
 import ./usual_week
 import ./vendors
 
@@ -51,8 +51,8 @@ pub fn add(edit router: backend.Router) {
   backend.add_sign_out(edit router, database)
   router.background(() => account_mail.send_codes(database))
   router.background(() => account_mail.send_links(database))
-  router.background(() => usual_booking.run_rounds())
-  router.background(() => usual_booking.watch_the_clock())
+  router.background(() => rounds.run_rounds())
+  router.background(() => rounds.watch_the_clock())
 }
 
 // Says who sent each request.

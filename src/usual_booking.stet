@@ -1,10 +1,7 @@
-// Booking the dates of usual shifts.
-import tasks
+// Booking the dates of usual shifts. rounds.stet decides when that happens each night.
 import time { Date }
 import server/backend { Tx }
-import server/jobs
 import server/private_rows { Private }
-import server/rules
 import ../share/shifts { Shift, Today, days_after, weekday_of }
 import ./access
 import ./access { Viewer }
@@ -12,9 +9,8 @@ import ./booking { Booking, Bookings }
 import ./away_rules
 import ./booking_rules
 import ./bookings
-import ./usual_rules
 import ./ledger
-import ./state { State, database }
+import ./state { State }
 import ./usual_shift { UsualShift, UsualTries }
 
 pub type Pause = vendor_left | pitch_closed | nothing_counts
@@ -41,61 +37,6 @@ pub fn untried(db: State, today: Today, id: Str, usual: UsualShift, reach: Int) 
     .filter(date => weekday_of(date) == usual.weekly.weekday)
     .map(date => Shift { date, half: usual.weekly.half })
     .filter(shift => not today.has_started(shift) and not db.usual_tries.has((id, shift.date)))
-}
-
-// Runs each pitch's round at midnight, or at the start if that was missed, until the server stops.
-pub fn run_rounds() {
-  jobs.when_due(database, db => db.rounds.times(it => it.due), run_round)
-}
-
-// Pitches can go in any order, since a vendor's usual shifts never clash with each other.
-fn run_round(edit db: State, edit tx: Tx, pitch_id: Str) {
-  if tx.user_id != "" or db.vendor_id_of("") is not none { panic("a round is made for nobody") }
-
-  ids = db.usual_shifts.all_with_key(it => it.pitch, pitch_id).keys()
-  if ids.is_empty() { return db.rounds.remove(pitch_id) }
-
-  book_dates(edit db, edit tx, pitch_id, ids)
-  set_next_round(edit db, tx.now, pitch_id)
-}
-
-pub fn set_next_round(edit db: State, now: Moment, pitch_id: Str) {
-  db.rounds.put(pitch_id, db.next_midnight(now))
-  db.round_days.put(db.today(now).date, ())
-}
-
-// A round that was set by a clock that was ahead wouldn't be due until that date came. A job can't
-// look out for those, since its own next time would be set by the same clock.
-pub fn watch_the_clock() {
-  loop {
-    if not stranded_rounds(database.state(), Clock.now()).is_empty() {
-      database.change(rules.no_caller(), (db, tx) => bring_rounds_back(edit db, tx.now))
-    }
-
-    if tasks.sleep(1s) is not :woke { return }
-  }
-}
-
-// The pitches whose rounds are set for later than the next midnight.
-fn stranded_rounds(db: State, now: Moment) -> List<Text> {
-  db.rounds.all_by(it => it.due.index).after(db.next_midnight(now)).keys()
-}
-
-// They're due at the next midnight, or at once if one has gone by with no round.
-fn bring_rounds_back(edit db: State, now: Moment) {
-  today = db.today(now).date
-  for day in db.round_days.all().after(today).keys() { db.round_days.remove(day) }
-  latest = db.round_days.all().reversed().limit(1).keys().first() else today
-  due = if latest < today { now } else { db.next_midnight(now) }
-  for pitch_id in stranded_rounds(db, now) { db.rounds.put(pitch_id, due) }
-}
-
-// Moves the rounds to midnight in a new time zone. If that has opened a new day, they're due now.
-pub fn move_rounds(edit db: State, now: Moment, old_date: Date) {
-  due = if db.today(now).date > old_date { now } else { db.next_midnight(now) }
-  for (pitch_id, was_due) in db.rounds.all().to_list() {
-    if was_due > now { db.rounds.put(pitch_id, due) }
-  }
 }
 
 // Tries the dates of these usual shifts, which are all on one pitch. The regular's go first, and

@@ -1,6 +1,6 @@
 // These tests break each rule on purpose.
-import ../share/shifts { Weekday, Weekly, afternoon, march, morning }
-import ./rule_helpers { anns, book_as_usual, booked, broken_rule_in, sample_state, usual_state }
+import ../share/shifts { afternoon, march, morning }
+import ./rule_helpers { anns, book_as_usual, booked, broken_rule_in, usual_state }
 
 test "only its vendor or the office adds or removes a usual shift, and none is edited" {
   rule = "only its vendor or the office adds or removes a usual shift, and none is edited"

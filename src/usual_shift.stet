@@ -39,5 +39,6 @@ pub RoundIndexes is store.Indexes<Text, Moment> {
   fn add_keys(edit self, _pitch_id: Text, due: Moment) { @due.add(due) }
 }
 
-// The days on which a round was run or first set. If the clock goes back, the later ones go.
+// The days on which a round was run or first set. Once a wrong clock is put right, rounds.stet
+// tells from these whether a real midnight was missed.
 pub type RoundDays = store.Table<Date, ()>

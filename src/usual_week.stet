@@ -7,6 +7,7 @@ import server/private_rows { Private }
 import ../share/shifts { Half, Shift, Today, Weekday, Weekly }
 import ./access
 import ./access { Viewer }
+import ./rounds
 import ./state { State }
 import ./usual_booking
 import ./usual_booking { Pause }
@@ -120,7 +121,7 @@ export mutation add(
   }
 
   usual_booking.book_dates(edit db, edit tx, pitch_id, ids)
-  if not db.rounds.has(pitch_id) { usual_booking.set_next_round(edit db, tx.now, pitch_id) }
+  if not db.rounds.has(pitch_id) { rounds.set_next_round(edit db, tx.now, pitch_id) }
 }
 
 // A usual shift is never edited, so its id says exactly what the person chose to remove.

@@ -1,6 +1,6 @@
 import tasks
 import test_tabs { css }
-import server/scenarios { TestClient }
+import server/scenarios
 import ../share/shifts { morning }
 import ./account { signed_in }
 import ./excuses
