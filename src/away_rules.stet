@@ -39,7 +39,7 @@ pub fn only_covered_ones_start_marked(before: State, after: State) -> Bool {
   after.bookings.all_changes(before.bookings, (_, was, now) => {
     (none, some(made)) = (was, now) else return true
     inside(made).attendance is :unrecorded
-      or (usual_rules.usual_shift_of(after, made) is some(usual)
+      or (usual_rules.usual_shift_of(after, made) is some((_, usual))
         and covers(after.times_away, made.owner, usual, inside(made)))
   })
 }

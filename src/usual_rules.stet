@@ -14,21 +14,21 @@ pub fn are_kept_by_their_vendors(before: State, after: State, author: Author) ->
   })
 }
 
-// The usual shift that this booking is one of the dates of.
-pub fn usual_shift_of(db: State, made: Private<Booking>) -> UsualShift? {
+// The usual shift that this booking is one of the dates of, with its id.
+pub fn usual_shift_of(db: State, made: Private<Booking>) -> (Text, UsualShift)? {
   claim every id: Text {
     if db.usual_shifts.row(id) is some(row)
         and row.owner == made.owner
         and inside(row).pitch_id == inside(made).pitch_id
         and inside(row).weekly == inside(made).shift.weekly() {
-      identical(result, some(inside(row)))
+      result is some(found) and found.0 == id and identical(found.1, inside(row))
     }
   }
 
   booking = inside(made)
-  (_, stored) =
+  (id, stored) =
     try db.usual_shifts.find(it => it.week, (made.owner, booking.shift.weekly().number()))
-  if inside(stored).pitch_id == booking.pitch_id { inside(stored) } else { none }
+  if inside(stored).pitch_id == booking.pitch_id { (id, inside(stored)) } else { none }
 }
 
 pub fn only_usual_ones_are_booked(before: State, after: State, today: Today) -> Bool {
@@ -48,22 +48,8 @@ pub fn tries_are_remembered(before: State, after: State) -> Bool {
 pub fn only_first_tries_are_booked(before: State, after: State) -> Bool {
   after.bookings.all_changes(before.bookings, (_, was, now) => {
     (none, some(made)) = (was, now) else return true
-    id = usual_id_for(before, made) else return false
+    (id, _) = usual_shift_of(before, made) else return false
     key = (id, inside(made).shift.date)
     not before.usual_tries.has(key) and after.usual_tries.has(key)
   })
-}
-
-// The id of the usual shift that the booking's vendor has for its weekday and half.
-fn usual_id_for(db: State, made: Private<Booking>) -> Text? {
-  claim every id: Text {
-    if db.usual_shifts.row(id) is some(row)
-        and row.owner == made.owner
-        and inside(row).weekly == inside(made).shift.weekly() {
-      result == id
-    }
-  }
-
-  place = (made.owner, inside(made).shift.weekly().number())
-  db.usual_shifts.find(it => it.week, place).map(((id, _)) => id)
 }
