@@ -9,6 +9,7 @@ import server/members
 import server/saved_state
 import server/store
 import ../share/shifts { Today, days_after }
+import ./attendance_rules
 import ./away { TimesAway }
 import ./away_rules
 import ./booking { Bookings }
@@ -240,37 +241,37 @@ pub State is saved_state.Stored {
     // The app only makes new bookings, and a later rule has it mark those just as the office said.
     office_records = tx.keeps_rule(
       "only the office records attendance, and never their own",
-      is_app or booking_rules.keep_their_attendance(before, after, author),
+      is_app or attendance_rules.keep_their_attendance(before, after, author),
     )
     proved require office_records
 
     office_releases = tx.keeps_rule(
       "only the office releases a pitch or takes one back, and never their own",
-      is_app or booking_rules.keep_their_releases(before, after, author),
+      is_app or attendance_rules.keep_their_releases(before, after, author),
     )
     proved require office_releases
 
     office_answers = tx.keeps_rule(
       "only the office answers a request, and never their own",
-      booking_rules.none_is_answered(before, after, author),
+      attendance_rules.none_is_answered(before, after, author),
     )
     proved require office_answers
 
     requests_stay = tx.keeps_rule(
       "a mark leaves a request as it was",
-      booking_rules.marks_keep_requests(before, after),
+      attendance_rules.marks_keep_requests(before, after),
     )
     proved require requests_stay
 
     not_marked_early = tx.keeps_rule(
       "nobody has attended or missed a shift before it starts",
-      booking_rules.none_is_marked_early(before, after, today),
+      attendance_rules.none_is_marked_early(before, after, today),
     )
     proved require not_marked_early
 
     records_stay = tx.keeps_rule(
       "a recorded shift isn't canceled unless its pitch was released",
-      booking_rules.recorded_ones_stay(before, after),
+      attendance_rules.recorded_ones_stay(before, after),
     )
     proved require records_stay
 
