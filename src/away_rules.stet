@@ -1,5 +1,6 @@
 // The rules about time away, which `State.rules` holds every change to. As in booking_rules.stet,
 // the mutations make their own checks.
+import server/saved_state { Tx }
 import ./away { TimesAway }
 import ./booking { Booking }
 import ./booking_rules { Author, inside }
@@ -7,11 +8,33 @@ import ./state { State }
 import ./usual_rules
 import ./usual_shift { UsualShift }
 
-pub fn are_kept_by_the_office(before: State, after: State, author: Author) -> Bool {
+pub fn enforce(before: State, after: State, author: Author, edit tx: Tx) {
+  office_gives_time = tx.keeps_rule(
+    "only the office gives or ends time away, and never their own",
+    are_kept_by_the_office(before, after, author),
+  )
+  proved require office_gives_time
+
+  tx.guard_rule("a vendor's times away don't overlap", none_overlap(before, after))
+
+  only_covered = tx.keeps_rule(
+    "a new booking is unrecorded, unless time away covers it",
+    only_covered_ones_start_marked(before, after),
+  )
+  proved require only_covered
+
+  later_ones_left_out = tx.keeps_rule(
+    "time away doesn't cover a usual shift that its vendor adds later",
+    none_covers_what_a_vendor_adds(before, after, author),
+  )
+  proved require later_ones_left_out
+}
+
+fn are_kept_by_the_office(before: State, after: State, author: Author) -> Bool {
   after.times_away.all_changes(before.times_away, (_, was, now) => author.is_office_for(was, now))
 }
 
-pub fn none_overlap(before: State, after: State) -> Bool {
+fn none_overlap(before: State, after: State) -> Bool {
   after.times_away.all_changes(before.times_away, (id, _, now) => {
     saved = now else return true
     theirs = after.times_away.all_with_key(it => it.vendor, saved.owner).to_list()
@@ -35,7 +58,7 @@ pub fn covers(times_away: TimesAway, vendor_id: Str, usual: UsualShift, booking:
     and booking.is_released == away.releases_pitches
 }
 
-pub fn only_covered_ones_start_marked(before: State, after: State) -> Bool {
+fn only_covered_ones_start_marked(before: State, after: State) -> Bool {
   after.bookings.all_changes(before.bookings, (_, was, now) => {
     (none, some(made)) = (was, now) else return true
     inside(made).attendance is :unrecorded
@@ -44,7 +67,7 @@ pub fn only_covered_ones_start_marked(before: State, after: State) -> Bool {
   })
 }
 
-pub fn none_covers_what_a_vendor_adds(before: State, after: State, author: Author) -> Bool {
+fn none_covers_what_a_vendor_adds(before: State, after: State, author: Author) -> Bool {
   after.usual_shifts.all_changes(before.usual_shifts, (_, was, now) => {
     added = now else return true
     theirs = before.times_away.all_with_key(it => it.vendor, added.owner).keys()

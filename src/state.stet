@@ -146,7 +146,12 @@ pub State is saved_state.Stored {
       times_away: _,
     } = after
 
-    is_office = tx.role >= Role.staff.rank()
+    today = before.today(tx.now)
+    (is_office, vendor_id) = (tx.role >= Role.staff.rank(), before.vendor_id_of(tx.user_id))
+    is_app = tx.user_id == "" and not is_office and vendor_id is none
+    author = booking_rules.Author { is_office, is_app, vendor_id }
+
+    // ## Who may change accounts' names, the house rules, pitches and vendors
 
     only_own_name = names.all_changes(before.names, (member_id, _, _) => member_id == tx.user_id)
     tx.guard_rule("only staff can set someone else's name", only_own_name or is_office)
@@ -176,163 +181,14 @@ pub State is saved_state.Stored {
     )
     proved require not_themselves
 
-    names_differ = tx.keeps_rule(
-      "a pitch's new name differs from the others by more than spacing",
-      name_rules.new_pitch_names_differ(before, after),
-    )
-    proved require names_differ
+    // ## The other subjects, whose rules are at the top of their own files
+    //
+    // Their `proved require` lines only reach the mutations while this function has one too.
 
-    badges_differ = tx.keeps_rule(
-      "a new badge differs from the others by more than spacing",
-      name_rules.new_badges_differ(before, after),
-    )
-    proved require badges_differ
-
-    today = before.today(tx.now)
-    vendor_id = before.vendor_id_of(tx.user_id)
-
-    // The midnight rounds are the app's own changes, which are made for nobody.
-    is_app = tx.user_id == "" and not is_office and vendor_id is none
-    author = booking_rules.Author { is_office, vendor_id }
-    own_bookings = tx.keeps_rule(
-      "a vendor changes only their own bookings",
-      is_office or is_app or booking_rules.are_all_own(before, after, tx.user_id),
-    )
-    proved require own_bookings
-
-    only_usual = tx.keeps_rule(
-      "by itself, the app only books usual shifts that haven't started",
-      not is_app or usual_rules.only_usual_ones_are_booked(before, after, today),
-    )
-    proved require only_usual
-
-    in_time = tx.keeps_rule(
-      "a vendor can't book a shift that's over, or cancel one that has started",
-      booking_rules.are_in_time(before, after, author, today),
-    )
-    proved require in_time
-
-    not_early = tx.keeps_rule(
-      "only the regular books early",
-      booking_rules.only_regulars_are_early(before, after, today),
-    )
-    proved require not_early
-
-    tx.guard_rule(
-      "a recount agrees that whoever books early is the regular",
-      booking_rules.early_ones_pass_a_recount(before, after, today),
-    )
-
-    workable = tx.keeps_rule(
-      "a closed pitch, or a vendor who has left, gets no new booking",
-      booking_rules.new_ones_can_be_worked(before, after),
-    )
-    proved require workable
-
-    not_moved = tx.keeps_rule("a booking never moves", booking_rules.none_moves(before, after))
-    proved require not_moved
-
-    not_doubled = tx.keeps_rule(
-      "neither a pitch nor a vendor is booked twice for one shift",
-      booking_rules.have_one_vendor_each(before, after),
-    )
-    proved require not_doubled
-
-    // The app only makes new bookings, and a later rule has it mark those just as the office said.
-    office_records = tx.keeps_rule(
-      "only the office records attendance, and never their own",
-      is_app or attendance_rules.keep_their_attendance(before, after, author),
-    )
-    proved require office_records
-
-    office_releases = tx.keeps_rule(
-      "only the office releases a pitch or takes one back, and never their own",
-      is_app or attendance_rules.keep_their_releases(before, after, author),
-    )
-    proved require office_releases
-
-    office_answers = tx.keeps_rule(
-      "only the office answers a request, and never their own",
-      attendance_rules.none_is_answered(before, after, author),
-    )
-    proved require office_answers
-
-    requests_stay = tx.keeps_rule(
-      "a mark leaves a request as it was",
-      attendance_rules.marks_keep_requests(before, after),
-    )
-    proved require requests_stay
-
-    not_marked_early = tx.keeps_rule(
-      "nobody has attended or missed a shift before it starts",
-      attendance_rules.none_is_marked_early(before, after, today),
-    )
-    proved require not_marked_early
-
-    records_stay = tx.keeps_rule(
-      "a recorded shift isn't canceled unless its pitch was released",
-      attendance_rules.recorded_ones_stay(before, after),
-    )
-    proved require records_stay
-
-    bookings_stay = tx.keeps_rule(
-      "a change that cancels a booking leaves the vendors and the house rules alone",
-      booking_rules.cancel_only_by_themselves(before, after),
-    )
-    proved require bookings_stay
-
-    none_is_pushed_out = tx.keeps_rule(
-      "a change that cancels a booking touches no other",
-      booking_rules.cancel_one_at_a_time(before, after),
-    )
-    proved require none_is_pushed_out
-
-    none_closes = pitches.all_changes(before.pitches, (_, was, now) => {
-      was?.is_closed == true or now?.is_closed != true
-    })
-
-    outlast_closing = tx.keeps_rule(
-      "closing a pitch cancels no booking",
-      none_closes or booking_rules.none_is_canceled(before, after),
-    )
-    proved require outlast_closing
-
-    own_usual_shifts = tx.keeps_rule(
-      "only its vendor or the office adds or removes a usual shift, and none is edited",
-      usual_rules.are_kept_by_their_vendors(before, after, author),
-    )
-    proved require own_usual_shifts
-
-    tries_stay = tx.keeps_rule(
-      "a usual shift never changes or forgets a try, until it's removed",
-      usual_rules.tries_are_remembered(before, after),
-    )
-    proved require tries_stay
-
-    tried_once = tx.keeps_rule(
-      "by itself, the app only books a date as it's first tried",
-      not is_app or usual_rules.only_first_tries_are_booked(before, after),
-    )
-    proved require tried_once
-
-    office_gives_time = tx.keeps_rule(
-      "only the office gives or ends time away, and never their own",
-      away_rules.are_kept_by_the_office(before, after, author),
-    )
-    proved require office_gives_time
-
-    tx.guard_rule("a vendor's times away don't overlap", away_rules.none_overlap(before, after))
-
-    only_covered = tx.keeps_rule(
-      "a new booking is unrecorded, unless time away covers it",
-      away_rules.only_covered_ones_start_marked(before, after),
-    )
-    proved require only_covered
-
-    later_ones_left_out = tx.keeps_rule(
-      "time away doesn't cover a usual shift that its vendor adds later",
-      away_rules.none_covers_what_a_vendor_adds(before, after, author),
-    )
-    proved require later_ones_left_out
+    name_rules.enforce(before, after, edit tx)
+    booking_rules.enforce(before, after, author, today, edit tx)
+    attendance_rules.enforce(before, after, author, today, edit tx)
+    usual_rules.enforce(before, after, author, today, edit tx)
+    away_rules.enforce(before, after, author, edit tx)
   }
 }
