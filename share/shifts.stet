@@ -11,6 +11,9 @@ pub data Shift { date: Date, half: Half }
 // Numbers the shifts in order of time, two to a day.
 pub fn Shift.number(self) -> Int { @date.day_number() * 2 + Int(@half) }
 
+pub fn first_shift_number(date: Date) -> Int { Shift { date, half: :morning }.number() }
+pub fn last_shift_number(date: Date) -> Int { Shift { date, half: :afternoon }.number() }
+
 pub table Weekday | label: Str {
   monday          | "Monday"
   tuesday         | "Tuesday"
@@ -55,7 +58,7 @@ pub fn Today.recent_shifts(self, days: Int) -> (Int, Int) {
     (result.0 <= shift.number() <= result.1) == (@has_started(shift) and @days_until(shift) > -days)
   }
 
-  this_morning = Shift { date: @date, half: :morning }.number()
+  this_morning = first_shift_number(@date)
   started = if @hour >= Half.afternoon.start_hour {
     2
   } else if @hour >= Half.morning.start_hour {

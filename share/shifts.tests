@@ -19,6 +19,8 @@ test "a morning runs from 7:00 to 13:00, and an afternoon from then to 19:00" {
 
 expect afternoon(0).number() + 1 == morning(1).number()
 expect morning(1).number() + 1 == afternoon(1).number()
+expect first_shift_number(march(2)) == morning(2).number()
+expect last_shift_number(march(2)) == afternoon(2).number()
 expect afternoon(0).text() == "Sun 28 Feb, afternoon"
 expect long_date(march(3)) == "Wednesday 3 March"
 expect short_dates(march(3), march(3), march(1)) == "Wed 3 Mar"

@@ -207,7 +207,7 @@ pub fn request_refusal(db: State, asking: Viewer, saved: Entry, today: Today) ->
   if asking.vendor_id != saved.vendor_id { return "Only the vendor can ask to be excused." }
   if saved.booking.attendance.counts() { return "That shift already counts." }
   if saved.booking.is_asking() { return "You've already asked, and the office will answer." }
-  if today.days_until(saved.booking.shift) <= -db.periods.recent_days {
+  if db.periods.is_too_long_ago(today, saved.booking.shift) {
     return "That shift is too long ago to count."
   }
 

@@ -75,7 +75,7 @@ fn check_can_book(
   if today.has_ended(shift) { access.check_can_book_past(asking, vendor_id) }
 
   // The office may fill in a shift that someone worked without booking, as long as it would count.
-  if today.days_until(shift) <= -db.periods.recent_days {
+  if db.periods.is_too_long_ago(today, shift) {
     fail calls.invalid("That shift is too long ago to count.")
   }
 

@@ -1,7 +1,7 @@
 // The office's view of one day: who is on each pitch, and what's still to record.
 import time { Date }
 import server/backend { Now, Staff }
-import ../share/shifts { Half, Shift, Today, days_after }
+import ../share/shifts { Half, Shift, Today, days_after, first_shift_number, last_shift_number }
 import ./access
 import ./access { Viewer }
 import ./ledger
@@ -62,17 +62,13 @@ export query of_pitch(staff: Staff, db: State, now: Now, pitch_id: Text) -> List
 }
 
 fn booked_on(db: State, viewer: Viewer, today: Today, date: Date) -> List<BookingRow> {
-  (first, last) = shift_numbers(date)
+  (first, last) = (first_shift_number(date), last_shift_number(date))
   records.rows(
     db,
     viewer,
     today,
     db.bookings.all_by(it => it.shift).from(first).through(last).keys(),
   )
-}
-
-fn shift_numbers(date: Date) -> (Int, Int) {
-  (Shift { date, half: :morning }.number(), Shift { date, half: :afternoon }.number())
 }
 
 fn sheet_pitch(
@@ -91,11 +87,7 @@ fn sheet_pitch(
     SheetShift {
       shift,
       bookings: booked.filter(row => row.pitch_id == id and row.shift == shift),
-      opening: if is_free {
-        opening(db, today.days_until(shift), regular is not none)
-      } else {
-        :to_nobody
-      },
+      opening: if is_free { opening(db, today, shift, regular is not none) } else { :to_nobody },
     }
   })
 
@@ -107,13 +99,17 @@ fn regular_of(db: State, viewer: Viewer, today: Today, pitch_id: Str) -> Regular
   Regular { id, name: access.vendor(db, viewer, id).label() }
 }
 
-fn opening(db: State, days: Int, has_regular: Bool) -> Opening {
-  if days <= -db.periods.recent_days or days > db.periods.reach(has_regular) { return :to_nobody }
+fn opening(db: State, today: Today, shift: Shift, has_regular: Bool) -> Opening {
+  days = today.days_until(shift)
+  if db.periods.is_too_long_ago(today, shift) or days > db.periods.reach(has_regular) {
+    return :to_nobody
+  }
+
   if days > db.periods.open_days { :to_regular } else { :to_anyone }
 }
 
 fn count_day(db: State, today: Today, date: Date) -> DayCount {
-  (first, last) = shift_numbers(date)
+  (first, last) = (first_shift_number(date), last_shift_number(date))
   (_, latest_started) = today.recent_shifts(1)
   unrecorded =
     db.bookings.all_by(it => it.unrecorded).from(first).through(min(last, latest_started))
@@ -125,7 +121,7 @@ fn count_day(db: State, today: Today, date: Date) -> DayCount {
 }
 
 fn backlog(db: State, viewer: Viewer, today: Today) -> Backlog? {
-  ids = db.bookings.all_by(it => it.unrecorded).before(shift_numbers(today.date).0).keys()
+  ids = db.bookings.all_by(it => it.unrecorded).before(first_shift_number(today.date)).keys()
   Backlog {
     count: ids.size,
     oldest: access.booking(db, viewer, try ids.first()).booking.shift.date,

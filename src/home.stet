@@ -1,7 +1,7 @@
 // A vendor's first screen.
 import time { Date }
 import server/backend { Now, User }
-import ../share/shifts { Shift }
+import ../share/shifts { first_shift_number }
 import ./access
 import ./progress
 import ./progress { Progress }
@@ -29,8 +29,7 @@ export query overview(user: User, db: State, now: Now) -> Overview? {
   (viewer, today) = (access.viewer(db, user), db.today(now))
   vendor_id = try viewer.vendor_id
   vendor = access.vendor(db, viewer, vendor_id)
-  this_morning = Shift { date: today.date, half: :morning }.number()
-  upcoming = access.diary(db, viewer, vendor_id, from: this_morning)
+  upcoming = access.diary(db, viewer, vendor_id, from: first_shift_number(today.date))
     .filter(entry => not today.has_ended(entry.booking.shift))
 
   Overview {

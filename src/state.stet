@@ -8,7 +8,7 @@ import zone { Zone }
 import server/members
 import server/saved_state
 import server/store
-import ../share/shifts { Today, days_after }
+import ../share/shifts { Shift, Today, days_after }
 import ./attendance_rules
 import ./away { TimesAway }
 import ./away_rules
@@ -62,6 +62,11 @@ pub data Periods {
 }
   where open_days < regular_days,
     "The regular has to be able to book further ahead than anyone else."
+
+// Whether a shift is too old to count. Today is one of the recent days.
+pub fn Periods.is_too_long_ago(self, today: Today, shift: Shift) -> Bool {
+  today.days_until(shift) <= -@recent_days
+}
 
 // How many days ahead a vendor can book a pitch.
 pub fn Periods.reach(self, is_regular: Bool) -> DaysAhead {

@@ -3,7 +3,9 @@ import calls { CallError, Seen }
 import time { Date }
 import server/backend { Staff, Tx }
 import server/private_rows { Private }
-import ../share/shifts { Shift, Today, Weekly, days_after, short_dates }
+import ../share/shifts {
+  Shift, Today, Weekly, days_after, first_shift_number, last_shift_number, short_dates,
+}
 import ./access
 import ./access { Viewer }
 import ./away { TimeAway }
@@ -74,8 +76,7 @@ export mutation excuse(
   (away_id, away) = (tx.new_id(), TimeAway { first_day, last_day, releases_pitches })
   db.times_away.insert(away_id, Private(vendor_id, away))
 
-  from = Shift { date: first_day, half: :morning }.number()
-  through = Shift { date: last_day, half: :afternoon }.number()
+  (from, through) = (first_shift_number(first_day), last_shift_number(last_day))
   booked = access.diary(db, author, vendor_id, from: from, through: through)
   ids = booked.map(entry => entry.id)
   excused = excuse_each(edit db.bookings, author, vendor_id, ids, away_id, releases_pitches)
@@ -168,8 +169,7 @@ export mutation end(
     }))
   }
 
-  from = Shift { date: back_on, half: :morning }.number()
-  ids = access.diary(db, author, vendor_id, from: from)
+  ids = access.diary(db, author, vendor_id, from: first_shift_number(back_on))
     .filter(
       entry => entry.booking.excused_by == away_id and not today.has_started(entry.booking.shift)
     )
