@@ -109,24 +109,28 @@ fn excuse_each(
     is_same_or_excused(vendor_id, (old bookings).row(key), bookings.row(key))
   }
 
-  original = copy bookings
+  spec before = bookings
   var excused = 0
   for id in ids {
     invariant every key: Text {
-      is_same_or_excused(vendor_id, original.row(key), bookings.row(key))
+      is_same_or_excused(vendor_id, before.row(key), bookings.row(key))
     }
 
-    stored = original.get(id) else panic("the id is from the diary")
-    if stored.owner != vendor_id { panic("the diary is this vendor's") }
-    entry = access.entry(viewer, id, stored) else panic("the office sees every booking")
-    var booking = copy entry.booking
+    var booking = from_diary(bookings, viewer, vendor_id, id)
     if booking.attendance is not :unrecorded { continue }
     booking.excuse_for(away_id, releases_pitches)
-    bookings.put(id, Private(stored.owner, booking))
+    bookings.put(id, Private(vendor_id, booking))
     excused += 1
   }
 
   excused
+}
+
+// Opens a booking whose id came from this vendor's diary.
+fn from_diary(bookings: Bookings, office: Viewer, vendor_id: Str, id: Str) -> Booking {
+  stored = bookings.get(id) else panic("the id is from the diary")
+  if stored.owner != vendor_id { panic("the diary is this vendor's") }
+  access.look_inside(office, stored) else panic("the office sees every booking")
 }
 
 spec fn is_same_or_excused(vendor_id: Str, was: Private<Booking>?, now: Private<Booking>?) -> Bool {
@@ -195,9 +199,7 @@ fn give_back_each(
   for id in ids {
     invariant every key: Text { is_same_or_given_back(vendor_id, before, bookings, key) }
 
-    stored = bookings.get(id) else panic("the id is from the diary")
-    if stored.owner != vendor_id { panic("the diary is this vendor's") }
-    var booking = access.look_inside(viewer, stored) else panic("the office sees every booking")
+    var booking = from_diary(bookings, viewer, vendor_id, id)
     place = (booking.pitch_id, booking.shift.number())
     holders = bookings.count_by(it => it.holder, place)
     if booking.is_released and holders > 0 {
