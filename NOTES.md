@@ -85,8 +85,7 @@ Booking:
 
 - Mornings are 7:00 to 13:00 and afternoons 13:00 to 19:00, every day of the week. Times are in the
   time zone that an admin picks, which starts as UTC.
-- The periods start as 28 days for "recent", with booking 7 days ahead for anyone and 14 for the
-  regular. "Recent" counts today as one of its days.
+- The "recent" period starts as 28 days, and counts today as one of them.
 - A day opens for booking at midnight. A shift that's under way can still be booked.
 - The office can book a past shift that's recent enough to count, for someone who sold there without
   booking. It can't fill in older ones, so years on a pitch in a paper book don't win a tie. It can
