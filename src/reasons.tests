@@ -65,7 +65,7 @@ test "on every screen and at every width, a reason has room for its words and st
       for width in [360, 390, 480, 600, 639, 641, 700, 767, 769, 820, 1024, 1280] {
         tab.resize(width, 800)
 
-        // At 769 the office's header is itself too wide, whatever is below it (REVIEWS.md).
+        // At 769 the office's header is itself too wide, whatever is below it. That's a known bug.
         page = css(if width == 769 { "main" } else { "html" })
         expect reads_normally(tab) and not tab.overflows_horizontally(page)
         expect tab.bounding_boxes(css("q")).all(box => box.x + box.width <= F64(width))
